@@ -1,0 +1,130 @@
+// The points of a sparse grid, and the arithmetic that gives each one its place in an array.
+//
+// On one axis, level 0 is the middle, level 1 is the two ends, and each further level halves the
+// gaps that are left. A point has a mark on every axis, and its layer is the sum of their levels.
+// A grid has every point whose layer is at most its depth, so a point that's fine on one axis has
+// to be coarse on the others.
+//
+// Positions go layer by layer. Within a layer they go by the last axis's level, then by its index,
+// and then in the same way by the axes before it.
+
+// A query keeps positions in 32 bits.
+pub const max_points = 1 << 32
+
+// One axis alone has 2^depth + 1 points, so no deeper grid is within max_points.
+pub const max_depth = 31
+
+pub type Level = Int where 0 <= it <= max_depth
+
+// A place on one axis. The index counts that level's marks from the low end.
+pub data Mark { level: Int, index: Int }
+
+pub type GridError = no_axes | too_shallow | too_many_points
+
+GridError is Shown {
+  fn text(self) -> Text {
+    match self {
+      :no_axes => "a grid needs at least one assumption"
+      :too_shallow => "the depth has to be at least 1, to reach the ends of the ranges"
+      :too_many_points => "the grid would have more than {max_points.with_commas()} points"
+    }
+  }
+}
+
+pub type Grid {
+  pub readonly axes: Size,
+  pub readonly depth: Level,
+  pub readonly size: Size,
+
+  // counts[k][layer] is how many points that layer has on the first k axes alone.
+  counts: List<List<Int>>,
+}
+
+// How many marks a level adds to an axis: 1, 2, 2, 4, 8 and so on.
+pub fn marks_in(level: Level) -> Int {
+  if level < 2 { level + 1 } else { 1 << (level - 1) }
+}
+
+pub fn Grid.new(axes: Int, depth: Int) -> Grid fails GridError {
+  if axes < 1 { fail :no_axes }
+  if depth < 1 { fail :too_shallow }
+
+  // Every axis adds its two ends, so this refuses a hopeless number before making a table for it.
+  if axes >= max_points / 2 or depth > max_depth { fail :too_many_points }
+
+  var counts = [List.filled_by(depth + 1, layer => Int(layer == 0))].list()
+  for axis in 0..axes { counts.push(with_another_axis(counts[axis])) }
+  size = counts[axes].sum()
+  if size > max_points { fail :too_many_points }
+  Grid { axes, depth, size, counts }
+}
+
+// Given the size of each layer on some axes, returns their sizes with one more axis.
+fn with_another_axis(sizes: [Int]) -> List<Int> fails GridError {
+  var next = List<Int>()
+  for layer in 0..sizes.size {
+    var size: i128 = 0
+    for level in 0..=layer { size += i128(marks_in(level)) * sizes[layer - level] }
+    if size > max_points { fail :too_many_points }
+    next.push(Int(size))
+  }
+
+  next
+}
+
+internal fn Grid.layer_size(self, layer: Level) -> Int {
+  require layer <= @depth
+
+  @counts[@axes][layer]
+}
+
+// Returns a point's position, or none if it isn't one of this grid's points.
+pub fn Grid.position_of(self, point: [Mark]) -> Int? {
+  if point.size != @axes { return none }
+
+  var layer = 0, position = 0
+  for axis, mark in point {
+    if not (0 <= mark.level <= @depth - layer) { return none }
+    if not (0 <= mark.index < marks_in(mark.level)) { return none }
+    layer += mark.level
+    position += @skipped_by(axis, layer, mark)
+  }
+
+  position + @counts[@axes][..layer].sum()
+}
+
+// Among a layer's points on the axes up to and including this one, how many come before the first
+// that has this mark.
+fn Grid.skipped_by(self, axis: Int, layer: Int, mark: Mark) -> Int {
+  sizes = @counts[axis]
+  var skipped = mark.index * sizes[layer - mark.level]
+  for level in 0..mark.level { skipped += marks_in(level) * sizes[layer - level] }
+  skipped
+}
+
+// Returns the point at a position, or none if the position isn't in 0..size.
+pub fn Grid.point_at(self, position: Int) -> List<Mark>? {
+  if not (0 <= position < @size) { return none }
+
+  var layer = 0, rest = position
+  while rest >= @layer_size(layer) {
+    rest -= @layer_size(layer)
+    layer += 1
+  }
+
+  var point = List.filled(@axes, Mark { level: 0, index: 0 })
+  for axis in reverse 0..@axes {
+    sizes = @counts[axis]
+    var level = 0
+    while rest >= marks_in(level) * sizes[layer - level] {
+      rest -= marks_in(level) * sizes[layer - level]
+      level += 1
+    }
+
+    layer -= level
+    point[axis] = Mark { level, index: rest / sizes[layer] }
+    rest %= sizes[layer]
+  }
+
+  point
+}
