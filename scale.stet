@@ -1,0 +1,52 @@
+// Converts between an assumption's own values and places on the grid.
+//
+// A grid of some depth cuts a range into 2^depth equal cells, and the lines between them are its
+// ticks. A place is measured in cells from the low end, so each tick's place is a whole number.
+
+import ./grid { Level, Mark }
+
+pub type Scale {
+  pub readonly low: F64,
+  pub readonly high: F64,
+  cells: Int,
+  cell_width: F64,
+
+  // How far rounding can put a tick's value from where it belongs.
+  slack: F64,
+}
+
+// Returns none unless the range is finite, and wide enough for an F64 to keep its ticks well apart.
+// Otherwise two points could share one value, and only one of them could get its own answer.
+pub fn Scale.of(low: F64, high: F64, depth: Level) -> Scale? {
+  cells = 1 << depth
+  cell_width = (high - low) / F64(cells)
+  slack = 4.0 * F64.epsilon() * max(low.abs(), high.abs())
+  is_usable = cell_width.is_finite() and cell_width > max(4.0 * slack, F64.smallest_normal())
+  if is_usable { Scale { low, high, cells, cell_width, slack } } else { none }
+}
+
+// The tick that a mark is at, on a grid of this depth.
+pub inline fn tick_of(mark: Mark, depth: Level) -> Int {
+  match mark.level {
+    0 => 1 << (depth - 1)
+    1 => mark.index << depth
+    else => (2 * mark.index + 1) << (depth - mark.level)
+  }
+}
+
+pub fn Scale.value_at(self, tick: Int) -> F64 {
+  // The sum could be rounded to just past the high end.
+  if tick == @cells { @high } else { @low + F64(tick) * @cell_width }
+}
+
+// Returns a value's place, or none if the value is outside the range or isn't a number.
+pub fn Scale.place_of(self, value: F64) -> F64? {
+  if not (@low <= value <= @high) { return none }
+
+  // A value that only rounding separates from a tick is on it. That makes a sampled point's place
+  // exact, and lets a caller write 0.3 for a tick that came out as 0.30000000000000004.
+  place = (value - @low) / @cell_width
+  nearest = place.round_half_even()
+  tick = nearest.to_int() else panic("a value within the range has a finite place")
+  if (value - @value_at(tick)).abs() <= @slack { nearest } else { place }
+}
