@@ -95,12 +95,15 @@ pub fn Grid.position_of(self, point: [Mark]) -> Int? {
 
 // Among a layer's points on the axes up to and including this one, how many come before the first
 // that has this mark.
-fn Grid.skipped_by(self, axis: Int, layer: Int, mark: Mark) -> Int {
+internal fn Grid.skipped_by(self, axis: Int, layer: Int, mark: Mark) -> Int {
   sizes = @counts[axis]
   var skipped = mark.index * sizes[layer - mark.level]
   for level in 0..mark.level { skipped += marks_in(level) * sizes[layer - level] }
   skipped
 }
+
+// How far apart a level's marks are in position, if the axes before this one make up `layer`.
+internal fn Grid.stride(self, axis: Int, layer: Int) -> Int { @counts[axis][layer] }
 
 // Returns the point at a position, or none if the position isn't in 0..size.
 pub fn Grid.point_at(self, position: Int) -> List<Mark>? {

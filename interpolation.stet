@@ -1,0 +1,135 @@
+// Adds up the corrections that bear on one place, reading them straight from the packed array.
+//
+// Each mark has a hat, which is 1 at the mark and falls in a straight line to 0 at the coarser
+// marks beside it. (The middle's hat is 1 everywhere.) The estimate is the sum of every point's
+// correction times its marks' hats. Hats of one level don't overlap, so each choice of a level for
+// every axis contributes just one point, which is called a term here.
+//
+// The terms form a tree. Its root is the middle of the grid, and a child raises one axis from level
+// 0, which comes after all that its parent raised. A child's place in its layer is its parent's
+// plus a shift, and its share of the sum is one hat times a subtotal. So a term costs the same
+// however many axes there are. Terms are listed by layer, in an order that lets one plain loop
+// raise a whole batch of them, which is over twice as fast as walking the tree.
+
+import ./grid { Grid, Level, Mark }
+import ./packed { Packed }
+import ./scale { tick_of }
+
+// Gives each of the first `count` terms of layer `layer - level` a child in `layer`, starting at
+// `at` among that layer's terms. A child's shift is `skipped` plus `stride` for each step of index.
+type Batch { hat: u32, level: u8, layer: u8, count: u32, at: u32, skipped: u32, stride: u32 }
+
+// The part of the work that's the same for every place.
+pub type Plan {
+  depth: Level,
+  top_layer: Level,
+  batches: List<Batch>,
+
+  // Where each layer's terms start in the list of terms.
+  starts: List<Int>,
+}
+
+// The one hat of a level that covers the place, and its height there.
+type Hat { index: u32, height: F64 }
+
+// The rank is the point's position within its layer, and the subtotal is its descendants' sum.
+type Term { rank: u32, subtotal: F64 }
+
+// A plan for any place on the grid.
+pub fn Plan.new(grid: Grid) -> Plan {
+  plan_for(grid, List.filled(grid.axes, grid.depth), grid.depth)
+}
+
+// A plan for one of the grid's own points, from the layers up to top_layer. It leaves out the
+// levels that are finer than the point's, whose hats are 0 there. The other terms keep their order,
+// so its sum is the same to the last bit.
+pub fn Plan.for_point(grid: Grid, point: [Mark], top_layer: Level) -> Plan {
+  plan_for(grid, point.map(mark => Level(mark.level)), top_layer)
+}
+
+fn plan_for(grid: Grid, top_levels: [Level], top_layer: Level) -> Plan {
+  var batches = List<Batch>(), sizes = List.filled_by(top_layer + 1, layer => Int(layer == 0))
+  for axis, top_level in top_levels {
+    // The higher layers go first, so that a term that this axis adds isn't raised on it again.
+    for layer in reverse 1..top_layer + 1 {
+      for level in 1..=min(layer, top_level) {
+        count = sizes[layer - level]
+        if count == 0 { continue }
+        batches.push(Batch {
+          hat: u32(axis * grid.depth + level - 1),
+          level: u8(level),
+          layer: u8(layer),
+          count: u32(count),
+          at: u32(sizes[layer]),
+          skipped: u32(grid.skipped_by(axis, layer, Mark { level, index: 0 })),
+          stride: u32(grid.stride(axis, layer - level)),
+        })
+
+        sizes[layer] += count
+      }
+    }
+  }
+
+  starts = List.filled_by(top_layer + 1, layer => sizes[..layer].sum())
+  Plan { depth: grid.depth, top_layer, batches, starts }
+}
+
+// The estimate at a place, which is given in cells along each axis. The corrections have one run
+// for each layer.
+pub fn Plan.estimate(self, corrections: Packed, places: [F64]) -> F64 {
+  @add_up(corrections, hats_at(places, @depth))
+}
+
+// Lists the hats of levels 1 and up, axis by axis.
+fn hats_at(places: [F64], depth: Level) -> List<Hat> {
+  var hats = List<Hat>()
+  hats.reserve(places.size * depth)
+  for place in places {
+    // The high end belongs to the last cell.
+    cell = min(place.to_int() else panic("a place is finite"), (1 << depth) - 1)
+    for level in 1..=depth {
+      index = cell >> (depth - max(level - 1, 1))
+      peak = tick_of(Mark { level, index }, depth)
+      height = 1.0 - (place - F64(peak)).abs() / F64(1 << (depth - level))
+      hats.push(Hat { index: u32(index), height })
+    }
+  }
+
+  hats
+}
+
+simd fn Plan.add_up(self, corrections: Packed, hats: [Hat]) -> F64 {
+  // Most terms are in the top layer. They have no children, so they aren't stored.
+  var terms = List.filled(max(@starts[@top_layer], 1), Term { rank: 0, subtotal: 0.0 })
+
+  // From the root to the leaves, find where each term's correction is.
+  for batch in @batches {
+    if batch.layer == @top_layer { continue }
+    hat = hats[batch.hat]
+    shift = batch.skipped + hat.index * batch.stride
+    (parents, children) = (@starts[batch.layer - batch.level], @starts[batch.layer] + batch.at)
+    for i in 0..Int(batch.count) { terms[children + i].rank = terms[parents + i].rank + shift }
+  }
+
+  // From the leaves to the root, add each term to its parent's subtotal.
+  for batch in reverse @batches {
+    hat = hats[batch.hat]
+    run = corrections.runs[batch.layer]
+    parents = @starts[batch.layer - batch.level]
+    if batch.layer == @top_layer {
+      shift = batch.skipped + hat.index * batch.stride
+      for edit parent in terms[parents..parents + batch.count] {
+        parent.subtotal += hat.height * F64(corrections.get(run, parent.rank + shift))
+      }
+    } else {
+      children = @starts[batch.layer] + batch.at
+      for i in 0..Int(batch.count) {
+        child = terms[children + i]
+        total = F64(corrections.get(run, child.rank)) + child.subtotal
+        terms[parents + i].subtotal += hat.height * total
+      }
+    }
+  }
+
+  F64(corrections.get(corrections.runs[0], 0)) + terms[0].subtotal
+}
