@@ -1,11 +1,170 @@
 // Samples a slow model on a sparse grid, and answers what-if questions from the results.
+//
+// `Forecast.sample` runs the model once for each point of the grid, and `Forecast.ask` answers a
+// question without it.
 
 pub module
 
 import ./grid
-
-pub type Level = grid.Level
+import ./interpolation { Plan }
+import ./packed { Number, Packed }
+import ./scale { Scale, tick_of }
 
 pub type Grid = grid.Grid
 pub type GridError = grid.GridError
+pub type Level = grid.Level
 pub type Mark = grid.Mark
+
+// One of the model's inputs, and the range to sample it over. The range includes both ends.
+pub data Assumption { name: Text, low: F64, high: F64 }
+
+pub data Answer { value: F64 }
+
+pub type SampleError =
+  | bad_step
+  | bad_range(Assumption)
+  | not_finite(List<F64>)
+  | step_too_fine(List<F64>)
+
+SampleError is Shown {
+  fn text(self) -> Text {
+    match self {
+      :bad_step => "the rounding step has to be a finite number above 0"
+      :bad_range(assumption) =>
+        "{assumption.name} can't be sampled from {assumption.low} to {assumption.high}"
+      :not_finite(values) => "the model's result at {values} isn't a finite number"
+      :step_too_fine(values) => "the model's result at {values} is too large for the rounding step"
+    }
+  }
+}
+
+pub data WrongCount { expected: Int, given: Int }
+pub data OutOfRange { assumption: Assumption, value: F64 }
+pub type Refusal = wrong_count(WrongCount) | out_of_range(OutOfRange)
+
+Refusal is Shown {
+  fn text(self) -> Text {
+    match self {
+      :wrong_count(count) => "the question has {count.given} values, and needs {count.expected}"
+      :out_of_range(OutOfRange { assumption, value }) => {
+        range = "{assumption.low} to {assumption.high}"
+        "{assumption.name} is {value}, but was only sampled from {range}"
+      }
+    }
+  }
+}
+
+pub type Forecast {
+  pub readonly grid: Grid,
+  pub readonly step: F64,
+  scales: List<Scale>,
+  pub readonly assumptions: List<Assumption>,
+  plan: Plan,
+
+  // Each point's correction to the coarser layers' estimate, in steps, with a run for each layer.
+  corrections: Packed,
+}
+
+// Runs the model once for each point of a grid of this depth, and keeps its results to the nearest
+// step. The model gets a value for each assumption, in their order. If it fails, so does this.
+pub fn Forecast.sample<E>(
+  assumptions: [Assumption],
+  depth: Int,
+  step: F64,
+  model: fn([F64]) -> F64 fails E,
+) -> Forecast fails GridError | SampleError | E {
+  if not (step.is_finite() and step > 0.0) { fail SampleError.bad_step }
+  points = Grid.new(assumptions.size, depth)
+  scales = assumptions.map(assumption => {
+    Scale.of(assumption.low, assumption.high, points.depth)
+      else fail SampleError.bad_range(assumption)
+  })
+
+  var forecast = Forecast {
+    step,
+    scales,
+    assumptions,
+    plan: Plan.new(points),
+    grid: points,
+    corrections: Packed.new(),
+  }
+
+  var start = 0
+  for layer in 0..=forecast.grid.depth {
+    end = start + forecast.grid.layer_size(layer)
+    var results = List<F64>(), corrections = List<Number>()
+    for position in start..end {
+      point = forecast.point_at(position)
+      result = model(forecast.values_of(point))
+      corrections.push(forecast.correction_for(point, layer, result))
+      results.push(result)
+    }
+
+    forecast.corrections.add_run(corrections)
+    for index, result in results {
+      forecast.confirm(forecast.point_at(start + index), layer, result)
+    }
+
+    start = end
+  }
+
+  forecast
+}
+
+// The estimate comes from corrections that are already rounded, so this one makes up for their
+// rounding too, and errors don't pile up from layer to layer.
+fn Forecast.correction_for(self, point: [Mark], layer: Level, result: F64) -> Number {
+  if not result.is_finite() { fail SampleError.not_finite(@values_of(point)) }
+  coarser = if layer == 0 { 0.0 } else { @steps_at(point, layer - 1) }
+
+  // Half a step has to round to 0, or an assumption that the model ignores would get corrections.
+  steps = (result / @step - coarser).round_half_even()
+  steps.to_int(-packed.max_magnitude, packed.max_magnitude)
+    else fail SampleError.step_too_fine(@values_of(point))
+}
+
+// A step near the limit of an F64's precision can be lost in the sum, so each point's answer is
+// tried. Later layers won't change it, since their hats are 0 there.
+fn Forecast.confirm(self, point: [Mark], layer: Level, result: F64) {
+  if not ((@steps_at(point, layer) * @step - result).abs() <= @step) {
+    fail SampleError.step_too_fine(@values_of(point))
+  }
+}
+
+// The estimate at one of the grid's points, in steps, from the layers up to top_layer.
+fn Forecast.steps_at(self, point: [Mark], top_layer: Level) -> F64 {
+  places = point.map(mark => F64(tick_of(mark, @grid.depth)))
+  Plan.for_point(@grid, point, top_layer).estimate(@corrections, places)
+}
+
+fn Forecast.point_at(self, position: Int) -> List<Mark> {
+  @grid.point_at(position) else panic("each layer's positions are on the grid")
+}
+
+fn Forecast.values_of(self, point: [Mark]) -> List<F64> {
+  List.filled_by(point.size, axis => @scales[axis].value_at(tick_of(point[axis], @grid.depth)))
+}
+
+// The values that the model was given for an array position, or none if there's no such position.
+pub fn Forecast.values_at(self, position: Int) -> List<F64>? {
+  @values_of(try @grid.point_at(position))
+}
+
+// The size of the packed array, in bytes.
+pub fn Forecast.packed_size(self) -> Int { @corrections.byte_size() }
+
+// Estimates the model's result for these values, one for each assumption, in their order.
+pub fn Forecast.ask(self, values: [F64]) -> Answer fails Refusal {
+  if values.size != @assumptions.size {
+    fail :wrong_count(WrongCount { expected: @assumptions.size, given: values.size })
+  }
+
+  places = List.filled_by(values.size, axis => {
+    @scales[axis].place_of(values[axis]) else fail Refusal.out_of_range(OutOfRange {
+      assumption: @assumptions[axis],
+      value: values[axis],
+    })
+  })
+
+  Answer { value: @plan.estimate(@corrections, places) * @step }
+}
