@@ -29,11 +29,19 @@ pub type Plan {
   starts: List<Int>,
 }
 
-// The one hat of a level that covers the place, and its height there.
-type Hat { index: u32, height: F64 }
+// The estimate bends at a tick, so there it has one slope above and another below.
+pub type Side = above | below
 
-// The rank is the point's position within its layer, and the subtotal is its descendants' sum.
-type Term { rank: u32, subtotal: F64 }
+// The one hat of a level that covers the place, with its height there and its slope over the whole
+// range. Its pull is how much the sum grows with its height.
+type Hat { index: u32, height: F64, slope: F64, pull: F64 = 0.0 }
+
+// The rank is the point's position within its layer, the weight is the product of its hats, and the
+// subtotal is the sum of its descendants.
+type Term { rank: u32, weight: F64, subtotal: F64 = 0.0 }
+
+// The slope is the change that crossing the axis's whole range would make at that rate.
+pub data Steepest { axis: Int, side: Side, slope: F64 }
 
 // A plan for any place on the grid.
 pub fn Plan.new(grid: Grid) -> Plan {
@@ -77,38 +85,85 @@ fn plan_for(grid: Grid, top_levels: [Level], top_layer: Level) -> Plan {
 // The estimate at a place, which is given in cells along each axis. The corrections have one run
 // for each layer.
 pub fn Plan.estimate(self, corrections: Packed, places: [F64]) -> F64 {
-  @add_up(corrections, hats_at(places, @depth))
+  var hats = hats_at(places, @depth, :above)
+  @add_up(corrections, edit hats)
+}
+
+// The estimate at a place, and its steepest slope there, which is none if it's flat.
+pub fn Plan.estimate_and_steepest(self, corrections: Packed, places: [F64]) -> (F64, Steepest?) {
+  var hats = hats_at(places, @depth, :above), steepest: Steepest? = none
+  estimate = @add_up(corrections, edit hats)
+  @keep_steeper(edit steepest, hats, places, :above)
+
+  // One more pass gives every axis's slope below. The hats that it swaps are all 0 at the place, so
+  // a swap on one axis doesn't disturb another's slope.
+  if places.any(place => cell_at(place, @depth, :below) != cell_at(place, @depth, :above)) {
+    hats = hats_at(places, @depth, :below)
+    _ = @add_up(corrections, edit hats)
+    @keep_steeper(edit steepest, hats, places, :below)
+  }
+
+  (estimate, steepest)
+}
+
+// A tie goes to the earlier axis, and then to the slope that was found first.
+fn Plan.keep_steeper(self, edit steepest: Steepest?, hats: [Hat], places: [F64], pass: Side) {
+  for axis, place in places {
+    // At an end of the range, both passes look inward.
+    side: Side = if F64(cell_at(place, @depth, pass) + 1) == place { :below } else { :above }
+    slope = hats.chunk(axis, @depth).sum(hat => hat.slope * hat.pull)
+    is_steeper = match steepest {
+      none => slope != 0.0
+      some(best) =>
+        slope.abs() > best.slope.abs() or (slope.abs() == best.slope.abs() and axis < best.axis)
+    }
+
+    if is_steeper { steepest = Steepest { axis, side, slope } }
+  }
+}
+
+// The cell that a place is in. On a tick that's the one on the given side, if the range has one.
+fn cell_at(place: F64, depth: Level, side: Side) -> Int {
+  tick = place.to_int() else panic("a place is finite")
+  match side {
+    :above => if tick == 1 << depth { tick - 1 } else { tick }
+    :below => if tick > 0 and F64(tick) == place { tick - 1 } else { tick }
+  }
 }
 
 // Lists the hats of levels 1 and up, axis by axis.
-fn hats_at(places: [F64], depth: Level) -> List<Hat> {
+fn hats_at(places: [F64], depth: Level, side: Side) -> List<Hat> {
   var hats = List<Hat>()
   hats.reserve(places.size * depth)
   for place in places {
-    // The high end belongs to the last cell.
-    cell = min(place.to_int() else panic("a place is finite"), (1 << depth) - 1)
+    cell = cell_at(place, depth, side)
     for level in 1..=depth {
       index = cell >> (depth - max(level - 1, 1))
       peak = tick_of(Mark { level, index }, depth)
       height = 1.0 - (place - F64(peak)).abs() / F64(1 << (depth - level))
-      hats.push(Hat { index: u32(index), height })
+      slope = F64(if cell < peak { 1 << level } else { -(1 << level) })
+      hats.push(Hat { index: u32(index), height, slope })
     }
   }
 
   hats
 }
 
-simd fn Plan.add_up(self, corrections: Packed, hats: [Hat]) -> F64 {
+// Returns the sum, and sets each hat's pull.
+simd fn Plan.add_up(self, corrections: Packed, edit hats: [Hat]) -> F64 {
   // Most terms are in the top layer. They have no children, so they aren't stored.
-  var terms = List.filled(max(@starts[@top_layer], 1), Term { rank: 0, subtotal: 0.0 })
+  var terms = List.filled(max(@starts[@top_layer], 1), Term { rank: 0, weight: 1.0 })
 
-  // From the root to the leaves, find where each term's correction is.
+  // From the root to the leaves, find each term's place and weight.
   for batch in @batches {
     if batch.layer == @top_layer { continue }
     hat = hats[batch.hat]
     shift = batch.skipped + hat.index * batch.stride
     (parents, children) = (@starts[batch.layer - batch.level], @starts[batch.layer] + batch.at)
-    for i in 0..Int(batch.count) { terms[children + i].rank = terms[parents + i].rank + shift }
+    for i in 0..Int(batch.count) {
+      parent = terms[parents + i]
+      terms[children + i] = Term { rank: parent.rank + shift, weight: parent.weight * hat.height }
+    }
   }
 
   // From the leaves to the root, add each term to its parent's subtotal.
@@ -116,19 +171,26 @@ simd fn Plan.add_up(self, corrections: Packed, hats: [Hat]) -> F64 {
     hat = hats[batch.hat]
     run = corrections.runs[batch.layer]
     parents = @starts[batch.layer - batch.level]
+    var pull = 0.0
     if batch.layer == @top_layer {
       shift = batch.skipped + hat.index * batch.stride
       for edit parent in terms[parents..parents + batch.count] {
-        parent.subtotal += hat.height * F64(corrections.get(run, parent.rank + shift))
+        total = F64(corrections.get(run, parent.rank + shift))
+        parent.subtotal += hat.height * total
+        pull += parent.weight * total
       }
     } else {
       children = @starts[batch.layer] + batch.at
       for i in 0..Int(batch.count) {
         child = terms[children + i]
         total = F64(corrections.get(run, child.rank)) + child.subtotal
-        terms[parents + i].subtotal += hat.height * total
+        edit parent = terms[parents + i]
+        parent.subtotal += hat.height * total
+        pull += parent.weight * total
       }
     }
+
+    hats[batch.hat].pull += pull
   }
 
   F64(corrections.get(corrections.runs[0], 0)) + terms[0].subtotal

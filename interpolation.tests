@@ -80,3 +80,38 @@ test "a point's own plan gives just what a question would" (axes: Axes, depth: D
     expect own.estimate(known.packed, places) == whole.estimate(known.packed, places)
   }
 }
+
+// The plain version moves each axis a little to each side. An eighth of a cell crosses no tick.
+fn Sample.plain_steepest(self, places: [F64]) -> Steepest? {
+  cells = 2.0.powi(@grid.depth)
+  here = @plain_estimate(places)
+  var found: Steepest? = none
+  for axis in 0..places.size {
+    for (side, nudge) in [(Side.above, 0.125), (Side.below, -0.125)] {
+      var moved = copy places
+      moved[axis] += nudge
+      if not (0.0 <= moved[axis] <= cells) { continue }
+      slope = (@plain_estimate(moved) - here) / nudge * cells
+      if slope.abs() > (found?.slope else 0.0).abs() { found = Steepest { axis, side, slope } }
+    }
+  }
+
+  found
+}
+
+// Corrections of just -1 and 0 make many ties.
+test "the steepest slope is what nudging each axis finds" (
+  axes: Axes,
+  depth: Depth,
+  seed: Int,
+  has_ties: Bool,
+) {
+  known = sample(axes, depth, seed, largest: if has_ties { 1 } else { 1000 })
+  plan = Plan.new(known.grid)
+  anywhere = any_places(known.grid, seed)
+  for places in [anywhere, anywhere.map(place => place.floor())] {
+    (estimate, steepest) = plan.estimate_and_steepest(known.packed, places)
+    expect estimate == plan.estimate(known.packed, places)
+    expect steepest == known.plain_steepest(places)
+  }
+}

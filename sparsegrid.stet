@@ -6,7 +6,7 @@
 pub module
 
 import ./grid
-import ./interpolation { Plan }
+import ./interpolation { Plan, Steepest }
 import ./packed { Number, Packed }
 import ./scale { Scale, tick_of }
 
@@ -14,11 +14,25 @@ pub type Grid = grid.Grid
 pub type GridError = grid.GridError
 pub type Level = grid.Level
 pub type Mark = grid.Mark
+pub type Side = interpolation.Side
 
 // One of the model's inputs, and the range to sample it over. The range includes both ends.
 pub data Assumption { name: Text, low: F64, high: F64 }
 
-pub data Answer { value: F64 }
+// The driver is none if no assumption moves the value nearby.
+pub data Answer { value: F64, driver: Driver? }
+
+// The assumption that moves the value most, if each is moved by the same small share of its range.
+pub data Driver {
+  // Its index in the forecast's assumptions.
+  assumption: Int,
+
+  // How much the value rises for each unit that the assumption rises.
+  slope: F64,
+
+  // Whether that's the slope just above the value that was asked about, or just below it.
+  side: Side,
+}
 
 pub type SampleError =
   | bad_step
@@ -166,5 +180,12 @@ pub fn Forecast.ask(self, values: [F64]) -> Answer fails Refusal {
     })
   })
 
-  Answer { value: @plan.estimate(@corrections, places) * @step }
+  (steps, steepest) = @plan.estimate_and_steepest(@corrections, places)
+  Answer { value: steps * @step, driver: steepest.map(found => @driver_of(found)) }
+}
+
+fn Forecast.driver_of(self, steepest: Steepest) -> Driver {
+  range = @assumptions[steepest.axis]
+  slope = steepest.slope * @step / (range.high - range.low)
+  Driver { assumption: steepest.axis, slope, side: steepest.side }
 }

@@ -1,0 +1,51 @@
+import sparsegrid { Driver, Forecast, Side }
+import ./helpers { any_values, between }
+
+fn driver_at(forecast: Forecast, values: [F64]) -> Driver {
+  forecast.ask(values).driver else panic("the forecast is flat")
+}
+
+test "assumptions are compared over their ranges, whatever their units" {
+  // A unit of the first is worth 1,000 times as much, but its range is worth only a tenth.
+  ranges = [between(0.0, 0.1), between(0.0, 1000.0)]
+  forecast = Forecast.sample(ranges, 2, 0.25, values => 1000.0 * values[0] - values[1])
+  expect driver_at(forecast, [0.03, 700.0]) == Driver { assumption: 1, slope: -1.0, side: :above }
+}
+
+test "the driver changes with the question" {
+  ranges = [between(0.0, 8.0), between(0.0, 8.0)]
+  forecast = Forecast.sample(ranges, 2, 1.0, values => values[0] * values[1])
+  expect driver_at(forecast, [1.0, 7.0]) == Driver { assumption: 0, slope: 7.0, side: :above }
+  expect driver_at(forecast, [7.0, 1.0]) == Driver { assumption: 1, slope: 7.0, side: :above }
+  expect driver_at(forecast, [3.0, 3.0]).assumption == 0  // It's a tie.
+}
+
+test "at a bend, the steeper side counts" {
+  ranges = [between(0.0, 1.0), between(0.1, 0.5)]
+  cap = Forecast.sample(ranges, 3, 1e-6, values => values[0] + 50.0 * min(values[1], 0.3))
+  floor = Forecast.sample(ranges, 3, 1e-6, values => values[0] + 50.0 * max(values[1], 0.3))
+  expect driver_at(cap, [0.5, 0.3]) is Driver { assumption: 1, side: :below, .. }
+  expect driver_at(floor, [0.5, 0.3]) is Driver { assumption: 1, side: :above, .. }
+  expect driver_at(cap, [0.5, 0.31]).assumption == 0
+  expect driver_at(floor, [0.5, 0.29]).assumption == 0
+}
+
+test "at the end of a range, the slope is the one inside it" {
+  forecast = Forecast.sample([between(0.0, 4.0)], 2, 1.0, values => values[0] * values[0])
+  expect driver_at(forecast, [0.0]) == Driver { assumption: 0, slope: 1.0, side: :above }
+  expect driver_at(forecast, [4.0]) == Driver { assumption: 0, slope: 7.0, side: :below }
+}
+
+test "a flat forecast has no driver" (seed: Int) {
+  ranges = List.filled(3, between(0.0, 1.0))
+
+  // It's halfway between two steps, where rounding could otherwise go back and forth.
+  forecast = Forecast.sample(ranges, 3, 1.0, _ => 12.5)
+  expect forecast.ask(any_values(ranges, seed)).driver is none
+}
+
+test "an assumption that the model ignores is never named, however coarse the step" (seed: Int) {
+  ranges = List.filled(3, between(0.0, 1.0))
+  forecast = Forecast.sample(ranges, 4, 0.1, values => (values[1] + values[2]).sin())
+  expect forecast.ask(any_values(ranges, seed)).driver?.assumption != 0
+}
