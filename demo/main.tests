@@ -1,0 +1,16 @@
+import random
+
+test "the campaign's forecast is close to its model across the ranges" {
+  forecast = Forecast.sample(assumptions, depth: 4, step: 1.0, model: net_income)
+  var rng = random.new(1), errors = List<F64>(), results = List<F64>()
+  for _ in 0..200 {
+    values = assumptions.map(range => range.low + (range.high - range.low) * rng.float())
+    results.push(net_income(values))
+    errors.push((forecast.ask(values).value - net_income(values)).abs())
+  }
+
+  // The errors are measured against the spread of the results.
+  spread = (results.max() else 0.0) - (results.min() else 0.0)
+  expect errors.sum() / 200.0 < spread / 1000.0
+  expect errors.all(error => error < spread / 100.0)
+}

@@ -1,0 +1,35 @@
+// Samples large grids, and checks the answer at their sampled points.
+import sparsegrid { Assumption, Forecast }
+
+const step = 0.01
+
+// It has bends, a jump and every pair of assumptions, so no layer's corrections are all 0.
+fn model(values: [F64]) -> F64 {
+  total = values.sum() / F64(values.size)
+  1e6 * (3.0 * total).sin() + 5e4 * (values[0] - 0.37).abs() + if total > 0.45 { 25e3 } else { 0.0 }
+}
+
+// Checks one position in every `stride`.
+fn check(axes: Int, depth: Int, stride: Int) {
+  assumptions = List.filled(axes, Assumption { name: "x", low: 0.1, high: 0.7 })
+  forecast = Forecast.sample(assumptions, depth, step, model)
+  grid = forecast.grid
+  for position in 0..grid.size {
+    point = grid.point_at(position) else panic("position {position} has no point")
+    if grid.position_of(point) != position { panic("position {position} doesn't convert back") }
+    if position % stride != 0 { continue }
+
+    values = forecast.values_at(position) else panic("position {position} has no values")
+    error = (forecast.ask(values).value - model(values)).abs()
+    if not (error <= step) { panic("the answer at position {position} is off by {error}") }
+  }
+
+  Console.print("{axes} assumptions at depth {depth}: {grid.size} points")
+}
+
+fn main() {
+  check(axes: 8, depth: 5, stride: 1)
+  check(axes: 8, depth: 8, stride: 101)
+  check(axes: 1, depth: 18, stride: 1)
+  check(axes: 100, depth: 2, stride: 11)
+}
