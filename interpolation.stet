@@ -36,10 +36,6 @@ pub type Side = above | below
 // range. Its pull is how much the sum grows with its height.
 type Hat { index: u32, height: F64, slope: F64, pull: F64 = 0.0 }
 
-// The rank is the point's position within its layer, the weight is the product of its hats, and the
-// subtotal is the sum of its descendants.
-type Term { rank: u32, weight: F64, subtotal: F64 = 0.0 }
-
 // The slope is the change that crossing the axis's whole range would make at that rate.
 pub data Steepest { axis: Int, side: Side, slope: F64 }
 
@@ -150,48 +146,44 @@ fn hats_at(places: [F64], depth: Level, side: Side) -> List<Hat> {
 }
 
 // Returns the sum, and sets each hat's pull.
-simd fn Plan.add_up(self, corrections: Packed, edit hats: [Hat]) -> F64 {
-  // Most terms are in the top layer. They have no children, so they aren't stored.
-  var terms = List.filled(max(@starts[@top_layer], 1), Term { rank: 0, weight: 1.0 })
+fn Plan.add_up(self, corrections: Packed, edit hats: [Hat]) -> F64 {
+  // A term's rank is its position within its layer, its weight is the product of its hats, and its
+  // subtotal is the sum of its descendants. Most terms are in the top layer, and since those have
+  // no children, they aren't stored.
+  stored = max(@starts[@top_layer], 1)
+  var ranks = List.filled(stored, u32(0)), weights = List.filled(stored, 1.0)
+  var subtotals = List.filled(stored, 0.0)
 
-  // From the root to the leaves, find each term's place and weight.
+  // From the root to the leaves, find each term's rank and weight.
   for batch in @batches {
     if batch.layer == @top_layer { continue }
     hat = hats[batch.hat]
     shift = batch.skipped + hat.index * batch.stride
     (parents, children) = (@starts[batch.layer - batch.level], @starts[batch.layer] + batch.at)
     for i in 0..Int(batch.count) {
-      parent = terms[parents + i]
-      terms[children + i] = Term { rank: parent.rank + shift, weight: parent.weight * hat.height }
+      ranks[children + i] = ranks[parents + i] + shift
+      weights[children + i] = weights[parents + i] * hat.height
     }
   }
 
   // From the leaves to the root, add each term to its parent's subtotal.
   for batch in reverse @batches {
     hat = hats[batch.hat]
+    shift = batch.skipped + hat.index * batch.stride
+    (parents, children) = (@starts[batch.layer - batch.level], @starts[batch.layer] + batch.at)
     run = corrections.runs[batch.layer]
-    parents = @starts[batch.layer - batch.level]
+    has_descendants = batch.layer < @top_layer
+    parent_weights = weights[parents..parents + batch.count]
     var pull = 0.0
-    if batch.layer == @top_layer {
-      shift = batch.skipped + hat.index * batch.stride
-      for edit parent in terms[parents..parents + batch.count] {
-        total = F64(corrections.get(run, parent.rank + shift))
-        parent.subtotal += hat.height * total
-        pull += parent.weight * total
-      }
-    } else {
-      children = @starts[batch.layer] + batch.at
-      for i in 0..Int(batch.count) {
-        child = terms[children + i]
-        total = F64(corrections.get(run, child.rank)) + child.subtotal
-        edit parent = terms[parents + i]
-        parent.subtotal += hat.height * total
-        pull += parent.weight * total
-      }
+    for i, rank in ranks[parents..parents + batch.count] {
+      var total = F64(corrections.get(run, rank + shift))
+      if has_descendants { total += subtotals[children + i] }
+      subtotals[parents + i] += hat.height * total
+      pull += parent_weights[i] * total
     }
 
     hats[batch.hat].pull += pull
   }
 
-  F64(corrections.get(corrections.runs[0], 0)) + terms[0].subtotal
+  F64(corrections.get(corrections.runs[0], 0)) + subtotals[0]
 }
