@@ -8,6 +8,8 @@
 // Positions go layer by layer. Within a layer they go by the last axis's level, then by its index,
 // and then in the same way by the axes before it.
 
+part proofs/grid
+
 // A query keeps positions in 32 bits.
 pub const max_points = 1 << 32
 
@@ -39,6 +41,39 @@ pub type Grid {
   // counts[k][layer] is how many points that layer has on the first k axes alone.
   counts: List<List<Int>>,
 }
+  claim @counts.size == @axes + 1 and are_counts(@counts, @depth)
+  claim @size == @counts[@axes].sum() and @size <= max_points
+
+// Whether a point is one of the grid's. This says nothing of how positions are worked out.
+pub spec fn Grid.has(self, point: [Mark]) -> Bool {
+  point.size == @axes and are_marks(point) and layer_of(point) <= @depth
+}
+
+spec fn are_marks(point: [Mark]) -> Bool {
+  every mark in point {
+    0 <= mark.level <= max_depth and 0 <= mark.index < marks_in(mark.level)
+  }
+}
+
+spec fn layer_of(point: [Mark]) -> Int { point.sum(mark => mark.level) }
+
+// Every point has a position in the array, which converts back to it. So no two points share one.
+pub proof fn point_converts_back(grid: Grid, point: [Mark]) {
+  require grid.has(point)
+
+  claim grid.position_of(point) is some(position) and grid.point_at(position) == some(point)
+
+  position = grid.position_of(point) else return
+  found = grid.point_at(position) else return
+  positions_differ(grid, point, found)
+}
+
+// Every position in the array has a point, which converts back to it. So none is left unused.
+pub proof fn position_converts_back(grid: Grid, position: Int) {
+  require 0 <= position < grid.size
+
+  claim grid.point_at(position) is some(point) and grid.position_of(point) == position
+}
 
 // How many marks a level adds to an axis: 1, 2, 2, 4, 8 and so on.
 pub fn marks_in(level: Level) -> Int {
@@ -46,6 +81,8 @@ pub fn marks_in(level: Level) -> Int {
 }
 
 pub fn Grid.new(axes: Int, depth: Int) -> Grid fails GridError {
+  claim if succeeds { result.axes == axes and result.depth == depth }
+
   if axes < 1 { fail :no_axes }
   if depth < 1 { fail :too_shallow }
 
@@ -53,7 +90,12 @@ pub fn Grid.new(axes: Int, depth: Int) -> Grid fails GridError {
   if axes >= max_points / 2 or depth > max_depth { fail :too_many_points }
 
   var counts = [List.filled_by(depth + 1, layer => Int(layer == 0))].list()
-  for axis in 0..axes { counts.push(with_another_axis(counts[axis])) }
+  for axis in 0..axes {
+    invariant counts.size == axis + 1 and are_counts(counts, depth)
+
+    counts.push(with_another_axis(counts[axis]))
+  }
+
   size = counts[axes].sum()
   if size > max_points { fail :too_many_points }
   Grid { axes, depth, size, counts }
@@ -61,10 +103,21 @@ pub fn Grid.new(axes: Int, depth: Int) -> Grid fails GridError {
 
 // Given the size of each layer on some axes, returns their sizes with one more axis.
 fn with_another_axis(sizes: [Int]) -> List<Int> fails GridError {
+  proved require sizes.size <= max_depth + 1 and are_sizes(sizes)
+  claim if succeeds { are_sizes(result) and follows(sizes, result) }
+
   var next = List<Int>()
   for layer in 0..sizes.size {
+    invariant next.size == layer and are_sizes(next)
+    invariant every done in 0..layer { next[done] == below(sizes, done, done + 1) }
+
     var size: i128 = 0
-    for level in 0..=layer { size += i128(marks_in(level)) * sizes[layer - level] }
+    for level in 0..layer + 1 {
+      invariant size == below(sizes, layer, level)
+
+      size += i128(marks_in(level)) * sizes[layer - level]
+    }
+
     if size > max_points { fail :too_many_points }
     next.push(Int(size))
   }
@@ -80,25 +133,52 @@ internal fn Grid.layer_size(self, layer: Level) -> Int {
 
 // Returns a point's position, or none if it isn't one of this grid's points.
 pub fn Grid.position_of(self, point: [Mark]) -> Int? {
+  claim (result is not none) == @has(point)
+  claim if result is some(found) { 0 <= found < @size and found == @position(point) }
+  claim never panics
+
   if point.size != @axes { return none }
 
   var layer = 0, position = 0
   for axis, mark in point {
+    invariant are_marks(point[..axis]) and layer == layer_of(point[..axis]) and 0 <= layer <= @depth
+    invariant position == rank(@counts, point[..axis])
+    invariant 0 <= position < @counts[axis][layer]
+
+    proof layers_add_up(point, axis)
+    proof layers_add_up(point, axis + 1)
     if not (0 <= mark.level <= @depth - layer) { return none }
     if not (0 <= mark.index < marks_in(mark.level)) { return none }
     layer += mark.level
+    proof rank_is_in_layer(@counts, @depth, point[..axis + 1])
+    prove point[..axis + 1][..axis] == point[..axis]
     position += @skipped_by(axis, layer, mark)
   }
 
+  prove point[..point.size] == point
+  proof layers_are_apart(@counts[@axes], layer, @depth + 1)
   position + @counts[@axes][..layer].sum()
 }
 
 // Among a layer's points on the axes up to and including this one, how many come before the first
 // that has this mark.
 internal fn Grid.skipped_by(self, axis: Int, layer: Int, mark: Mark) -> Int {
+  require 0 <= axis < @axes, 0 <= mark.level <= layer <= @depth
+  require 0 <= mark.index < marks_in(mark.level)
+  claim result == shift(@counts[axis], layer, mark)
+  claim never panics
+
   sizes = @counts[axis]
+  proof mark_is_in_level(sizes, layer, mark, layer + 1)
+  prove below(sizes, layer, layer + 1) <= max_points
   var skipped = mark.index * sizes[layer - mark.level]
-  for level in 0..mark.level { skipped += marks_in(level) * sizes[layer - level] }
+  for level in 0..mark.level {
+    invariant skipped == mark.index * sizes[layer - mark.level] + below(sizes, layer, level)
+
+    proof below_grows(sizes, layer, level + 1, mark.level)
+    skipped += marks_in(level) * sizes[layer - level]
+  }
+
   skipped
 }
 
@@ -107,19 +187,40 @@ internal fn Grid.stride(self, axis: Int, layer: Int) -> Int { @counts[axis][laye
 
 // Returns the point at a position, or none if the position isn't in 0..size.
 pub fn Grid.point_at(self, position: Int) -> List<Mark>? {
+  claim (result is not none) == (0 <= position < @size)
+  claim if result is some(found) { @has(found) and @position(found) == position }
+  claim never panics
+  claim terminates
+
   if not (0 <= position < @size) { return none }
 
   var layer = 0, rest = position
   while rest >= @layer_size(layer) {
+    invariant 0 <= layer <= @depth
+      and rest >= 0
+      and position == @counts[@axes][..layer].sum() + rest
+
     rest -= @layer_size(layer)
     layer += 1
   }
 
   var point = List.filled(@axes, Mark { level: 0, index: 0 })
+  spec (whole_layer, whole_rank) = (layer, rest)
   for axis in reverse 0..@axes {
+    invariant point.size == @axes and are_marks(point[axis..])
+    invariant 0 <= layer <= @depth and 0 <= rest < @counts[axis][layer]
+    invariant whole_layer == layer + layer_of(point[axis..])
+    invariant whole_rank == rest + rank_from(@counts, point[axis..], axis, layer)
+
     sizes = @counts[axis]
+    spec (before, rest_before) = (point, rest)
+    prove rest < below(sizes, layer, layer + 1) <= max_points
     var level = 0
     while rest >= marks_in(level) * sizes[layer - level] {
+      invariant 0 <= level <= layer
+        and rest >= 0
+        and rest_before == rest + below(sizes, layer, level)
+
       rest -= marks_in(level) * sizes[layer - level]
       level += 1
     }
@@ -127,7 +228,10 @@ pub fn Grid.point_at(self, position: Int) -> List<Mark>? {
     layer -= level
     point[axis] = Mark { level, index: rest / sizes[layer] }
     rest %= sizes[layer]
+    prove point[axis..] == [point[axis]] + before[axis + 1..]
+    prove point[axis..][1..] == before[axis + 1..]
   }
 
+  proof ranks_agree(@counts, point, 0)
   point
 }
