@@ -18,6 +18,8 @@ pub type Scale {
 // Returns none unless the range is finite, and wide enough for an F64 to keep its ticks well apart.
 // Otherwise two points could share one value, and only one of them could get its own answer.
 pub fn Scale.of(low: F64, high: F64, depth: Level) -> Scale? {
+  claim if result is some(scale) { identical(scale.low, low) and identical(scale.high, high) }
+
   cells = 1 << depth
   cell_width = (high - low) / F64(cells)
   slack = 4.0 * F64.epsilon() * max(low.abs(), high.abs())
@@ -41,6 +43,8 @@ pub fn Scale.value_at(self, tick: Int) -> F64 {
 
 // Returns a value's place, or none if the value is outside the range or isn't a number.
 pub fn Scale.place_of(self, value: F64) -> F64? {
+  claim (result is not none) == (@low <= value <= @high)
+
   if not (@low <= value <= @high) { return none }
 
   // A value that only rounding separates from a tick is on it. That makes a sampled point's place

@@ -78,6 +78,10 @@ pub type Forecast {
   // Each point's correction to the coarser layers' estimate, in steps, with a run for each layer.
   corrections: Packed,
 }
+  claim @scales.size == @assumptions.size
+  claim every axis, range in @assumptions {
+    identical(@scales[axis].low, range.low) and identical(@scales[axis].high, range.high)
+  }
 
 // Runs the model once for each point of a grid of this depth, and keeps its results to the nearest
 // step. The model gets a value for each assumption, in their order. If it fails, so does this.
@@ -87,6 +91,8 @@ pub fn Forecast.sample<E>(
   step: F64,
   model: fn([F64]) -> F64 fails E,
 ) -> Forecast fails GridError | SampleError | E {
+  claim if succeeds { identical(result.assumptions, assumptions) }
+
   if not (step.is_finite() and step > 0.0) { fail SampleError.bad_step }
   points = Grid.new(assumptions.size, depth)
   scales = assumptions.map(assumption => {
@@ -169,6 +175,10 @@ pub fn Forecast.packed_size(self) -> Int { @corrections.byte_size() }
 
 // Estimates the model's result for these values, one for each assumption, in their order.
 pub fn Forecast.ask(self, values: [F64]) -> Answer fails Refusal {
+  claim succeeds
+    == (values.size == @assumptions.size
+      and every axis, range in @assumptions { range.low <= values[axis] <= range.high })
+
   if values.size != @assumptions.size {
     fail :wrong_count(WrongCount { expected: @assumptions.size, given: values.size })
   }
