@@ -156,7 +156,6 @@ pub fn Grid.position_of(self, point: [Mark]) -> Int? {
   }
 
   prove point[..point.size] == point
-  proof layers_are_apart(@counts[@axes], layer, @depth + 1)
   position + @counts[@axes][..layer].sum()
 }
 
@@ -213,7 +212,7 @@ pub fn Grid.point_at(self, position: Int) -> List<Mark>? {
     invariant whole_rank == rest + rank_from(@counts, point[axis..], axis, layer)
 
     sizes = @counts[axis]
-    spec (before, rest_before) = (point, rest)
+    spec rest_before = rest
     prove rest < below(sizes, layer, layer + 1) <= max_points
     var level = 0
     while rest >= marks_in(level) * sizes[layer - level] {
@@ -228,8 +227,6 @@ pub fn Grid.point_at(self, position: Int) -> List<Mark>? {
     layer -= level
     point[axis] = Mark { level, index: rest / sizes[layer] }
     rest %= sizes[layer]
-    prove point[axis..] == [point[axis]] + before[axis + 1..]
-    prove point[axis..][1..] == before[axis + 1..]
   }
 
   proof ranks_agree(@counts, point, 0)

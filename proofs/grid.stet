@@ -59,14 +59,7 @@ proof fn ranks_agree(counts: [List<Int>], point: [Mark], axis: Int) {
     == rank(counts, point[..axis]) + rank_from(counts, point[axis..], axis, layer_of(point[..axis]))
   decreases point.size - axis
 
-  if axis < point.size {
-    ranks_agree(counts, point, axis + 1)
-    prove point[..axis + 1][..axis] == point[..axis]
-    prove point[axis..][1..] == point[axis + 1..]
-    prove layer_of(point[..axis + 1]) == layer_of(point[..axis]) + point[axis].level
-  } else {
-    prove point[..axis] == point
-  }
+  if axis < point.size { ranks_agree(counts, point, axis + 1) }
 }
 
 proof fn layers_add_up(point: [Mark], axis: Int) {
@@ -97,9 +90,6 @@ proof fn mark_is_in_level(sizes: [Int], layer: Int, mark: Mark, later: Int) {
   require 0 <= mark.index < marks_in(mark.level)
   claim 0 <= below(sizes, layer, mark.level) <= shift(sizes, layer, mark)
   claim shift(sizes, layer, mark) + size_at(sizes, layer - mark.level) <= below(sizes, layer, later)
-
-  below_grows(sizes, layer, mark.level, mark.level)
-  below_grows(sizes, layer, mark.level + 1, later)
 }
 
 proof fn rank_is_in_layer(counts: [List<Int>], depth: Level, point: [Mark]) {
@@ -109,7 +99,6 @@ proof fn rank_is_in_layer(counts: [List<Int>], depth: Level, point: [Mark]) {
 
   if point.size > 0 {
     axis = point.size - 1
-    prove layer_of(point) == layer_of(point[..axis]) + point[axis].level
     rank_is_in_layer(counts, depth, point[..axis])
     mark_is_in_level(counts[axis], layer_of(point), point[axis], layer_of(point) + 1)
   }
@@ -133,7 +122,6 @@ proof fn ranks_differ(counts: [List<Int>], depth: Level, a: [Mark], b: [Mark]) {
     prove a[axis].level == b[axis].level
     prove a[axis].index == b[axis].index
     ranks_differ(counts, depth, a[..axis], b[..axis])
-    prove a == a[..axis] + [a[axis]] and b == b[..axis] + [b[axis]]
   }
 }
 
