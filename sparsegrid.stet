@@ -175,9 +175,7 @@ pub fn Forecast.packed_size(self) -> Int { @corrections.byte_size() }
 
 // Estimates the model's result for these values, one for each assumption, in their order.
 pub fn Forecast.ask(self, values: [F64]) -> Answer fails Refusal {
-  claim succeeds
-    == (values.size == @assumptions.size
-      and every axis, range in @assumptions { range.low <= values[axis] <= range.high })
+  claim succeeds == are_within(values, @assumptions)
 
   if values.size != @assumptions.size {
     fail :wrong_count(WrongCount { expected: @assumptions.size, given: values.size })
@@ -192,6 +190,12 @@ pub fn Forecast.ask(self, values: [F64]) -> Answer fails Refusal {
 
   (steps, steepest) = @plan.estimate_and_steepest(@corrections, places)
   Answer { value: steps * @step, driver: steepest.map(found => @driver_of(found)) }
+}
+
+// Whether there's one value for each assumption, and each is in its range.
+pub spec fn are_within(values: [F64], assumptions: [Assumption]) -> Bool {
+  values.size == assumptions.size
+    and every axis, range in assumptions { range.low <= values[axis] <= range.high }
 }
 
 fn Forecast.driver_of(self, steepest: Steepest) -> Driver {
