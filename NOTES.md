@@ -16,3 +16,22 @@
 4. My slow model runs once for each point, only within my ranges, and never for a question.
 5. The assumption that's named is the one that moves the answer most nearby.
 6. If my model's results can't be kept as promised, I'm told, and get no forecast.
+
+## Other rules that a user would notice
+- The driver comes from the estimate's slope at the question itself. On a grid line there's a slope
+  on each side, and the steeper counts. At the end of a range, only the inner side does.
+- An exact tie goes to the assumption that's listed first, and then to the side above. Where every
+  slope is 0, there's no driver.
+- A value inside a range that's within floating-point rounding of a grid line counts as on it, so
+  0.3 finds a line at 0.30000000000000004. A value outside a range is refused however close it is,
+  as is NaN. The refusal names the first such assumption.
+- A result is rounded to the nearest step from its coarser estimate, so an answer needn't be a
+  multiple of the step.
+- A grid needs at least one assumption and a depth of at least 1, and has at most 2^32 points.
+- A range has to be finite, with its low end below its high end, and wide enough for an F64 to keep
+  its grid lines apart. An assumption that never varies belongs inside the model.
+- Settings are checked before the model first runs. It then runs one call at a time, in position
+  order, coarse layers first.
+- Sampling fails if a result isn't finite, if a correction is over 2^53 steps, or if an F64 can't
+  give the result back within a step. The error has the values that the model was given.
+- Names are only for messages, and needn't be distinct.
