@@ -11,8 +11,8 @@
 // however many axes there are. Terms are listed by layer, in an order that lets one plain loop
 // raise a whole batch of them, which is over twice as fast as walking the tree.
 
+import ./corrections { Corrections }
 import ./grid { Grid, Level, Mark }
-import ./packed { Packed }
 import ./scale { tick_of }
 
 // Gives each of the first `count` terms of layer `layer - level` a child in `layer`, starting at
@@ -78,15 +78,18 @@ fn plan_for(grid: Grid, top_levels: [Level], top_layer: Level) -> Plan {
   Plan { depth: grid.depth, top_layer, batches, starts }
 }
 
-// The estimate at a place, which is given in cells along each axis. The corrections have one run
-// for each layer.
-pub fn Plan.estimate(self, corrections: Packed, places: [F64]) -> F64 {
+// The estimate at a place, which is given in cells along each axis.
+pub fn Plan.estimate(self, corrections: Corrections, places: [F64]) -> F64 {
   var hats = hats_at(places, @depth, :above)
   @add_up(corrections, edit hats)
 }
 
 // The estimate at a place, and its steepest slope there, which is none if it's flat.
-pub fn Plan.estimate_and_steepest(self, corrections: Packed, places: [F64]) -> (F64, Steepest?) {
+pub fn Plan.estimate_and_steepest(
+  self,
+  corrections: Corrections,
+  places: [F64],
+) -> (F64, Steepest?) {
   var hats = hats_at(places, @depth, :above), steepest: Steepest? = none
   estimate = @add_up(corrections, edit hats)
   @keep_steeper(edit steepest, hats, places, :above)
@@ -146,7 +149,7 @@ fn hats_at(places: [F64], depth: Level, side: Side) -> List<Hat> {
 }
 
 // Returns the sum, and sets each hat's pull.
-fn Plan.add_up(self, corrections: Packed, edit hats: [Hat]) -> F64 {
+fn Plan.add_up(self, corrections: Corrections, edit hats: [Hat]) -> F64 {
   // A term's rank is its position within its layer, its weight is the product of its hats, and its
   // subtotal is the sum of its descendants. Most terms are in the top layer, and since those have
   // no children, they aren't stored.
@@ -169,14 +172,14 @@ fn Plan.add_up(self, corrections: Packed, edit hats: [Hat]) -> F64 {
   // From the leaves to the root, add each term to its parent's subtotal.
   for batch in reverse @batches {
     hat = hats[batch.hat]
-    shift = batch.skipped + hat.index * batch.stride
+    shift = hat.index * batch.stride
     (parents, children) = (@starts[batch.layer - batch.level], @starts[batch.layer] + batch.at)
-    run = corrections.runs[batch.layer]
+    run = corrections.block(batch.layer, batch.hat / @depth, batch.level).run
     has_descendants = batch.layer < @top_layer
     parent_weights = weights[parents..parents + batch.count]
     var pull = 0.0
     for i, rank in ranks[parents..parents + batch.count] {
-      var total = F64(corrections.get(run, rank + shift))
+      var total = F64(corrections.packed.get(run, rank + shift))
       if has_descendants { total += subtotals[children + i] }
       subtotals[parents + i] += hat.height * total
       pull += parent_weights[i] * total
@@ -185,5 +188,5 @@ fn Plan.add_up(self, corrections: Packed, edit hats: [Hat]) -> F64 {
     hats[batch.hat].pull += pull
   }
 
-  F64(corrections.get(corrections.runs[0], 0)) + subtotals[0]
+  F64(corrections.middle()) + subtotals[0]
 }

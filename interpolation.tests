@@ -5,18 +5,14 @@ type Axes = Int where 1 <= it <= 4
 type Depth = Int where 1 <= it <= 4
 
 // Corrections with no pattern, so that reading a wrong one can't go unnoticed.
-type Sample { grid: Grid, by_position: List<Number>, packed: Packed }
+type Sample { grid: Grid, by_position: List<Number>, corrections: Corrections }
 
 fn sample(axes: Int, depth: Int, seed: Int, largest: Int = 1000) -> Sample {
   grid = Grid.new(axes, depth)
-  var rng = random.new(seed), by_position = List<Number>(), packed = Packed.new()
-  for layer in 0..=depth {
-    run = List.filled_by(grid.layer_size(layer), _ => Number(rng.below(2 * largest) - largest))
-    packed.add_run(run)
-    by_position.extend(run)
-  }
-
-  Sample { grid, by_position, packed }
+  var rng = random.new(seed), corrections = Corrections.new(grid)
+  by_position = List.filled_by(grid.size, _ => Number(rng.below(2 * largest) - largest))
+  for correction in by_position { corrections.push(correction) }
+  Sample { grid, by_position, corrections }
 }
 
 // Where a mark is, as a share of its axis.
@@ -57,7 +53,7 @@ fn any_places(grid: Grid, seed: Int) -> List<F64> {
 test "the estimate is the plain sum over every point" (axes: Axes, depth: Depth, seed: Int) {
   known = sample(axes, depth, seed)
   places = any_places(known.grid, seed)
-  expect Plan.new(known.grid).estimate(known.packed, places) == known.plain_estimate(places)
+  expect Plan.new(known.grid).estimate(known.corrections, places) == known.plain_estimate(places)
 }
 
 test "the estimate is the plain sum with eight axes, and with many levels" {
@@ -65,7 +61,7 @@ test "the estimate is the plain sum with eight axes, and with many levels" {
   known = sample(axes, depth, 1)
   corners = [List.filled(axes, 0.0), List.filled(axes, F64(1 << depth))]
   for places in corners.list() + [any_places(known.grid, 2), any_places(known.grid, 3)] {
-    expect Plan.new(known.grid).estimate(known.packed, places) == known.plain_estimate(places)
+    expect Plan.new(known.grid).estimate(known.corrections, places) == known.plain_estimate(places)
   }
 }
 
@@ -77,7 +73,7 @@ test "a point's own plan gives just what a question would" (axes: Axes, depth: D
     point = known.grid.point_at(position) else panic("every position has a point")
     places = point.map(mark => share_of(mark) * F64(1 << depth))
     own = Plan.for_point(known.grid, point, point.sum(mark => mark.level))
-    expect own.estimate(known.packed, places) == whole.estimate(known.packed, places)
+    expect own.estimate(known.corrections, places) == whole.estimate(known.corrections, places)
   }
 }
 
@@ -110,8 +106,8 @@ test "the steepest slope is what nudging each axis finds" (
   plan = Plan.new(known.grid)
   anywhere = any_places(known.grid, seed)
   for places in [anywhere, anywhere.map(place => place.floor())] {
-    (estimate, steepest) = plan.estimate_and_steepest(known.packed, places)
-    expect estimate == plan.estimate(known.packed, places)
+    (estimate, steepest) = plan.estimate_and_steepest(known.corrections, places)
+    expect estimate == plan.estimate(known.corrections, places)
     expect steepest == known.plain_steepest(places)
   }
 }

@@ -1,6 +1,8 @@
 // One array of whole numbers, added in runs. Each run takes only the bits that its own spread
 // needs, which suits corrections: the many fine ones are far smaller than the few coarse ones.
 
+import leb128
+
 // An F64 holds every whole number up to this exactly.
 pub const max_magnitude = 1 << 53
 
@@ -10,38 +12,56 @@ pub type Number = Int where -max_magnitude <= it <= max_magnitude
 const padding = 8
 
 // Says where a run is. Each of its numbers is stored as its distance above the lowest.
-pub type Run { first_bit: Size, width: Int where 0 <= it <= 55, lowest: Number }
+pub type Run { first_bit: Size, width: u32 where it <= 55, lowest: Number }
 
-pub type Packed { bytes: List<u8>, pub readonly runs: List<Run> }
+// A run that reads as zeros, however long it is.
+pub fn Run.zeros() -> Run { Run { first_bit: 0, width: 0, lowest: 0 } }
 
-pub fn Packed.new() -> Packed { Packed { bytes: List.filled(padding, u8(0)), runs: [] } }
+// A run's width isn't known until its last number is. Until then they wait here, where most take
+// one byte.
+pub type Draft { bytes: List<u8>, pub readonly size: Size, lowest: Number, highest: Number }
+
+pub fn Draft.new() -> Draft {
+  Draft { bytes: [], size: 0, lowest: max_magnitude, highest: -max_magnitude }
+}
+
+pub fn Draft.push(edit self, number: Number) {
+  leb128.put_zigzag(edit @bytes, number)
+  @size += 1
+  (@lowest, @highest) = (min(@lowest, number), max(@highest, number))
+}
+
+pub type Packed { bytes: List<u8> } where bytes.size >= padding
+
+pub fn Packed.new() -> Packed { Packed { bytes: List.filled(padding, u8(0)) } }
 
 pub fn Packed.byte_size(self) -> Size { @bytes.size }
 
-pub fn Packed.add_run(edit self, numbers: [Number]) {
-  require not numbers.is_empty()
+// Adds a draft's numbers at the end of the array.
+pub fn Packed.add_run(edit self, take draft: Draft) -> Run {
+  require draft.size > 0
 
-  var lowest = numbers[0], highest = numbers[0]
-  for number in numbers {
-    (lowest, highest) = (min(lowest, number), max(highest, number))
-  }
+  width = u32(u64(draft.highest - draft.lowest).bit_width())
+  run = Run { first_bit: (@bytes.size - padding) * 8, width, lowest: draft.lowest }
 
-  width = u64(highest - lowest).bit_width()
-  run = Run { first_bit: (@bytes.size - padding) * 8, width, lowest }
-
-  @bytes.grow_by((numbers.size * run.width).ceil_div(8), 0)
-  for index, number in numbers {
-    bit = run.first_bit + index * run.width
-    word = @bytes.load_le64(bit >> 3) | (u64(number - lowest) << (bit & 7))
+  @bytes.grow_by((draft.size * run.width).ceil_div(8), 0)
+  var at = 0, bit: Int = run.first_bit, word: u64 = 0
+  for _ in 0..draft.size {
+    zigzag = leb128.read(draft.bytes, edit at) else panic("the draft has that many numbers")
+    word |= u64(leb128.from_zigzag(zigzag) - run.lowest) << (bit & 7)
     @bytes.store_le64(bit >> 3, word)
+
+    // Keep the bits of the byte that isn't full yet.
+    word >>= ((bit & 7) + run.width) & ~7
+    bit += run.width
   }
 
-  @runs.push(run)
+  run
 }
 
 // Returns one number of a run. The index has to be less than that run's size.
 pub inline fn Packed.get(self, run: Run, index: u32) -> Int {
   bit = run.first_bit + Int(index) * run.width
   word = @bytes.load_le64(bit >> 3) >> (bit & 7)
-  run.lowest + Int(word & ((u64(1) << run.width) - 1))
+  run.lowest + Int(word & ((u64(1) << Int(run.width)) - 1))
 }

@@ -1,10 +1,14 @@
 type Numbers = List<Number> where it.size > 0
 
-fn holds(packed: Packed, runs: [Numbers]) -> Bool {
-  for at, numbers in runs {
-    for index, number in numbers {
-      if packed.get(packed.runs[at], u32(index)) != number { return false }
-    }
+fn Packed.add(edit self, numbers: [Number]) -> Run {
+  var draft = Draft.new()
+  for number in numbers { draft.push(number) }
+  @add_run(draft)
+}
+
+fn Packed.holds(self, run: Run, numbers: [Number]) -> Bool {
+  for index, number in numbers {
+    if @get(run, u32(index)) != number { return false }
   }
 
   true
@@ -12,8 +16,8 @@ fn holds(packed: Packed, runs: [Numbers]) -> Bool {
 
 test "every number reads back, whatever is added after it" (runs: List<Numbers>) {
   var packed = Packed.new()
-  for numbers in runs { packed.add_run(numbers) }
-  expect holds(packed, runs)
+  added = runs.map(numbers => packed.add(numbers))
+  for at, numbers in runs { expect packed.holds(added[at], numbers) }
 }
 
 test "numbers of every width read back at every place in a byte" {
@@ -22,16 +26,16 @@ test "numbers of every width read back at every place in a byte" {
   numbers: Numbers = List.filled_by(17, i => -max_magnitude + if i % 3 == 0 { 0 } else { spread })
 
   var packed = Packed.new()
-  packed.add_run(numbers)
-  packed.add_run(numbers)
-  expect packed.runs[0].width == width
-  expect holds(packed, [numbers, numbers])
+  first = packed.add(numbers)
+  second = packed.add(numbers)
+  expect first.width == width
+  expect packed.holds(first, numbers) and packed.holds(second, numbers)
 }
 
 test "a run takes only the bits that its spread needs" {
   var packed = Packed.new()
-  packed.add_run(List.filled(1000, 123_456_789))
+  _ = packed.add(List.filled(1000, 123_456_789))
   expect packed.byte_size() == padding
-  packed.add_run(List.filled_by(1000, i => i % 8 - 4))
+  _ = packed.add(List.filled_by(1000, i => i % 8 - 4))
   expect packed.byte_size() == padding + 375
 }

@@ -5,9 +5,10 @@
 
 pub module
 
+import ./corrections { Corrections }
 import ./grid
 import ./interpolation { Plan, Steepest }
-import ./packed { Number, Packed }
+import ./packed { Number }
 import ./scale { Scale, tick_of }
 
 pub type Grid = grid.Grid
@@ -74,9 +75,7 @@ pub type Forecast {
   scales: List<Scale>,
   pub readonly assumptions: List<Assumption>,
   plan: Plan,
-
-  // Each point's correction to the coarser layers' estimate, in steps, with a run for each layer.
-  corrections: Packed,
+  corrections: Corrections,
 }
   claim @scales.size == @assumptions.size
   claim every axis, range in @assumptions {
@@ -105,22 +104,21 @@ pub fn Forecast.sample<E>(
     scales,
     assumptions,
     plan: Plan.new(points),
+    corrections: Corrections.new(points),
     grid: points,
-    corrections: Packed.new(),
   }
 
   var start = 0
   for layer in 0..=forecast.grid.depth {
     end = start + forecast.grid.layer_size(layer)
-    var results = List<F64>(), corrections = List<Number>()
+    var results = List<F64>()
     for position in start..end {
       point = forecast.point_at(position)
       result = model(forecast.values_of(point))
-      corrections.push(forecast.correction_for(point, layer, result))
+      forecast.corrections.push(forecast.correction_for(point, layer, result))
       results.push(result)
     }
 
-    forecast.corrections.add_run(corrections)
     for index, result in results {
       forecast.confirm(forecast.point_at(start + index), layer, result)
     }
@@ -171,7 +169,7 @@ pub fn Forecast.values_at(self, position: Int) -> List<F64>? {
 }
 
 // The size of the packed array, in bytes.
-pub fn Forecast.packed_size(self) -> Int { @corrections.byte_size() }
+pub fn Forecast.packed_size(self) -> Int { @corrections.packed.byte_size() }
 
 // Estimates the model's result for these values, one for each assumption, in their order.
 pub fn Forecast.ask(self, values: [F64]) -> Answer fails Refusal {
