@@ -63,8 +63,23 @@ pub fn Corrections.push(edit self, correction: Number) {
 pub inline fn Corrections.block(self, layer: Level, axis: Int, level: Level) -> Block {
   require 1 <= level <= layer, 0 <= axis < @axes
 
-  @blocks[Int(@axes) * (layer * (layer - 1) / 2) + axis * layer + level]
+  @blocks[@first_block(layer) + axis * layer + level - 1]
+}
+
+// Each layer after the middle has a block for each axis and each level up to its own number.
+inline fn Corrections.first_block(self, layer: Level) -> Int {
+  1 + Int(@axes) * (layer * (layer - 1) / 2)
 }
 
 // The correction at the middle of the grid, which has no coarser estimate.
 pub fn Corrections.middle(self) -> Int { @packed.get(@blocks[0].run, 0) }
+
+// Reads a layer's first corrections, which have to make up whole blocks.
+pub fn Corrections.read_layer(self, layer: Level, edit out: [F64]) {
+  var at = 0
+  for block in @blocks[if layer == 0 { 0 } else { @first_block(layer) }..] {
+    if at == out.size { return }
+    for index in 0..block.size { out[at + index] = F64(@packed.get(block.run, index)) }
+    at += block.size
+  }
+}

@@ -22,7 +22,6 @@ type Batch { hat: u32, level: u8, layer: u8, count: u32, at: u32, skipped: u32, 
 // The part of the work that's the same for every place.
 pub type Plan {
   depth: Level,
-  top_layer: Level,
   batches: List<Batch>,
 
   // Where each layer's terms start in the list of terms.
@@ -41,22 +40,12 @@ pub data Steepest { axis: Int, side: Side, slope: F64 }
 
 // A plan for any place on the grid.
 pub fn Plan.new(grid: Grid) -> Plan {
-  plan_for(grid, List.filled(grid.axes, grid.depth), grid.depth)
-}
-
-// A plan for one of the grid's own points, from the layers up to top_layer. It leaves out the
-// levels that are finer than the point's, whose hats are 0 there. The other terms keep their order,
-// so its sum is the same to the last bit.
-pub fn Plan.for_point(grid: Grid, point: [Mark], top_layer: Level) -> Plan {
-  plan_for(grid, point.map(mark => Level(mark.level)), top_layer)
-}
-
-fn plan_for(grid: Grid, top_levels: [Level], top_layer: Level) -> Plan {
-  var batches = List<Batch>(), sizes = List.filled_by(top_layer + 1, layer => Int(layer == 0))
-  for axis, top_level in top_levels {
+  depth = grid.depth
+  var batches = List<Batch>(), sizes = List.filled_by(depth + 1, layer => Int(layer == 0))
+  for axis in 0..grid.axes {
     // The higher layers go first, so that a term that this axis adds isn't raised on it again.
-    for layer in reverse 1..top_layer + 1 {
-      for level in 1..=min(layer, top_level) {
+    for layer in reverse 1..depth + 1 {
+      for level in 1..=layer {
         count = sizes[layer - level]
         if count == 0 { continue }
         batches.push(Batch {
@@ -74,8 +63,8 @@ fn plan_for(grid: Grid, top_levels: [Level], top_layer: Level) -> Plan {
     }
   }
 
-  starts = List.filled_by(top_layer + 1, layer => sizes[..layer].sum())
-  Plan { depth: grid.depth, top_layer, batches, starts }
+  starts = List.filled_by(depth + 1, layer => sizes[..layer].sum())
+  Plan { depth, batches, starts }
 }
 
 // The estimate at a place, which is given in cells along each axis.
@@ -153,13 +142,13 @@ fn Plan.add_up(self, corrections: Corrections, edit hats: [Hat]) -> F64 {
   // A term's rank is its position within its layer, its weight is the product of its hats, and its
   // subtotal is the sum of its descendants. Most terms are in the top layer, and since those have
   // no children, they aren't stored.
-  stored = max(@starts[@top_layer], 1)
+  stored = max(@starts[@depth], 1)
   var ranks = List.filled(stored, u32(0)), weights = List.filled(stored, 1.0)
   var subtotals = List.filled(stored, 0.0)
 
   // From the root to the leaves, find each term's rank and weight.
   for batch in @batches {
-    if batch.layer == @top_layer { continue }
+    if batch.layer == @depth { continue }
     hat = hats[batch.hat]
     shift = batch.skipped + hat.index * batch.stride
     (parents, children) = (@starts[batch.layer - batch.level], @starts[batch.layer] + batch.at)
@@ -175,7 +164,7 @@ fn Plan.add_up(self, corrections: Corrections, edit hats: [Hat]) -> F64 {
     shift = hat.index * batch.stride
     (parents, children) = (@starts[batch.layer - batch.level], @starts[batch.layer] + batch.at)
     run = corrections.block(batch.layer, batch.hat / @depth, batch.level).run
-    has_descendants = batch.layer < @top_layer
+    has_descendants = batch.layer < @depth
     parent_weights = weights[parents..parents + batch.count]
     var pull = 0.0
     for i, rank in ranks[parents..parents + batch.count] {

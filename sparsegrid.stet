@@ -10,6 +10,7 @@ import ./grid
 import ./interpolation { Plan, Steepest }
 import ./packed { Number }
 import ./scale { Scale, tick_of }
+import ./walk { Walk, estimate_at, exact_limit, raised_axes }
 
 pub type Grid = grid.Grid
 pub type GridError = grid.GridError
@@ -99,73 +100,80 @@ pub fn Forecast.sample<E>(
       else fail SampleError.bad_range(assumption)
   })
 
-  var forecast = Forecast {
-    step,
-    scales,
-    assumptions,
-    plan: Plan.new(points),
-    corrections: Corrections.new(points),
-    grid: points,
-  }
+  corrections = corrections_for(points, scales, step, model)
+  Forecast { step, scales, assumptions, plan: Plan.new(points), grid: points, corrections }
+}
 
-  var start = 0
-  for layer in 0..=forecast.grid.depth {
-    end = start + forecast.grid.layer_size(layer)
-    var results = List<F64>()
+fn corrections_for<E>(
+  points: Grid,
+  scales: [Scale],
+  step: F64,
+  model: fn([F64]) -> F64 fails E,
+) -> Corrections fails SampleError | E {
+  var corrections = Corrections.new(points), walk = Walk.new(points), largest = 0.0
+  var values = values_of(point_at(points, 0), scales, points.depth), start = 0
+  for layer in 0..=points.depth {
+    limit = exact_limit(points.axes, layer)
+    is_exact = largest <= limit
+    end = start + points.layer_size(layer)
+    var unsure = List<(Int, F64)>()
     for position in start..end {
-      point = forecast.point_at(position)
-      result = model(forecast.values_of(point))
-      forecast.corrections.push(forecast.correction_for(point, layer, result))
-      results.push(result)
+      if position > 0 {
+        walk.advance(corrections, (axis, tick) => { values[axis] = scales[axis].value_at(tick) })
+      }
+
+      result = model(values)
+      coarser = if is_exact { walk.quick_estimate() } else { estimate_at(corrections, walk.raised) }
+      correction = correction_for(values, result, coarser, step)
+      corrections.push(correction)
+
+      // A step near the limit of an F64's precision can be lost in a sum, so each point's answer is
+      // tried. Unless its sums are exact, that has to wait until its correction is in the array.
+      size = F64(correction.abs())
+      if size > largest { largest = size }
+      if not (is_exact and size <= limit and is_kept(result, coarser + F64(correction), step)) {
+        unsure.push((position, result))
+      }
     }
 
-    for index, result in results {
-      forecast.confirm(forecast.point_at(start + index), layer, result)
+    // Later layers won't change these answers, since their hats are 0 here.
+    for (position, result) in unsure {
+      point = point_at(points, position)
+      if not is_kept(result, estimate_at(corrections, raised_axes(point)), step) {
+        fail SampleError.step_too_fine(values_of(point, scales, points.depth))
+      }
     }
 
     start = end
   }
 
-  forecast
+  corrections
 }
 
 // The estimate comes from corrections that are already rounded, so this one makes up for their
 // rounding too, and errors don't pile up from layer to layer.
-fn Forecast.correction_for(self, point: [Mark], layer: Level, result: F64) -> Number {
-  if not result.is_finite() { fail SampleError.not_finite(@values_of(point)) }
-  coarser = if layer == 0 { 0.0 } else { @steps_at(point, layer - 1) }
+inline fn correction_for(values: [F64], result: F64, coarser: F64, step: F64) -> Number {
+  if not result.is_finite() { fail SampleError.not_finite(values) }
 
   // Half a step has to round to 0, or an assumption that the model ignores would get corrections.
-  steps = (result / @step - coarser).round_half_even()
+  steps = (result / step - coarser).round_half_even()
   steps.to_int(-packed.max_magnitude, packed.max_magnitude)
-    else fail SampleError.step_too_fine(@values_of(point))
+    else fail SampleError.step_too_fine(values)
 }
 
-// A step near the limit of an F64's precision can be lost in the sum, so each point's answer is
-// tried. Later layers won't change it, since their hats are 0 there.
-fn Forecast.confirm(self, point: [Mark], layer: Level, result: F64) {
-  if not ((@steps_at(point, layer) * @step - result).abs() <= @step) {
-    fail SampleError.step_too_fine(@values_of(point))
-  }
+fn is_kept(result: F64, steps: F64, step: F64) -> Bool { (steps * step - result).abs() <= step }
+
+fn point_at(points: Grid, position: Int) -> List<Mark> {
+  points.point_at(position) else panic("each layer's positions are on the grid")
 }
 
-// The estimate at one of the grid's points, in steps, from the layers up to top_layer.
-fn Forecast.steps_at(self, point: [Mark], top_layer: Level) -> F64 {
-  places = point.map(mark => F64(tick_of(mark, @grid.depth)))
-  Plan.for_point(@grid, point, top_layer).estimate(@corrections, places)
-}
-
-fn Forecast.point_at(self, position: Int) -> List<Mark> {
-  @grid.point_at(position) else panic("each layer's positions are on the grid")
-}
-
-fn Forecast.values_of(self, point: [Mark]) -> List<F64> {
-  List.filled_by(point.size, axis => @scales[axis].value_at(tick_of(point[axis], @grid.depth)))
+fn values_of(point: [Mark], scales: [Scale], depth: Level) -> List<F64> {
+  List.filled_by(point.size, axis => scales[axis].value_at(tick_of(point[axis], depth)))
 }
 
 // The values that the model was given for an array position, or none if there's no such position.
 pub fn Forecast.values_at(self, position: Int) -> List<F64>? {
-  @values_of(try @grid.point_at(position))
+  values_of(try @grid.point_at(position), @scales, @grid.depth)
 }
 
 // The size of the packed array, in bytes.
