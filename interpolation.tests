@@ -1,6 +1,11 @@
 import random
 import ./samples { Axes, Depth, Sample, sample }
 
+fn Sample.answer(self, places: [F64]) -> (F64, Steepest?) {
+  spots = places.map(place => Spot.at(place, @grid.depth))
+  Surface.new(@grid, @corrections).estimate_and_steepest(spots)
+}
+
 // Places in quarters of a cell, for which both versions' arithmetic is exact. Many are on a tick.
 fn any_places(grid: Grid, seed: Int) -> List<F64> {
   var rng = random.new(seed)
@@ -10,7 +15,7 @@ fn any_places(grid: Grid, seed: Int) -> List<F64> {
 test "the estimate is the plain sum over every point" (axes: Axes, depth: Depth, seed: Int) {
   known = sample(axes, depth, seed)
   places = any_places(known.grid, seed)
-  expect Plan.new(known.grid).estimate(known.corrections, places) == known.plain_estimate(places)
+  expect known.answer(places).0 == known.plain_estimate(places)
 }
 
 test "the estimate is the plain sum with eight axes, and with many levels" {
@@ -18,7 +23,7 @@ test "the estimate is the plain sum with eight axes, and with many levels" {
   known = sample(axes, depth, 1)
   corners = [List.filled(axes, 0.0), List.filled(axes, F64(1 << depth))]
   for places in corners.list() + [any_places(known.grid, 2), any_places(known.grid, 3)] {
-    expect Plan.new(known.grid).estimate(known.corrections, places) == known.plain_estimate(places)
+    expect known.answer(places).0 == known.plain_estimate(places)
   }
 }
 
@@ -48,11 +53,10 @@ test "the steepest slope is what nudging each axis finds" (
   has_ties: Bool,
 ) {
   known = sample(axes, depth, seed, largest: if has_ties { 1 } else { 1000 })
-  plan = Plan.new(known.grid)
   anywhere = any_places(known.grid, seed)
   for places in [anywhere, anywhere.map(place => place.floor())] {
-    (estimate, steepest) = plan.estimate_and_steepest(known.corrections, places)
-    expect estimate == plan.estimate(known.corrections, places)
+    (estimate, steepest) = known.answer(places)
+    expect estimate == known.plain_estimate(places)
     expect steepest == known.plain_steepest(places)
   }
 }

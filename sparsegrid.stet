@@ -7,7 +7,8 @@ pub module
 
 import ./corrections { Corrections }
 import ./grid
-import ./interpolation { Plan, Steepest }
+import ./hats { Spot }
+import ./interpolation { Steepest, Surface }
 import ./packed { Number }
 import ./scale { Scale, tick_of }
 import ./walk { Walk, estimate_at, exact_limit, raised_axes }
@@ -75,8 +76,7 @@ pub type Forecast {
   pub readonly step: F64,
   scales: List<Scale>,
   pub readonly assumptions: List<Assumption>,
-  plan: Plan,
-  corrections: Corrections,
+  surface: Surface,
 }
   claim @scales.size == @assumptions.size
   claim every axis, range in @assumptions {
@@ -100,8 +100,8 @@ pub fn Forecast.sample<E>(
       else fail SampleError.bad_range(assumption)
   })
 
-  corrections = corrections_for(points, scales, step, model)
-  Forecast { step, scales, assumptions, plan: Plan.new(points), grid: points, corrections }
+  surface = Surface.new(points, corrections_for(points, scales, step, model))
+  Forecast { grid: points, step, scales, assumptions, surface }
 }
 
 fn corrections_for<E>(
@@ -177,7 +177,7 @@ pub fn Forecast.values_at(self, position: Int) -> List<F64>? {
 }
 
 // The size of the packed array, in bytes.
-pub fn Forecast.packed_size(self) -> Int { @corrections.packed.byte_size() }
+pub fn Forecast.packed_size(self) -> Int { @surface.corrections.packed.byte_size() }
 
 // Estimates the model's result for these values, one for each assumption, in their order.
 pub fn Forecast.ask(self, values: [F64]) -> Answer fails Refusal {
@@ -187,14 +187,16 @@ pub fn Forecast.ask(self, values: [F64]) -> Answer fails Refusal {
     fail :wrong_count(WrongCount { expected: @assumptions.size, given: values.size })
   }
 
-  places = List.filled_by(values.size, axis => {
-    @scales[axis].place_of(values[axis]) else fail Refusal.out_of_range(OutOfRange {
+  spots = List.filled_by(values.size, axis => {
+    place = @scales[axis].place_of(values[axis]) else fail Refusal.out_of_range(OutOfRange {
       assumption: @assumptions[axis],
       value: values[axis],
     })
+
+    Spot.at(place, @grid.depth)
   })
 
-  (steps, steepest) = @plan.estimate_and_steepest(@corrections, places)
+  (steps, steepest) = @surface.estimate_and_steepest(spots)
   Answer { value: steps * @step, driver: steepest.map(found => @driver_of(found)) }
 }
 

@@ -1,4 +1,5 @@
-import ./interpolation { Plan }
+import ./hats { Spot }
+import ./interpolation { Surface }
 import ./samples { Axes, Depth, sample }
 
 fn point_at(grid: Grid, position: Int) -> List<Mark> {
@@ -46,10 +47,11 @@ test "the quick estimate is still exact with every correction near the limit" {
 // The corrections are large enough for the sums to be rounded, so that their order matters.
 test "a point's own estimate is just what a question gives" (axes: Axes, depth: Depth, seed: Int) {
   known = sample(axes, depth, seed, largest: 1 << 53)
-  whole = Plan.new(known.grid)
+  surface = Surface.new(known.grid, known.corrections)
   for position in 0..known.grid.size {
     point = point_at(known.grid, position)
-    (estimate, _) = whole.estimate_and_steepest(known.corrections, places_of(point, depth))
+    spots = places_of(point, depth).map(place => Spot.at(place, depth))
+    (estimate, _) = surface.estimate_and_steepest(spots)
     expect estimate_at(known.corrections, raised_axes(point)) == estimate
   }
 }

@@ -1,0 +1,67 @@
+// Finds the hats that bear on a question, one axis at a time.
+//
+// Each mark has a hat, which is 1 at the mark and falls in a straight line to 0 at the coarser
+// marks beside it. (The middle's hat is 1 everywhere.) Hats of one level don't overlap, so a place
+// is under one of each. But a place on a tick is only at the edges of the finer levels' hats. Those
+// edge hats are 0 there, and just add to the slope on their own side.
+
+import ./grid { Level }
+
+// A place on one axis, with the cell on each side of it. Those are the same cell unless it's on a
+// tick inside the range. The levels after `top` have only edge hats.
+pub data Spot { place: F64, above: u32, below: u32, top: Level }
+
+// A hat's height at the place, and its slope on each side, over the whole range.
+pub data Hat { height: F64 = 0.0, above: F64 = 0.0, below: F64 = 0.0, index: u32 = 0 }
+
+// The place is measured in cells from the low end.
+pub inline fn Spot.at(place: F64, depth: Level) -> Spot {
+  tick = u32(place.to_int(0, 1 << depth) else panic("a place is within its range"))
+  if F64(tick) != place { return Spot { place, above: tick, below: tick, top: depth } }
+  if tick == 0 { return Spot { place, above: 0, below: 0, top: 1 } }
+  if tick == 1 << depth {
+    return Spot { place, above: tick - 1, below: tick - 1, top: 1 }
+  }
+
+  // The middle is the one tick that halves a gap without being on that level.
+  halvings = depth - tick.trailing_zeros()
+  Spot { place, above: tick, below: tick - 1, top: if halvings == 1 { 0 } else { halvings } }
+}
+
+pub inline fn Spot.has_two_sides(self) -> Bool { @above != @below }
+
+// Writes the hats of levels 1 and up, from the side above. If there are edge hats on the side below
+// too, each goes `depth` after its twin.
+pub inline fn Spot.write_hats(self, depth: Level, edit hats: [Hat]) {
+  require 1 <= depth <= hats.size
+
+  hats[0] = hat_over(@above, @place, 1, depth)
+  for level in 2..depth + 1 { hats[level - 1] = hat_over(@above, @place, level, depth) }
+  if not @has_two_sides() { return }
+
+  // The place is the peak of its own level's hat.
+  if @top > 0 { hats[@top - 1].below *= -1.0 }
+  for at in @top..depth {
+    twin = hats[at]
+    hats[depth + at] = Hat { below: -twin.above, index: twin.index - 1 }
+    hats[at].below = 0.0
+  }
+}
+
+inline fn hat_over(cell: u32, place: F64, level: Level, depth: Level) -> Hat {
+  require 1 <= level <= depth
+
+  // These are all measured in halves of this level's hats.
+  half = cell >> (depth - level)
+  (index, peak) = if level == 1 { (half, 2 * Int(half)) } else { (half >> 1, Int(half | 1)) }
+  height = 1.0 - (place * power_of_two(level - depth) - F64(peak)).abs()
+  slope = power_of_two(level, is_negative: half >= peak)
+  Hat { height, above: slope, below: slope, index }
+}
+
+// This takes no division, and no branch on the sign, which would be unpredictable.
+inline fn power_of_two(exponent: Int, is_negative: Bool = false) -> F64 {
+  require -1022 <= exponent <= 1023
+
+  F64.from_bits(u64(2048 * Int(is_negative) + 1023 + exponent) << 52)
+}
