@@ -1,14 +1,12 @@
 // Adds up the corrections that bear on a question, reading them straight from the packed array.
-//
-// plan.stet describes the tree of terms. A child's share of the sum is one hat times its correction
-// and its own children's shares. The order of each sum here decides an answer's last bits, and the
-// tests hold them to the plain version's.
 
+import cpu/simd
+import cpu/simd512
 import ./corrections { Corrections }
-import ./grid { Grid, Level }
+import ./grid { Grid, Level, max_depth }
 import ./hats { Hat, Spot }
-import ./packed { Packed }
-import ./plan { Batch, Plan, root }
+import ./plan { Plan, root }
+import ./terms { Terms }
 
 // The estimate bends at a tick, so there it has one slope above and another below.
 pub type Side = above | below
@@ -22,12 +20,29 @@ pub type Surface {
 
   // Every question that has no edge hats has this plan.
   usual_plan: Plan,
+
+  // The steepest axis's rough slope is never further than this below the largest rough slope.
+  margin: F64,
 }
 
 pub fn Surface.new(grid: Grid, take corrections: Corrections) -> Surface {
   depth = grid.depth
   usual_plan = Plan.new(corrections, depth, List.filled(grid.axes, Spot.at(0.5, depth)))
-  Surface { corrections, depth, usual_plan }
+  margin = margin_for(usual_plan, depth)
+  Surface { corrections, depth, usual_plan, margin }
+}
+
+// A rough slope and an exact one add up the same terms in different orders. Each is off by at most
+// half an epsilon of all the terms' sizes for every rounding, and two axes have four such errors.
+// This allows twice that.
+fn margin_for(usual_plan: Plan, depth: Level) -> F64 {
+  var roundings = F64(depth + 8), sizes = 0.0
+  for batch in usual_plan.batches {
+    roundings += F64(batch.count)
+    sizes += F64(batch.count) * F64(batch.block.run.bound()) * F64(1 << depth)
+  }
+
+  4.0 * F64.epsilon() * roundings * sizes
 }
 
 // The estimate for a spot on each axis, and its steepest slope there, which is none if it's flat.
@@ -42,23 +57,18 @@ fn Surface.follow(self, plan: Plan, spots: [Spot]) -> (F64, Steepest?) {
     spot.write_hats(@depth, edit hats.chunk(axis, plan.hats_per_axis))
   }
 
-  // A term's rank is its position within its layer, its weight is the product of its hats, and its
-  // subtotal is the sum of its children's shares. A hat's pull is how much the estimate grows with
-  // its height.
-  var ranks = List.filled(plan.listed, u32(0)), weights = List.filled(plan.listed, 0.0)
-  var subtotals = List.filled(plan.listed, 0.0), pulls = List.filled(hats.size, 0.0)
-  weights[root] = 1.0
-  list_terms(plan.batches, hats, edit ranks, edit weights)
-  add_up(@corrections.packed, plan.batches, hats, ranks, weights, edit subtotals, edit pulls)
+  var terms = Terms.list(plan, hats), roughly_most = 0.0
+  steepness = terms.add_up(@corrections.packed, plan, hats)
+  for slope in steepness {
+    roughly_most = if slope > roughly_most { slope } else { roughly_most }
+  }
 
-  // A tie goes to the earlier axis, and then to the side above.
+  // An exact slope is slow to add up, so only the axes that could be the steepest get one. A tie
+  // goes to the earlier axis, and then to the side above.
   var steepest = Steepest { axis: 0, side: :above, slope: 0.0 }
   for axis, spot in spots {
-    var above = 0.0, below = 0.0
-    for at in axis * plan.hats_per_axis..(axis + 1) * plan.hats_per_axis {
-      above += hats[at].above * pulls[at]
-      below += hats[at].below * pulls[at]
-    }
+    if steepness[axis] < roughly_most - @margin { continue }
+    (above, below) = @exact_slopes(plan, hats, terms, axis)
 
     // At the high end of a range, the only cell is below.
     if spot.place < F64(1 << @depth) and above.abs() > steepest.slope.abs() {
@@ -70,44 +80,24 @@ fn Surface.follow(self, plan: Plan, spots: [Spot]) -> (F64, Steepest?) {
     }
   }
 
-  estimate = F64(@corrections.middle()) + subtotals[root]
+  estimate = F64(@corrections.middle()) + terms.subtotals[root]
   (estimate, if steepest.slope == 0.0 { none } else { steepest })
 }
 
-// From the root to the leaves, finds each term's rank and weight.
-fn list_terms(batches: [Batch], hats: [Hat], edit ranks: [u32], edit weights: [F64]) {
-  for batch in batches {
-    if not batch.lists_children() { continue }
-    hat = hats[batch.hat]
-    shift = batch.block.skipped + hat.index * batch.block.stride
-    for i in 0..Int(batch.count) {
-      ranks[batch.children + i] = ranks[batch.parents + i] + shift
-      weights[batch.children + i] = weights[batch.parents + i] * hat.height
-    }
+// One axis's slope above its spot, and below.
+simd fn Surface.exact_slopes(self, plan: Plan, hats: [Hat], terms: Terms, axis: Int) -> (F64, F64) {
+  simd512.enable()
+  simd.enable_gathers()
+  first_hat = axis * plan.hats_per_axis
+  var pulls = [0.0; 2 * max_depth], above = 0.0, below = 0.0
+  for batch in reverse plan.batches_of(axis) {
+    pulls[batch.hat - first_hat] += terms.exact_pull(@corrections.packed, batch, hats[batch.hat])
   }
-}
 
-// From the leaves to the root, adds each term to its parent's subtotal and to its hat's pull.
-fn add_up(
-  packed: Packed,
-  batches: [Batch],
-  hats: [Hat],
-  ranks: [u32],
-  weights: [F64],
-  edit subtotals: [F64],
-  edit pulls: [F64],
-) {
-  for batch in reverse batches {
-    hat = hats[batch.hat]
-    shift = hat.index * batch.block.stride
-    var pull = 0.0
-    for i in 0..Int(batch.count) {
-      var total = F64(packed.get(batch.block.run, ranks[batch.parents + i] + shift))
-      if batch.lists_children() { total += subtotals[batch.children + i] }
-      subtotals[batch.parents + i] += hat.height * total
-      pull += weights[batch.parents + i] * total
-    }
-
-    pulls[batch.hat] += pull
+  for at, hat in hats.chunk(axis, plan.hats_per_axis) {
+    above += hat.above * pulls[at]
+    below += hat.below * pulls[at]
   }
+
+  (above, below)
 }

@@ -65,3 +65,32 @@ pub inline fn Packed.get(self, run: Run, index: u32) -> Int {
   word = @bytes.load_le64(bit >> 3) >> (bit & 7)
   run.lowest + Int(word & ((u64(1) << Int(run.width)) - 1))
 }
+
+// The part of a run that follows its first `count` numbers.
+pub inline fn Run.after(self, count: u32) -> Run {
+  Run { ..self, first_bit: @first_bit + Int(count) * @width }
+}
+
+// No number in the run is further from 0 than this.
+pub fn Run.bound(self) -> Int { @lowest.abs() + (1 << Int(@width)) - 1 }
+
+// How many numbers vector code works on at once.
+pub const lanes = 8
+
+pub type Row = [F64; lanes]
+
+// Returns the numbers at several indexes at once, for a `simd fn`.
+pub inline fn Packed.get_row(self, run: Run, indexes: [u32; lanes]) -> Row {
+  mask = (u64(1) << Int(run.width)) - 1
+  var bits = [u64(0); lanes], words = [u64(0); lanes], row = [0.0; lanes]
+  for k in 0..lanes {
+    bits[k] = u64(run.first_bit) + u64(indexes[k]) * u64(run.width)
+  }
+
+  for k in 0..lanes { words[k] = @bytes.load_le64(Int(bits[k] >> 3)) }
+  for k in 0..lanes {
+    row[k] = F64(run.lowest + Int((words[k] >> Int(bits[k] & 7)) & mask))
+  }
+
+  row
+}

@@ -14,25 +14,35 @@
 import ./corrections { Block, Corrections }
 import ./grid { Level, max_depth }
 import ./hats { Spot }
+import ./packed { lanes }
 
 // Uses one hat to give a child to each of the `count` terms from `parents` on. The children are
 // listed from `children` on, unless they have none of their own.
 pub data Batch { block: Block, hat: u32, parents: u32, children: u32, count: u32 }
-  where parents <= children
+  where root <= parents <= children, count > 0
 
 pub inline fn Batch.lists_children(self) -> Bool { @children != @parents }
 
 pub data Plan {
-  // They're in the order of their axes.
   batches: List<Batch>,
+
+  // Where each axis's batches start, and then where the last one's end.
+  bounds: List<u32>,
   hats_per_axis: Int,
 
   // The size of the list of terms.
   listed: Size,
 }
 
-// Where the root is in the list of terms.
-pub const root = 0
+pub inline fn Plan.axes(self) -> Int { @bounds.size - 1 }
+
+pub inline fn Plan.batches_of(self, axis: Int) -> [Batch] {
+  @batches[@bounds[axis]..@bounds[axis + 1]]
+}
+
+// Each group has a gap of one row on either side, so that no loop needs a partial row. This is
+// where that puts the root in the list of terms.
+pub const root = lanes
 
 // Has a number for each group, at twice its layer, plus 1 if its terms have an edge hat.
 type ByGroup = [u32; 2 * max_depth + 2]
@@ -42,11 +52,11 @@ pub fn Plan.new(corrections: Corrections, depth: Level, spots: [Spot]) -> Plan {
   var starts = copy sizes, listed: u32 = root
   for group in 0..2 * depth {
     starts[group] = listed
-    listed += sizes[group]
+    if sizes[group] > 0 { listed += sizes[group] + 2 * lanes }
   }
 
   hats_per_axis = if spots.all(spot => spot.top == depth) { depth } else { 2 * depth }
-  var batches = List<Batch>(), ends = copy starts
+  var batches = List<Batch>(), bounds = List.filled(spots.size + 1, u32(0)), ends = copy starts
   batches.reserve(spots.size * hats_per_axis * (depth + 1) / 2)
   ends[0] += 1
   for axis, spot in spots {
@@ -76,9 +86,11 @@ pub fn Plan.new(corrections: Corrections, depth: Level, spots: [Spot]) -> Plan {
         }
       }
     }
+
+    bounds[axis + 1] = u32(batches.size)
   }
 
-  Plan { batches, hats_per_axis, listed }
+  Plan { batches, bounds, hats_per_axis, listed }
 }
 
 // How many terms each group below the top layer has on these axes.
