@@ -8,33 +8,34 @@ import ./grid { Grid, Level, Mark, marks_in }
 import ./packed { Draft, Number, Packed, Run }
 
 // A block starts `skipped` points into its layer, and has `stride` points for each of its marks.
-pub data Block { run: Run, size: u32, skipped: u32, stride: u32 }
+pub data Block { run: Run, skipped: u32, stride: u32 }
+
+// Names a block. The axes before its last raised one make up `base` of its layer.
+type BlockName { axis: u32, base: Level, level: Level }
 
 pub type Corrections {
   pub readonly packed: Packed,
   axes: u32,
+  depth: Level,
 
-  // The middle of the grid comes first, in a block by itself.
-  blocks: List<Block>,
+  // The middle of the grid comes first, in a block by itself. The rest are in the order that a
+  // question needs, which is by axis, base and level, and not in the array's order.
+  pub readonly blocks: List<Block>,
 
-  // How many blocks are in the array, and what has been pushed of the next.
-  finished: Size,
+  // The block that's being pushed, what it has so far, and how many more it needs.
+  current: BlockName,
   draft: Draft,
+  missing: Size,
 }
 
 // Every correction reads as 0 until all of its block has been pushed.
 pub fn Corrections.new(grid: Grid) -> Corrections {
-  var blocks = [Block { run: Run.zeros(), size: 1, skipped: 0, stride: 1 }].list()
-  for layer in 1..=grid.depth {
-    for axis in 0..grid.axes {
-      for level in 1..=layer {
-        stride = grid.stride(axis, layer - level)
-        blocks.push(Block {
-          run: Run.zeros(),
-          size: u32(stride * marks_in(level)),
-          skipped: u32(grid.skipped_by(axis, layer, Mark { level, index: 0 })),
-          stride: u32(stride),
-        })
+  var blocks = [Block { run: Run.zeros(), skipped: 0, stride: 1 }].list()
+  for axis in 0..grid.axes {
+    for base in 0..grid.depth {
+      for level in 1..=grid.depth - base {
+        skipped = u32(grid.skipped_by(axis, base + level, Mark { level, index: 0 }))
+        blocks.push(Block { run: Run.zeros(), skipped, stride: u32(grid.stride(axis, base)) })
       }
     }
   }
@@ -42,44 +43,74 @@ pub fn Corrections.new(grid: Grid) -> Corrections {
   Corrections {
     packed: Packed.new(),
     axes: u32(grid.axes),
+    depth: grid.depth,
     blocks,
-    finished: 0,
+    current: BlockName { axis: 0, base: 0, level: 0 },
     draft: Draft.new(),
+    missing: 1,
   }
 }
 
 // Adds the correction for the next position.
 pub fn Corrections.push(edit self, correction: Number) {
-  // The first axis has none before it to share a layer with, so most of its blocks are empty.
-  while @blocks[@finished].size == 0 { @finished += 1 }
+  if @missing == 0 {
+    @current = @block_after(@current)
+    @missing =
+      @block(@current.axis, @current.base, @current.level).stride * marks_in(@current.level)
+  }
 
   @draft.push(correction)
-  if @draft.size == @blocks[@finished].size {
-    @blocks[@finished].run = @packed.add_run(replace(edit @draft, Draft.new()))
-    @finished += 1
+  @missing -= 1
+  if @missing == 0 {
+    number = @blocks_before(@current.axis, @current.base) + @current.level
+    @blocks[number].run = @packed.add_run(replace(edit @draft, Draft.new()))
   }
 }
 
-pub inline fn Corrections.block(self, layer: Level, axis: Int, level: Level) -> Block {
-  require 1 <= level <= layer, 0 <= axis < @axes
+// The next block in position order. The first axis has none before it, so its base is always 0.
+fn Corrections.block_after(self, name: BlockName) -> BlockName {
+  if name.base > 0 {
+    return BlockName { ..name, base: name.base - 1, level: name.level + 1 }
+  }
 
-  @blocks[@first_block(layer) + axis * layer + level - 1]
+  if name.level == 0 or name.axis + 1 == @axes {
+    return BlockName { axis: 0, base: 0, level: name.level + 1 }
+  }
+
+  BlockName { axis: name.axis + 1, base: name.level - 1, level: 1 }
 }
 
-// Each layer after the middle has a block for each axis and each level up to its own number.
-inline fn Corrections.first_block(self, layer: Level) -> Int {
-  1 + Int(@axes) * (layer * (layer - 1) / 2)
+pub inline fn Corrections.block(self, axis: u32, base: Level, level: Level) -> Block {
+  @blocks[@blocks_before(axis, base) + level]
+}
+
+// The blocks of the points that raise this axis alone, by level.
+pub inline fn Corrections.root_blocks(self, axis: Int) -> [Block] {
+  first = @blocks_before(u32(axis), 0) + 1
+  @blocks[first..first + @depth]
+}
+
+// Adding a level to this gives the index of that level's block.
+pub inline fn Corrections.blocks_before(self, axis: u32, base: Level) -> Int {
+  (Int(axis) * @depth * (@depth + 1) + base * (2 * @depth + 1 - base)) >> 1
 }
 
 // The correction at the middle of the grid, which has no coarser estimate.
 pub fn Corrections.middle(self) -> Int { @packed.get(@blocks[0].run, 0) }
 
-// Reads a layer's first corrections, which have to make up whole blocks.
-pub fn Corrections.read_layer(self, layer: Level, edit out: [F64]) {
-  var at = 0
-  for block in @blocks[if layer == 0 { 0 } else { @first_block(layer) }..] {
-    if at == out.size { return }
-    for index in 0..block.size { out[at + index] = F64(@packed.get(block.run, index)) }
-    at += block.size
+// Reads the corrections of the points in a layer that only raise the first few axes.
+pub fn Corrections.read_layer(self, layer: Level, axes: u32, edit out: [F64]) {
+  if layer == 0 {
+    out[0] = F64(@middle())
+    return
+  }
+
+  for axis in 0..axes {
+    for level in 1..=layer {
+      block = @block(axis, layer - level, level)
+      for index in 0..u32(block.stride * marks_in(level)) {
+        out[block.skipped + index] = F64(@packed.get(block.run, index))
+      }
+    }
   }
 }

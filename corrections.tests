@@ -3,8 +3,8 @@ fn Corrections.at(self, point: [Mark]) -> Int {
   var found = @middle(), layer = 0, rank = 0
   for axis, mark in point {
     if mark.level == 0 { continue }
+    block = @block(u32(axis), layer, mark.level)
     layer += mark.level
-    block = @block(layer, axis, mark.level)
     rank += mark.index * block.stride
     found = @packed.get(block.run, u32(rank))
     rank += block.skipped

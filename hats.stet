@@ -11,8 +11,15 @@ import ./grid { Level }
 // tick inside the range. The levels after `top` have only edge hats.
 pub data Spot { place: F64, above: u32, below: u32, top: Level }
 
-// A hat's height at the place, and its slope on each side, over the whole range.
-pub data Hat { height: F64 = 0.0, above: F64 = 0.0, below: F64 = 0.0, index: u32 = 0 }
+// A hat's height at the place, and its slope on each side, over the whole range. An edge hat inside
+// the range is the one above the place, and stands for its twin below too, whose index is 1 less.
+pub data Hat {
+  height: F64 = 0.0,
+  above: F64 = 0.0,
+  below: F64 = 0.0,
+  index: u32 = 0,
+  has_twin: Bool = false,
+}
 
 // The place is measured in cells from the low end.
 pub inline fn Spot.at(place: F64, depth: Level) -> Spot {
@@ -30,21 +37,21 @@ pub inline fn Spot.at(place: F64, depth: Level) -> Spot {
 
 pub inline fn Spot.has_two_sides(self) -> Bool { @above != @below }
 
-// Writes the hats of levels 1 and up, from the side above. If there are edge hats on the side below
-// too, each goes `depth` after its twin.
+pub inline fn Spot.sides(self) -> u32 {
+  if @has_two_sides() { 2 } else { 1 }
+}
+
+// Writes the hats of levels 1 and up.
 pub inline fn Spot.write_hats(self, depth: Level, edit hats: [Hat]) {
-  require 1 <= depth <= hats.size
+  require @top <= depth, 1 <= depth <= hats.size
 
   hats[0] = hat_over(@above, @place, 1, depth)
   for level in 2..depth + 1 { hats[level - 1] = hat_over(@above, @place, level, depth) }
-  if not @has_two_sides() { return }
 
-  // The place is the peak of its own level's hat.
-  if @top > 0 { hats[@top - 1].below *= -1.0 }
-  for at in @top..depth {
-    twin = hats[at]
-    hats[depth + at] = Hat { below: -twin.above, index: twin.index - 1 }
-    hats[at].below = 0.0
+  // The slope turns over at the peak of the place's own hat, and from an edge hat to its twin.
+  if @has_two_sides() {
+    for edit hat in hats[max(@top - 1, 0)..depth] { hat.below = -hat.above }
+    for edit hat in hats[@top..depth] { hat.has_twin = true }
   }
 }
 

@@ -1,11 +1,9 @@
 // Adds up the corrections that bear on a question, reading them straight from the packed array.
 
-import cpu/simd
-import cpu/simd512
 import ./corrections { Corrections }
-import ./grid { Grid, Level, max_depth }
+import ./grid { Grid, Level }
 import ./hats { Hat, Spot }
-import ./plan { Plan, root }
+import ./plan { Plan }
 import ./terms { Terms }
 
 // The estimate bends at a tick, so there it has one slope above and another below.
@@ -28,18 +26,18 @@ pub type Surface {
 pub fn Surface.new(grid: Grid, take corrections: Corrections) -> Surface {
   depth = grid.depth
   usual_plan = Plan.new(corrections, depth, List.filled(grid.axes, Spot.at(0.5, depth)))
-  margin = margin_for(usual_plan, depth)
+  margin = margin_for(usual_plan, corrections, depth)
   Surface { corrections, depth, usual_plan, margin }
 }
 
 // A rough slope and an exact one add up the same terms in different orders. Each is off by at most
 // half an epsilon of all the terms' sizes for every rounding, and two axes have four such errors.
 // This allows twice that.
-fn margin_for(usual_plan: Plan, depth: Level) -> F64 {
+fn margin_for(usual_plan: Plan, corrections: Corrections, depth: Level) -> F64 {
   var roundings = F64(depth + 8), sizes = 0.0
   for batch in usual_plan.batches {
     roundings += F64(batch.count)
-    sizes += F64(batch.count) * F64(batch.block.run.bound()) * F64(1 << depth)
+    sizes += F64(batch.count) * F64(corrections.blocks[batch.block].run.bound()) * F64(1 << depth)
   }
 
   4.0 * F64.epsilon() * roundings * sizes
@@ -52,13 +50,11 @@ pub fn Surface.estimate_and_steepest(self, spots: [Spot]) -> (F64, Steepest?) {
 }
 
 fn Surface.follow(self, plan: Plan, spots: [Spot]) -> (F64, Steepest?) {
-  var hats = List.filled(spots.size * plan.hats_per_axis, Hat {})
-  for axis, spot in spots {
-    spot.write_hats(@depth, edit hats.chunk(axis, plan.hats_per_axis))
-  }
+  var hats = List.filled(spots.size * @depth, Hat {})
+  for axis, spot in spots { spot.write_hats(@depth, edit hats.chunk(axis, @depth)) }
 
-  var terms = Terms.list(plan, hats), roughly_most = 0.0
-  steepness = terms.add_up(@corrections.packed, plan, hats)
+  var terms = Terms.list(@corrections, plan, hats), roughly_most = 0.0
+  (estimate, steepness) = terms.add_up(@corrections, plan, hats)
   for slope in steepness {
     roughly_most = if slope > roughly_most { slope } else { roughly_most }
   }
@@ -68,7 +64,7 @@ fn Surface.follow(self, plan: Plan, spots: [Spot]) -> (F64, Steepest?) {
   var steepest = Steepest { axis: 0, side: :above, slope: 0.0 }
   for axis, spot in spots {
     if steepness[axis] < roughly_most - @margin { continue }
-    (above, below) = @exact_slopes(plan, hats, terms, axis)
+    (above, below) = terms.exact_slopes(@corrections, plan, axis, hats.chunk(axis, @depth))
 
     // At the high end of a range, the only cell is below.
     if spot.place < F64(1 << @depth) and above.abs() > steepest.slope.abs() {
@@ -80,24 +76,5 @@ fn Surface.follow(self, plan: Plan, spots: [Spot]) -> (F64, Steepest?) {
     }
   }
 
-  estimate = F64(@corrections.middle()) + terms.subtotals[root]
   (estimate, if steepest.slope == 0.0 { none } else { steepest })
-}
-
-// One axis's slope above its spot, and below.
-simd fn Surface.exact_slopes(self, plan: Plan, hats: [Hat], terms: Terms, axis: Int) -> (F64, F64) {
-  simd512.enable()
-  simd.enable_gathers()
-  first_hat = axis * plan.hats_per_axis
-  var pulls = [0.0; 2 * max_depth], above = 0.0, below = 0.0
-  for batch in reverse plan.batches_of(axis) {
-    pulls[batch.hat - first_hat] += terms.exact_pull(@corrections.packed, batch, hats[batch.hat])
-  }
-
-  for at, hat in hats.chunk(axis, plan.hats_per_axis) {
-    above += hat.above * pulls[at]
-    below += hat.below * pulls[at]
-  }
-
-  (above, below)
 }

@@ -11,86 +11,90 @@
 // end. The rest are listed in two groups for each layer, those without an edge hat and those with
 // one, in an order that lets one plain loop raise a whole batch of them.
 
-import ./corrections { Block, Corrections }
+import ./corrections { Corrections }
 import ./grid { Level, max_depth }
 import ./hats { Spot }
 import ./packed { lanes }
 
 // Uses one hat to give a child to each of the `count` terms from `parents` on. The children are
-// listed from `children` on, unless they have none of their own.
-pub data Batch { block: Block, hat: u32, parents: u32, children: u32, count: u32 }
-  where root <= parents <= children, count > 0
-
-pub inline fn Batch.lists_children(self) -> Bool { @children != @parents }
+// only listed, from `children` on, if they can have some of their own. If the hat has a twin, that
+// one's children follow them.
+pub data Batch { block: u32, hat: u32, parents: u32, children: u32, count: u32, is_listed: Bool }
+  where first_listed <= parents <= children, count > 0
 
 pub data Plan {
+  depth: Level,
   batches: List<Batch>,
 
   // Where each axis's batches start, and then where the last one's end.
-  bounds: List<u32>,
-  hats_per_axis: Int,
+  bounds: List<Size>,
+
+  // The root has no batches, since each would be of just one term. This says where its child for
+  // each hat is listed, or else has 0, which is in the empty row.
+  root_children: List<u32>,
 
   // The size of the list of terms.
   listed: Size,
 }
 
-pub inline fn Plan.axes(self) -> Int { @bounds.size - 1 }
-
 pub inline fn Plan.batches_of(self, axis: Int) -> [Batch] {
   @batches[@bounds[axis]..@bounds[axis + 1]]
 }
 
-// Each group has a gap of one row on either side, so that no loop needs a partial row. This is
-// where that puts the root in the list of terms.
-pub const root = lanes
+// Each group has a gap of one row on either side, so that no loop needs a partial row. The list
+// starts with one more row, which stays empty.
+pub const first_listed = 2 * lanes
 
 // Has a number for each group, at twice its layer, plus 1 if its terms have an edge hat.
 type ByGroup = [u32; 2 * max_depth + 2]
 
 pub fn Plan.new(corrections: Corrections, depth: Level, spots: [Spot]) -> Plan {
-  sizes = group_sizes(spots[..spots.size - 1], depth)
-  var starts = copy sizes, listed: u32 = root
-  for group in 0..2 * depth {
-    starts[group] = listed
-    if sizes[group] > 0 { listed += sizes[group] + 2 * lanes }
+  var starts = group_sizes(spots[..spots.size - 1], depth), listed: u32 = first_listed
+  for edit start in starts[2..2 * depth] {
+    size = replace(edit start, listed)
+    if size > 0 { listed += size + 2 * lanes }
   }
 
-  hats_per_axis = if spots.all(spot => spot.top == depth) { depth } else { 2 * depth }
-  var batches = List<Batch>(), bounds = List.filled(spots.size + 1, u32(0)), ends = copy starts
-  batches.reserve(spots.size * hats_per_axis * (depth + 1) / 2)
-  ends[0] += 1
+  var batches = List<Batch>(), bounds = List<Size>.filled(spots.size + 1, 0), ends = copy starts
+  var root_children = List.filled(spots.size * depth, u32(0))
+  batches.reserve(spots.size * depth * depth)
   for axis, spot in spots {
     // Most terms are in the top layer or raise the last axis, and so have no children.
     listed_groups = if axis == spots.size - 1 { 0 } else { 2 * depth }
-    first_hat = u32(axis * hats_per_axis)
+    first_hat = u32(axis * depth)
 
     // The later groups go first, so that a term that this axis adds isn't raised on it again.
-    for group in reverse 0..2 * depth {
+    for group in reverse 2..2 * depth {
       (parents, count) = (starts[group], ends[group] - starts[group])
       if count == 0 { continue }
       layer = group >> 1
       levels = if (group & 1) == 0 { depth - layer } else { min(depth - layer, spot.top) }
+      blocks_before = u32(corrections.blocks_before(u32(axis), layer))
       for level in reverse 1..levels + 1 {
-        block = corrections.block(layer + level, axis, level)
         is_edge = level > spot.top
         child_group = group + 2 * level + Int(is_edge)
-        for side in 0..1 + Int(is_edge & spot.has_two_sides()) {
-          var children = parents
-          if child_group < listed_groups {
-            children = ends[child_group]
-            ends[child_group] += count
-          }
-
-          hat = first_hat + u32(side * depth + level - 1)
-          batches.push(Batch { block, hat, parents, children, count })
+        is_listed = child_group < listed_groups
+        var children = parents
+        if is_listed {
+          children = ends[child_group]
+          ends[child_group] += if is_edge { count * spot.sides() } else { count }
         }
+
+        (block, hat) = (blocks_before + u32(level), first_hat + u32(level - 1))
+        batches.push(Batch { block, hat, parents, children, count, is_listed })
       }
     }
 
-    bounds[axis + 1] = u32(batches.size)
+    bounds[axis + 1] = batches.size
+    for level in 1..listed_groups >> 1 {
+      is_edge = level > spot.top
+      edit end = ends[2 * level + Int(is_edge)]
+      root_children[first_hat + level - 1] = end
+      end += if is_edge { spot.sides() } else { 1 }
+    }
   }
 
-  Plan { batches, bounds, hats_per_axis, listed }
+  Plan { depth, batches, bounds, root_children, listed }
 }
 
 // How many terms each group below the top layer has on these axes.
@@ -102,11 +106,10 @@ inline fn group_sizes(spots: [Spot], depth: Level) -> ByGroup {
     for group in 2..2 * depth { sizes[group] += sizes[group - 2] }
 
     // The children that are more than `top` layers on have an edge hat.
-    sides = u32(1 + Int(spot.has_two_sides()))
     for layer in reverse spot.top + 1..depth {
       far = 2 * (layer - spot.top - 1)
       sizes[2 * layer] -= sizes[far]
-      sizes[2 * layer + 1] = sizes[2 * layer + 1] - sizes[far + 1] + sides * sizes[far]
+      sizes[2 * layer + 1] = sizes[2 * layer + 1] - sizes[far + 1] + spot.sides() * sizes[far]
     }
   }
 

@@ -112,7 +112,7 @@ fn Walk.hold(edit self, held: Raised, corrections: Corrections) {
   for layer in 0..=held.rest {
     (to, count) = (Int(outer.end) + starts[layer], starts[layer + 1] - starts[layer])
     if outer.start == outer.end {
-      corrections.read_layer(layer, edit @tables[to..to + count])
+      corrections.read_layer(layer, held.axis, edit @tables[to..to + count])
       add_finer(edit @tables[to..to + count], corrections, @raised, layer, 0, 1.0)
       continue
     }
@@ -123,7 +123,7 @@ fn Walk.hold(edit self, held: Raised, corrections: Corrections) {
 
     for level in 1..=held.level {
       (index, height) = held.hat(level)
-      block = corrections.block(layer + level, held.axis, level)
+      block = corrections.block(held.axis, layer, level)
       from = Int(outer.start) + @start_of(outer, layer + level) + block.skipped + index * count
       for i in 0..Int(count) { @tables[to + i] += height * @tables[from + i] }
     }
@@ -147,7 +147,7 @@ fn add_finer(
   for at, raised in held {
     for level in 1..=raised.level {
       (index, height) = raised.hat(level)
-      block = corrections.block(layer + level, raised.axis, level)
+      block = corrections.block(raised.axis, layer, level)
       first = rank + index * block.stride
       for i in 0..table.size {
         table[i] += weight * height * F64(corrections.packed.get(block.run, u32(first + i)))
@@ -187,7 +187,7 @@ fn subtotal(corrections: Corrections, later: [Raised], layer: Level, rank: u32) 
   for at, raised in later {
     for level in 1..=raised.level {
       (index, height) = raised.hat(level)
-      block = corrections.block(layer + level, raised.axis, level)
+      block = corrections.block(raised.axis, layer, level)
       own = rank + index * block.stride
       var total = F64(corrections.packed.get(block.run, own))
       if at > 0 {
