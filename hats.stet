@@ -67,7 +67,7 @@ inline fn hat_over(cell: u32, place: F64, level: Level, depth: Level) -> Hat {
 }
 
 // This takes no division, and no branch on the sign, which would be unpredictable.
-inline fn power_of_two(exponent: Int, is_negative: Bool = false) -> F64 {
+pub inline fn power_of_two(exponent: Int, is_negative: Bool = false) -> F64 {
   require -1022 <= exponent <= 1023
 
   F64.from_bits(u64(2048 * Int(is_negative) + 1023 + exponent) << 52)

@@ -2,6 +2,8 @@
 // needs, which suits corrections: the many fine ones are far smaller than the few coarse ones.
 
 import leb128
+import cpu/simd
+import cpu/simd512
 
 // An F64 holds every whole number up to this exactly.
 pub const max_magnitude = 1 << 53
@@ -93,4 +95,19 @@ pub inline fn Packed.get_row(self, run: Run, indexes: [u32; lanes]) -> Row {
   }
 
   row
+}
+
+// Adds a run's first numbers, times a factor, to as many sums.
+pub simd fn Packed.add_scaled(self, run: Run, factor: F64, edit sums: [F64]) {
+  simd512.enable()
+  simd.enable_gathers()
+  var at = 0
+  while at + lanes <= sums.size {
+    var row = @get_row(run.after(u32(at)), [0, 1, 2, 3, 4, 5, 6, 7])
+    for k in 0..lanes { row[k] = sums[at + k] + factor * row[k] }
+    for k in 0..lanes { sums[at + k] = row[k] }
+    at += lanes
+  }
+
+  for i in at..sums.size { sums[i] += factor * F64(@get(run, u32(i))) }
 }

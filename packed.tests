@@ -39,3 +39,13 @@ test "a run takes only the bits that its spread needs" {
   _ = packed.add(List.filled_by(1000, i => i % 8 - 4))
   expect packed.byte_size() == padding + 375
 }
+
+test "a run reads the same a row at a time" (numbers: Numbers, repeats: u8) {
+  var packed = Packed.new()
+  longer = numbers.repeat(1 + repeats % 20)
+  run = packed.add(longer)
+  var sums = List.filled(longer.size, 0.0)
+  packed.add_scaled(run, -2.0, edit sums)
+  expect sums == longer.map(number => -2.0 * F64(number))
+  expect longer.all(number => number.abs() <= run.bound())
+}

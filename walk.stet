@@ -7,6 +7,7 @@
 
 import ./corrections { Corrections }
 import ./grid { Grid, Level, Mark, marks_in }
+import ./hats { power_of_two }
 import ./scale { tick_of }
 
 // An axis that the point raises. The axes before it have `rest` of the point's layer to share. The
@@ -97,7 +98,7 @@ inline fn Raised.hat(self, level: Level) -> (u32, F64) {
   tick = 2 * Int(@index) + 1
   index = tick >> (@level - max(level - 1, 1))
   distance = (tick - tick_of(Mark { level, index }, @level)).abs()
-  (u32(index), 1.0 - F64(distance) / F64(1 << (@level - level)))
+  (u32(index), 1.0 - F64(distance) * power_of_two(level - @level))
 }
 
 // Raises one more axis, and makes its table.
@@ -149,10 +150,7 @@ fn add_finer(
       (index, height) = raised.hat(level)
       block = corrections.block(raised.axis, layer, level)
       first = rank + index * block.stride
-      for i in 0..table.size {
-        table[i] += weight * height * F64(corrections.packed.get(block.run, u32(first + i)))
-      }
-
+      corrections.packed.add_scaled(block.run.after(first), weight * height, edit table)
       add_finer(
         edit table,
         corrections,
