@@ -3,6 +3,7 @@
 import ./corrections { Corrections }
 import ./grid { Grid, Level }
 import ./hats { Hat, Spot }
+import ./packed { lanes }
 import ./plan { Plan }
 import ./terms { Terms }
 
@@ -26,21 +27,24 @@ pub type Surface {
 pub fn Surface.new(grid: Grid, take corrections: Corrections) -> Surface {
   depth = grid.depth
   usual_plan = Plan.new(corrections, depth, List.filled(grid.axes, Spot.at(0.5, depth)))
-  margin = margin_for(usual_plan, corrections, depth)
+  margin = margin_for(usual_plan, corrections)
   Surface { corrections, depth, usual_plan, margin }
 }
 
 // A rough slope and an exact one add up the same terms in different orders. Each is off by at most
 // half an epsilon of all the terms' sizes for every rounding, and two axes have four such errors.
 // This allows twice that.
-fn margin_for(usual_plan: Plan, corrections: Corrections, depth: Level) -> F64 {
-  var roundings = F64(depth + 8), sizes = 0.0
+fn margin_for(usual_plan: Plan, corrections: Corrections) -> F64 {
+  // The root's children have no batches, so every block is counted once more for them.
+  var terms = F64(corrections.blocks.size)
+  var sizes = corrections.blocks.sum(block => F64(block.run.bound()))
   for batch in usual_plan.batches {
-    roundings += F64(batch.count)
-    sizes += F64(batch.count) * F64(corrections.blocks[batch.block].run.bound()) * F64(1 << depth)
+    terms += F64(batch.count)
+    sizes += F64(batch.count) * F64(corrections.blocks[batch.block].run.bound())
   }
 
-  4.0 * F64.epsilon() * roundings * sizes
+  (roundings, steepest_hat) = (terms + F64(lanes), F64(1 << usual_plan.depth))
+  4.0 * F64.epsilon() * roundings * sizes * steepest_hat
 }
 
 // The estimate for a spot on each axis, and its steepest slope there, which is none if it's flat.

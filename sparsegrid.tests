@@ -100,3 +100,13 @@ test "the fundraising forecast gives the plain version's answers" {
   set_time_limit(120s)
   compare(8, 5, 0.01, :campaign, 1)
 }
+
+// Here every slope is the same but for rounding, so a rough slope often picks another driver.
+test "slopes that only differ in their last bits give the plain version's driver" {
+  forecast = Forecast.sample(unit_ranges(6), 4, 0.01, values => 1e4 * values.sum().exp())
+  expected = PlainForecast.sample(unit_ranges(6), 4, 0.01, values => 1e4 * values.sum().exp())
+  for hundredths in 0..=100 {
+    values = List.filled(6, F64(hundredths) / 100.0)
+    expect forecast.ask(values) == expected.ask(values)
+  }
+}
