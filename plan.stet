@@ -86,7 +86,9 @@ pub fn Plan.new(corrections: Corrections, depth: Level, spots: [Spot]) -> Plan {
     }
 
     bounds[axis + 1] = batches.size
-    for level in 1..listed_groups >> 1 {
+
+    // The root's children come last in their groups.
+    for level in 1..listed_groups / 2 {
       is_edge = level > spot.top
       edit end = ends[2 * level + Int(is_edge)]
       root_children[first_hat + level - 1] = end

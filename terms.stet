@@ -57,6 +57,8 @@ pub simd fn Terms.list(corrections: Corrections, plan: Plan, hats: [Hat]) -> Ter
       rank = blocks[at].skipped + hat.index
       ranks[children[at]] = rank
       weights[children[at]] = hat.height
+
+      // A twin's weight is 0 already, like every other in its group.
       if hat.has_twin { ranks[children[at] + 1] = rank - 1 }
     }
   }
@@ -104,8 +106,7 @@ pub simd fn Terms.add_up(
   simd512.enable()
   simd.enable_gathers()
   packed = corrections.packed
-  var steepness = List.filled(plan.bounds.size - 1, 0.0)
-  var sum = 0.0
+  var steepness = List.filled(plan.bounds.size - 1, 0.0), sum = 0.0
   for axis in reverse 0..steepness.size {
     var above = 0.0, below = 0.0, row_above = [0.0; lanes], row_below = [0.0; lanes]
     for batch in reverse plan.batches_of(axis) {

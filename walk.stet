@@ -145,6 +145,9 @@ fn add_finer(
   rank: u32,
   weight: F64,
 ) {
+  // allow(deep-input): a point raises no more axes than the grid's depth, which is at most 31.
+  decreases held.size
+
   for at, raised in held {
     for level in 1..=raised.level {
       (index, height) = raised.hat(level)
@@ -180,7 +183,11 @@ pub fn estimate_at(corrections: Corrections, point: [Raised]) -> F64 {
   F64(corrections.middle()) + subtotal(corrections, point, 0, 0)
 }
 
+// The shares of a term's children, which raise one of the later axes.
 fn subtotal(corrections: Corrections, later: [Raised], layer: Level, rank: u32) -> F64 {
+  // allow(deep-input): a point raises no more axes than the grid's depth, which is at most 31.
+  decreases later.size
+
   var sum = 0.0
   for at, raised in later {
     for level in 1..=raised.level {

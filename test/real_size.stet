@@ -30,6 +30,8 @@ fn check(axes: Int, depth: Int, stride: Int) {
 fn main() {
   check(axes: 8, depth: 5, stride: 1)
   check(axes: 8, depth: 8, stride: 101)
+  check(axes: 8, depth: 9, stride: 1009)
+  check(axes: 2, depth: 16, stride: 101)
   check(axes: 1, depth: 18, stride: 1)
   check(axes: 100, depth: 2, stride: 11)
 }
