@@ -145,7 +145,6 @@ fn add_finer(
   rank: u32,
   weight: F64,
 ) {
-  // allow(deep-input): a point raises no more axes than the grid's depth, which is at most 31.
   decreases held.size
 
   for at, raised in held {
@@ -154,6 +153,8 @@ fn add_finer(
       block = corrections.block(raised.axis, layer, level)
       first = rank + index * block.stride
       corrections.packed.add_scaled(block.run.after(first), weight * height, edit table)
+
+      // allow(deep-input): a point raises at most 31 axes.
       add_finer(
         edit table,
         corrections,
@@ -185,7 +186,6 @@ pub fn estimate_at(corrections: Corrections, point: [Raised]) -> F64 {
 
 // The shares of a term's children, which raise one of the later axes.
 fn subtotal(corrections: Corrections, later: [Raised], layer: Level, rank: u32) -> F64 {
-  // allow(deep-input): a point raises no more axes than the grid's depth, which is at most 31.
   decreases later.size
 
   var sum = 0.0
@@ -196,6 +196,7 @@ fn subtotal(corrections: Corrections, later: [Raised], layer: Level, rank: u32) 
       own = rank + index * block.stride
       var total = F64(corrections.packed.get(block.run, own))
       if at > 0 {
+        // allow(deep-input): a point raises at most 31 axes.
         total += subtotal(corrections, later[..at], layer + level, block.skipped + own)
       }
 
