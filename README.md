@@ -45,16 +45,21 @@ demo/main.stet is a fundraising forecast with eight assumptions. Build and run i
 
 ## Choosing the depth and the step
 The depth cuts each range into 2^depth cells, and is also how many assumptions can leave their
-middles at once in a sample. With eight assumptions, on one core of an AMD EPYC (bench/main.stet):
+middles at once in a sample. These are for a fundraising forecast with eight assumptions that's kept
+to the cent (bench/load.stet), on one core of a shared Intel Xeon, where times vary by a third:
 
-| Depth | Model runs | Packed array | Sampling, without the model | A question |
-|-|-:|-:|-:|-:|
-| 3 | 849 | 1.2 KB | 0.5 ms | 0.6 µs |
-| 5 | 15,713 | 12 KB | 14 ms | 2.6 µs |
-| 7 | 190,881 | 138 KB | 260 ms | 11 µs |
+| Depth | Model runs | Packed array | Sampling a cheap model | A question anywhere | A slider's drag |
+|-|-:|-:|-:|-:|-:|
+| 5 | 15,713 | 29 KB | 2.4 ms | 3.8 µs | 6 µs |
+| 7 | 190,881 | 331 KB | 28 ms | 12 µs | 13 µs |
+| 9 | 1,863,937 | 3.1 MB | 250 ms | 50 µs | 34 µs |
 
-A question takes twice as long if one of its values is exactly on a grid line. The array's size
-depends on how smooth the model is, and on the step.
+A drag's time is for each of its questions, with many of the other sliders at a middle or an end.
+Without AVX-512, questions take about half as long again. bench/main.stet times other grids.
+
+The array's size depends on how smooth the model is, and on the step. Sampling needs little more
+memory than the array, unless the step is so fine that an F64 might round the sums, as it would with
+a billionth of a dollar here. Then it's several times slower, and holds a layer's results as well.
 
 **The step is only promised at sampled points.** Between them the answer is an estimate, which is
 good for a smooth model and poor near a jump. Rounding adds up there too, to over a hundred steps on
@@ -72,11 +77,14 @@ point for each halving, and compare a few answers with your model to settle the 
   which can return any results.
 
 **Checked on every call of `sample`**
-- Each point's answer is worked out from the packed array as its layer is stored, and sampling fails
-  unless that's within one step of the model's result. That `ask` later gives this same answer is
-  only tested.
+- Each point's answer is worked out from its correction and the coarser layers in the packed array,
+  and sampling fails unless that's within one step of the model's result. That the correction reads
+  back from the array, and that `ask` later gives this same answer, are only tested.
 
 **Only tested**
 - The estimate and the driver, against a plain sum over every point and a nudge of each assumption.
+- That answers and sampling errors match the untuned version's (plain.tests), to the last bit.
+- That sampling and `ask`, which work out positions in their own loops, agree with the proved
+  conversions.
 - Packing, and converting between values and grid lines.
 - That the model runs once for each point, and only within the ranges.
