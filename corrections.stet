@@ -97,20 +97,3 @@ pub inline fn Corrections.blocks_before(self, axis: u32, base: Level) -> Int {
 
 // The correction at the middle of the grid, which has no coarser estimate.
 pub fn Corrections.middle(self) -> Int { @packed.get(@blocks[0].run, 0) }
-
-// Reads the corrections of the points in a layer that only raise the first few axes.
-pub fn Corrections.read_layer(self, layer: Level, axes: u32, edit out: [F64]) {
-  if layer == 0 {
-    out[0] = F64(@middle())
-    return
-  }
-
-  for axis in 0..axes {
-    for level in 1..=layer {
-      block = @block(axis, layer - level, level)
-      for index in 0..u32(block.stride * marks_in(level)) {
-        out[block.skipped + index] = F64(@packed.get(block.run, index))
-      }
-    }
-  }
-}

@@ -97,17 +97,31 @@ pub inline fn Packed.get_row(self, run: Run, indexes: [u32; lanes]) -> Row {
   row
 }
 
-// Adds a run's first numbers, times a factor, to as many sums.
-pub simd fn Packed.add_scaled(self, run: Run, factor: F64, edit sums: [F64]) {
+// Adds a share to each sum, which is the height times the run's next number and its subtotal. If
+// the numbers have no subtotals, that list is empty.
+pub inline fn Packed.add_shares(self, run: Run, subtotals: [F64], height: F64, edit sums: [F64]) {
+  done = if sums.size < lanes { 0 } else { @add_rows(run, subtotals, height, edit sums) }
+  for i in done..sums.size {
+    number = F64(@get(run, u32(i)))
+    sums[i] += height * if subtotals.is_empty() { number } else { number + subtotals[i] }
+  }
+}
+
+// Does that for the whole rows, and returns how many sums they have.
+simd fn Packed.add_rows(self, run: Run, subtotals: [F64], height: F64, edit sums: [F64]) -> Size {
   simd512.enable()
   simd.enable_gathers()
   var at = 0
   while at + lanes <= sums.size {
     var row = @get_row(run.after(u32(at)), [0, 1, 2, 3, 4, 5, 6, 7])
-    for k in 0..lanes { row[k] = sums[at + k] + factor * row[k] }
+    if not subtotals.is_empty() {
+      for k in 0..lanes { row[k] += subtotals[at + k] }
+    }
+
+    for k in 0..lanes { row[k] = sums[at + k] + height * row[k] }
     for k in 0..lanes { sums[at + k] = row[k] }
     at += lanes
   }
 
-  for i in at..sums.size { sums[i] += factor * F64(@get(run, u32(i))) }
+  at
 }

@@ -45,7 +45,9 @@ test "a run reads the same a row at a time" (numbers: Numbers, repeats: u8) {
   longer = numbers.repeat(1 + repeats % 20)
   run = packed.add(longer)
   var sums = List.filled(longer.size, 0.0)
-  packed.add_scaled(run, -2.0, edit sums)
+  packed.add_shares(run, [], -2.0, edit sums)
   expect sums == longer.map(number => -2.0 * F64(number))
+  packed.add_shares(run, longer.map(number => F64(number)), 4.0, edit sums)
+  expect sums == longer.map(number => -2.0 * F64(number) + 8.0 * F64(number))
   expect longer.all(number => number.abs() <= run.bound())
 }

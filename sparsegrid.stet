@@ -11,7 +11,7 @@ import ./hats { Spot }
 import ./interpolation { Steepest, Surface }
 import ./packed { Number }
 import ./scale { Scale, tick_of }
-import ./walk { Walk, estimate_at, exact_limit, raised_axes }
+import ./walk { Walk }
 
 pub type Grid = grid.Grid
 pub type GridError = grid.GridError
@@ -110,41 +110,24 @@ fn corrections_for<E>(
   step: F64,
   model: fn([F64]) -> F64 fails E,
 ) -> Corrections fails SampleError | E {
-  var corrections = Corrections.new(points), walk = Walk.new(points), largest = 0.0
-  var values = values_of(point_at(points, 0), scales, points.depth), start = 0
+  var corrections = Corrections.new(points), walk = Walk.new(points)
+  var values = values_of(point_at(points, 0), scales, points.depth)
   for layer in 0..=points.depth {
-    limit = exact_limit(points.axes, layer)
-    is_exact = largest <= limit
-    end = start + points.layer_size(layer)
-    var unsure = List<(Int, F64)>()
-    for position in start..end {
-      if position > 0 {
-        walk.advance(corrections, (axis, tick) => { values[axis] = scales[axis].value_at(tick) })
-      }
-
+    var lost: List<F64>? = none
+    for _ in 0..points.layer_size(layer) {
+      if layer > 0 { walk.advance(corrections, scales, edit values) }
       result = model(values)
-      coarser = if is_exact { walk.quick_estimate() } else { estimate_at(corrections, walk.raised) }
-      correction = correction_for(values, result, coarser, step)
+      correction = correction_for(values, result, walk.estimate_with(0), step)
       corrections.push(correction)
 
       // A step near the limit of an F64's precision can be lost in a sum, so each point's answer is
-      // tried. Unless its sums are exact, that has to wait until its correction is in the array.
-      size = F64(correction.abs())
-      if size > largest { largest = size }
-      if not (is_exact and size <= limit and is_kept(result, coarser + F64(correction), step)) {
-        unsure.push((position, result))
+      // tried. Later points won't change it, since their hats are 0 here.
+      if not is_kept(result, walk.estimate_with(correction), step) and lost is none {
+        lost = values
       }
     }
 
-    // Later layers won't change these answers, since their hats are 0 here.
-    for (position, result) in unsure {
-      point = point_at(points, position)
-      if not is_kept(result, estimate_at(corrections, raised_axes(point)), step) {
-        fail SampleError.step_too_fine(values_of(point, scales, points.depth))
-      }
-    }
-
-    start = end
+    if lost is some(first) { fail SampleError.step_too_fine(first) }
   }
 
   corrections

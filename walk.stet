@@ -1,219 +1,141 @@
-// Visits a grid's points in position order, and works out each one's coarser estimate on the way.
+// Visits a grid's points in position order, and works out the estimate at each one on the way.
 //
-// Neighbors in that order mostly share their marks on the later axes. Holding those axes at their
-// marks leaves a smaller forecast on the earlier ones, whose corrections are kept in a table. Each
-// table is made from the last by holding one more axis, until only the estimate is left. So a point
-// costs a few sums, where adding up its own terms would take hundreds.
+// Neighbors in that order mostly share their marks on the later axes, and so share the subtotals of
+// the terms that only raise earlier ones. Those are kept in tables, each made from the last by
+// holding one more axis at its mark. So a point costs a few sums, where adding up its own terms
+// would take hundreds. They're the very sums that a question makes, so they're rounded alike.
 
 import ./corrections { Corrections }
-import ./grid { Grid, Level, Mark, marks_in }
-import ./hats { power_of_two }
-import ./scale { tick_of }
+import ./grid { Grid, Level }
+import ./order { Cursor }
+import ./sampled { Raised }
+import ./scale { Scale }
 
-// An axis that the point raises. The axes before it have `rest` of the point's layer to share. The
-// table for holding it and the later axes is at `start..end`, which is empty if it's too large.
-pub data Raised {
-  axis: u32,
-  level: Level,
-  index: u32,
-  rest: Level = 0,
-  start: u32 = 0,
-  end: u32 = 0,
+// The subtotals of the terms on the axes before a held one, by layer and then by rank. It stops
+// short of the layer that the point has on those axes, which is most of them.
+type Table = List<List<F64>>
+
+// That last layer has just one term that bears on the point, which is an ancestor of the point's
+// own term. Each point has the next one, so they're worked out a few at a time.
+data Window {
+  // The window has `size` ranks from `first` on, and the point's is `at` among them.
+  first: Size = 0,
+  size: Size = 0,
+  at: Size = 0,
+
+  // The correction of the child that leads to the point's own term, which is the last to be added.
+  corrections: [F64; window_size] = [0.0; window_size],
+
+  // The shares of the other children.
+  others: [F64; window_size] = [0.0; window_size],
 }
+
+const window_size = 64
 
 pub type Walk {
-  axes: u32,
-  depth: Level,
-  layer: Level,
+  cursor: Cursor,
+  middle: F64,
 
-  // The point's raised axes, with the last one first.
-  pub readonly raised: List<Raised>,
-  tables: List<F64>,
-  max_table: Size,
+  // tables[k] holds the first k raised axes. With none held no term has children, so it's empty.
+  tables: List<Table>,
 
-  // For each axis, where each layer starts in a table on the axes before it.
-  starts: List<u32>,
+  // There's one for each raised axis.
+  windows: List<Window>,
 }
 
-// Starts at the middle of the grid. Leaving out the few tables that are larger than max_table saves
-// most of the memory, and costs little time.
-pub fn Walk.new(grid: Grid, max_table: Size = 8192) -> Walk {
-  require max_table > 0
-
-  var starts = List<u32>()
-  for axis in 0..grid.axes {
-    var start = 0
-    for layer in 0..=grid.depth {
-      starts.push(u32(start))
-      start += grid.stride(axis, layer)
-    }
-  }
-
-  axes = u32(grid.axes)
-  Walk { axes, depth: grid.depth, layer: 0, raised: [], tables: [0.0], max_table, starts }
+// Starts at the middle of the grid.
+pub fn Walk.new(grid: Grid) -> Walk {
+  var tables = List.filled(grid.depth + 1, List.filled(grid.depth, List<F64>()))
+  tables[0].clear()
+  windows = List.filled(grid.depth, Window {})
+  Walk { cursor: Cursor.new(grid), middle: 0.0, tables, windows }
 }
 
-// Moves to the next point, which there has to be, and calls `moved` with each axis that changes and
-// its new tick. The corrections have to be complete up to here.
-pub inline fn Walk.advance(edit self, corrections: Corrections, moved: fn(Int, Int)) {
-  var rest = @layer
-  loop {
-    var next = @raised.pop() else {
-      @layer += 1
-      rest = @layer
-      break
-    }
-
-    if next.index + 1 < marks_in(next.level) {
-      next.index += 1
-    } else if next.rest > 0 {
-      next = Raised { ..next, level: next.level + 1, index: 0, rest: next.rest - 1 }
-    } else {
-      moved(next.axis, tick_of(Mark { level: 0, index: 0 }, @depth))
-      if next.axis + 1 == (@raised.last()?.axis else @axes) { continue }
-      next = Raised { ..next, axis: next.axis + 1, level: 1, index: 0, rest: next.level - 1 }
-    }
-
-    @hold(next, corrections)
-    moved(next.axis, tick_of(next.mark(), @depth))
-    rest = next.rest
-    break
-  }
-
-  // The first way to share what's left is to give it all to the first axis.
-  if rest > 0 {
-    first = Raised { axis: 0, level: rest, index: 0 }
-    @hold(first, corrections)
-    moved(0, tick_of(first.mark(), @depth))
-  }
-}
-
-inline fn Raised.mark(self) -> Mark { Mark { level: @level, index: @index } }
-
-// The index of the hat of this level that covers the mark, and its height there.
-inline fn Raised.hat(self, level: Level) -> (u32, F64) {
-  require 1 <= level <= @level
-
-  if level == @level { return (@index, 1.0) }
-  tick = 2 * Int(@index) + 1
-  index = tick >> (@level - max(level - 1, 1))
-  distance = (tick - tick_of(Mark { level, index }, @level)).abs()
-  (u32(index), 1.0 - F64(distance) * power_of_two(level - @level))
-}
-
-// Raises one more axis, and makes its table.
-fn Walk.hold(edit self, held: Raised, corrections: Corrections) {
-  starts = @starts.chunk(held.axis, @depth + 1)
-  size = if starts[held.rest + 1] <= @max_table { starts[held.rest + 1] } else { 0 }
-  outer = @raised.last() else Raised { ..held, start: 0, end: 0 }
-  @raised.push(Raised { ..held, start: outer.end, end: outer.end + size })
-  if size == 0 { return }
-
-  @tables.grow_to(outer.end + size, 0.0)
-  for layer in 0..=held.rest {
-    (to, count) = (Int(outer.end) + starts[layer], starts[layer + 1] - starts[layer])
-    if outer.start == outer.end {
-      corrections.read_layer(layer, held.axis, edit @tables[to..to + count])
-      add_finer(edit @tables[to..to + count], corrections, @raised, layer, 0, 1.0)
-      continue
-    }
-
-    for i in 0..Int(count) {
-      @tables[to + i] = @tables[Int(outer.start) + @start_of(outer, layer) + i]
-    }
-
-    for level in 1..=held.level {
-      (index, height) = held.hat(level)
-      block = corrections.block(held.axis, layer, level)
-      from = Int(outer.start) + @start_of(outer, layer + level) + block.skipped + index * count
-      for i in 0..Int(count) { @tables[to + i] += height * @tables[from + i] }
-    }
-  }
-}
-
-inline fn Walk.start_of(self, held: Raised, layer: Int) -> u32 {
-  @starts[Int(held.axis) * (@depth + 1) + layer]
-}
-
-// Makes one layer of a table straight from the packed array, by adding in every way to raise the
-// held axes. The table's points have got to this layer and rank so far, by hats of this weight.
-fn add_finer(
-  edit table: [F64],
+// Moves to the next point, which there has to be, and keeps `values` at that point's values. The
+// corrections have to be complete up to here.
+pub inline fn Walk.advance(
+  edit self,
   corrections: Corrections,
-  held: [Raised],
-  layer: Level,
-  rank: u32,
-  weight: F64,
+  scales: [Scale],
+  edit values: [F64],
 ) {
-  decreases held.size
-
-  for at, raised in held {
-    for level in 1..=raised.level {
-      (index, height) = raised.hat(level)
-      block = corrections.block(raised.axis, layer, level)
-      first = rank + index * block.stride
-      corrections.packed.add_scaled(block.run.after(first), weight * height, edit table)
-
-      // allow(deep-input): a point raises at most 31 axes.
-      add_finer(
-        edit table,
-        corrections,
-        held[..at],
-        layer + level,
-        block.skipped + first,
-        weight * height,
-      )
+  kept = @cursor.advance(scales, edit values)
+  @middle = F64(corrections.middle())
+  for at, held in @cursor.raised {
+    edit window = @windows[at]
+    if at >= kept {
+      hold(edit @tables[at + 1], @tables[at], corrections, held)
+      window.move_to(0, @tables[at], corrections, held)
+    } else if window.at + 1 < window.size {
+      window.at += 1
+    } else {
+      window.move_to(window.first + window.size, @tables[at], corrections, held)
     }
   }
 }
 
-// The coarser layers' estimate at the point. Its sums aren't in a question's order, so it's only
-// sure to agree with one if no correction is over `exact_limit`.
-pub inline fn Walk.quick_estimate(self) -> F64 { @tables[@raised.last()?.start else 0] }
-
-// No sum at a point of this layer is rounded if every correction is within this limit. Its terms
-// are all whole multiples of 2^-layer, and it has one for each choice of levels up to its own.
-pub fn exact_limit(axes: Int, layer: Level) -> F64 {
-  terms = min(2.0.powi(layer), F64(layer + 1).powi(min(axes, layer)))
-  2.0.powi(52 - layer) / terms
+// Makes the table for holding one more axis than `outer` does.
+inline fn hold(edit table: Table, outer: Table, corrections: Corrections, held: Raised) {
+  for layer in 0..held.rest {
+    count = corrections.block(held.axis, layer, 1).stride
+    table[layer].grow_to(count, 0.0)
+    add_up(edit table[layer][..count], outer, corrections, held, held.level, layer, 0)
+  }
 }
 
-// The estimate at a point, from the blocks that are complete. It adds in the same order as a
-// question does, so the two agree to the last bit however large the corrections are.
-pub fn estimate_at(corrections: Corrections, point: [Raised]) -> F64 {
-  F64(corrections.middle()) + subtotal(corrections, point, 0, 0)
+inline fn Window.move_to(
+  edit self,
+  first: Size,
+  outer: Table,
+  corrections: Corrections,
+  held: Raised,
+) {
+  block = corrections.block(held.axis, held.rest, held.level)
+  (@first, @size, @at) = (first, min(block.stride - first, window_size), 0)
+  add_up(edit @others[..@size], outer, corrections, held, held.level - 1, held.rest, first)
+
+  // On the last raised axis, that child is the point's own term, which has no correction yet.
+  if outer.is_empty() { return }
+  run = block.run.after(u32(held.index * block.stride + first))
+  for i in 0..@size { @corrections[i] = F64(corrections.packed.get(run, u32(i))) }
 }
 
-// The shares of a term's children, which raise one of the later axes.
-fn subtotal(corrections: Corrections, later: [Raised], layer: Level, rank: u32) -> F64 {
-  decreases later.size
+// Works out the subtotals of a layer's terms from rank `first` on. Of the children that raise the
+// held axis, it only counts those of the first few levels.
+inline fn add_up(
+  edit sums: [F64],
+  outer: Table,
+  corrections: Corrections,
+  held: Raised,
+  levels: Level,
+  layer: Level,
+  first: Size,
+) {
+  for i in 0..sums.size {
+    sums[i] = if outer.is_empty() { 0.0 } else { outer[layer][first + i] }
+  }
 
-  var sum = 0.0
-  for at, raised in later {
-    for level in 1..=raised.level {
-      (index, height) = raised.hat(level)
-      block = corrections.block(raised.axis, layer, level)
-      own = rank + index * block.stride
-      var total = F64(corrections.packed.get(block.run, own))
-      if at > 0 {
-        // allow(deep-input): a point raises at most 31 axes.
-        total += subtotal(corrections, later[..at], layer + level, block.skipped + own)
-      }
-
-      sum += height * total
+  for level in 1..levels + 1 {
+    (index, height) = held.hat(level)
+    block = corrections.block(held.axis, layer, level)
+    own = u32(first + index * block.stride)
+    subtotals: [F64] = if outer.is_empty() {
+      []
+    } else {
+      outer[layer + level][block.skipped + own..]
     }
-  }
 
-  sum
+    corrections.packed.add_shares(block.run.after(own), subtotals, height, edit sums)
+  }
 }
 
-// Lists a point's raised axes, as a walk would.
-pub fn raised_axes(point: [Mark]) -> List<Raised> {
-  var raised = List<Raised>()
-  for axis, mark in reverse point {
-    if mark.level == 0 { continue }
-    raised.push(Raised { axis: u32(axis), level: Level(mark.level), index: u32(mark.index) })
+// The estimate that a question at the point will get, if this is the point's own correction.
+pub inline fn Walk.estimate_with(self, correction: Int) -> F64 {
+  if @cursor.raised.is_empty() { return F64(correction) }
+  var sum = @windows[0].others[@windows[0].at] + F64(correction)
+  for window in @windows[1..@cursor.raised.size] {
+    sum = window.others[window.at] + (window.corrections[window.at] + sum)
   }
 
-  raised
+  @middle + sum
 }

@@ -1,6 +1,9 @@
+import ./grid { Mark }
 import ./hats { Spot }
 import ./interpolation { Surface }
+import ./sampled { estimate_at, raised_axes }
 import ./samples { Axes, Depth, sample }
+import ./scale { tick_of }
 
 fn point_at(grid: Grid, position: Int) -> List<Mark> {
   grid.point_at(position) else panic("every position has a point")
@@ -10,38 +13,33 @@ fn places_of(point: [Mark], depth: Level) -> List<F64> {
   point.map(mark => F64(tick_of(mark, depth)))
 }
 
-// The smaller limits leave out some tables or nearly all.
-test "a walk visits each position in turn, and has its coarser estimate" {
-  known = sample(each(1..=4), each(1..=5), 1)
+fn check_walk(axes: Int, depth: Int, largest: Int) {
+  known = sample(axes, depth, 1, largest)
   grid = known.grid
-  var walk = Walk.new(grid, each(1, 6, 20, 1000)), corrections = Corrections.new(grid)
+  cells = Scale.of(0.0, F64(1 << depth), grid.depth) else panic("the range is a good one")
+  scales = List.filled(axes, cells)
+  var walk = Walk.new(grid), corrections = Corrections.new(grid)
   var places = places_of(point_at(grid, 0), grid.depth)
   for position, correction in known.by_position {
-    if position > 0 {
-      walk.advance(corrections, (axis, tick) => { places[axis] = F64(tick) })
-    }
-
+    if position > 0 { walk.advance(corrections, scales, edit places) }
     point = point_at(grid, position)
     expect places == places_of(point, grid.depth)
-    expect walk.quick_estimate() == estimate_at(corrections, raised_axes(point))
+
+    // The point's own correction reads as 0 now, and as itself in the finished array.
+    expect walk.estimate_with(0) == estimate_at(corrections, raised_axes(point))
+    expect walk.estimate_with(correction) == estimate_at(known.corrections, raised_axes(point))
     corrections.push(correction)
   }
 }
 
-// Corrections of one sign make the sums as large as they can be.
-test "the quick estimate is still exact with every correction near the limit" {
-  (axes, depth) = each((1, 9), (2, 7), (5, 5))
-  known = sample(axes, depth, 1)
-  limit = exact_limit(axes, known.grid.depth).to_int() else panic("the limit is finite")
-  var walk = Walk.new(known.grid), corrections = Corrections.new(known.grid)
-  for position, correction in known.by_position {
-    if position > 0 {
-      walk.advance(corrections, (_, _) => {})
-    }
+// The larger corrections make the sums round, so that their order matters.
+test "a walk visits each position in turn, and has its estimate to the last bit" {
+  check_walk(each(1..=4), each(1..=5), each(1000, 1 << 53))
+}
 
-    expect walk.quick_estimate() == estimate_at(corrections, walk.raised)
-    corrections.push(limit - correction.abs())
-  }
+test "so does a walk that needs many windows, or has many levels" {
+  (axes, depth) = each((1, 9), (2, 9), (5, 5), (40, 2))
+  check_walk(axes, depth, 1 << 53)
 }
 
 // The corrections are large enough for the sums to be rounded, so that their order matters.
