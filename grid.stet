@@ -50,8 +50,16 @@ pub spec fn Grid.has(self, point: [Mark]) -> Bool {
 }
 
 spec fn are_marks(point: [Mark]) -> Bool {
-  every mark in point {
-    0 <= mark.level <= max_depth and 0 <= mark.index < marks_in(mark.level)
+  every mark in point { is_mark(mark.level, mark.index) }
+}
+
+// A finer mark is at an odd multiple of 2^-level, strictly inside the axis. This has to stay apart
+// from `marks_in`, which it judges.
+pub spec fn is_mark(level: Int, index: Int) -> Bool {
+  match level {
+    0 => index == 0
+    1 => index == 0 or index == 1
+    else => 2 <= level <= max_depth and 0 < 2 * index + 1 < 1 << level
   }
 }
 
@@ -77,6 +85,8 @@ pub proof fn position_converts_back(grid: Grid, position: Int) {
 
 // How many marks a level adds to an axis: 1, 2, 2, 4, 8 and so on.
 pub fn marks_in(level: Level) -> Int {
+  claim every index: Int { is_mark(level, index) == (0 <= index < result) }
+
   if level < 2 { level + 1 } else { 1 << (level - 1) }
 }
 

@@ -3,7 +3,7 @@
 // A grid of some depth cuts a range into 2^depth equal cells, and the lines between them are its
 // ticks. A place is measured in cells from the low end, so each tick's place is a whole number.
 
-import ./grid { Level, Mark }
+import ./grid { Level, Mark, is_mark }
 
 pub type Scale {
   pub readonly low: F64,
@@ -34,6 +34,34 @@ pub inline fn tick_of(mark: Mark, depth: Level) -> Int {
     1 => mark.index << depth
     else => (2 * mark.index + 1) << (depth - mark.level)
   }
+}
+
+// The mark that's at a tick.
+pub inline fn mark_at(tick: Int, depth: Level) -> Mark {
+  require 1 <= depth, 0 <= tick <= 1 << depth
+  claim never panics
+
+  // Every tick has a mark, so the levels leave no gap.
+  claim is_mark(result.level, result.index) and result.level <= depth
+  claim tick_of(result, depth) == tick
+
+  if tick == 0 { return Mark { level: 1, index: 0 } }
+  if tick == 1 << depth { return Mark { level: 1, index: 1 } }
+  zeros = tick.trailing_zeros()
+  if zeros == depth - 1 { return Mark { level: 0, index: 0 } }
+  Mark { level: depth - zeros, index: tick >> (zeros + 1) }
+}
+
+// Every mark is at a tick within the range, and no two marks share one.
+pub proof fn mark_converts_back(mark: Mark, depth: Level) {
+  require 1 <= depth, is_mark(mark.level, mark.index), mark.level <= depth
+
+  claim 0 <= tick_of(mark, depth) <= 1 << depth
+  claim mark_at(tick_of(mark, depth), depth) == mark
+
+  found = mark_at(tick_of(mark, depth), depth)
+  prove found.level == mark.level
+  prove found.index == mark.index by { cases mark.level }
 }
 
 pub fn Scale.value_at(self, tick: Int) -> F64 {

@@ -62,3 +62,9 @@ test "a range that can't be cut into cells is refused" {
 
   expect Scale.of(low, high, 3) is none
 }
+
+test "each tick has the mark that's at it" {
+  marks = List.filled_by(9, tick => mark_at(tick, 3))
+  expect marks.map(mark => mark.level) == [1, 3, 2, 3, 0, 3, 2, 3, 1]
+  expect marks.map(mark => mark.index) == [0, 0, 0, 1, 0, 2, 1, 3, 1]
+}
