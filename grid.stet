@@ -42,14 +42,17 @@ pub type Grid {
   counts: List<List<Int>>,
 }
   claim @counts.size == @axes + 1 and are_counts(@counts, @depth)
-  claim @size == @counts[@axes].sum() and @size <= max_points
+  claim @axes >= 1 and @depth >= 1 and @size == grid_size(@axes, @depth) and @size <= max_points
+
+// How many points a grid has, even if that's too many.
+pub spec fn grid_size(axes: Int, depth: Int) -> Int { layer_start(axes, depth + 1) }
 
 // Whether a point is one of the grid's. This says nothing of how positions are worked out.
 pub spec fn Grid.has(self, point: [Mark]) -> Bool {
   point.size == @axes and are_marks(point) and layer_of(point) <= @depth
 }
 
-spec fn are_marks(point: [Mark]) -> Bool {
+pub spec fn are_marks(point: [Mark]) -> Bool {
   every mark in point { is_mark(mark.level, mark.index) }
 }
 
@@ -63,7 +66,7 @@ pub spec fn is_mark(level: Int, index: Int) -> Bool {
   }
 }
 
-spec fn layer_of(point: [Mark]) -> Int { point.sum(mark => mark.level) }
+pub spec fn layer_of(point: [Mark]) -> Int { point.sum(mark => mark.level) }
 
 // Every point has a position in the array, which converts back to it. So no two points share one.
 pub proof fn point_converts_back(grid: Grid, point: [Mark]) {
@@ -73,7 +76,7 @@ pub proof fn point_converts_back(grid: Grid, point: [Mark]) {
 
   position = grid.position_of(point) else return
   found = grid.point_at(position) else return
-  positions_differ(grid, point, found)
+  positions_differ(point, found)
 }
 
 // Every position in the array has a point, which converts back to it. So none is left unused.
@@ -86,44 +89,57 @@ pub proof fn position_converts_back(grid: Grid, position: Int) {
 // How many marks a level adds to an axis: 1, 2, 2, 4, 8 and so on.
 pub fn marks_in(level: Level) -> Int {
   claim every index: Int { is_mark(level, index) == (0 <= index < result) }
+  claim result == marks(level)
 
   if level < 2 { level + 1 } else { 1 << (level - 1) }
 }
 
 pub fn Grid.new(axes: Int, depth: Int) -> Grid fails GridError {
+  claim succeeds == (axes >= 1 and depth >= 1 and grid_size(axes, depth) <= max_points)
   claim if succeeds { result.axes == axes and result.depth == depth }
+  claim never panics
 
   if axes < 1 { fail :no_axes }
   if depth < 1 { fail :too_shallow }
 
   // Every axis adds its two ends, so this refuses a hopeless number before making a table for it.
+  proof first_layers(axes)
+  proof layer_is_in_grid(axes, depth, axes, 1)
+  proof deep_grids_are_large(axes, depth)
+  prove layer_start(axes, 1) == 1
   if axes >= max_points / 2 or depth > max_depth { fail :too_many_points }
 
   var counts = [List.filled_by(depth + 1, layer => Int(layer == 0))].list()
   for axis in 0..axes {
     invariant counts.size == axis + 1 and are_counts(counts, depth)
 
-    counts.push(with_another_axis(counts[axis]))
+    prove every layer in 0..depth + 1 { count(axis + 1, layer) <= grid_size(axes, depth) } by {
+      layer_is_in_grid(axes, depth, axis + 1, layer)
+    }
+
+    counts.push(with_another_axis(counts[axis], proof_only(axis)))
   }
 
+  proof sizes_add_up(counts[axes], axes, depth + 1)
+  prove every layer in 0..depth + 2 { 0 <= counts[axes][..layer].sum() <= layer * max_points }
   size = counts[axes].sum()
   if size > max_points { fail :too_many_points }
   Grid { axes, depth, size, counts }
 }
 
 // Given the size of each layer on some axes, returns their sizes with one more axis.
-fn with_another_axis(sizes: [Int]) -> List<Int> fails GridError {
-  proved require sizes.size <= max_depth + 1 and are_sizes(sizes)
-  claim if succeeds { are_sizes(result) and follows(sizes, result) }
+fn with_another_axis(sizes: [Int], axes: ProofOnly<Size>) -> List<Int> fails GridError {
+  proved require sizes.size <= max_depth + 1 and are_sizes(sizes, axes)
+  claim succeeds == every layer in 0..sizes.size { count(axes + 1, layer) <= max_points }
+  claim if succeeds { result.size == sizes.size and are_sizes(result, axes + 1) }
 
   var next = List<Int>()
   for layer in 0..sizes.size {
-    invariant next.size == layer and are_sizes(next)
-    invariant every done in 0..layer { next[done] == below(sizes, done, done + 1) }
+    invariant next.size == layer and are_sizes(next, axes + 1)
 
     var size: i128 = 0
     for level in 0..layer + 1 {
-      invariant size == below(sizes, layer, level)
+      invariant size == below(axes, layer, level) and 0 <= size <= level << 62
 
       size += i128(marks_in(level)) * sizes[layer - level]
     }
@@ -137,6 +153,7 @@ fn with_another_axis(sizes: [Int]) -> List<Int> fails GridError {
 
 internal fn Grid.layer_size(self, layer: Level) -> Int {
   require layer <= @depth
+  claim result == count(@axes, layer)
 
   @counts[@axes][layer]
 }
@@ -144,7 +161,7 @@ internal fn Grid.layer_size(self, layer: Level) -> Int {
 // Returns a point's position, or none if it isn't one of this grid's points.
 pub fn Grid.position_of(self, point: [Mark]) -> Int? {
   claim (result is not none) == @has(point)
-  claim if result is some(found) { 0 <= found < @size and found == @position(point) }
+  claim if result is some(found) { 0 <= found < @size and found == position_for(point) }
   claim never panics
 
   if point.size != @axes { return none }
@@ -152,7 +169,7 @@ pub fn Grid.position_of(self, point: [Mark]) -> Int? {
   var layer = 0, position = 0
   for axis, mark in point {
     invariant are_marks(point[..axis]) and layer == layer_of(point[..axis]) and 0 <= layer <= @depth
-    invariant position == rank(@counts, point[..axis])
+    invariant position == rank(point[..axis])
     invariant 0 <= position < @counts[axis][layer]
 
     proof layers_add_up(point, axis)
@@ -160,12 +177,14 @@ pub fn Grid.position_of(self, point: [Mark]) -> Int? {
     if not (0 <= mark.level <= @depth - layer) { return none }
     if not (0 <= mark.index < marks_in(mark.level)) { return none }
     layer += mark.level
-    proof rank_is_in_layer(@counts, @depth, point[..axis + 1])
+    proof rank_is_in_layer(point[..axis + 1])
     prove point[..axis + 1][..axis] == point[..axis]
     position += @skipped_by(axis, layer, mark)
   }
 
   prove point[..point.size] == point
+  proof sizes_add_up(@counts[@axes], @axes, layer)
+  proof layer_is_in_grid(@axes, @depth, @axes, layer)
   position + @counts[@axes][..layer].sum()
 }
 
@@ -174,17 +193,17 @@ pub fn Grid.position_of(self, point: [Mark]) -> Int? {
 internal fn Grid.skipped_by(self, axis: Int, layer: Int, mark: Mark) -> Int {
   require 0 <= axis < @axes, 0 <= mark.level <= layer <= @depth
   require 0 <= mark.index < marks_in(mark.level)
-  claim result == shift(@counts[axis], layer, mark)
+  claim result == shift(axis, layer, mark.level, mark.index)
   claim never panics
 
   sizes = @counts[axis]
-  proof mark_is_in_level(sizes, layer, mark, layer + 1)
-  prove below(sizes, layer, layer + 1) <= max_points
+  proof mark_is_in_level(axis, layer, mark.level, mark.index, layer + 1)
+  prove below(axis, layer, layer + 1) == @counts[axis + 1][layer] <= max_points
   var skipped = mark.index * sizes[layer - mark.level]
   for level in 0..mark.level {
-    invariant skipped == mark.index * sizes[layer - mark.level] + below(sizes, layer, level)
+    invariant skipped == mark.index * sizes[layer - mark.level] + below(axis, layer, level)
 
-    proof below_grows(sizes, layer, level + 1, mark.level)
+    proof below_grows(axis, layer, level + 1, mark.level)
     skipped += marks_in(level) * sizes[layer - level]
   }
 
@@ -192,12 +211,16 @@ internal fn Grid.skipped_by(self, axis: Int, layer: Int, mark: Mark) -> Int {
 }
 
 // How far apart a level's marks are in position, if the axes before this one make up `layer`.
-internal fn Grid.stride(self, axis: Int, layer: Int) -> Int { @counts[axis][layer] }
+internal fn Grid.stride(self, axis: Int, layer: Int) -> Int {
+  claim result == count(axis, layer)
+
+  @counts[axis][layer]
+}
 
 // Returns the point at a position, or none if the position isn't in 0..size.
 pub fn Grid.point_at(self, position: Int) -> List<Mark>? {
   claim (result is not none) == (0 <= position < @size)
-  claim if result is some(found) { @has(found) and @position(found) == position }
+  claim if result is some(found) { @has(found) and position_for(found) == position }
   claim never panics
   claim terminates
 
@@ -205,9 +228,7 @@ pub fn Grid.point_at(self, position: Int) -> List<Mark>? {
 
   var layer = 0, rest = position
   while rest >= @layer_size(layer) {
-    invariant 0 <= layer <= @depth
-      and rest >= 0
-      and position == @counts[@axes][..layer].sum() + rest
+    invariant 0 <= layer <= @depth and rest >= 0 and position == layer_start(@axes, layer) + rest
 
     rest -= @layer_size(layer)
     layer += 1
@@ -219,16 +240,16 @@ pub fn Grid.point_at(self, position: Int) -> List<Mark>? {
     invariant point.size == @axes and are_marks(point[axis..])
     invariant 0 <= layer <= @depth and 0 <= rest < @counts[axis][layer]
     invariant whole_layer == layer + layer_of(point[axis..])
-    invariant whole_rank == rest + rank_from(@counts, point[axis..], axis, layer)
+    invariant whole_rank == rest + rank_from(point[axis..], axis, layer)
 
     sizes = @counts[axis]
     spec rest_before = rest
-    prove rest < below(sizes, layer, layer + 1) <= max_points
+    prove below(axis, layer, layer + 1) == @counts[axis + 1][layer] <= max_points
     var level = 0
     while rest >= marks_in(level) * sizes[layer - level] {
       invariant 0 <= level <= layer
         and rest >= 0
-        and rest_before == rest + below(sizes, layer, level)
+        and rest_before == rest + below(axis, layer, level)
 
       rest -= marks_in(level) * sizes[layer - level]
       level += 1
@@ -239,6 +260,6 @@ pub fn Grid.point_at(self, position: Int) -> List<Mark>? {
     rest %= sizes[layer]
   }
 
-  proof ranks_agree(@counts, point, 0)
+  proof ranks_agree(point, 0)
   point
 }

@@ -71,3 +71,11 @@ test "a grid that's empty or too large is refused" {
   expect Grid.new(each(1, 8), each(32, Int.max_value())) fails :too_many_points
   expect Grid.new(each(2, 8, 1_000_000, Int.max_value()), 31) fails :too_many_points
 }
+
+// One more level, or one more axis, takes each of these over the limit.
+test "the largest grids within the limit are accepted" {
+  (axes, depth, size) = each((1, 31, 2_147_483_649), (46_340, 2, 4_294_883_881))
+  expect Grid.new(axes, depth).size == size
+  expect Grid.new(axes + 1, depth) fails :too_many_points
+  expect Grid.new(axes, depth + 1) fails :too_many_points
+}

@@ -2,112 +2,197 @@
 
 part of grid
 
-spec fn are_sizes(sizes: [Int]) -> Bool {
-  every size in sizes { 0 <= size <= max_points }
+// How many marks a level has, however deep it is.
+pub spec fn marks(level: Int) -> Int {
+  claim result >= 1
+
+  if level <= 0 { 1 } else if level == 1 { 2 } else { 1 << (level - 1) }
 }
 
-// How many points of a layer have less than this level on a new axis, given the layers' sizes
-// without that axis.
-spec fn below(sizes: [Int], layer: Int, level: Int) -> Int {
-  if not (1 <= level <= max_depth + 1) { return 0 }
-  below(sizes, layer, level - 1) + marks_in(level - 1) * size_at(sizes, layer - level + 1)
+// How many points a layer has on this many axes.
+pub spec fn count(axes: Int, layer: Int) -> Int {
+  claim result >= 0
+  decreases (max(axes, 0), 0, 0)
+
+  if layer < 0 { return 0 }
+  if axes <= 0 { Int(layer == 0) } else { below(axes - 1, layer, layer + 1) }
 }
 
-spec fn size_at(sizes: [Int], layer: Int) -> Int { sizes.get(layer) else 0 }
+// How many points of a layer have less than this level on an axis, and raise no later one.
+pub spec fn below(axis: Int, layer: Int, level: Int) -> Int {
+  claim result >= 0
+  decreases (max(axis, 0), 1, max(level, 0))
 
-// Whether `next` has the layers' sizes with one more axis.
-spec fn follows(sizes: [Int], next: [Int]) -> Bool {
-  next.size == sizes.size
-    and every layer in 0..sizes.size { next[layer] == below(sizes, layer, layer + 1) }
+  if level <= 0 { return 0 }
+  below(axis, layer, level - 1) + marks(level - 1) * count(axis, layer - level + 1)
 }
 
-spec fn are_counts(counts: [List<Int>], depth: Int) -> Bool {
-  counts.size > 0
-    and (every sizes in counts { sizes.size == depth + 1 and are_sizes(sizes) })
-    and (every layer, size in counts[0] {
-      size == if layer == 0 { 1 } else { 0 }
-    })
-    and every axis in 1..counts.size { follows(counts[axis - 1], counts[axis]) }
+// The position of a layer's first point.
+pub spec fn layer_start(axes: Int, layer: Int) -> Int {
+  claim result >= 0
+
+  if layer <= 0 { 0 } else { layer_start(axes, layer - 1) + count(axes, layer - 1) }
 }
 
-spec fn shift(sizes: [Int], layer: Int, mark: Mark) -> Int {
-  below(sizes, layer, mark.level) + mark.index * size_at(sizes, layer - mark.level)
+// Among a layer's points on the axes up to and including this one, how many come before the first
+// that has this mark.
+pub spec fn shift(axis: Int, layer: Int, level: Int, index: Int) -> Int {
+  below(axis, layer, level) + index * count(axis, layer - level)
 }
 
 // A point's position within its layer, among the points on as many axes as it has marks.
-spec fn rank(counts: [List<Int>], point: [Mark]) -> Int {
+pub spec fn rank(point: [Mark]) -> Int {
   axis = point.size - 1
-  if not (0 <= axis < counts.size) { return 0 }
-  rank(counts, point[..axis]) + shift(counts[axis], layer_of(point), point[axis])
+  if axis < 0 { return 0 }
+  rank(point[..axis]) + shift(axis, layer_of(point), point[axis].level, point[axis].index)
+}
+
+pub spec fn position_for(point: [Mark]) -> Int {
+  layer_start(point.size, layer_of(point)) + rank(point)
+}
+
+// Whether these are the layers' sizes on this many axes.
+spec fn are_sizes(sizes: [Int], axes: Int) -> Bool {
+  every layer, size in sizes { size == count(axes, layer) and size <= max_points }
+}
+
+spec fn are_counts(counts: [List<Int>], depth: Int) -> Bool {
+  every axes, sizes in counts { sizes.size == depth + 1 and are_sizes(sizes, axes) }
 }
 
 // What the marks from `axis` on add to a rank, if the marks before them make up `layer`.
-spec fn rank_from(counts: [List<Int>], marks: [Mark], axis: Int, layer: Int) -> Int {
-  if marks.size == 0 or not (0 <= axis < counts.size) { return 0 }
-  next = layer + marks[0].level
-  shift(counts[axis], next, marks[0]) + rank_from(counts, marks[1..], axis + 1, next)
+spec fn rank_from(later: [Mark], axis: Int, layer: Int) -> Int {
+  if later.size == 0 { return 0 }
+  next = layer + later[0].level
+  shift(axis, next, later[0].level, later[0].index) + rank_from(later[1..], axis + 1, next)
 }
 
-spec fn Grid.position(self, point: [Mark]) -> Int {
-  if not (0 <= layer_of(point) <= @depth) { return -1 }
-  @counts[@axes][..layer_of(point)].sum() + rank(@counts, point)
-}
-
-proof fn ranks_agree(counts: [List<Int>], point: [Mark], axis: Int) {
-  require 0 <= axis <= point.size <= counts.size
-  claim rank(counts, point)
-    == rank(counts, point[..axis]) + rank_from(counts, point[axis..], axis, layer_of(point[..axis]))
+proof fn ranks_agree(point: [Mark], axis: Int) {
+  require 0 <= axis <= point.size
+  claim rank(point) == rank(point[..axis]) + rank_from(point[axis..], axis, layer_of(point[..axis]))
   decreases point.size - axis
 
-  if axis < point.size { ranks_agree(counts, point, axis + 1) }
+  if axis < point.size { ranks_agree(point, axis + 1) }
 }
 
-proof fn layers_add_up(point: [Mark], axis: Int) {
+pub proof fn layers_add_up(point: [Mark], axis: Int) {
   require 0 <= axis <= point.size
   claim if are_marks(point) { 0 <= layer_of(point[..axis]) <= layer_of(point) }
 }
 
-proof fn layers_are_apart(sizes: [Int], layer: Int, later: Int) {
-  require are_sizes(sizes), 0 <= layer < later <= sizes.size
-  claim 0 <= sizes[..layer].sum() and sizes[..layer].sum() + sizes[layer] <= sizes[..later].sum()
+proof fn sizes_add_up(sizes: [Int], axes: Int, layer: Int) {
+  require are_sizes(sizes, axes), 0 <= layer <= sizes.size
+  claim sizes[..layer].sum() == layer_start(axes, layer)
+  decreases layer
+
+  if layer > 0 { sizes_add_up(sizes, axes, layer - 1) }
 }
 
-proof fn below_grows(sizes: [Int], layer: Int, level: Int, later: Int) {
-  require are_sizes(sizes), 0 <= level <= later <= max_depth + 1
-  claim 0 <= below(sizes, layer, level) <= below(sizes, layer, later)
+pub proof fn layers_are_apart(axes: Int, layer: Int, later: Int) {
+  require 0 <= layer < later
+  claim layer_start(axes, layer) + count(axes, layer) <= layer_start(axes, later)
   decreases later
 
-  if level < later {
-    below_grows(sizes, layer, level, later - 1)
-  } else if level > 0 {
-    below_grows(sizes, layer, level - 1, later - 1)
+  if layer + 1 < later { layers_are_apart(axes, layer, later - 1) }
+}
+
+pub proof fn below_grows(axis: Int, layer: Int, level: Int, later: Int) {
+  require 0 <= level <= later
+  claim below(axis, layer, level) <= below(axis, layer, later)
+  decreases later
+
+  if level < later { below_grows(axis, layer, level, later - 1) }
+}
+
+pub proof fn count_grows(axes: Int, more: Int, layer: Int) {
+  require 0 <= axes <= more
+  claim count(axes, layer) <= count(more, layer)
+  decreases more
+
+  if axes < more and layer >= 0 {
+    count_grows(axes, more - 1, layer)
+    below_grows(more - 1, layer, 1, layer + 1)
   }
+}
+
+// The middle is alone in its layer, and every axis adds its two ends to the next.
+pub proof fn first_layers(axes: Int) {
+  require axes >= 0
+  claim count(axes, 0) == 1 and count(axes, 1) == 2 * axes
+  decreases axes
+
+  if axes > 0 {
+    first_layers(axes - 1)
+    prove below(axes - 1, 0, 1) == 1
+    prove below(axes - 1, 1, 1) == 2 * axes - 2
+    prove below(axes - 1, 1, 2) == 2 * axes
+  }
+}
+
+// The first axis has no others to share a layer with.
+pub proof fn first_axis(layer: Int, level: Int) {
+  require 0 <= level <= layer
+  claim below(0, layer, level) == 0
+  decreases level
+
+  if level > 0 { first_axis(layer, level - 1) }
+}
+
+// One axis alone has a point at every tick.
+proof fn deep_grids_are_large(axes: Int, depth: Int) {
+  require axes >= 1, depth >= 1
+  claim grid_size(axes, depth) > 1 << min(depth, max_depth + 1)
+  decreases depth
+
+  if depth == 1 {
+    first_layers(axes)
+    prove layer_start(axes, 1) == 1
+  } else {
+    deep_grids_are_large(axes, depth - 1)
+    first_axis(depth, depth)
+    prove count(1, depth) == marks(depth)
+    count_grows(1, axes, depth)
+  }
+}
+
+// No layer on some of a grid's axes is larger than the grid.
+pub proof fn layer_is_in_grid(axes: Int, depth: Int, fewer: Int, layer: Int) {
+  require 0 <= fewer <= axes, 0 <= layer <= depth
+  claim layer_start(axes, layer) + count(fewer, layer) <= grid_size(axes, depth)
+
+  count_grows(fewer, axes, layer)
+  layers_are_apart(axes, layer, depth + 1)
 }
 
 // The points that share a mark on the last axis all come before those of any later level.
-proof fn mark_is_in_level(sizes: [Int], layer: Int, mark: Mark, later: Int) {
-  require are_sizes(sizes), 0 <= mark.level < later <= max_depth + 1
-  require 0 <= mark.index < marks_in(mark.level)
-  claim 0 <= below(sizes, layer, mark.level) <= shift(sizes, layer, mark)
-  claim shift(sizes, layer, mark) + size_at(sizes, layer - mark.level) <= below(sizes, layer, later)
+pub proof fn mark_is_in_level(axis: Int, layer: Int, level: Int, index: Int, later: Int) {
+  require 0 <= level < later, 0 <= index < marks(level)
+  claim below(axis, layer, level) <= shift(axis, layer, level, index)
+  claim shift(axis, layer, level, index) + count(axis, layer - level) <= below(axis, layer, later)
+
+  below_grows(axis, layer, level + 1, later)
 }
 
-proof fn rank_is_in_layer(counts: [List<Int>], depth: Level, point: [Mark]) {
-  require are_counts(counts, depth), point.size < counts.size
-  require are_marks(point), layer_of(point) <= depth
-  claim 0 <= layer_of(point) and 0 <= rank(counts, point) < counts[point.size][layer_of(point)]
+pub proof fn rank_is_in_layer(point: [Mark]) {
+  require are_marks(point)
+  claim 0 <= layer_of(point) and 0 <= rank(point) < count(point.size, layer_of(point))
 
   if point.size > 0 {
     axis = point.size - 1
-    rank_is_in_layer(counts, depth, point[..axis])
-    mark_is_in_level(counts[axis], layer_of(point), point[axis], layer_of(point) + 1)
+    rank_is_in_layer(point[..axis])
+    mark_is_in_level(
+      axis,
+      layer_of(point),
+      point[axis].level,
+      point[axis].index,
+      layer_of(point) + 1,
+    )
   }
 }
 
-proof fn ranks_differ(counts: [List<Int>], depth: Level, a: [Mark], b: [Mark]) {
-  require are_counts(counts, depth), a.size == b.size < counts.size
-  require are_marks(a), are_marks(b), layer_of(a) == layer_of(b) <= depth
-  require rank(counts, a) == rank(counts, b)
+proof fn ranks_differ(a: [Mark], b: [Mark]) {
+  require a.size == b.size, are_marks(a), are_marks(b)
+  require layer_of(a) == layer_of(b), rank(a) == rank(b)
   claim a == b
 
   if a.size > 0 {
@@ -115,29 +200,37 @@ proof fn ranks_differ(counts: [List<Int>], depth: Level, a: [Mark], b: [Mark]) {
     layer = layer_of(a)
     prove layer == layer_of(a[..axis]) + a[axis].level
     prove layer == layer_of(b[..axis]) + b[axis].level
-    rank_is_in_layer(counts, depth, a[..axis])
-    rank_is_in_layer(counts, depth, b[..axis])
-    mark_is_in_level(counts[axis], layer, a[axis], max(a[axis].level + 1, b[axis].level))
-    mark_is_in_level(counts[axis], layer, b[axis], max(b[axis].level + 1, a[axis].level))
+    rank_is_in_layer(a[..axis])
+    rank_is_in_layer(b[..axis])
+    mark_is_in_level(
+      axis,
+      layer,
+      a[axis].level,
+      a[axis].index,
+      max(a[axis].level + 1, b[axis].level),
+    )
+    mark_is_in_level(
+      axis,
+      layer,
+      b[axis].level,
+      b[axis].index,
+      max(b[axis].level + 1, a[axis].level),
+    )
     prove a[axis].level == b[axis].level
     prove a[axis].index == b[axis].index
-    ranks_differ(counts, depth, a[..axis], b[..axis])
+    ranks_differ(a[..axis], b[..axis])
   }
 }
 
-proof fn positions_differ(grid: Grid, a: [Mark], b: [Mark]) {
-  require grid.has(a), grid.has(b), grid.position(a) == grid.position(b)
+pub proof fn positions_differ(a: [Mark], b: [Mark]) {
+  require a.size == b.size, are_marks(a), are_marks(b), position_for(a) == position_for(b)
   claim a == b
 
-  rank_is_in_layer(grid.counts, grid.depth, a)
-  rank_is_in_layer(grid.counts, grid.depth, b)
+  rank_is_in_layer(a)
+  rank_is_in_layer(b)
   if layer_of(a) != layer_of(b) {
-    layers_are_apart(
-      grid.counts[grid.axes],
-      min(layer_of(a), layer_of(b)),
-      max(layer_of(a), layer_of(b)),
-    )
+    layers_are_apart(a.size, min(layer_of(a), layer_of(b)), max(layer_of(a), layer_of(b)))
   }
 
-  ranks_differ(grid.counts, grid.depth, a, b)
+  ranks_differ(a, b)
 }
