@@ -1,9 +1,12 @@
 // One array of whole numbers, added in runs. Each run takes only the bits that its own spread
 // needs, which suits corrections: the many fine ones are far smaller than the few coarse ones.
 
+part proofs/packed
+
 import leb128
 import cpu/simd
 import cpu/simd512
+import cursor/low_bits { bit_at, number_at, word_matches }
 
 // An F64 holds every whole number up to this exactly.
 pub const max_magnitude = 1 << 53
@@ -21,13 +24,33 @@ pub fn Run.zeros() -> Run { Run { first_bit: 0, width: 0, lowest: 0 } }
 
 // A run's width isn't known until its last number is. Until then they wait here, where most take
 // one byte.
-pub type Draft { bytes: List<u8>, pub readonly size: Size, lowest: Number, highest: Number }
+pub type Draft {
+  pub readonly numbers: ProofOnly<List<Number>>,
+  bytes: List<u8>,
+  size: Size,
+  lowest: Number,
+  highest: Number,
+}
+  claim @size == @numbers.size and @bytes == drafted(@numbers)
+  claim every number in @numbers { @lowest <= number <= @highest }
 
 pub fn Draft.new() -> Draft {
-  Draft { bytes: [], size: 0, lowest: max_magnitude, highest: -max_magnitude }
+  claim result.numbers == []
+
+  Draft {
+    numbers: proof_only([]),
+    bytes: [],
+    size: 0,
+    lowest: max_magnitude,
+    highest: -max_magnitude,
+  }
 }
 
 pub fn Draft.push(edit self, number: Number) {
+  claim @numbers == old @numbers + [number]
+
+  proof one_more_drafted(@numbers, number)
+  @numbers = proof_only(@numbers + [number])
   leb128.put_zigzag(edit @bytes, number)
   @size += 1
   (@lowest, @highest) = (min(@lowest, number), max(@highest, number))
@@ -39,37 +62,99 @@ pub fn Packed.new() -> Packed { Packed { bytes: List.filled(padding, u8(0)) } }
 
 pub fn Packed.byte_size(self) -> Size { @bytes.size }
 
+// Whether a run starts with these numbers.
+pub spec fn Packed.holds(self, run: Run, numbers: [Number]) -> Bool {
+  run.first_bit + numbers.size * run.width <= 8 * (@bytes.size - padding)
+    and every index, number in numbers { @number(run, index) == number }
+}
+
+pub spec fn Packed.number(self, run: Run, index: Int) -> Int {
+  claim -max_magnitude <= result < 1 << 56
+
+  proof pow2_is_shift(Int(run.width))
+
+  number_in(@bytes, run, index)
+}
+
+pub spec fn Packed.extends(self, earlier: Packed) -> Bool {
+  @bytes.size >= earlier.bytes.size
+    and agree_before(earlier.bytes, @bytes, 8 * (earlier.bytes.size - padding))
+}
+
 // Adds a draft's numbers at the end of the array.
 pub fn Packed.add_run(edit self, take draft: Draft) -> Run {
   require draft.size > 0
+  claim @holds(result, (old draft).numbers) and @extends(old self)
 
   width = u32(u64(draft.highest - draft.lowest).bit_width())
   run = Run { first_bit: (@bytes.size - padding) * 8, width, lowest: draft.lowest }
+  prove u64(draft.highest - draft.lowest) >> Int(width) == 0
 
   @bytes.grow_by((draft.size * run.width).ceil_div(8), 0)
+  spec byte_size = @bytes.size
   var at = 0, bit: Int = run.first_bit, word: u64 = 0
-  for _ in 0..draft.size {
-    zigzag = leb128.read(draft.bytes, edit at) else panic("the draft has that many numbers")
-    word |= u64(leb128.from_zigzag(zigzag) - run.lowest) << (bit & 7)
-    @bytes.store_le64(bit >> 3, word)
+  for index in 0..draft.size {
+    invariant 0 <= at <= draft.bytes.size and draft.bytes[at..] == drafted(draft.numbers[index..])
+    invariant bit == run.first_bit + index * run.width and @bytes.size == byte_size
+    invariant is_unfinished(word, @bytes, bit) and agree_before(old @bytes, @bytes, run.first_bit)
+    invariant every done in 0..index { number_in(@bytes, run, done) == draft.numbers[done] }
 
-    // Keep the bits of the byte that isn't full yet.
-    word >>= ((bit & 7) + run.width) & ~7
+    spec before = @bytes
+    prove draft.numbers[index..][1..] == draft.numbers[index + 1..]
+    proof leb128.reads_back(draft.bytes[at..], leb128.zigzag(draft.numbers[index]))
+    zigzag = leb128.read(draft.bytes, edit at) else panic("the draft has that many numbers")
+    number = leb128.from_zigzag(zigzag)
+    prove number == draft.numbers[index]
+    put_bits(edit @bytes, edit word, bit, u64(number - run.lowest), run.width)
+    proof numbers_stay(before, @bytes, run, index, bit)
     bit += run.width
   }
 
   run
 }
 
+// Writes a value from this bit on. The word has the bits of the byte that isn't full yet.
+inline fn put_bits(edit bytes: [u8], edit word: u64, bit: Int, value: u64, width: Int) {
+  proved require 0 <= bit and 0 <= width <= 55 and value >> width == 0
+  proved require is_unfinished(word, bytes, bit)
+  claim bytes.size == old bytes.size and agree_before(old bytes, bytes, bit)
+  claim number_at(bytes, bit, width) == value and is_unfinished(word, bytes, bit + width)
+
+  proof bits_are_joined(word, value, bit % 8, width)
+  word |= value << (bit & 7)
+  bytes.store_le64(bit >> 3, word)
+  proof low_bits.stored_word_matches(word, bytes, bit / 8)
+  proof low_bits.field_is_number(word, bytes, 8 * (bit / 8), bit % 8, width)
+  prove every i in 0..8 * (bit / 8) { bit_at(bytes, i) == bit_at(old bytes, i) }
+  prove every i in 0..bit % 8 {
+    bit_at(bytes, 8 * (bit / 8) + i) == bit_at(old bytes, 8 * (bit / 8) + i)
+  }
+
+  spec whole = (bit % 8 + width) / 8 * 8
+  prove ((bit & 7) + width) & ~7 == whole
+  proof low_bits.right_shift_matches(word, bytes, 8 * (bit / 8), 64, whole)
+  prove (word >> whole) >> ((bit % 8 + width) - whole) == 0
+  word >>= ((bit & 7) + width) & ~7
+}
+
 // Returns one number of a run. The index has to be less than that run's size.
 pub inline fn Packed.get(self, run: Run, index: u32) -> Int {
+  claim result == @number(run, Int(index))
+
   bit = run.first_bit + Int(index) * run.width
   word = @bytes.load_le64(bit >> 3) >> (bit & 7)
+  proof load_has_number(@bytes, bit, Int(run.width))
   run.lowest + Int(word & ((u64(1) << Int(run.width)) - 1))
 }
 
 // The part of a run that follows its first `count` numbers.
 pub inline fn Run.after(self, count: u32) -> Run {
+  claim every packed: Packed {
+    every index: Size {
+      packed.number(result, index) == packed.number(self, count + index)
+    }
+  }
+
   Run { ..self, first_bit: @first_bit + Int(count) * @width }
 }
 
@@ -83,6 +168,8 @@ pub type Row = [F64; lanes]
 
 // Returns the numbers at several indexes at once, for a `simd fn`.
 pub inline fn Packed.get_row(self, run: Run, indexes: [u32; lanes]) -> Row {
+  claim every k in 0..lanes { identical(result[k], F64(@number(run, indexes[k]))) }
+
   mask = (u64(1) << Int(run.width)) - 1
   var bits = [u64(0); lanes], words = [u64(0); lanes], row = [0.0; lanes]
   for k in 0..lanes {
@@ -91,6 +178,10 @@ pub inline fn Packed.get_row(self, run: Run, indexes: [u32; lanes]) -> Row {
 
   for k in 0..lanes { words[k] = @bytes.load_le64(Int(bits[k] >> 3)) }
   for k in 0..lanes {
+    invariant every done in 0..k { identical(row[done], F64(@number(run, indexes[done]))) }
+
+    prove Int(bits[k]) == run.first_bit + Int(indexes[k]) * run.width
+    proof load_has_number(@bytes, Int(bits[k]), Int(run.width))
     row[k] = F64(run.lowest + Int((words[k] >> Int(bits[k] & 7)) & mask))
   }
 
@@ -100,24 +191,42 @@ pub inline fn Packed.get_row(self, run: Run, indexes: [u32; lanes]) -> Row {
 // Adds a share to each sum, which is the height times the run's next number and its subtotal. If
 // the numbers have no subtotals, that list is empty.
 pub inline fn Packed.add_shares(self, run: Run, subtotals: [F64], height: F64, edit sums: [F64]) {
+  claim sums.size == old sums.size
+  claim every i in 0..sums.size {
+    identical(sums[i], (old sums)[i] + height * @total(run, subtotals, i))
+  }
+
   done = if sums.size < lanes { 0 } else { @add_rows(run, subtotals, height, edit sums) }
   for i in done..sums.size {
+    invariant @has_added(run, subtotals, height, old sums, sums, i)
+
     number = F64(@get(run, u32(i)))
     sums[i] += height * if subtotals.is_empty() { number } else { number + subtotals[i] }
   }
 }
 
+pub spec fn Packed.total(self, run: Run, subtotals: [F64], index: Int) -> F64 {
+  number = F64(@number(run, index))
+  if 0 <= index < subtotals.size { number + subtotals[index] } else { number }
+}
+
 // Does that for the whole rows, and returns how many sums they have.
 simd fn Packed.add_rows(self, run: Run, subtotals: [F64], height: F64, edit sums: [F64]) -> Size {
+  claim @has_added(run, subtotals, height, old sums, sums, result)
+
   simd512.enable()
   simd.enable_gathers()
   var at = 0
   while at + lanes <= sums.size {
+    invariant @has_added(run, subtotals, height, old sums, sums, at)
+
     var row = @get_row(run.after(u32(at)), [0, 1, 2, 3, 4, 5, 6, 7])
+    prove every k in 0..lanes { identical(row[k], F64(@number(run, at + k))) }
     if not subtotals.is_empty() {
       for k in 0..lanes { row[k] += subtotals[at + k] }
     }
 
+    prove every k in 0..lanes { identical(row[k], @total(run, subtotals, at + k)) }
     for k in 0..lanes { row[k] = sums[at + k] + height * row[k] }
     for k in 0..lanes { sums[at + k] = row[k] }
     at += lanes

@@ -6,7 +6,7 @@ fn Packed.add(edit self, numbers: [Number]) -> Run {
   @add_run(draft)
 }
 
-fn Packed.holds(self, run: Run, numbers: [Number]) -> Bool {
+fn Packed.reads_back(self, run: Run, numbers: [Number]) -> Bool {
   for index, number in numbers {
     if @get(run, u32(index)) != number { return false }
   }
@@ -17,7 +17,7 @@ fn Packed.holds(self, run: Run, numbers: [Number]) -> Bool {
 test "every number reads back, whatever is added after it" (runs: List<Numbers>) {
   var packed = Packed.new()
   added = runs.map(numbers => packed.add(numbers))
-  for at, numbers in runs { expect packed.holds(added[at], numbers) }
+  for at, numbers in runs { expect packed.reads_back(added[at], numbers) }
 }
 
 test "numbers of every width read back at every place in a byte" {
@@ -29,7 +29,7 @@ test "numbers of every width read back at every place in a byte" {
   first = packed.add(numbers)
   second = packed.add(numbers)
   expect first.width == width
-  expect packed.holds(first, numbers) and packed.holds(second, numbers)
+  expect packed.reads_back(first, numbers) and packed.reads_back(second, numbers)
 }
 
 test "a run takes only the bits that its spread needs" {
