@@ -4,8 +4,15 @@
 // last raised axis, at the same level, have consecutive positions, and are called a block. Their
 // corrections tend to be alike in size, so each block is packed as a run of its own.
 
+part proofs/corrections
+
 import ./grid { Grid, Level, Mark, marks_in }
-import ./packed { Draft, Number, Packed, Run }
+import ./grid { below, count, grid_size, layer_start, marks, shift }
+import ./grid {
+  below_grows, count_grows, first_axis, first_layers, layer_has_points, layers_are_apart,
+  mark_is_in_level,
+}
+import ./packed { Draft, Number, Packed, Run, run_stays }
 
 // A block starts `skipped` points into its layer, and has `stride` points for each of its marks.
 pub data Block { run: Run, skipped: u32, stride: u32 }
@@ -13,29 +20,61 @@ pub data Block { run: Run, skipped: u32, stride: u32 }
 // Names a block. The axes before its last raised one make up `base` of its layer.
 type BlockName { axis: u32, base: Level, level: Level }
 
+const middle_name = BlockName { axis: 0, base: 0, level: 0 }
+
 pub type Corrections {
   pub readonly packed: Packed,
-  axes: u32,
-  depth: Level,
+  pub readonly axes: u32,
+  pub readonly depth: Level,
+
+  // The corrections so far, by position.
+  pub readonly pushed: ProofOnly<List<Number>>,
 
   // The middle of the grid comes first, in a block by itself. The rest are in the order that a
   // question needs, which is by axis, base and level, and not in the array's order.
   pub readonly blocks: List<Block>,
+  names: ProofOnly<List<BlockName>>,
 
   // The block that's being pushed, what it has so far, and how many more it needs.
   current: BlockName,
   draft: Draft,
   missing: Size,
 }
+  claim @axes >= 1 and @depth >= 1 and @blocks.size == number_of(@depth, @axes, 0, 1)
+  claim are_blocks(@blocks, @names, @axes, @depth)
+  claim every number, name in @names {
+    is_stored(@packed, @blocks[number].run, @pushed, name.start(@axes), name.end(@axes))
+  }
+  claim @current.is_used(@axes, @depth) and @pushed.size + @missing == @current.end(@axes)
+  claim @current.start(@axes) <= @pushed.size
+    and @draft.numbers == if @missing == 0 { [] } else { @pushed[@current.start(@axes)..] }
+
+// Whether all of the layers before this one have been pushed.
+pub spec fn Corrections.has_layers(self, end: Int) -> Bool {
+  layer_start(@axes, end) <= @pushed.size
+}
 
 // Every correction reads as 0 until all of its block has been pushed.
 pub fn Corrections.new(grid: Grid) -> Corrections {
+  claim result.axes == grid.axes and result.depth == grid.depth and result.pushed == []
+
   var blocks = [Block { run: Run.zeros(), skipped: 0, stride: 1 }].list()
+  spec var names = [middle_name].list()
   for axis in 0..grid.axes {
+    invariant are_blocks(blocks, names, grid.axes, grid.depth)
+    invariant blocks.size == number_of(grid.depth, axis, 0, 1)
+
     for base in 0..grid.depth {
-      for level in 1..=grid.depth - base {
+      invariant are_blocks(blocks, names, grid.axes, grid.depth)
+      invariant blocks.size == number_of(grid.depth, axis, base, 1)
+
+      for level in 1..grid.depth - base + 1 {
+        invariant are_blocks(blocks, names, grid.axes, grid.depth)
+        invariant blocks.size == number_of(grid.depth, axis, base, level)
+
         skipped = u32(grid.skipped_by(axis, base + level, Mark { level, index: 0 }))
         blocks.push(Block { run: Run.zeros(), skipped, stride: u32(grid.stride(axis, base)) })
+        spec names = names + [BlockName { axis: u32(axis), base, level }]
       }
     }
   }
@@ -44,8 +83,10 @@ pub fn Corrections.new(grid: Grid) -> Corrections {
     packed: Packed.new(),
     axes: u32(grid.axes),
     depth: grid.depth,
+    pushed: proof_only([]),
     blocks,
-    current: BlockName { axis: 0, base: 0, level: 0 },
+    names: proof_only(names),
+    current: middle_name,
     draft: Draft.new(),
     missing: 1,
   }
@@ -53,35 +94,92 @@ pub fn Corrections.new(grid: Grid) -> Corrections {
 
 // Adds the correction for the next position.
 pub fn Corrections.push(edit self, correction: Number) {
-  if @missing == 0 {
-    @current = @block_after(@current)
-    @missing =
-      @block(@current.axis, @current.base, @current.level).stride * marks_in(@current.level)
+  proved require @pushed.size < grid_size(@axes, @depth)
+  claim @pushed == old @pushed + [correction] and @axes == old @axes and @depth == old @depth
+
+  if @missing == 0 { @start_block() }
+
+  spec before = self
+  number = blocks_before(@depth, @current.axis, @current.base) + @current.level
+  prove 0 <= number < @names.size and @names[number] == @current by {
+    if @current.level > 0 {
+      number_finds_block(self, @current.axis, @current.base, @current.level)
+    }
   }
 
+  @pushed = proof_only(@pushed + [correction])
   @draft.push(correction)
   @missing -= 1
+  prove @draft.numbers == @pushed[@current.start(@axes)..]
   if @missing == 0 {
-    number = @blocks_before(@current.axis, @current.base) + @current.level
     @blocks[number].run = @packed.add_run(replace(edit @draft, Draft.new()))
+    prove @packed.holds(@blocks[number].run, @pushed[@current.start(@axes)..@current.end(@axes)])
   }
+
+  prove every other, name in @names {
+    is_stored(@packed, @blocks[other].run, @pushed, name.start(@axes), name.end(@axes))
+  } by {
+    if other != number or @missing > 0 { other_block_stays(before, @packed, correction, other) }
+  }
+}
+
+fn Corrections.start_block(edit self) {
+  proved require @missing == 0 and @pushed.size < grid_size(@axes, @depth)
+  claim @missing > 0 and @pushed == old @pushed and @axes == old @axes and @depth == old @depth
+
+  next = @block_after(@current)
+  proof layer_has_points(next.axis, next.base)
+  @missing = @block(next.axis, next.base, next.level).stride * marks_in(next.level)
+  @current = next
 }
 
 // The next block in position order. The first axis has none before it, so its base is always 0.
 fn Corrections.block_after(self, name: BlockName) -> BlockName {
+  proved require name.is_used(@axes, @depth) and name.end(@axes) < grid_size(@axes, @depth)
+  claim result.level >= 1 and result.is_used(@axes, @depth)
+  claim result.start(@axes) == name.end(@axes)
+
   if name.base > 0 {
     return BlockName { ..name, base: name.base - 1, level: name.level + 1 }
   }
 
   if name.level == 0 or name.axis + 1 == @axes {
+    proof first_layers(@axes)
+    proof first_axis(name.level + 1, name.level + 1)
+    prove name.end(@axes) == layer_start(@axes, name.level + 1)
     return BlockName { axis: 0, base: 0, level: name.level + 1 }
   }
 
+  prove below(name.axis + 1, name.level, 1) == count(name.axis + 1, name.level)
   BlockName { axis: name.axis + 1, base: name.level - 1, level: 1 }
 }
 
 pub inline fn Corrections.block(self, axis: u32, base: Level, level: Level) -> Block {
+  claim if is_block(@axes, @depth, axis, base, level) { @is_block_for(result, axis, base, level) }
+
+  prove if is_block(@axes, @depth, axis, base, level) {
+    @is_block_for(@blocks[number_of(@depth, axis, base, level)], axis, base, level)
+  } by {
+    block_has_its_points(self, axis, base, level)
+  }
+
   @blocks[@blocks_before(axis, base) + level]
+}
+
+// Whether a block has the grid's own numbers, and each of its points' corrections where they say.
+pub spec fn Corrections.is_block_for(self, block: Block, axis: Int, base: Int, level: Int) -> Bool {
+  layer = base + level
+  block.stride == count(axis, base)
+    and block.skipped == below(axis, layer, level)
+    and (not @has_layers(layer + 1) or every index in 0..marks(level) * block.stride {
+      @packed.number(block.run, index)
+        == correction_at(@pushed, @axes, layer, block.skipped + index)
+    })
+}
+
+// The correction of the point that has this rank in its layer.
+pub spec fn correction_at(by_position: [Number], axes: Int, layer: Int, rank: Int) -> Number {
+  by_position.get(layer_start(axes, layer) + rank) else 0
 }
 
 // The blocks of the points that raise this axis alone, by level.
@@ -92,8 +190,20 @@ pub inline fn Corrections.root_blocks(self, axis: Int) -> [Block] {
 
 // Adding a level to this gives the index of that level's block.
 pub inline fn Corrections.blocks_before(self, axis: u32, base: Level) -> Int {
-  (Int(axis) * @depth * (@depth + 1) + base * (2 * @depth + 1 - base)) >> 1
+  blocks_before(@depth, axis, base)
+}
+
+inline fn blocks_before(depth: Level, axis: u32, base: Level) -> Int {
+  claim result == number_of(depth, axis, base, 0)
+
+  prove 2 * within_axis(depth, depth) == depth * (depth + 1)
+  (Int(axis) * depth * (depth + 1) + base * (2 * depth + 1 - base)) >> 1
 }
 
 // The correction at the middle of the grid, which has no coarser estimate.
-pub fn Corrections.middle(self) -> Int { @packed.get(@blocks[0].run, 0) }
+pub fn Corrections.middle(self) -> Int {
+  claim if @pushed.size > 0 { result == @pushed[0] }
+
+  prove @names[0].start(@axes) == 0 and @names[0].end(@axes) == 1
+  @packed.get(@blocks[0].run, 0)
+}

@@ -42,7 +42,8 @@ pub type Grid {
   counts: List<List<Int>>,
 }
   claim @counts.size == @axes + 1 and are_counts(@counts, @depth)
-  claim @axes >= 1 and @depth >= 1 and @size == grid_size(@axes, @depth) and @size <= max_points
+  claim 1 <= @axes < max_points / 2 and @depth >= 1
+  claim @size == grid_size(@axes, @depth) and @size <= max_points
 
 // How many points a grid has, even if that's too many.
 pub spec fn grid_size(axes: Int, depth: Int) -> Int { layer_start(axes, depth + 1) }

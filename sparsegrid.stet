@@ -6,7 +6,7 @@
 pub module
 
 import ./corrections { Corrections }
-import ./grid
+import ./grid { layer_is_in_grid, layer_start }
 import ./hats { Spot }
 import ./interpolation { Steepest, Surface }
 import ./packed { Number }
@@ -112,9 +112,16 @@ fn corrections_for<E>(
 ) -> Corrections fails SampleError | E {
   var corrections = Corrections.new(points), walk = Walk.new(points)
   var values = values_of(point_at(points, 0), scales, points.depth)
-  for layer in 0..=points.depth {
+  for layer in 0..points.depth + 1 {
+    invariant corrections.axes == points.axes and corrections.depth == points.depth
+    invariant corrections.pushed.size == layer_start(points.axes, layer)
+
+    proof layer_is_in_grid(points.axes, points.depth, points.axes, layer)
     var lost: List<F64>? = none
-    for _ in 0..points.layer_size(layer) {
+    for rank in 0..points.layer_size(layer) {
+      invariant corrections.axes == points.axes and corrections.depth == points.depth
+      invariant corrections.pushed.size == layer_start(points.axes, layer) + rank
+
       if layer > 0 { walk.advance(corrections, scales, edit values) }
       result = model(values)
       correction = correction_for(values, result, walk.estimate_with(0), step)

@@ -234,3 +234,14 @@ pub proof fn positions_differ(a: [Mark], b: [Mark]) {
 
   ranks_differ(a, b)
 }
+
+pub proof fn layer_has_points(axes: Int, layer: Int) {
+  require axes >= 0, layer >= 0, axes > 0 or layer == 0
+  claim count(axes, layer) >= 1
+
+  if axes > 0 {
+    first_axis(layer, layer)
+    prove count(1, layer) == marks(layer)
+    count_grows(1, axes, layer)
+  }
+}
