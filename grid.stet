@@ -170,7 +170,7 @@ pub fn Grid.position_of(self, point: [Mark]) -> Int? {
   var layer = 0, position = 0
   for axis, mark in point {
     invariant are_marks(point[..axis]) and layer == layer_of(point[..axis]) and 0 <= layer <= @depth
-    invariant position == rank(point[..axis])
+    invariant position == rank_of(point[..axis])
     invariant 0 <= position < @counts[axis][layer]
 
     proof layers_add_up(point, axis)

@@ -41,14 +41,14 @@ pub spec fn shift(axis: Int, layer: Int, level: Int, index: Int) -> Int {
 }
 
 // A point's position within its layer, among the points on as many axes as it has marks.
-pub spec fn rank(point: [Mark]) -> Int {
+pub spec fn rank_of(point: [Mark]) -> Int {
   axis = point.size - 1
   if axis < 0 { return 0 }
-  rank(point[..axis]) + shift(axis, layer_of(point), point[axis].level, point[axis].index)
+  rank_of(point[..axis]) + shift(axis, layer_of(point), point[axis].level, point[axis].index)
 }
 
 pub spec fn position_for(point: [Mark]) -> Int {
-  layer_start(point.size, layer_of(point)) + rank(point)
+  layer_start(point.size, layer_of(point)) + rank_of(point)
 }
 
 // Whether these are the layers' sizes on this many axes.
@@ -69,7 +69,8 @@ spec fn rank_from(later: [Mark], axis: Int, layer: Int) -> Int {
 
 proof fn ranks_agree(point: [Mark], axis: Int) {
   require 0 <= axis <= point.size
-  claim rank(point) == rank(point[..axis]) + rank_from(point[axis..], axis, layer_of(point[..axis]))
+  claim rank_of(point)
+    == rank_of(point[..axis]) + rank_from(point[axis..], axis, layer_of(point[..axis]))
   decreases point.size - axis
 
   if axis < point.size { ranks_agree(point, axis + 1) }
@@ -175,7 +176,7 @@ pub proof fn mark_is_in_level(axis: Int, layer: Int, level: Int, index: Int, lat
 
 pub proof fn rank_is_in_layer(point: [Mark]) {
   require are_marks(point)
-  claim 0 <= layer_of(point) and 0 <= rank(point) < count(point.size, layer_of(point))
+  claim 0 <= layer_of(point) and 0 <= rank_of(point) < count(point.size, layer_of(point))
 
   if point.size > 0 {
     axis = point.size - 1
@@ -192,7 +193,7 @@ pub proof fn rank_is_in_layer(point: [Mark]) {
 
 proof fn ranks_differ(a: [Mark], b: [Mark]) {
   require a.size == b.size, are_marks(a), are_marks(b)
-  require layer_of(a) == layer_of(b), rank(a) == rank(b)
+  require layer_of(a) == layer_of(b), rank_of(a) == rank_of(b)
   claim a == b
 
   if a.size > 0 {
@@ -244,4 +245,11 @@ pub proof fn layer_has_points(axes: Int, layer: Int) {
     prove count(1, layer) == marks(layer)
     count_grows(1, axes, layer)
   }
+}
+
+pub proof fn layer_starts_grow(axes: Int, layer: Int, later: Int) {
+  require 0 <= layer <= later
+  claim layer_start(axes, layer) <= layer_start(axes, later)
+
+  if layer < later { layers_are_apart(axes, layer, later) }
 }
