@@ -69,6 +69,18 @@ pub fn Scale.value_at(self, tick: Int) -> F64 {
   if tick == @cells { @high } else { @low + F64(tick) * @cell_width }
 }
 
+// Whether these are the values at a point's marks.
+pub spec fn are_values(values: [F64], scales: [Scale], point: [Mark], depth: Level) -> Bool {
+  values.size == point.size
+    and scales.size == point.size
+    and every axis, mark in point { scales[axis].is_at(values[axis], mark, depth) }
+}
+
+pub spec fn Scale.is_at(self, value: F64, mark: Mark, depth: Level) -> Bool {
+  if not (1 <= depth and is_mark(mark.level, mark.index) and mark.level <= depth) { return true }
+  identical(value, @value_at(tick_of(mark, depth)))
+}
+
 // Returns a value's place, or none if the value is outside the range or isn't a number.
 pub fn Scale.place_of(self, value: F64) -> F64? {
   claim (result is not none) == (@low <= value <= @high)
