@@ -7,7 +7,7 @@ part proofs/sampled
 
 import ./corrections { Corrections, correction_at }
 import ./grid { Level, Mark, marks_in, max_depth }
-import ./grid { are_marks, count, layer_of, marks, rank_of, shift }
+import ./grid { are_marks, count, layer_of, layer_start, marks, rank_of, shift }
 import ./grid {
   count_grows, first_layers, layers_add_up, layer_starts_grow, layers_are_apart, mark_is_in_level,
   rank_is_in_layer,

@@ -5,13 +5,19 @@
 
 pub module
 
+part proofs/sparsegrid
+
 import ./corrections { Corrections }
-import ./grid { layer_is_in_grid, layer_start }
+import ./grid {
+  layer_is_in_grid, layer_of, layer_start, layers_are_apart, position_for, positions_differ,
+}
+import ./grid { first_layers }
 import ./hats { Spot }
 import ./interpolation { Steepest, Surface }
 import ./packed { Number }
-import ./scale { Scale, tick_of }
-import ./walk { Walk }
+import ./sampled { Raised, agree_before, describes, raised_axes_give_position, total_of }
+import ./scale { Scale, are_values, tick_of }
+import ./walk { Walk, estimate_is_right }
 
 pub type Grid = grid.Grid
 pub type GridError = grid.GridError
@@ -71,6 +77,9 @@ Refusal is Shown {
   }
 }
 
+// One run of the model. Only proofs keep these.
+spec data ModelRun { values: List<F64>, result: F64, point: List<Mark>, raised: List<Raised> }
+
 pub type Forecast {
   pub readonly grid: Grid,
   pub readonly step: F64,
@@ -100,7 +109,8 @@ pub fn Forecast.sample<E>(
       else fail SampleError.bad_range(assumption)
   })
 
-  surface = Surface.new(points, corrections_for(points, scales, step, model))
+  var runs: ProofOnly<List<ModelRun>> = proof_only([])
+  surface = Surface.new(points, corrections_for(points, scales, step, model, edit runs))
   Forecast { grid: points, step, scales, assumptions, surface }
 }
 
@@ -109,29 +119,61 @@ fn corrections_for<E>(
   scales: [Scale],
   step: F64,
   model: fn([F64]) -> F64 fails E,
+  edit runs: ProofOnly<List<ModelRun>>,
 ) -> Corrections fails SampleError | E {
+  proved require scales.size == points.axes and runs.size == 0
+  claim if succeeds {
+    result.axes == points.axes
+      and result.depth == points.depth
+      and runs.size == points.size
+      and are_at(runs, points, scales)
+      and are_kept(runs, result.pushed, step)
+  }
+
   var corrections = Corrections.new(points), walk = Walk.new(points)
-  var values = values_of(point_at(points, 0), scales, points.depth)
+  middle = point_at(points, 0)
+  proof raised_axes_give_position(walk.cursor.point, walk.cursor.raised, 0)
+  proof positions_differ(middle, walk.cursor.point)
+  var values = values_of(middle, scales, points.depth)
   for layer in 0..points.depth + 1 {
-    invariant corrections.axes == points.axes and corrections.depth == points.depth
-    invariant corrections.pushed.size == layer_start(points.axes, layer)
+    invariant is_ready(walk, layer_start(points.axes, layer), corrections, points)
+    invariant are_values(values, scales, walk.cursor.point, points.depth)
+    invariant are_at(runs, points, scales) and are_kept(runs, corrections.pushed, step)
 
     proof layer_is_in_grid(points.axes, points.depth, points.axes, layer)
+    proof first_layers(points.axes)
+    prove if layer > 0 { layer_start(points.axes, layer) > 0 } by {
+      layers_are_apart(points.axes, 0, layer)
+    }
+
     var lost: List<F64>? = none
     for rank in 0..points.layer_size(layer) {
-      invariant corrections.axes == points.axes and corrections.depth == points.depth
-      invariant corrections.pushed.size == layer_start(points.axes, layer) + rank
+      invariant is_ready(walk, layer_start(points.axes, layer) + rank, corrections, points)
+      invariant are_values(values, scales, walk.cursor.point, points.depth)
+      invariant are_at(runs, points, scales) and runs.size == corrections.pushed.size
+      invariant if lost is none { are_kept(runs, corrections.pushed, step) }
 
       if layer > 0 { walk.advance(corrections, scales, edit values) }
       result = model(values)
+      spec run = ModelRun { values, result, point: walk.cursor.point, raised: walk.cursor.raised }
+      proof raised_axes_give_position(run.point, run.raised, walk.cursor.layer)
+      prove run.is_at(runs.size, points, scales)
+      spec before = corrections.pushed
       correction = correction_for(values, result, walk.estimate_with(0), step)
       corrections.push(correction)
 
       // A step near the limit of an F64's precision can be lost in a sum, so each point's answer is
       // tried. Later points won't change it, since their hats are 0 here.
+      proof estimate_is_right(walk, corrections.pushed)
       if not is_kept(result, walk.estimate_with(correction), step) and lost is none {
         lost = values
       }
+
+      prove if lost is none { are_kept(runs + [run], corrections.pushed, step) } by {
+        one_more_is_kept(runs, before, step, run, correction)
+      }
+
+      runs = proof_only(runs + [run])
     }
 
     if lost is some(first) { fail SampleError.step_too_fine(first) }
@@ -158,6 +200,8 @@ fn point_at(points: Grid, position: Int) -> List<Mark> {
 }
 
 fn values_of(point: [Mark], scales: [Scale], depth: Level) -> List<F64> {
+  claim if point.size == scales.size { are_values(result, scales, point, depth) }
+
   List.filled_by(point.size, axis => scales[axis].value_at(tick_of(point[axis], depth)))
 }
 
@@ -194,6 +238,10 @@ pub fn Forecast.ask(self, values: [F64]) -> Answer fails Refusal {
 pub spec fn are_within(values: [F64], assumptions: [Assumption]) -> Bool {
   values.size == assumptions.size
     and every axis, range in assumptions { range.low <= values[axis] <= range.high }
+}
+
+pub spec fn is_within_step(answer: F64, result: F64, step: F64) -> Bool {
+  (answer - result).abs() <= step
 }
 
 fn Forecast.driver_of(self, steepest: Steepest) -> Driver {

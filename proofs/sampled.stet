@@ -200,3 +200,78 @@ pub proof fn paths_narrow(raised: [Raised], axes: Int, layer: Int, at: Int, inne
 
   if at < inner { paths_narrow(raised, axes, layer, at, inner - 1) }
 }
+
+pub spec fn agree_before(a: [Number], b: [Number], end: Int) -> Bool {
+  0 <= end <= min(a.size, b.size) and every position in 0..end { a[position] == b[position] }
+}
+
+// A point's terms are all in coarser layers, but for its own. So later corrections don't change
+// them.
+pub proof fn shares_stay(
+  a: [Number],
+  b: [Number],
+  end: Int,
+  axes: Int,
+  later: [Raised],
+  levels: Level,
+  layer: Int,
+  rank: Int,
+) {
+  require later.size > 0, is_path(later, axes, layer_of_path(later))
+  require agree_before(a, b, end), layer_start(axes, layer_of_path(later)) <= end
+  require 0 <= layer <= later[later.size - 1].rest, levels <= later[later.size - 1].level
+  require 0 <= rank < count(later[later.size - 1].axis, layer)
+  require layer + levels < later[later.size - 1].rest + later[later.size - 1].level
+    or layer_start(axes, layer_of_path(later)) + rank + offset(later) < end
+  claim identical(
+    shares(a, axes, later, levels, layer, rank),
+    shares(b, axes, later, levels, layer, rank),
+  )
+  decreases (later.size, levels)
+
+  (outer, held) = (later[..later.size - 1], later[later.size - 1])
+  left = axes_left(later, later.size - 1, axes)
+  if levels == 0 {
+    if outer.size > 0 {
+      count_grows(held.axis, left, layer)
+      shares_stay(a, b, end, axes, outer, outer[outer.size - 1].level, layer, rank)
+    }
+  } else {
+    index = held.hat(levels).0
+    child = rank + shift(held.axis, layer + levels, levels, index)
+    shares_stay(a, b, end, axes, later, levels - 1, layer, rank)
+    child_is_in_block(held.axis, left, layer, rank, levels, index)
+    if layer + levels < layer_of_path(later) {
+      count_grows(left, axes, layer + levels)
+      layers_are_apart(axes, layer + levels, layer_of_path(later))
+    }
+
+    prove correction_at(a, axes, layer + levels, child)
+      == correction_at(b, axes, layer + levels, child)
+    if outer.size > 0 {
+      shares_stay(a, b, end, axes, outer, outer[outer.size - 1].level, layer + levels, child)
+    }
+  }
+}
+
+pub proof fn estimate_stays(a: [Number], b: [Number], point: [Mark], raised: [Raised], layer: Int) {
+  require describes(raised, point, layer)
+  require agree_before(a, b, layer_start(point.size, layer) + offset(raised) + 1),
+    offset(raised) >= 0
+  claim identical(total_of(a, point.size, raised, 0, 0), total_of(b, point.size, raised, 0, 0))
+
+  if raised.size > 0 {
+    first = raised[raised.size - 1]
+    first_layers(first.axis)
+    shares_stay(
+      a,
+      b,
+      layer_start(point.size, layer) + offset(raised) + 1,
+      point.size,
+      raised,
+      first.level,
+      0,
+      0,
+    )
+  }
+}
