@@ -25,6 +25,8 @@ pub type Surface {
 }
 
 pub fn Surface.new(grid: Grid, take corrections: Corrections) -> Surface {
+  claim identical(result.corrections, old corrections)
+
   depth = grid.depth
   usual_plan = Plan.new(corrections, depth, List.filled(grid.axes, Spot.at(0.5, depth)))
   margin = margin_for(usual_plan, corrections)

@@ -94,3 +94,31 @@ pub fn Scale.place_of(self, value: F64) -> F64? {
   tick = nearest.to_int() else panic("a value within the range has a finite place")
   if (value - @value_at(tick)).abs() <= @slack { nearest } else { place }
 }
+
+// Returns the tick that a value is on, if any.
+pub fn Scale.tick_at(self, value: F64) -> Int? {
+  claim if result is not none { @low <= value <= @high }
+
+  place = try @place_of(value)
+  tick = try place.to_int()
+  if F64(tick) == place { tick } else { none }
+}
+
+// Tries every tick, to see that a question about its value finds it again. `Scale.of` leaves room
+// for that, but only by an argument about rounding. A grid has a point for each tick of each axis,
+// so this is quick beside sampling it.
+pub fn Scale.finds_every_tick(self, depth: Level) -> Bool {
+  claim result == @finds_ticks(depth)
+
+  for tick in 0..(1 << depth) + 1 {
+    invariant every done in 0..tick { @tick_at(@value_at(done)) == done }
+
+    if @tick_at(@value_at(tick)) != tick { return false }
+  }
+
+  true
+}
+
+pub spec fn Scale.finds_ticks(self, depth: Level) -> Bool {
+  every tick in 0..(1 << depth) + 1 { @tick_at(@value_at(tick)) == tick }
+}

@@ -68,3 +68,22 @@ test "each tick has the mark that's at it" {
   expect marks.map(mark => mark.level) == [1, 3, 2, 3, 0, 3, 2, 3, 1]
   expect marks.map(mark => mark.index) == [0, 0, 0, 1, 0, 2, 1, 3, 1]
 }
+
+test "only a value on a tick has one" {
+  scale = scale_of(0.1, 0.5, 2)
+  expect [0.1, 0.3, 0.5].map(value => scale.tick_at(value)) == [some(0), some(2), some(4)]
+  expect scale.tick_at(each(0.25, 0.300001, 0.6, F64.nan())) is none
+}
+
+// The ticks of these ranges are only a few F64s apart, from just too few to just enough.
+test "every tick is found in the narrowest ranges that are accepted" (start: F64, spare: u8) {
+  low = if start.abs() > 1e-290 and start.abs() < 1e300 { start } else { 0.3 }
+  high = low + low.abs() * F64.epsilon() * 256.0 * (15.9 + F64(spare) / 64.0)
+  scale = Scale.of(low, high, 8) else return
+  expect scale.finds_every_tick(8)
+}
+
+test "a scale whose ticks run together is found out" {
+  blurred = Scale { ..scale_of(0.0, 1.0, 3), low: 1e16, high: 1e16 + 2.0, cell_width: 0.25 }
+  expect not blurred.finds_every_tick(3)
+}

@@ -11,12 +11,15 @@ import ./corrections { Corrections }
 import ./grid {
   layer_is_in_grid, layer_of, layer_start, layers_are_apart, position_for, positions_differ,
 }
-import ./grid { first_layers }
+import ./grid { are_marks, first_layers, layers_add_up, rank_is_in_layer }
 import ./hats { Spot }
 import ./interpolation { Steepest, Surface }
 import ./packed { Number }
-import ./sampled { Raised, agree_before, describes, raised_axes_give_position, total_of }
-import ./scale { Scale, are_values, tick_of }
+import ./sampled { Raised, estimate_at, raised_axes }
+import ./sampled {
+  agree_before, describes, estimate_stays, raised_axes_agree, raised_axes_give_position, total_of,
+}
+import ./scale { Scale, are_values, mark_at, mark_converts_back, tick_of }
 import ./walk { Walk, estimate_is_right }
 
 pub type Grid = grid.Grid
@@ -86,8 +89,17 @@ pub type Forecast {
   scales: List<Scale>,
   pub readonly assumptions: List<Assumption>,
   surface: Surface,
+
+  // The model's runs, in the order that they were made.
+  runs: ProofOnly<List<ModelRun>>,
 }
-  claim @scales.size == @assumptions.size
+  claim @scales.size == @assumptions.size and @scales.size == @grid.axes
+  claim every scale in @scales { scale.finds_ticks(@grid.depth) }
+  claim @surface.corrections.axes == @grid.axes and @surface.corrections.depth == @grid.depth
+
+  // The model ran once for each point, in position order, and the array keeps every result.
+  claim @runs.size == @grid.size and are_at(@runs, @grid, @scales)
+  claim are_kept(@runs, @surface.corrections.pushed, @step)
   claim every axis, range in @assumptions {
     identical(@scales[axis].low, range.low) and identical(@scales[axis].high, range.high)
   }
@@ -101,17 +113,27 @@ pub fn Forecast.sample<E>(
   model: fn([F64]) -> F64 fails E,
 ) -> Forecast fails GridError | SampleError | E {
   claim if succeeds { identical(result.assumptions, assumptions) }
+  claim if succeeds { result.grid.depth == depth and identical(result.step, step) }
 
   if not (step.is_finite() and step > 0.0) { fail SampleError.bad_step }
   points = Grid.new(assumptions.size, depth)
-  scales = assumptions.map(assumption => {
-    Scale.of(assumption.low, assumption.high, points.depth)
-      else fail SampleError.bad_range(assumption)
-  })
+  scales = assumptions.map(assumption => scale_for(assumption, points.depth))
 
   var runs: ProofOnly<List<ModelRun>> = proof_only([])
   surface = Surface.new(points, corrections_for(points, scales, step, model, edit runs))
-  Forecast { grid: points, step, scales, assumptions, surface }
+  Forecast { grid: points, step, scales, assumptions, surface, runs }
+}
+
+fn scale_for(range: Assumption, depth: Level) -> Scale fails SampleError {
+  claim if succeeds {
+    identical(result.low, range.low)
+      and identical(result.high, range.high)
+      and result.finds_ticks(depth)
+  }
+
+  scale = Scale.of(range.low, range.high, depth) else fail :bad_range(range)
+  if not scale.finds_every_tick(depth) { fail :bad_range(range) }
+  scale
 }
 
 fn corrections_for<E>(
@@ -207,7 +229,16 @@ fn values_of(point: [Mark], scales: [Scale], depth: Level) -> List<F64> {
 
 // The values that the model was given for an array position, or none if there's no such position.
 pub fn Forecast.values_at(self, position: Int) -> List<F64>? {
-  values_of(try @grid.point_at(position), @scales, @grid.depth)
+  claim (result is not none) == (0 <= position < @runs.size)
+  claim if result is some(values) { identical(values, @runs[position].values) }
+
+  point = try @grid.point_at(position)
+  proof positions_differ(point, @runs[position].point)
+  prove every axis, mark in point { mark.level <= @grid.depth } by {
+    level_is_in_layer(point, axis)
+  }
+
+  values_of(point, @scales, @grid.depth)
 }
 
 // The size of the packed array, in bytes.
@@ -216,6 +247,19 @@ pub fn Forecast.packed_size(self) -> Int { @surface.corrections.packed.byte_size
 // Estimates the model's result for these values, one for each assumption, in their order.
 pub fn Forecast.ask(self, values: [F64]) -> Answer fails Refusal {
   claim succeeds == are_within(values, @assumptions)
+
+  // At a sampled point, the answer is within a step of what the model gave.
+  claim every run in @runs {
+    if identical(values, run.values) {
+      succeeds and is_within_step(result.value, run.result, @step)
+    }
+  }
+
+  prove every position, run in @runs {
+    if identical(values, run.values) { are_within(values, @assumptions) }
+  } by {
+    model_runs_within_ranges(self, position)
+  }
 
   if values.size != @assumptions.size {
     fail :wrong_count(WrongCount { expected: @assumptions.size, given: values.size })
@@ -231,13 +275,83 @@ pub fn Forecast.ask(self, values: [F64]) -> Answer fails Refusal {
   })
 
   (steps, steepest) = @surface.estimate_and_steepest(spots)
-  Answer { value: steps * @step, driver: steepest.map(found => @driver_of(found)) }
+  Answer {
+    value: @checked(steps, values) * @step,
+    driver: steepest.map(found => @driver_of(found)),
+  }
+}
+
+// The batches that give every other answer aren't proved. So at a sampled point, their estimate has
+// to be the one that `sample` checked, and if it isn't then none of their answers can be trusted.
+inline fn Forecast.checked(self, steps: F64, values: [F64]) -> F64 {
+  claim every run in @runs {
+    if identical(values, run.values) { is_within_step(result * @step, run.result, @step) }
+  }
+
+  point = @point_with(values) else return steps
+  raised = raised_axes(point)
+  sampled = estimate_at(@surface.corrections, raised)
+  prove every position, run in @runs {
+    if identical(values, run.values) { is_within_step(sampled * @step, run.result, @step) }
+  } by {
+    run_is_kept(self, position, raised)
+  }
+
+  if sampled != steps {
+    panic("a sampled point's estimate is the same however it's added up")
+  }
+
+  sampled
+}
+
+// The sampled point that has these values, if any.
+fn Forecast.point_with(self, values: [F64]) -> List<Mark>? {
+  claim if result is some(found) { @grid.has(found) }
+  claim every run in @runs {
+    if identical(values, run.values) { result == some(run.point) }
+  }
+
+  var point = List<Mark>(), layer = 0
+  for axis, scale in @scales {
+    invariant point.size == axis
+      and are_marks(point)
+      and layer == layer_of(point)
+      and layer <= @grid.depth
+    invariant every run in @runs {
+      if identical(values, run.values) { point == run.point[..axis] }
+    }
+
+    prove every position, run in @runs {
+      if identical(values, run.values) { @finds_mark(run, axis) }
+    } by {
+      mark_is_found(self, position, axis)
+    }
+
+    mark = mark_at(try scale.tick_at(values[axis]), @grid.depth)
+    layer += mark.level
+    if layer > @grid.depth { return none }
+    point.push(mark)
+  }
+
+  point
 }
 
 // Whether there's one value for each assumption, and each is in its range.
 pub spec fn are_within(values: [F64], assumptions: [Assumption]) -> Bool {
   values.size == assumptions.size
     and every axis, range in assumptions { range.low <= values[axis] <= range.high }
+}
+
+// The model is only ever given values within its ranges.
+proof fn model_runs_within_ranges(forecast: Forecast, position: Int) {
+  require 0 <= position < forecast.runs.size
+
+  claim are_within(forecast.runs[position].values, forecast.assumptions)
+
+  values = forecast.runs[position].values
+  prove every axis, range in forecast.assumptions { range.low <= values[axis] <= range.high } by {
+    mark_is_found(forecast, position, axis)
+  }
 }
 
 pub spec fn is_within_step(answer: F64, result: F64, step: F64) -> Bool {

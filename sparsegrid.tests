@@ -110,3 +110,19 @@ test "slopes that only differ in their last bits give the plain version's driver
     expect forecast.ask(values) == expected.ask(values)
   }
 }
+
+test "a question is checked at every sampled point, and nowhere else" {
+  forecast = Forecast.sample(unit_ranges(2), 3, 0.01, values => Model.campaign.result(values))
+  var found = 0
+  for x in 0..=16 {
+    for y in 0..=16 {
+      values = [F64(x) / 16.0, F64(y) / 16.0]
+      point = forecast.point_with(values) else continue
+      expect forecast.grid.position_of(point) is some(position)
+        and forecast.values_at(position) == values.list()
+      found += 1
+    }
+  }
+
+  expect found == forecast.grid.size
+}

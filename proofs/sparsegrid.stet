@@ -52,3 +52,54 @@ spec fn is_ready(walk: Walk, position: Int, corrections: Corrections, points: Gr
     and walk.cursor.position() == max(position - 1, 0)
     and agree_before(walk.coarser, corrections.pushed, walk.coarser.size)
 }
+
+proof fn level_is_in_layer(point: [Mark], axis: Int) {
+  require are_marks(point), 0 <= axis < point.size
+  claim point[axis].level <= layer_of(point[..axis]) + point[axis].level <= layer_of(point)
+
+  layers_add_up(point, axis)
+  layers_add_up(point, axis + 1)
+}
+
+// Whether a question about a run's values leads back to its mark on this axis.
+spec fn Forecast.finds_mark(self, run: ModelRun, axis: Int) -> Bool {
+  if not (0 <= axis < min(@scales.size, min(run.values.size, run.point.size))) { return false }
+  tick = @scales[axis].tick_at(run.values[axis]) else return false
+  0 <= tick <= 1 << @grid.depth
+    and mark_at(tick, @grid.depth) == run.point[axis]
+    and layer_of(run.point[..axis]) + run.point[axis].level <= @grid.depth
+}
+
+proof fn mark_is_found(forecast: Forecast, position: Int, axis: Int) {
+  require 0 <= position < forecast.runs.size, 0 <= axis < forecast.grid.axes
+  claim forecast.finds_mark(forecast.runs[position], axis)
+
+  (run, scale, depth) = (forecast.runs[position], forecast.scales[axis], forecast.grid.depth)
+  prove run.is_at(position, forecast.grid, forecast.scales) and scale.finds_ticks(depth)
+  level_is_in_layer(run.point, axis)
+  mark_converts_back(run.point[axis], depth)
+  prove identical(run.values[axis], scale.value_at(tick_of(run.point[axis], depth)))
+}
+
+// The finished array gives a run the estimate that it had when its own correction was the last.
+proof fn run_is_kept(forecast: Forecast, position: Int, raised: [Raised]) {
+  require 0 <= position < forecast.runs.size
+
+  spec run = forecast.runs[position]
+
+  require describes(raised, run.point, layer_of(run.point))
+
+  claim is_within_step(
+    total_of(forecast.surface.corrections.pushed, forecast.grid.axes, raised, 0, 0) * forecast.step,
+    run.result,
+    forecast.step,
+  )
+
+  (pushed, layer) = (forecast.surface.corrections.pushed, layer_of(run.point))
+  prove run.is_at(position, forecast.grid, forecast.scales)
+  prove run.is_kept(pushed[..position + 1], forecast.step)
+  raised_axes_agree(run.point, raised, run.raised, layer, 0)
+  raised_axes_give_position(run.point, raised, layer)
+  rank_is_in_layer(run.point)
+  estimate_stays(pushed[..position + 1], pushed, run.point, raised, layer)
+}
