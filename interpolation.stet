@@ -5,13 +5,8 @@ import ./grid { Grid, Level }
 import ./hats { Hat, Spot }
 import ./packed { lanes }
 import ./plan { Plan }
+import ./steepest { Slopes, Steepest, steepest_of }
 import ./terms { Terms }
-
-// The estimate bends at a tick, so there it has one slope above and another below.
-pub type Side = above | below
-
-// The slope is the change that crossing the axis's whole range would make at that rate.
-pub data Steepest { axis: Int, side: Side, slope: F64 }
 
 pub type Surface {
   pub readonly corrections: Corrections,
@@ -20,7 +15,7 @@ pub type Surface {
   // Every question that has no edge hats has this plan.
   usual_plan: Plan,
 
-  // The steepest axis's rough slope is never further than this below the largest rough slope.
+  // A rough slope is never further than this from the exact one.
   margin: F64,
 }
 
@@ -34,8 +29,8 @@ pub fn Surface.new(grid: Grid, take corrections: Corrections) -> Surface {
 }
 
 // A rough slope and an exact one add up the same terms in different orders. Each is off by at most
-// half an epsilon of all the terms' sizes for every rounding, and two axes have four such errors.
-// This allows twice that.
+// half an epsilon of all the terms' sizes for every rounding, and this allows twice what the two
+// errors can come to. That isn't proved, so a test measures it.
 fn margin_for(usual_plan: Plan, corrections: Corrections) -> F64 {
   // The root's children have no batches, so every block is counted once more for them.
   var terms = F64(corrections.blocks.size)
@@ -46,7 +41,7 @@ fn margin_for(usual_plan: Plan, corrections: Corrections) -> F64 {
   }
 
   (roundings, steepest_hat) = (terms + F64(lanes), F64(1 << usual_plan.depth))
-  4.0 * F64.epsilon() * roundings * sizes * steepest_hat
+  2.0 * F64.epsilon() * roundings * sizes * steepest_hat
 }
 
 // The estimate for a spot on each axis, and its steepest slope there, which is none if it's flat.
@@ -56,31 +51,22 @@ pub fn Surface.estimate_and_steepest(self, spots: [Spot]) -> (F64, Steepest?) {
 }
 
 fn Surface.follow(self, plan: Plan, spots: [Spot]) -> (F64, Steepest?) {
-  var hats = List.filled(spots.size * @depth, Hat {})
-  for axis, spot in spots { spot.write_hats(@depth, edit hats.chunk(axis, @depth)) }
-
-  var terms = Terms.list(@corrections, plan, hats), roughly_most = 0.0
-  (estimate, steepness) = terms.add_up(@corrections, plan, hats)
-  for slope in steepness {
-    roughly_most = if slope > roughly_most { slope } else { roughly_most }
-  }
-
-  // An exact slope is slow to add up, so only the axes that could be the steepest get one. A tie
-  // goes to the earlier axis, and then to the side above.
-  var steepest = Steepest { axis: 0, side: :above, slope: 0.0 }
-  for axis, spot in spots {
-    if steepness[axis] < roughly_most - @margin { continue }
+  hats = hats_for(spots, @depth)
+  var terms = Terms.list(@corrections, plan, hats)
+  (estimate, rough) = terms.add_up(@corrections, plan, hats)
+  steepest = steepest_of(rough, @margin, axis => {
     (above, below) = terms.exact_slopes(@corrections, plan, axis, hats.chunk(axis, @depth))
 
     // At the high end of a range, the only cell is below.
-    if spot.place < F64(1 << @depth) and above.abs() > steepest.slope.abs() {
-      steepest = Steepest { axis, side: :above, slope: above }
-    }
+    Slopes { above: if spots[axis].place < F64(1 << @depth) { above } else { 0.0 }, below }
+  })
 
-    if below.abs() > steepest.slope.abs() {
-      steepest = Steepest { axis, side: :below, slope: below }
-    }
-  }
+  (estimate, steepest)
+}
 
-  (estimate, if steepest.slope == 0.0 { none } else { steepest })
+// Lists the hats of levels 1 and up, axis by axis.
+inline fn hats_for(spots: [Spot], depth: Level) -> List<Hat> {
+  var hats = List.filled(spots.size * depth, Hat {})
+  for axis, spot in spots { spot.write_hats(depth, edit hats.chunk(axis, depth)) }
+  hats
 }

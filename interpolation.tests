@@ -1,5 +1,6 @@
 import random
 import ./samples { Axes, Depth, Sample, sample }
+import ./steepest { Side }
 
 fn Sample.answer(self, places: [F64]) -> (F64, Steepest?) {
   spots = places.map(place => Spot.at(place, @grid.depth))
@@ -59,4 +60,65 @@ test "the steepest slope is what nudging each axis finds" (
     expect estimate == known.plain_estimate(places)
     expect steepest == known.plain_steepest(places)
   }
+}
+
+// How much of the margin each axis's rough slope uses up, at some places on ticks and off them.
+fn margin_used(grid: Grid, corrections: Corrections, seed: Int) -> List<F64> {
+  var rng = random.new(seed), used = List<F64>()
+  margin = Surface.new(grid, corrections).margin
+  for on_ticks in [0, 0, 1, 2, grid.axes] {
+    spots = List.filled_by(grid.axes, _ => {
+      place = rng.float() * F64(1 << grid.depth)
+      Spot.at(if rng.below(grid.axes) < on_ticks { place.round() } else { place }, grid.depth)
+    })
+
+    (plan, hats) = (Plan.new(corrections, grid.depth, spots), hats_for(spots, grid.depth))
+    var terms = Terms.list(corrections, plan, hats)
+    (_, rough) = terms.add_up(corrections, plan, hats)
+    for axis, guess in rough {
+      (above, below) = terms.exact_slopes(corrections, plan, axis, hats.chunk(axis, grid.depth))
+      used.push((guess - max(above.abs(), below.abs())).abs() / margin)
+    }
+  }
+
+  used
+}
+
+// These make the sums as large as they can be, or cancel them, or let one block drown out the rest.
+type Pattern = largest | alternating | scattered | one_spike
+
+fn corrections_with(grid: Grid, pattern: Pattern, seed: Int) -> Corrections {
+  var rng = random.new(seed), corrections = Corrections.new(grid)
+  spike = rng.below(grid.size)
+  for position in 0..grid.size {
+    corrections.push(match pattern {
+      :largest => (1 << 53) - rng.below(1000)
+      :alternating => ((1 << 53) - rng.below(1000)) * (1 - 2 * (position % 2))
+      :scattered => (rng.below(1 << 54) - (1 << 53)) >> rng.below(54)
+      :one_spike => if position == spike { 1 << 53 } else { rng.below(7) }
+    })
+  }
+
+  corrections
+}
+
+// The margin is meant to be twice what rounding can do.
+test "every axis's rough slope is within half of the margin" (
+  axes: Axes,
+  depth: Depth,
+  pattern: Pattern,
+  seed: Int,
+) {
+  grid = Grid.new(axes, depth)
+  expect margin_used(grid, corrections_with(grid, pattern, seed), seed).all(used => used <= 0.5)
+}
+
+test "that holds on wide and deep grids too, where the slopes do differ" {
+  (axes, depth) = each((8, 5), (2, 11), (1, 14), (60, 2))
+  grid = Grid.new(axes, depth)
+  used = Pattern.all.flat_map(pattern => margin_used(grid, corrections_with(grid, pattern, 1), 1))
+  expect used.all(share => share <= 0.5)
+
+  // One axis alone has no batches, so both of its sums are in the same order.
+  expect used.any(share => share > 0.0) == (axes > 1)
 }

@@ -13,20 +13,21 @@ import ./grid {
 }
 import ./grid { are_marks, first_layers, layers_add_up, rank_is_in_layer }
 import ./hats { Spot }
-import ./interpolation { Steepest, Surface }
+import ./interpolation { Surface }
 import ./packed { Number }
 import ./sampled { Raised, estimate_at, raised_axes }
 import ./sampled {
   agree_before, describes, estimate_stays, raised_axes_agree, raised_axes_give_position, total_of,
 }
 import ./scale { Scale, are_values, mark_at, mark_converts_back, tick_of }
+import ./steepest { Steepest }
 import ./walk { Walk, estimate_is_right }
 
 pub type Grid = grid.Grid
 pub type GridError = grid.GridError
 pub type Level = grid.Level
 pub type Mark = grid.Mark
-pub type Side = interpolation.Side
+pub type Side = steepest.Side
 
 // One of the model's inputs, and the range to sample it over. The range includes both ends.
 pub data Assumption { name: Text, low: F64, high: F64 }
