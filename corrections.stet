@@ -7,7 +7,7 @@
 part proofs/corrections
 
 import ./grid { Grid, Level, Mark, marks_in }
-import ./grid { below, count, grid_size, layer_start, marks, shift }
+import ./grid { below, count, grid_size, is_within_limit, layer_start, marks, shift }
 import ./grid {
   below_grows, count_grows, first_axis, first_layers, layer_has_points, layers_are_apart,
   mark_is_in_level,
@@ -40,7 +40,7 @@ pub type Corrections {
   draft: Draft,
   missing: Size,
 }
-  claim @axes >= 1 and @depth >= 1 and @blocks.size == number_of(@depth, @axes, 0, 1)
+  claim is_within_limit(@axes, @depth) and @blocks.size == number_of(@depth, @axes, 0, 1)
   claim are_blocks(@blocks, @names, @axes, @depth)
   claim every number, name in @names {
     is_stored(@packed, @blocks[number].run, @pushed, name.start(@axes), name.end(@axes))

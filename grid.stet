@@ -42,8 +42,12 @@ pub type Grid {
   counts: List<List<Int>>,
 }
   claim @counts.size == @axes + 1 and are_counts(@counts, @depth)
-  claim 1 <= @axes < max_points / 2 and @depth >= 1
-  claim @size == grid_size(@axes, @depth) and @size <= max_points
+  claim is_within_limit(@axes, @depth) and @axes < max_points / 2
+  claim @size == grid_size(@axes, @depth)
+
+pub spec fn is_within_limit(axes: Int, depth: Int) -> Bool {
+  axes >= 1 and 1 <= depth <= max_depth and grid_size(axes, depth) <= max_points
+}
 
 // How many points a grid has, even if that's too many.
 pub spec fn grid_size(axes: Int, depth: Int) -> Int { layer_start(axes, depth + 1) }

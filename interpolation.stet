@@ -4,7 +4,7 @@ import ./corrections { Corrections }
 import ./grid { Grid, Level }
 import ./hats { Hat, Spot }
 import ./packed { lanes }
-import ./plan { Plan }
+import ./plan { Plan, Reach }
 import ./steepest { Slopes, Steepest, steepest_of }
 import ./terms { Terms }
 
@@ -18,12 +18,20 @@ pub type Surface {
   // A rough slope is never further than this from the exact one.
   margin: F64,
 }
+  claim @corrections.depth == @depth and @corrections.has_layers(@depth + 1)
+  claim @usual_plan.depth == @depth and @usual_plan.shape.axes() == @corrections.axes
+  claim every reach in @usual_plan.shape.reaches {
+    reach == Reach { top: @depth, has_twins: false }
+  }
 
 pub fn Surface.new(grid: Grid, take corrections: Corrections) -> Surface {
+  proved require corrections.axes == grid.axes and corrections.depth == grid.depth
+  proved require corrections.pushed.size == grid.size
   claim identical(result.corrections, old corrections)
 
   depth = grid.depth
-  usual_plan = Plan.new(corrections, depth, List.filled(grid.axes, Spot.at(0.5, depth)))
+  off_the_lines = Spot { place: 0.5, above: 0, below: 0, top: depth }
+  usual_plan = Plan.new(corrections, depth, List.filled(grid.axes, off_the_lines))
   margin = margin_for(usual_plan, corrections)
   Surface { corrections, depth, usual_plan, margin }
 }
@@ -46,6 +54,8 @@ fn margin_for(usual_plan: Plan, corrections: Corrections) -> F64 {
 
 // The estimate for a spot on each axis, and its steepest slope there, which is none if it's flat.
 pub fn Surface.estimate_and_steepest(self, spots: [Spot]) -> (F64, Steepest?) {
+  proved require spots.size == @corrections.axes
+
   if spots.all(spot => spot.top == @depth) { return @follow(@usual_plan, spots) }
   @follow(Plan.new(@corrections, @depth, spots), spots)
 }

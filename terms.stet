@@ -52,7 +52,7 @@ pub simd fn Terms.list(corrections: Corrections, plan: Plan, hats: [Hat]) -> Ter
     }
 
     blocks = corrections.root_blocks(axis)[..plan.depth]
-    children = plan.root_children.chunk(axis, plan.depth)
+    children = plan.root_children_of(axis)
     for at, hat in hats.chunk(axis, plan.depth)[..plan.depth - 1] {
       rank = blocks[at].skipped + hat.index
       ranks[children[at]] = rank
@@ -133,7 +133,7 @@ pub simd fn Terms.add_up(
     }
 
     blocks = corrections.root_blocks(axis)[..plan.depth]
-    children = plan.root_children.chunk(axis, plan.depth)
+    children = plan.root_children_of(axis)
     for at, hat in hats.chunk(axis, plan.depth) {
       (total, total_below) = @root_totals(packed, blocks[at], hat, children[at])
       sum += hat.height * total

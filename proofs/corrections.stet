@@ -23,8 +23,8 @@ spec fn block_end(axes: Int, axis: Int, base: Int, level: Int) -> Int {
 spec fn BlockName.start(self, axes: Int) -> Int { block_start(axes, @axis, @base, @level) }
 spec fn BlockName.end(self, axes: Int) -> Int { block_end(axes, @axis, @base, @level) }
 
-// Lists the blocks' names in the order that they're kept in, as far as a block of this axis.
-spec fn number_of(depth: Int, axis: Int, base: Int, level: Int) -> Int {
+// A block's index in the list of blocks.
+pub spec fn number_of(depth: Int, axis: Int, base: Int, level: Int) -> Int {
   axis * within_axis(depth, depth) + within_axis(depth, base) + level
 }
 
@@ -162,7 +162,7 @@ proof fn other_block_stays(before: Corrections, packed: Packed, correction: Numb
   }
 }
 
-proof fn block_has_its_points(corrections: Corrections, axis: Int, base: Int, level: Int) {
+pub proof fn block_has_its_points(corrections: Corrections, axis: Int, base: Int, level: Int) {
   require is_block(corrections.axes, corrections.depth, axis, base, level)
 
   spec number = number_of(corrections.depth, axis, base, level)
@@ -181,4 +181,12 @@ proof fn block_has_its_points(corrections: Corrections, axis: Int, base: Int, le
     name.end(axes),
   )
   prove name.end(axes) == name.start(axes) + marks(level) * block.stride
+}
+
+pub proof fn block_number_is_small(depth: Int, axis: Int, base: Int) {
+  require 0 <= base < depth <= 31, 0 <= axis
+  claim 0 <= number_of(depth, axis, base, 0) <= if depth == 1 { axis } else { 496 * (axis + 1) }
+
+  bases_are_apart(depth, base, depth)
+  prove within_axis(depth, depth) <= 496
 }

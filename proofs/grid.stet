@@ -253,3 +253,55 @@ pub proof fn layer_starts_grow(axes: Int, layer: Int, later: Int) {
 
   if layer < later { layers_are_apart(axes, layer, later) }
 }
+
+// The layers below the top, on all but the last axis, are at most half of a grid.
+pub proof fn last_axis_doubles(axes: Int, layer: Int) {
+  require axes >= 1, layer >= 0
+  claim 2 * layer_start(axes - 1, layer) <= layer_start(axes, layer + 1)
+  decreases layer
+
+  if layer > 0 {
+    last_axis_doubles(axes, layer - 1)
+    below_grows(axes - 1, layer, 2, layer + 1)
+    prove below(axes - 1, layer, 2) >= 2 * count(axes - 1, layer - 1)
+  }
+}
+
+proof fn second_layer(axes: Int) {
+  require axes >= 0
+  claim count(axes, 2) == 2 * axes * axes
+  decreases axes
+
+  if axes > 0 {
+    second_layer(axes - 1)
+    first_layers(axes - 1)
+    prove below(axes - 1, 2, 1) == count(axes - 1, 2)
+    prove below(axes - 1, 2, 2) == count(axes - 1, 2) + 4 * (axes - 1)
+    prove below(axes - 1, 2, 3) == count(axes - 1, 2) + 4 * (axes - 1) + 2
+  }
+}
+
+pub proof fn axes_are_few(axes: Int, depth: Int) {
+  require is_within_limit(axes, depth)
+  claim axes < if depth == 1 { 1 << 31 } else { 1 << 16 }
+
+  first_layers(axes)
+  layer_is_in_grid(axes, depth, axes, 1)
+  prove layer_start(axes, 1) == 1
+  if depth > 1 {
+    second_layer(axes)
+    layer_is_in_grid(axes, depth, axes, 2)
+    prove axes * axes <= 1 << 31
+  }
+}
+
+// Every rank fits in 32 bits.
+pub proof fn layer_is_small(axes: Int, depth: Int, fewer: Int, layer: Int) {
+  require is_within_limit(axes, depth), 0 <= fewer <= axes, 0 <= layer <= depth
+  claim count(fewer, layer) < max_points
+
+  first_layers(fewer)
+  first_layers(axes)
+  layer_is_in_grid(axes, depth, fewer, layer)
+  if layer > 0 { layers_are_apart(axes, 0, layer) }
+}
