@@ -5,7 +5,8 @@
 // is under one of each. But a place on a tick is only at the edges of the finer levels' hats. Those
 // edge hats are 0 there, and just add to the slope on their own side.
 
-import ./grid { Level }
+import ./grid { Level, Mark, marks }
+import ./scale { off_the_scale, tick_of }
 
 // A place on one axis, with the cell on each side of it. Those are the same cell unless it's on a
 // tick inside the range. The levels after `top` have only edge hats.
@@ -21,14 +22,33 @@ pub data Hat {
   has_twin: Bool = false,
 }
 
+// Whether the cell above is in the range, and if there's a cell below then so is each twin.
+pub spec fn Spot.fits(self, depth: Level) -> Bool {
+  1 <= depth
+    and @top <= depth
+    and @above < 1 << depth
+    and (not @has_two_sides() or @above >= 1 << (depth - max(@top, 1)))
+}
+
+// Whether a hat is one of its level's, and has a twin exactly if it should.
+pub spec fn Hat.fits(self, level: Int, has_twin: Bool) -> Bool {
+  Int(has_twin) <= @index < marks(level) and @has_twin == has_twin
+}
+
 // The place is measured in cells from the low end.
 pub inline fn Spot.at(place: F64, depth: Level) -> Spot {
-  tick = u32(place.to_int(0, 1 << depth) else panic("a place is within its range"))
+  proved require depth >= 1
+  claim result.fits(depth)
+  claim never panics except [off_the_scale]
+
+  cells = 1 << depth
+  if place == F64(cells) {
+    return Spot { place, above: u32(cells - 1), below: u32(cells - 1), top: 1 }
+  }
+
+  tick = u32(place.to_int(0, cells - 1) else off_the_scale())
   if F64(tick) != place { return Spot { place, above: tick, below: tick, top: depth } }
   if tick == 0 { return Spot { place, above: 0, below: 0, top: 1 } }
-  if tick == 1 << depth {
-    return Spot { place, above: tick - 1, below: tick - 1, top: 1 }
-  }
 
   // The middle is the one tick that halves a gap without being on that level.
   halvings = depth - tick.trailing_zeros()
@@ -44,6 +64,10 @@ pub inline fn Spot.sides(self) -> u32 {
 // Writes the hats of levels 1 and up.
 pub inline fn Spot.write_hats(self, depth: Level, edit hats: [Hat]) {
   require @top <= depth, 1 <= depth <= hats.size
+  proved require @fits(depth) and hats.size == depth
+  claim hats.size == depth
+    and every at, hat in hats { hat.fits(at + 1, @has_two_sides() and at >= @top) }
+  claim never panics
 
   hats[0] = hat_over(@above, @place, 1, depth)
   for level in 2..depth + 1 { hats[level - 1] = hat_over(@above, @place, level, depth) }
@@ -57,6 +81,15 @@ pub inline fn Spot.write_hats(self, depth: Level, edit hats: [Hat]) {
 
 inline fn hat_over(cell: u32, place: F64, level: Level, depth: Level) -> Hat {
   require 1 <= level <= depth
+  proved require cell < 1 << depth
+  claim result.index < marks(level) and not result.has_twin
+  claim if cell >= 1 << (depth - max(level - 1, 1)) { result.index >= 1 }
+
+  // The cell is under this hat, and so under no other of its level.
+  claim -(1 << (depth - level))
+    <= cell - tick_of(Mark { level, index: result.index }, depth)
+    < 1 << (depth - level)
+  claim never panics
 
   // These are all measured in halves of this level's hats.
   half = cell >> (depth - level)

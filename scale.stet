@@ -91,7 +91,7 @@ pub fn Scale.place_of(self, value: F64) -> F64? {
   // exact, and lets a caller write 0.3 for a tick that came out as 0.30000000000000004.
   place = (value - @low) / @cell_width
   nearest = place.round_half_even()
-  tick = nearest.to_int() else panic("a value within the range has a finite place")
+  tick = nearest.to_int() else off_the_scale()
   if (value - @value_at(tick)).abs() <= @slack { nearest } else { place }
 }
 
@@ -122,3 +122,6 @@ pub fn Scale.finds_every_tick(self, depth: Level) -> Bool {
 pub spec fn Scale.finds_ticks(self, depth: Level) -> Bool {
   every tick in 0..(1 << depth) + 1 { @tick_at(@value_at(tick)) == tick }
 }
+
+// That rounding never leads here is only tested.
+pub fn off_the_scale() -> never { panic("a value within its range has a place within it") }
