@@ -170,6 +170,9 @@ pub inline fn Corrections.block(self, axis: u32, base: Level, level: Level) -> B
 pub spec fn Corrections.is_block_for(self, block: Block, axis: Int, base: Int, level: Int) -> Bool {
   layer = base + level
   block.stride == count(axis, base)
+    and (not @has_layers(layer + 1)
+      or block.stride == 0
+      or @packed.has_room(block.run, marks(level) * block.stride))
     and block.skipped == below(axis, layer, level)
     and (not @has_layers(layer + 1) or every index in 0..marks(level) * block.stride {
       @packed.number(block.run, index)
@@ -184,6 +187,15 @@ pub spec fn correction_at(by_position: [Number], axes: Int, layer: Int, rank: In
 
 // The blocks of the points that raise this axis alone, by level.
 pub inline fn Corrections.root_blocks(self, axis: Int) -> [Block] {
+  proved require 0 <= axis < @axes
+  claim result.size == @depth
+  claim every at, block in result {
+    identical(block, @blocks[number_of(@depth, axis, 0, at + 1)])
+  }
+
+  claim never panics
+
+  proof block_has_its_points(self, axis, 0, @depth)
   first = @blocks_before(u32(axis), 0) + 1
   @blocks[first..first + @depth]
 }

@@ -1,12 +1,12 @@
 // Adds up the corrections that bear on a question, reading them straight from the packed array.
 
 import ./corrections { Corrections }
-import ./grid { Grid, Level }
+import ./grid { Grid, Level, is_within_limit }
 import ./hats { Hat, Spot }
 import ./packed { lanes }
-import ./plan { Plan, Reach }
+import ./plan { Plan, Reach, numbers_are_small, shape_for }
 import ./steepest { Slopes, Steepest, steepest_of }
-import ./terms { Terms }
+import ./terms { Question, Terms, has_hats }
 
 pub type Surface {
   pub readonly corrections: Corrections,
@@ -54,18 +54,39 @@ fn margin_for(usual_plan: Plan, corrections: Corrections) -> F64 {
 
 // The estimate for a spot on each axis, and its steepest slope there, which is none if it's flat.
 pub fn Surface.estimate_and_steepest(self, spots: [Spot]) -> (F64, Steepest?) {
-  proved require spots.size == @corrections.axes
+  proved require spots.size == @corrections.axes and every spot in spots { spot.fits(@depth) }
+  claim identical(result.0, @plain_sum(spots, hats_for(spots, @depth)))
+  claim if result.1 is some(steepest) { 0 <= steepest.axis < spots.size }
+  claim never panics
 
-  if spots.all(spot => spot.top == @depth) { return @follow(@usual_plan, spots) }
+  if spots.all(spot => spot.top == @depth) {
+    prove @usual_plan.shape.reaches == shape_for(spots, @depth).reaches
+    return @follow(@usual_plan, spots)
+  }
+
   @follow(Plan.new(@corrections, @depth, spots), spots)
 }
 
+spec fn Surface.plain_sum(self, spots: [Spot], hats: [Hat]) -> F64 {
+  Question { shape: shape_for(spots, @depth), hats, by_position: @corrections.pushed }.total(
+    0,
+    0,
+    0,
+  )
+}
+
 fn Surface.follow(self, plan: Plan, spots: [Spot]) -> (F64, Steepest?) {
+  proved require spots.size == @corrections.axes and every spot in spots { spot.fits(@depth) }
+  proved require plan.shape == shape_for(spots, @depth)
+  claim identical(result.0, @plain_sum(spots, hats_for(spots, @depth)))
+  claim if result.1 is some(steepest) { 0 <= steepest.axis < spots.size }
+  claim never panics
+
   hats = hats_for(spots, @depth)
   var terms = Terms.list(@corrections, plan, hats)
-  (estimate, rough) = terms.add_up(@corrections, plan, hats)
+  (estimate, rough) = terms.add_up()
   steepest = steepest_of(rough, @margin, axis => {
-    (above, below) = terms.exact_slopes(@corrections, plan, axis, hats.chunk(axis, @depth))
+    (above, below) = terms.exact_slopes(axis)
 
     // At the high end of a range, the only cell is below.
     Slopes { above: if spots[axis].place < F64(1 << @depth) { above } else { 0.0 }, below }
@@ -76,7 +97,29 @@ fn Surface.follow(self, plan: Plan, spots: [Spot]) -> (F64, Steepest?) {
 
 // Lists the hats of levels 1 and up, axis by axis.
 inline fn hats_for(spots: [Spot], depth: Level) -> List<Hat> {
+  proved require is_within_limit(spots.size, depth) and every spot in spots { spot.fits(depth) }
+  spec shape = shape_for(spots, depth)
+  claim result.size == spots.size * depth
+    and every axis in 0..spots.size { has_hats(shape, result, axis) }
+  claim never panics
+
+  proof numbers_are_small(spots.size, depth, 0, 0)
   var hats = List.filled(spots.size * depth, Hat {})
-  for axis, spot in spots { spot.write_hats(depth, edit hats.chunk(axis, depth)) }
+  for axis, spot in spots {
+    invariant hats.size == spots.size * depth
+      and every done in 0..axis { has_hats(shape, hats, done) }
+
+    spec before = hats
+    proof numbers_are_small(spots.size, depth, axis, 0)
+    spot.write_hats(depth, edit hats.chunk(axis, depth))
+    prove every done in 0..axis { has_hats(shape, hats, done) } by {
+      prove has_hats(shape, before, done)
+        and 0 <= done * depth
+        and done * depth + depth <= axis * depth
+    }
+
+    prove has_hats(shape, hats, axis)
+  }
+
   hats
 }

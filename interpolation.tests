@@ -74,9 +74,9 @@ fn margin_used(grid: Grid, corrections: Corrections, seed: Int) -> List<F64> {
 
     (plan, hats) = (Plan.new(corrections, grid.depth, spots), hats_for(spots, grid.depth))
     var terms = Terms.list(corrections, plan, hats)
-    (_, rough) = terms.add_up(corrections, plan, hats)
+    (_, rough) = terms.add_up()
     for axis, guess in rough {
-      (above, below) = terms.exact_slopes(corrections, plan, axis, hats.chunk(axis, grid.depth))
+      (above, below) = terms.exact_slopes(axis)
       used.push((guess - max(above.abs(), below.abs())).abs() / margin)
     }
   }

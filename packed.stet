@@ -64,8 +64,11 @@ pub fn Packed.byte_size(self) -> Size { @bytes.size }
 
 // Whether a run starts with these numbers.
 pub spec fn Packed.holds(self, run: Run, numbers: [Number]) -> Bool {
-  run.first_bit + numbers.size * run.width <= 8 * (@bytes.size - padding)
-    and every index, number in numbers { @number(run, index) == number }
+  @has_room(run, numbers.size) and every index, number in numbers { @number(run, index) == number }
+}
+
+pub spec fn Packed.has_room(self, run: Run, count: Int) -> Bool {
+  run.first_bit + count * run.width <= 8 * (@bytes.size - padding)
 }
 
 pub spec fn Packed.number(self, run: Run, index: Int) -> Int {

@@ -87,11 +87,10 @@ type ByGroup = [u32; 2 * max_depth + 2]
 
 pub fn Plan.new(corrections: Corrections, depth: Level, spots: [Spot]) -> Plan {
   proved require corrections.axes == spots.size and corrections.depth == depth
-  claim result.depth == depth and result.shape.is_for(spots)
+  claim result.depth == depth and result.shape == shape_for(spots, depth)
   claim never panics
 
-  spec shape = Shape { depth, reaches: spots.map(spot => reach_of(spot, depth)) }
-  prove shape.is_for(spots)
+  spec shape = shape_for(spots, depth)
   (starts, listed) = group_starts(spots, depth, proof_only(shape))
   var batches = List<Batch>(), bounds = List<Size>.filled(spots.size + 1, 0), ends = copy starts
   proof numbers_are_small(spots.size, depth, 0, 0)

@@ -93,3 +93,8 @@ spec fn Packed.has_added(
     })
     and every i in done..sums.size { identical(sums[i], before[i]) }
 }
+
+pub proof fn room_shrinks(packed: Packed, run: Run, count: Int, more: Int) {
+  require count <= more, packed.has_room(run, more)
+  claim packed.has_room(run, count)
+}

@@ -14,6 +14,12 @@ pub spec fn Shape.is_for(self, spots: [Spot]) -> Bool {
     and every axis, spot in spots { @reaches[axis] == reach_of(spot, @depth) }
 }
 
+pub spec fn shape_for(spots: [Spot], depth: Level) -> Shape {
+  claim result.depth == depth and result.is_for(spots)
+
+  Shape { depth, reaches: spots.map(spot => reach_of(spot, depth)) }
+}
+
 pub spec fn reach_of(spot: Spot, depth: Int) -> Reach {
   Reach { top: spot.top, has_twins: spot.top < depth and spot.has_two_sides() }
 }
@@ -363,7 +369,7 @@ proof fn fill_by_running(shape: Shape, axis: Int, group: Int, level: Int) {
   }
 }
 
-proof fn numbers_are_small(axes: Int, depth: Int, axis: Int, base: Int) {
+pub proof fn numbers_are_small(axes: Int, depth: Int, axis: Int, base: Int) {
   require is_within_limit(axes, depth), 0 <= axis < axes, 0 <= base < depth
   claim 0 <= axis * depth and axis * depth + depth <= axes * depth and axes * depth <= 1 << 31
   claim axes * depth * depth <= 1 << 31 and 0 <= number_of(depth, axis, base, 0) < 1 << 31
@@ -424,4 +430,8 @@ proof fn rest_of_roots(shape: Shape, children: [u32], axis: Int) {
     prove at / shape.depth == axis
     prove at % shape.depth == at - axis * shape.depth
   }
+}
+
+pub spec fn Shape.is_one_of(self, batch: Batch) -> Bool {
+  @is_batch(batch, batch.name.axis, @index_of(batch.name))
 }
