@@ -5,14 +5,14 @@
 
 part proofs/sampled
 
-import ./corrections { Corrections, correction_at }
+import ./corrections { Corrections, block_has_its_points, correction_at }
 import ./grid { Level, Mark, marks_in, max_depth }
 import ./grid { are_marks, count, layer_of, layer_start, marks, rank_of, shift }
 import ./grid {
-  count_grows, first_layers, layers_add_up, layer_starts_grow, layers_are_apart, mark_is_in_level,
-  rank_is_in_layer,
+  count_grows, first_layers, layer_is_small, layers_add_up, layer_starts_grow, layers_are_apart,
+  mark_is_in_level, rank_is_in_layer,
 }
-import ./packed { Number }
+import ./packed { Number, room_shrinks }
 import ./hats { power_of_two }
 import ./scale { tick_of }
 
@@ -45,18 +45,20 @@ pub inline fn Raised.hat(self, level: Level) -> (u32, F64) {
 }
 
 pub fn raised_axes(point: [Mark]) -> List<Raised> {
-  claim if are_marks(point) { describes(result, point, layer_of(point)) }
+  proved require are_marks(point) and layer_of(point) <= max_depth and point.size < 1 << 32
+  claim describes(result, point, layer_of(point))
+  claim never panics
+
+  prove every axis in 0..point.size + 1 { 0 <= layer_of(point[..axis]) <= max_depth } by {
+    layers_add_up(point, axis)
+  }
 
   var raised = List<Raised>(), rest = point.sum(mark => mark.level)
   spec layer = rest
   for axis, mark in reverse point {
-    invariant if are_marks(point) {
-      rest == layer_of(point[..axis])
-        and rest == layer_left(raised, raised.size, layer)
-        and rest + raised.size <= layer
-        and is_path(raised, point.size, layer)
-        and has_marks_from(point, raised, axis)
-    }
+    invariant rest == layer_of(point[..axis]) and rest == layer_left(raised, raised.size, layer)
+    invariant rest + raised.size <= layer and is_path(raised, point.size, layer)
+    invariant has_marks_from(point, raised, axis)
 
     if mark.level == 0 { continue }
     rest -= mark.level
@@ -73,6 +75,7 @@ pub fn estimate_at(corrections: Corrections, point: [Raised]) -> F64 {
   proved require layer_left(point, point.size, 0) == 0 and layer_of_path(point) <= corrections.depth
   proved require corrections.has_layers(corrections.depth + 1)
   claim identical(result, total_of(corrections.pushed, corrections.axes, point, 0, 0))
+  claim never panics except ["deep recursion"]
 
   proof first_layers(corrections.axes)
   proof first_layers(axes_left(point, point.size, 0))
@@ -91,6 +94,7 @@ fn subtotal(corrections: Corrections, later: [Raised], layer: Level, rank: u32) 
   proved require layer <= later[later.size - 1].rest
     and rank < count(later[later.size - 1].axis, layer)
   claim identical(result, all_shares(pushed, axes, later, layer, rank))
+  claim never panics except ["deep recursion"]
   decreases later.size
 
   var sum = 0.0
@@ -106,8 +110,11 @@ fn subtotal(corrections: Corrections, later: [Raised], layer: Level, rank: u32) 
       (index, height) = raised.hat(level)
       proof child_is_in_block(raised.axis, axes_left(later, at, axes), layer, rank, level, index)
       proof layer_starts_grow(axes, layer + level + 1, corrections.depth + 1)
+      proof block_has_its_points(corrections, raised.axis, layer, level)
+      proof layer_is_small(axes, corrections.depth, axes_left(later, at, axes), layer + level)
       block = corrections.block(raised.axis, layer, level)
       own = rank + index * block.stride
+      proof room_shrinks(corrections.packed, block.run, own, marks(level) * block.stride)
       var total = F64(corrections.packed.get(block.run, own))
       if at > 0 {
         // allow(deep-input): a point raises at most 31 axes.

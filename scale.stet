@@ -8,7 +8,7 @@ import ./grid { Level, Mark, is_mark }
 pub type Scale {
   pub readonly low: F64,
   pub readonly high: F64,
-  cells: Int,
+  pub readonly cells: Size,
   cell_width: F64,
 
   // How far rounding can put a tick's value from where it belongs.
@@ -19,6 +19,7 @@ pub type Scale {
 // Otherwise two points could share one value, and only one of them could get its own answer.
 pub fn Scale.of(low: F64, high: F64, depth: Level) -> Scale? {
   claim if result is some(scale) { identical(scale.low, low) and identical(scale.high, high) }
+  claim if result is some(scale) { scale.cells == 1 << depth }
 
   cells = 1 << depth
   cell_width = (high - low) / F64(cells)
@@ -98,19 +99,20 @@ pub fn Scale.place_of(self, value: F64) -> F64? {
 // Returns the tick that a value is on, if any.
 pub fn Scale.tick_at(self, value: F64) -> Int? {
   claim if result is not none { @low <= value <= @high }
+  claim if result is some(found) { 0 <= found <= @cells }
 
   place = try @place_of(value)
-  tick = try place.to_int()
+  tick = try place.to_int(0, @cells)
   if F64(tick) == place { tick } else { none }
 }
 
 // Tries every tick, to see that a question about its value finds it again. `Scale.of` leaves room
 // for that, but only by an argument about rounding. A grid has a point for each tick of each axis,
 // so this is quick beside sampling it.
-pub fn Scale.finds_every_tick(self, depth: Level) -> Bool {
-  claim result == @finds_ticks(depth)
+pub fn Scale.finds_every_tick(self) -> Bool {
+  claim result == @finds_ticks()
 
-  for tick in 0..(1 << depth) + 1 {
+  for tick in 0..@cells + 1 {
     invariant every done in 0..tick { @tick_at(@value_at(done)) == done }
 
     if @tick_at(@value_at(tick)) != tick { return false }
@@ -119,8 +121,8 @@ pub fn Scale.finds_every_tick(self, depth: Level) -> Bool {
   true
 }
 
-pub spec fn Scale.finds_ticks(self, depth: Level) -> Bool {
-  every tick in 0..(1 << depth) + 1 { @tick_at(@value_at(tick)) == tick }
+pub spec fn Scale.finds_ticks(self) -> Bool {
+  every tick in 0..@cells + 1 { @tick_at(@value_at(tick)) == tick }
 }
 
 // That rounding never leads here is only tested.

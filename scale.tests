@@ -80,10 +80,10 @@ test "every tick is found in the narrowest ranges that are accepted" (start: F64
   low = if start.abs() > 1e-290 and start.abs() < 1e300 { start } else { 0.3 }
   high = low + low.abs() * F64.epsilon() * 256.0 * (15.9 + F64(spare) / 64.0)
   scale = Scale.of(low, high, 8) else return
-  expect scale.finds_every_tick(8)
+  expect scale.finds_every_tick()
 }
 
 test "a scale whose ticks run together is found out" {
   blurred = Scale { ..scale_of(0.0, 1.0, 3), low: 1e16, high: 1e16 + 2.0, cell_width: 0.25 }
-  expect not blurred.finds_every_tick(3)
+  expect not blurred.finds_every_tick()
 }

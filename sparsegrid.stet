@@ -19,7 +19,7 @@ import ./sampled { Raised, estimate_at, raised_axes }
 import ./sampled {
   agree_before, describes, estimate_stays, raised_axes_agree, raised_axes_give_position, total_of,
 }
-import ./scale { Scale, are_values, mark_at, mark_converts_back, tick_of }
+import ./scale { Scale, are_values, mark_at, mark_converts_back, off_the_scale, tick_of }
 import ./steepest { Steepest }
 import ./walk { Walk, estimate_is_right }
 
@@ -95,7 +95,7 @@ pub type Forecast {
   runs: ProofOnly<List<ModelRun>>,
 }
   claim @scales.size == @assumptions.size and @scales.size == @grid.axes
-  claim every scale in @scales { scale.finds_ticks(@grid.depth) }
+  claim every scale in @scales { scale.cells == 1 << @grid.depth and scale.finds_ticks() }
   claim @surface.corrections.axes == @grid.axes and @surface.corrections.depth == @grid.depth
 
   // The model ran once for each point, in position order, and the array keeps every result.
@@ -129,11 +129,12 @@ fn scale_for(range: Assumption, depth: Level) -> Scale fails SampleError {
   claim if succeeds {
     identical(result.low, range.low)
       and identical(result.high, range.high)
-      and result.finds_ticks(depth)
+      and result.cells == 1 << depth
+      and result.finds_ticks()
   }
 
   scale = Scale.of(range.low, range.high, depth) else fail :bad_range(range)
-  if not scale.finds_every_tick(depth) { fail :bad_range(range) }
+  if not scale.finds_every_tick() { fail :bad_range(range) }
   scale
 }
 
@@ -256,6 +257,11 @@ pub fn Forecast.ask(self, values: [F64]) -> Answer fails Refusal {
     }
   }
 
+  claim if succeeds and result.driver is some(driver) { 0 <= driver.assumption < @assumptions.size }
+
+  // The recursion is at most 31 calls deep.
+  claim never panics except [off_the_scale, sums_disagree, "deep recursion"]
+
   prove every position, run in @runs {
     if identical(values, run.values) { are_within(values, @assumptions) }
   } by {
@@ -298,11 +304,12 @@ inline fn Forecast.checked(self, steps: F64, values: [F64]) -> F64 {
     run_is_kept(self, position, raised)
   }
 
-  if sampled != steps {
-    panic("a sampled point's estimate is the same however it's added up")
-  }
-
+  if sampled != steps { sums_disagree() }
   sampled
+}
+
+fn sums_disagree() -> never {
+  panic("a sampled point's estimate is the same however it's added up")
 }
 
 // The sampled point that has these values, if any.

@@ -75,7 +75,7 @@ proof fn mark_is_found(forecast: Forecast, position: Int, axis: Int) {
   claim forecast.finds_mark(forecast.runs[position], axis)
 
   (run, scale, depth) = (forecast.runs[position], forecast.scales[axis], forecast.grid.depth)
-  prove run.is_at(position, forecast.grid, forecast.scales) and scale.finds_ticks(depth)
+  prove run.is_at(position, forecast.grid, forecast.scales) and scale.finds_ticks()
   level_is_in_layer(run.point, axis)
   mark_converts_back(run.point[axis], depth)
   prove identical(run.values[axis], scale.value_at(tick_of(run.point[axis], depth)))

@@ -1,4 +1,5 @@
-import sparsegrid { Assumption, Forecast, WrongCount }
+import sparsegrid { Assumption, Forecast, SampleError, WrongCount }
+import ./helpers { Depth, between }
 
 fn appeal() -> Forecast {
   assumptions = [
@@ -38,4 +39,27 @@ test "a question needs one value for each assumption" {
 test "a refusal says what's wrong" {
   expect refusal_of([300.0, 0.5]) == "response rate is 0.5, but was only sampled from 0.01 to 0.07"
   expect refusal_of([300.0, 0.02, 1.0]) == "the question has 3 values, and needs 2"
+}
+
+// Only rounding could put these off the grid, and no proof covers that.
+test "values at and beside the ends of any range are answered" (a: F64, b: F64, depth: Depth) {
+  (low, high) = (min(a, b), max(a, b))
+  forecast = Forecast.sample([between(low, high)], depth, 1.0, _ => 7.0) catch e {
+    expect e is SampleError(:bad_range(_))
+    return
+  }
+
+  var near_low = low, near_high = high
+  for _ in 0..12 {
+    expect forecast.ask([near_low]).value == 7.0 and forecast.ask([near_high]).value == 7.0
+    (near_low, near_high) = (near_low.nextafter(high), near_high.nextafter(low))
+  }
+}
+
+test "so are those of the widest and narrowest ranges" {
+  (low, high) = each((-8e307, 8e307), (1e308, 1.7e308), (0.0, 1e-305), (1.0, 1.0 + 1e-13))
+  forecast = Forecast.sample([between(low, high)], 4, 1.0, _ => 7.0)
+  for value in [low, low.nextafter(high), high.nextafter(low), high] {
+    expect forecast.ask([value]).value == 7.0
+  }
 }
