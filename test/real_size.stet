@@ -31,7 +31,9 @@ fn main() {
   check(axes: 8, depth: 5, stride: 1)
   check(axes: 8, depth: 8, stride: 101)
   check(axes: 8, depth: 9, stride: 1009)
+  check(axes: 8, depth: 11, stride: 10_007)
   check(axes: 2, depth: 16, stride: 101)
   check(axes: 1, depth: 18, stride: 1)
   check(axes: 100, depth: 2, stride: 11)
+  check(axes: 3000, depth: 1, stride: 1)
 }
