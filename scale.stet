@@ -70,6 +70,12 @@ pub fn Scale.value_at(self, tick: Int) -> F64 {
   if tick == @cells { @high } else { @low + F64(tick) * @cell_width }
 }
 
+pub fn values_of(point: [Mark], scales: [Scale], depth: Level) -> List<F64> {
+  claim if point.size == scales.size { are_values(result, scales, point, depth) }
+
+  List.filled_by(point.size, axis => scales[axis].value_at(tick_of(point[axis], depth)))
+}
+
 // Whether these are the values at a point's marks.
 pub spec fn are_values(values: [F64], scales: [Scale], point: [Mark], depth: Level) -> Bool {
   values.size == point.size

@@ -7,21 +7,16 @@ pub module
 
 part proofs/sparsegrid
 
-import ./corrections { Corrections }
-import ./grid {
-  layer_is_in_grid, layer_of, layer_start, layers_are_apart, position_for, positions_differ,
-}
-import ./grid { are_marks, first_layers, layers_add_up, rank_is_in_layer }
+import ./grid { are_marks, layer_of, layers_add_up, positions_differ, rank_is_in_layer }
 import ./hats { Spot }
 import ./interpolation { Surface }
-import ./packed { Number }
 import ./sampled { Raised, estimate_at, raised_axes }
 import ./sampled {
-  agree_before, describes, estimate_stays, raised_axes_agree, raised_axes_give_position, total_of,
+  describes, estimate_stays, raised_axes_agree, raised_axes_give_position, total_of,
 }
-import ./scale { Scale, are_values, mark_at, mark_converts_back, off_the_scale, tick_of }
+import ./sampler { ModelRun, Sampler, are_at, are_kept }
+import ./scale { Scale, mark_at, mark_converts_back, off_the_scale, tick_of, values_of }
 import ./steepest { Steepest }
-import ./walk { Walk, estimate_is_right }
 
 pub type Grid = grid.Grid
 pub type GridError = grid.GridError
@@ -81,9 +76,6 @@ Refusal is Shown {
   }
 }
 
-// One run of the model. Only proofs keep these.
-spec data ModelRun { values: List<F64>, result: F64, point: List<Mark>, raised: List<Raised> }
-
 pub type Forecast {
   pub readonly grid: Grid,
   pub readonly step: F64,
@@ -120,8 +112,15 @@ pub fn Forecast.sample<E>(
   points = Grid.new(assumptions.size, depth)
   scales = assumptions.map(assumption => scale_for(assumption, points.depth))
 
-  var runs: ProofOnly<List<ModelRun>> = proof_only([])
-  surface = Surface.new(points, corrections_for(points, scales, step, model, edit runs))
+  var sampler = Sampler.new(points, scales, step)
+  for position in 0..points.size {
+    invariant sampler.runs.size == position and sampler.is_for(points, scales, step)
+
+    sampler.record(model(sampler.values))
+  }
+
+  runs = sampler.runs
+  surface = Surface.new(points, sampler.finish())
   Forecast { grid: points, step, scales, assumptions, surface, runs }
 }
 
@@ -136,97 +135,6 @@ fn scale_for(range: Assumption, depth: Level) -> Scale fails SampleError {
   scale = Scale.of(range.low, range.high, depth) else fail :bad_range(range)
   if not scale.finds_every_tick() { fail :bad_range(range) }
   scale
-}
-
-fn corrections_for<E>(
-  points: Grid,
-  scales: [Scale],
-  step: F64,
-  model: fn([F64]) -> F64 fails E,
-  edit runs: ProofOnly<List<ModelRun>>,
-) -> Corrections fails SampleError | E {
-  proved require scales.size == points.axes and runs.size == 0
-  claim if succeeds {
-    result.axes == points.axes
-      and result.depth == points.depth
-      and runs.size == points.size
-      and are_at(runs, points, scales)
-      and are_kept(runs, result.pushed, step)
-  }
-
-  var corrections = Corrections.new(points), walk = Walk.new(points)
-  middle = point_at(points, 0)
-  proof raised_axes_give_position(walk.cursor.point, walk.cursor.raised, 0)
-  proof positions_differ(middle, walk.cursor.point)
-  var values = values_of(middle, scales, points.depth)
-  for layer in 0..points.depth + 1 {
-    invariant is_ready(walk, layer_start(points.axes, layer), corrections, points)
-    invariant are_values(values, scales, walk.cursor.point, points.depth)
-    invariant are_at(runs, points, scales) and are_kept(runs, corrections.pushed, step)
-
-    proof layer_is_in_grid(points.axes, points.depth, points.axes, layer)
-    proof first_layers(points.axes)
-    prove if layer > 0 { layer_start(points.axes, layer) > 0 } by {
-      layers_are_apart(points.axes, 0, layer)
-    }
-
-    var lost: List<F64>? = none
-    for rank in 0..points.layer_size(layer) {
-      invariant is_ready(walk, layer_start(points.axes, layer) + rank, corrections, points)
-      invariant are_values(values, scales, walk.cursor.point, points.depth)
-      invariant are_at(runs, points, scales) and runs.size == corrections.pushed.size
-      invariant if lost is none { are_kept(runs, corrections.pushed, step) }
-
-      if layer > 0 { walk.advance(corrections, scales, edit values) }
-      result = model(values)
-      spec run = ModelRun { values, result, point: walk.cursor.point, raised: walk.cursor.raised }
-      proof raised_axes_give_position(run.point, run.raised, walk.cursor.layer)
-      prove run.is_at(runs.size, points, scales)
-      spec before = corrections.pushed
-      correction = correction_for(values, result, walk.estimate_with(0), step)
-      corrections.push(correction)
-
-      // A step near the limit of an F64's precision can be lost in a sum, so each point's answer is
-      // tried. Later points won't change it, since their hats are 0 here.
-      proof estimate_is_right(walk, corrections.pushed)
-      if not is_kept(result, walk.estimate_with(correction), step) and lost is none {
-        lost = values
-      }
-
-      prove if lost is none { are_kept(runs + [run], corrections.pushed, step) } by {
-        one_more_is_kept(runs, before, step, run, correction)
-      }
-
-      runs = proof_only(runs + [run])
-    }
-
-    if lost is some(first) { fail SampleError.step_too_fine(first) }
-  }
-
-  corrections
-}
-
-// The estimate comes from corrections that are already rounded, so this one makes up for their
-// rounding too, and errors don't pile up from layer to layer.
-inline fn correction_for(values: [F64], result: F64, coarser: F64, step: F64) -> Number {
-  if not result.is_finite() { fail SampleError.not_finite(values) }
-
-  // Half a step has to round to 0, or an assumption that the model ignores would get corrections.
-  steps = (result / step - coarser).round_half_even()
-  steps.to_int(-packed.max_magnitude, packed.max_magnitude)
-    else fail SampleError.step_too_fine(values)
-}
-
-fn is_kept(result: F64, steps: F64, step: F64) -> Bool { (steps * step - result).abs() <= step }
-
-fn point_at(points: Grid, position: Int) -> List<Mark> {
-  points.point_at(position) else panic("each layer's positions are on the grid")
-}
-
-fn values_of(point: [Mark], scales: [Scale], depth: Level) -> List<F64> {
-  claim if point.size == scales.size { are_values(result, scales, point, depth) }
-
-  List.filled_by(point.size, axis => scales[axis].value_at(tick_of(point[axis], depth)))
 }
 
 // The values that the model was given for an array position, or none if there's no such position.

@@ -1,0 +1,42 @@
+// The terms and lemmas that show the packed array to keep each of the model's results.
+
+part of sampler
+
+// Whether the model was run at this position's point, with that point's values.
+pub spec fn ModelRun.is_at(self, position: Int, points: Grid, scales: [Scale]) -> Bool {
+  points.has(@point)
+    and position_for(@point) == position
+    and describes(@raised, @point, layer_of(@point))
+    and are_values(@values, scales, @point, points.depth)
+}
+
+// Whether the corrections up to and including a run's own give its result back.
+pub spec fn ModelRun.is_kept(self, pushed: [Number], step: F64) -> Bool {
+  is_within_step(total_of(pushed, @point.size, @raised, 0, 0) * step, @result, step)
+}
+
+pub spec fn are_at(runs: [ModelRun], points: Grid, scales: [Scale]) -> Bool {
+  every position, run in runs { run.is_at(position, points, scales) }
+}
+
+pub spec fn are_kept(runs: [ModelRun], pushed: [Number], step: F64) -> Bool {
+  runs.size == pushed.size
+    and every position, run in runs { run.is_kept(pushed[..position + 1], step) }
+}
+
+proof fn one_more_is_kept(
+  runs: [ModelRun],
+  pushed: [Number],
+  step: F64,
+  run: ModelRun,
+  correction: Number,
+) {
+  require are_kept(runs, pushed, step), run.is_kept(pushed + [correction], step)
+  claim are_kept(runs + [run], pushed + [correction], step)
+
+  prove every position in 0..runs.size {
+    (pushed + [correction])[..position + 1] == pushed[..position + 1]
+  }
+
+  prove (pushed + [correction])[..runs.size + 1] == pushed + [correction]
+}

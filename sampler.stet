@@ -1,0 +1,137 @@
+// Turns the model's results into corrections, a point at a time.
+//
+// It never calls the model itself, so its proofs are the same whatever model a program has.
+
+part proofs/sampler
+
+import ./corrections { Corrections }
+import ./grid { Grid, Mark }
+import ./grid { layer_of, position_for }
+import ./packed { Number }
+import ./sampled { Raised, middle }
+import ./sampled { agree_before, describes, raised_axes_give_position, total_of }
+import ./scale { Scale, are_values, values_of }
+import ./sparsegrid { SampleError, is_within_step }
+import ./walk { Walk, estimate_is_right }
+
+// One run of the model. Only proofs keep these.
+pub spec data ModelRun { values: List<F64>, result: F64, point: List<Mark>, raised: List<Raised> }
+
+pub type Sampler {
+  points: read Grid,
+  scales: [Scale],
+  step: F64,
+
+  // What to give the model next.
+  pub readonly values: List<F64>,
+  pub readonly runs: ProofOnly<List<ModelRun>>,
+  missing: Size,
+  corrections: Corrections,
+  walk: Walk,
+
+  // The values of the first point whose result couldn't be kept.
+  lost: List<F64>?,
+}
+  claim @corrections.axes == @points.axes and @corrections.depth == @points.depth
+  claim @walk.cursor.axes == @points.axes and @walk.cursor.depth == @points.depth
+  claim @runs.size == @corrections.pushed.size and @runs.size + @missing == @points.size
+  claim @missing == 0 or @walk.cursor.position() == @runs.size
+  claim agree_before(@walk.coarser, @corrections.pushed, @walk.coarser.size)
+  claim are_values(@values, @scales, @walk.cursor.point, @points.depth)
+  claim are_at(@runs, @points, @scales)
+  claim if @lost is none { are_kept(@runs, @corrections.pushed, @step) }
+
+pub spec fn Sampler.is_for(self, points: Grid, scales: [Scale], step: F64) -> Bool {
+  identical(@points, points) and identical(@scales, scales) and identical(@step, step)
+}
+
+pub fn Sampler.new(points: Grid, scales: [Scale], step: F64) -> Sampler {
+  require scales.size == points.axes
+  claim result.is_for(points, scales, step) and result.runs.size == 0
+
+  walk = Walk.new(points)
+  first = List.filled(points.axes, middle)
+  prove walk.cursor.raised.size == 0 and first == walk.cursor.point
+  Sampler {
+    points,
+    scales,
+    step,
+    values: values_of(first, scales, points.depth),
+    runs: proof_only([]),
+    missing: points.size,
+    corrections: Corrections.new(points),
+    walk,
+    lost: none,
+  }
+}
+
+// Takes the model's result for `values`, and moves on to the next point.
+pub inline fn Sampler.record(edit self, outcome: F64) fails SampleError {
+  require @missing > 0
+  claim @is_for(old @points, old @scales, old @step)
+  claim if succeeds {
+    @runs.size == old @runs.size + 1 and identical(@runs[..@runs.size - 1], old @runs)
+  }
+
+  claim if succeeds {
+    @runs.last() is some(run)
+      and identical(run.values, old @values)
+      and identical(run.result, outcome)
+  }
+
+  spec run = ModelRun {
+    values: @values,
+    result: outcome,
+    point: @walk.cursor.point,
+    raised: @walk.cursor.raised,
+  }
+
+  proof raised_axes_give_position(run.point, run.raised, @walk.cursor.layer)
+  prove run.is_at(@runs.size, @points, @scales)
+  spec before = @corrections.pushed
+  correction = correction_for(@values, outcome, @walk.estimate_with(0), @step)
+  @corrections.push(correction)
+
+  // A step near the limit of an F64's precision can be lost in a sum, so each point's answer is
+  // tried. Later points won't change it, since their hats are 0 here.
+  proof estimate_is_right(@walk, @corrections.pushed)
+  if not is_kept(outcome, @walk.estimate_with(correction), @step) and @lost is none {
+    @lost = @values
+  }
+
+  prove if @lost is none { are_kept(@runs + [run], @corrections.pushed, @step) } by {
+    one_more_is_kept(@runs, before, @step, run, correction)
+  }
+
+  @runs = proof_only(@runs + [run])
+  @missing -= 1
+  layer = @walk.cursor.layer
+  if @missing > 0 { @walk.advance(@corrections, @scales, edit @values) }
+
+  // A result that was lost is reported at the end of its layer.
+  if @walk.cursor.layer != layer and @lost is some(first) { fail :step_too_fine(first) }
+}
+
+pub fn Sampler.finish(take self) -> Corrections fails SampleError {
+  claim if succeeds {
+    result.axes == (old self).points.axes and result.depth == (old self).points.depth
+  }
+
+  claim if succeeds { are_kept((old self).runs, result.pushed, (old self).step) }
+
+  if @lost is some(first) { fail :step_too_fine(first) }
+  @corrections
+}
+
+// The estimate comes from corrections that are already rounded, so this one makes up for their
+// rounding too, and errors don't pile up from layer to layer.
+inline fn correction_for(values: [F64], result: F64, coarser: F64, step: F64) -> Number {
+  if not result.is_finite() { fail SampleError.not_finite(values) }
+
+  // Half a step has to round to 0, or an assumption that the model ignores would get corrections.
+  steps = (result / step - coarser).round_half_even()
+  steps.to_int(-packed.max_magnitude, packed.max_magnitude)
+    else fail SampleError.step_too_fine(values)
+}
+
+fn is_kept(result: F64, steps: F64, step: F64) -> Bool { (steps * step - result).abs() <= step }
