@@ -93,7 +93,7 @@ pub fn Corrections.new(grid: Grid) -> Corrections {
 }
 
 // Adds the correction for the next position.
-pub fn Corrections.push(edit self, correction: Number) {
+internal fn Corrections.push(edit self, correction: Number) {
   proved require @pushed.size < grid_size(@axes, @depth)
   claim @pushed == old @pushed + [correction] and @axes == old @axes and @depth == old @depth
 
@@ -186,7 +186,7 @@ pub spec fn correction_at(by_position: [Number], axes: Int, layer: Int, rank: In
 }
 
 // The blocks of the points that raise this axis alone, by level.
-pub inline fn Corrections.root_blocks(self, axis: Int) -> [Block] {
+internal inline fn Corrections.root_blocks(self, axis: Int) -> [Block] {
   proved require 0 <= axis < @axes
   claim result.size == @depth
   claim every at, block in result {

@@ -36,7 +36,7 @@ pub spec fn Hat.fits(self, level: Int, has_twin: Bool) -> Bool {
 }
 
 // The place is measured in cells from the low end.
-pub inline fn Spot.at(place: F64, depth: Level) -> Spot {
+internal inline fn Spot.at(place: F64, depth: Level) -> Spot {
   proved require depth >= 1
   claim result.fits(depth)
   claim never panics except [off_the_scale]
@@ -62,7 +62,7 @@ pub inline fn Spot.sides(self) -> u32 {
 }
 
 // Writes the hats of levels 1 and up.
-pub inline fn Spot.write_hats(self, depth: Level, edit hats: [Hat]) {
+internal inline fn Spot.write_hats(self, depth: Level, edit hats: [Hat]) {
   require @top <= depth, 1 <= depth <= hats.size
   proved require @fits(depth) and hats.size == depth
   claim hats.size == depth

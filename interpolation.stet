@@ -24,7 +24,7 @@ pub type Surface {
     reach == Reach { top: @depth, has_twins: false }
   }
 
-pub fn Surface.new(grid: Grid, take corrections: Corrections) -> Surface {
+internal fn Surface.new(grid: Grid, take corrections: Corrections) -> Surface {
   proved require corrections.axes == grid.axes and corrections.depth == grid.depth
   proved require corrections.pushed.size == grid.size
   claim identical(result.corrections, old corrections)
@@ -53,7 +53,7 @@ fn margin_for(usual_plan: Plan, corrections: Corrections) -> F64 {
 }
 
 // The estimate for a spot on each axis, and its steepest slope there, which is none if it's flat.
-pub fn Surface.estimate_and_steepest(self, spots: [Spot]) -> (F64, Steepest?) {
+internal fn Surface.estimate_and_steepest(self, spots: [Spot]) -> (F64, Steepest?) {
   proved require spots.size == @corrections.axes and every spot in spots { spot.fits(@depth) }
   claim identical(result.0, @plain_sum(spots, hats_for(spots, @depth)))
   claim if result.1 is some(steepest) { 0 <= steepest.axis < spots.size }

@@ -35,7 +35,7 @@ pub fn Cursor.new(grid: Grid) -> Cursor {
 
 // Moves to the next point, which there has to be, and keeps `values` at that point's values.
 // Returns how many of the raised axes stayed as they were.
-pub inline fn Cursor.advance(edit self, scales: [Scale], edit values: [F64]) -> Size {
+internal inline fn Cursor.advance(edit self, scales: [Scale], edit values: [F64]) -> Size {
   proved require @position() + 1 < grid_size(@axes, @depth)
   proved require are_values(values, scales, @point, @depth)
   claim @position() == (old self).position() + 1 and are_values(values, scales, @point, @depth)

@@ -54,7 +54,7 @@ pub type Plan {
   claim @root_children.size == @shape.axes() * @depth
     and @shape.has_roots(@root_children, @root_children.size)
 
-pub inline fn Plan.batches_of(self, axis: Int) -> [Batch] {
+internal inline fn Plan.batches_of(self, axis: Int) -> [Batch] {
   proved require 0 <= axis < @shape.axes()
   claim result.size == @shape.batches_from(axis, 2)
   claim every at, batch in result { @shape.is_batch(batch, axis, at) }
@@ -64,7 +64,7 @@ pub inline fn Plan.batches_of(self, axis: Int) -> [Batch] {
 }
 
 // Where the root's children on this axis are listed, by level.
-pub inline fn Plan.root_children_of(self, axis: Int) -> [u32] {
+internal inline fn Plan.root_children_of(self, axis: Int) -> [u32] {
   proved require 0 <= axis < @shape.axes()
   claim result.size == @depth
     and every at, child in result { child == @shape.root_child(axis, at + 1) }
@@ -85,7 +85,7 @@ pub const first_listed = 2 * lanes
 // Has a number for each group, at twice its layer, plus 1 if its terms have an edge hat.
 type ByGroup = [u32; 2 * max_depth + 2]
 
-pub fn Plan.new(corrections: Corrections, depth: Level, spots: [Spot]) -> Plan {
+internal fn Plan.new(corrections: Corrections, depth: Level, spots: [Spot]) -> Plan {
   proved require corrections.axes == spots.size and corrections.depth == depth
   claim result.depth == depth and result.shape == shape_for(spots, depth)
   claim never panics

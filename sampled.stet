@@ -44,7 +44,7 @@ pub inline fn Raised.hat(self, level: Level) -> (u32, F64) {
   (u32(index), 1.0 - F64(distance) * power_of_two(level - @level))
 }
 
-pub fn raised_axes(point: [Mark]) -> List<Raised> {
+internal fn raised_axes(point: [Mark]) -> List<Raised> {
   proved require are_marks(point) and layer_of(point) <= max_depth and point.size < 1 << 32
   claim describes(result, point, layer_of(point))
   claim never panics
@@ -70,7 +70,7 @@ pub fn raised_axes(point: [Mark]) -> List<Raised> {
 
 // The estimate at a point, from the blocks that are complete. It adds in the same order as a
 // question does, so the two agree to the last bit however large the corrections are.
-pub fn estimate_at(corrections: Corrections, point: [Raised]) -> F64 {
+internal fn estimate_at(corrections: Corrections, point: [Raised]) -> F64 {
   proved require is_path(point, corrections.axes, layer_of_path(point))
   proved require layer_left(point, point.size, 0) == 0 and layer_of_path(point) <= corrections.depth
   proved require corrections.has_layers(corrections.depth + 1)

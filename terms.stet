@@ -121,7 +121,7 @@ inline fn Terms.brood_of(self, batch: Batch, of_twin: Bool = false) -> Brood {
 }
 
 // From the root to the leaves, finds each term's rank and weight.
-pub simd fn Terms.list(corrections: Corrections, plan: Plan, hats: [Hat]) -> Terms {
+internal simd fn Terms.list(corrections: Corrections, plan: Plan, hats: [Hat]) -> Terms {
   proved require are_matched(corrections, plan, hats)
   claim identical(result.question(), question_of(corrections, plan, hats)) and result.is_fresh()
   claim never panics
@@ -268,7 +268,7 @@ inline fn raise(
 
 // From the leaves to the root, adds each term's share to its parent's subtotal. Returns the
 // estimate, and roughly how steep each axis is on its steeper side.
-pub simd fn Terms.add_up(edit self) -> (F64, List<F64>) {
+internal simd fn Terms.add_up(edit self) -> (F64, List<F64>) {
   proved require @is_fresh()
   claim identical(result.0, (old self).question().total(0, 0, 0))
   claim result.1.size == @plan.shape.axes() and @is_like(old self)

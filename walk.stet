@@ -82,7 +82,7 @@ pub fn Walk.new(grid: Grid) -> Walk {
 }
 
 // Moves to the next point, and keeps `values` at that point's values.
-pub inline fn Walk.advance(
+internal inline fn Walk.advance(
   edit self,
   corrections: Corrections,
   scales: [Scale],
