@@ -7,10 +7,9 @@
 part proofs/corrections
 
 import ./grid { Grid, Level, Mark, marks_in }
-import ./grid { below, count, grid_size, is_within_limit, layer_start, marks, shift }
+import ./grid { below, count, grid_size, is_within_limit, layer_start, marks }
 import ./grid {
   below_grows, count_grows, first_axis, first_layers, layer_has_points, layers_are_apart,
-  mark_is_in_level,
 }
 import ./packed { Draft, Number, Packed, Run, run_stays }
 
@@ -65,11 +64,9 @@ pub fn Corrections.new(grid: Grid) -> Corrections {
     invariant blocks.size == number_of(grid.depth, axis, 0, 1)
 
     for base in 0..grid.depth {
-      invariant are_blocks(blocks, names, grid.axes, grid.depth)
       invariant blocks.size == number_of(grid.depth, axis, base, 1)
 
       for level in 1..grid.depth - base + 1 {
-        invariant are_blocks(blocks, names, grid.axes, grid.depth)
         invariant blocks.size == number_of(grid.depth, axis, base, level)
 
         skipped = u32(grid.skipped_by(axis, base + level, Mark { level, index: 0 }))
@@ -110,10 +107,8 @@ internal fn Corrections.push(edit self, correction: Number) {
   @pushed = proof_only(@pushed + [correction])
   @draft.push(correction)
   @missing -= 1
-  prove @draft.numbers == @pushed[@current.start(@axes)..]
   if @missing == 0 {
     @blocks[number].run = @packed.add_run(replace(edit @draft, Draft.new()))
-    prove @packed.holds(@blocks[number].run, @pushed[@current.start(@axes)..@current.end(@axes)])
   }
 
   prove every other, name in @names {
@@ -195,7 +190,6 @@ internal inline fn Corrections.root_blocks(self, axis: Int) -> [Block] {
 
   claim never panics
 
-  proof block_has_its_points(self, axis, 0, @depth)
   first = @blocks_before(u32(axis), 0) + 1
   @blocks[first..first + @depth]
 }
@@ -208,7 +202,6 @@ pub inline fn Corrections.blocks_before(self, axis: u32, base: Level) -> Int {
 inline fn blocks_before(depth: Level, axis: u32, base: Level) -> Int {
   claim result == number_of(depth, axis, base, 0)
 
-  prove 2 * within_axis(depth, depth) == depth * (depth + 1)
   (Int(axis) * depth * (depth + 1) + base * (2 * depth + 1 - base)) >> 1
 }
 

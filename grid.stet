@@ -109,9 +109,7 @@ pub fn Grid.new(axes: Int, depth: Int) -> Grid fails GridError {
 
   // Every axis adds its two ends, so this refuses a hopeless number before making a table for it.
   proof first_layers(axes)
-  proof layer_is_in_grid(axes, depth, axes, 1)
   proof deep_grids_are_large(axes, depth)
-  prove layer_start(axes, 1) == 1
   if axes >= max_points / 2 or depth > max_depth { fail :too_many_points }
 
   var counts = [List.filled_by(depth + 1, layer => Int(layer == 0))].list()
@@ -177,17 +175,13 @@ pub fn Grid.position_of(self, point: [Mark]) -> Int? {
     invariant position == rank_of(point[..axis])
     invariant 0 <= position < @counts[axis][layer]
 
-    proof layers_add_up(point, axis)
-    proof layers_add_up(point, axis + 1)
     if not (0 <= mark.level <= @depth - layer) { return none }
     if not (0 <= mark.index < marks_in(mark.level)) { return none }
     layer += mark.level
     proof rank_is_in_layer(point[..axis + 1])
-    prove point[..axis + 1][..axis] == point[..axis]
     position += @skipped_by(axis, layer, mark)
   }
 
-  prove point[..point.size] == point
   proof sizes_add_up(@counts[@axes], @axes, layer)
   proof layer_is_in_grid(@axes, @depth, @axes, layer)
   position + @counts[@axes][..layer].sum()

@@ -4,7 +4,7 @@ import ./corrections { Corrections }
 import ./grid { Grid, Level, is_within_limit }
 import ./hats { Hat, Spot }
 import ./packed { lanes }
-import ./plan { Plan, Reach, numbers_are_small, shape_for }
+import ./plan { Plan, Reach, shape_for }
 import ./steepest { Slopes, Steepest, steepest_of }
 import ./terms { Question, Terms, has_hats }
 
@@ -59,10 +59,7 @@ internal fn Surface.estimate_and_steepest(self, spots: [Spot]) -> (F64, Steepest
   claim if result.1 is some(steepest) { 0 <= steepest.axis < spots.size }
   claim never panics
 
-  if spots.all(spot => spot.top == @depth) {
-    prove @usual_plan.shape.reaches == shape_for(spots, @depth).reaches
-    return @follow(@usual_plan, spots)
-  }
+  if spots.all(spot => spot.top == @depth) { return @follow(@usual_plan, spots) }
 
   @follow(Plan.new(@corrections, @depth, spots), spots)
 }
@@ -103,23 +100,8 @@ inline fn hats_for(spots: [Spot], depth: Level) -> List<Hat> {
     and every axis in 0..spots.size { has_hats(shape, result, axis) }
   claim never panics
 
-  proof numbers_are_small(spots.size, depth, 0, 0)
   var hats = List.filled(spots.size * depth, Hat {})
-  for axis, spot in spots {
-    invariant hats.size == spots.size * depth
-      and every done in 0..axis { has_hats(shape, hats, done) }
-
-    spec before = hats
-    proof numbers_are_small(spots.size, depth, axis, 0)
-    spot.write_hats(depth, edit hats.chunk(axis, depth))
-    prove every done in 0..axis { has_hats(shape, hats, done) } by {
-      prove has_hats(shape, before, done)
-        and 0 <= done * depth
-        and done * depth + depth <= axis * depth
-    }
-
-    prove has_hats(shape, hats, axis)
-  }
+  for axis, spot in spots { spot.write_hats(depth, edit hats.chunk(axis, depth)) }
 
   hats
 }

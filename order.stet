@@ -1,13 +1,9 @@
 // Visits a grid's points in position order, changing only the few axes that have to move.
 
 import ./grid { Grid, Level, Mark, marks_in }
-import ./grid {
-  below, count, first_axis, first_layers, grid_size, layer_start, layer_starts_grow, position_for,
-}
+import ./grid { count, first_axis, first_layers, grid_size, layer_start }
 import ./sampled { Raised, middle }
-import ./sampled {
-  axes_left, describes, has_marks, is_path, layer_left, offset, raised_axes_give_position,
-}
+import ./sampled { axes_left, describes, has_marks, is_path, layer_left, offset }
 import ./scale { Scale, are_values, tick_of }
 
 pub type Cursor {
@@ -53,7 +49,6 @@ internal inline fn Cursor.advance(edit self, scales: [Scale], edit values: [F64]
   var rest = @layer, kept = 0
   loop {
     invariant @raised.size <= old @raised.size and @raised == (old @raised)[..@raised.size]
-    invariant @axes == old @axes and @depth == old @depth and @layer == old @layer and kept == 0
     invariant @point.size == @axes
       and is_path(@raised, @axes, @layer)
       and has_marks(@point, @raised)
@@ -70,8 +65,6 @@ internal inline fn Cursor.advance(edit self, scales: [Scale], edit values: [F64]
       break
     }
 
-    spec was = next
-    prove next_rank == offset(@raised) + next.shift() + count(next.axis, next.rest)
     if next.index + 1 < marks_in(next.level) {
       next = Raised { ..next, index: next.index + 1 }
       prove next_rank == offset(@raised) + next.shift()
@@ -106,7 +99,6 @@ internal inline fn Cursor.advance(edit self, scales: [Scale], edit values: [F64]
     prove @raised[..outer.size] == outer and offset(@raised) == offset(outer)
   }
 
-  prove @raised[..@raised.size] == @raised
   kept
 }
 

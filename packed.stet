@@ -103,7 +103,6 @@ pub fn Packed.add_run(edit self, take draft: Draft) -> Run {
     invariant every done in 0..index { number_in(@bytes, run, done) == draft.numbers[done] }
 
     spec before = @bytes
-    prove draft.numbers[index..][1..] == draft.numbers[index + 1..]
     proof leb128.reads_back(draft.bytes[at..], leb128.zigzag(draft.numbers[index]))
     zigzag = leb128.read(draft.bytes, edit at) else panic("the draft has that many numbers")
     number = leb128.from_zigzag(zigzag)
@@ -128,14 +127,9 @@ inline fn put_bits(edit bytes: [u8], edit word: u64, bit: Int, value: u64, width
   bytes.store_le64(bit >> 3, word)
   proof low_bits.stored_word_matches(word, bytes, bit / 8)
   proof low_bits.field_is_number(word, bytes, 8 * (bit / 8), bit % 8, width)
-  prove every i in 0..8 * (bit / 8) { bit_at(bytes, i) == bit_at(old bytes, i) }
-  prove every i in 0..bit % 8 {
-    bit_at(bytes, 8 * (bit / 8) + i) == bit_at(old bytes, 8 * (bit / 8) + i)
-  }
 
   spec whole = (bit % 8 + width) / 8 * 8
   prove ((bit & 7) + width) & ~7 == whole
-  proof low_bits.right_shift_matches(word, bytes, 8 * (bit / 8), 64, whole)
   prove (word >> whole) >> ((bit % 8 + width) - whole) == 0
   word >>= ((bit & 7) + width) & ~7
 }
@@ -183,7 +177,6 @@ pub inline fn Packed.get_row(self, run: Run, indexes: [u32; lanes]) -> Row {
   for k in 0..lanes {
     invariant every done in 0..k { identical(row[done], F64(@number(run, indexes[done]))) }
 
-    prove Int(bits[k]) == run.first_bit + Int(indexes[k]) * run.width
     proof load_has_number(@bytes, Int(bits[k]), Int(run.width))
     row[k] = F64(run.lowest + Int((words[k] >> Int(bits[k] & 7)) & mask))
   }
@@ -201,8 +194,6 @@ pub inline fn Packed.add_shares(self, run: Run, subtotals: [F64], height: F64, e
 
   done = if sums.size < lanes { 0 } else { @add_rows(run, subtotals, height, edit sums) }
   for i in done..sums.size {
-    invariant @has_added(run, subtotals, height, old sums, sums, i)
-
     number = F64(@get(run, u32(i)))
     sums[i] += height * if subtotals.is_empty() { number } else { number + subtotals[i] }
   }
@@ -221,8 +212,6 @@ simd fn Packed.add_rows(self, run: Run, subtotals: [F64], height: F64, edit sums
   simd.enable_gathers()
   var at = 0
   while at + lanes <= sums.size {
-    invariant @has_added(run, subtotals, height, old sums, sums, at)
-
     var row = @get_row(run.after(u32(at)), [0, 1, 2, 3, 4, 5, 6, 7])
     prove every k in 0..lanes { identical(row[k], F64(@number(run, at + k))) }
     if not subtotals.is_empty() {

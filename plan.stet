@@ -13,10 +13,10 @@
 
 part proofs/plan
 
-import ./corrections { Corrections, block_number_is_small, number_of }
+import ./corrections { Corrections, number_of }
 import ./grid { Level, max_depth }
 import ./grid { below, count, is_within_limit, layer_start, marks }
-import ./grid { axes_are_few, count_grows, last_axis_doubles, layer_starts_grow }
+import ./grid { axes_are_few, count_grows, last_axis_doubles }
 import ./hats { Spot }
 import ./packed { lanes }
 
@@ -70,11 +70,6 @@ internal inline fn Plan.root_children_of(self, axis: Int) -> [u32] {
     and every at, child in result { child == @shape.root_child(axis, at + 1) }
   claim never panics
 
-  proof numbers_are_small(@shape.axes(), @depth, axis, 0)
-  prove every at in 0..@depth {
-    (axis * @depth + at) / @depth == axis and (axis * @depth + at) % @depth == at
-  }
-
   @root_children.chunk(axis, @depth)
 }
 
@@ -93,7 +88,6 @@ internal fn Plan.new(corrections: Corrections, depth: Level, spots: [Spot]) -> P
   spec shape = shape_for(spots, depth)
   (starts, listed) = group_starts(spots, depth, proof_only(shape))
   var batches = List<Batch>(), bounds = List<Size>.filled(spots.size + 1, 0), ends = copy starts
-  proof numbers_are_small(spots.size, depth, 0, 0)
   var root_children = List.filled(spots.size * depth, u32(0))
   batches.reserve(spots.size * depth * depth)
   for axis, spot in spots {
@@ -122,7 +116,6 @@ internal fn Plan.new(corrections: Corrections, depth: Level, spots: [Spot]) -> P
       layer = group >> 1
       levels = if (group & 1) == 0 { depth - layer } else { min(depth - layer, spot.top) }
       prove levels == shape.levels(axis, group)
-      proof numbers_are_small(spots.size, depth, axis, layer)
       blocks_before = u32(corrections.blocks_before(u32(axis), layer))
       for level in reverse 1..levels + 1 {
         invariant every child in 2..2 * depth {
@@ -161,18 +154,14 @@ internal fn Plan.new(corrections: Corrections, depth: Level, spots: [Spot]) -> P
           name: proof_only(name),
         }
 
-        prove shape.is_batch(batch, axis, batches.size - earlier.size)
         batches.push(batch)
       }
     }
 
-    spec earlier_bounds = bounds
     bounds[axis + 1] = batches.size
-    proof one_more_axis(shape, earlier, batches, earlier_bounds, axis)
 
     // The root's children come last in their groups.
     proof root_is_alone(shape, axis)
-    prove every child in 2..2 * depth { shape.end(axis, child, 1) == shape.end(axis, child, 2) }
     for level in 1..listed_groups / 2 {
       invariant root_children.size == spots.size * depth
         and shape.has_roots(root_children, axis * depth + level - 1)
@@ -189,9 +178,6 @@ internal fn Plan.new(corrections: Corrections, depth: Level, spots: [Spot]) -> P
       root_children[first_hat + level - 1] = end
       end += if is_edge { spot.sides() } else { 1 }
     }
-
-    proof rest_of_roots(shape, root_children, axis)
-    prove shape.has_ends(ends, axis + 1, 2 * depth)
   }
 
   Plan { depth, shape: proof_only(shape), batches, bounds, root_children, listed }
@@ -207,9 +193,6 @@ inline fn group_starts(spots: [Spot], depth: Level, shape: ProofOnly<Shape>) -> 
   var starts = group_sizes(spots, depth, shape), listed: u32 = first_listed
   for group in 2..2 * depth {
     invariant listed == shape.start(group)
-    invariant every other in 2..2 * depth {
-      starts[other] == if other < group { shape.start(other) } else { shape.room(other) }
-    }
 
     proof group_is_listed(shape, group)
     size = replace(edit starts[group], listed)
@@ -237,7 +220,6 @@ inline fn group_sizes(spots: [Spot], depth: Level, shape: ProofOnly<Shape>) -> B
           == if other < group { shape.running(axis, other) } else { shape.size(axis, other) }
       }
 
-      proof sizes_are_small(shape, axis, group)
       sizes[group] += sizes[group - 2]
     }
 

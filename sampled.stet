@@ -9,8 +9,8 @@ import ./corrections { Corrections, block_has_its_points, correction_at }
 import ./grid { Level, Mark, marks_in, max_depth }
 import ./grid { are_marks, count, layer_of, layer_start, marks, rank_of, shift }
 import ./grid {
-  count_grows, first_layers, layer_is_small, layers_add_up, layer_starts_grow, layers_are_apart,
-  mark_is_in_level, rank_is_in_layer,
+  count_grows, first_layers, layer_is_small, layer_starts_grow, layers_are_apart, mark_is_in_level,
+  rank_is_in_layer,
 }
 import ./packed { Number, room_shrinks }
 import ./hats { power_of_two }
@@ -49,10 +49,6 @@ internal fn raised_axes(point: [Mark]) -> List<Raised> {
   claim describes(result, point, layer_of(point))
   claim never panics
 
-  prove every axis in 0..point.size + 1 { 0 <= layer_of(point[..axis]) <= max_depth } by {
-    layers_add_up(point, axis)
-  }
-
   var raised = List<Raised>(), rest = point.sum(mark => mark.level)
   spec layer = rest
   for axis, mark in reverse point {
@@ -78,7 +74,6 @@ internal fn estimate_at(corrections: Corrections, point: [Raised]) -> F64 {
   claim never panics except ["deep recursion"]
 
   proof first_layers(corrections.axes)
-  proof first_layers(axes_left(point, point.size, 0))
   proof layers_are_apart(corrections.axes, 0, corrections.depth + 1)
   root = F64(corrections.middle())
   if point.is_empty() { root } else { root + subtotal(corrections, point, 0, 0) }

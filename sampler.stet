@@ -51,7 +51,6 @@ pub fn Sampler.new(points: Grid, scales: [Scale], step: F64) -> Sampler {
 
   walk = Walk.new(points)
   first = List.filled(points.axes, middle)
-  prove walk.cursor.raised.size == 0 and first == walk.cursor.point
   Sampler {
     points,
     scales,

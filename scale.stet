@@ -62,7 +62,6 @@ pub proof fn mark_converts_back(mark: Mark, depth: Level) {
 
   found = mark_at(tick_of(mark, depth), depth)
   prove found.level == mark.level
-  prove found.index == mark.index by { cases mark.level }
 }
 
 pub fn Scale.value_at(self, tick: Int) -> F64 {
@@ -119,8 +118,6 @@ pub fn Scale.finds_every_tick(self) -> Bool {
   claim result == @finds_ticks()
 
   for tick in 0..@cells + 1 {
-    invariant every done in 0..tick { @tick_at(@value_at(done)) == done }
-
     if @tick_at(@value_at(tick)) != tick { return false }
   }
 

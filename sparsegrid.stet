@@ -7,7 +7,7 @@ pub module
 
 part proofs/sparsegrid
 
-import ./grid { are_marks, layer_of, layers_add_up, positions_differ, rank_is_in_layer }
+import ./grid { are_marks, layer_of, positions_differ, rank_is_in_layer }
 import ./hats { Spot }
 import ./interpolation { Surface }
 import ./sampled { Raised, estimate_at, raised_axes }
@@ -15,7 +15,7 @@ import ./sampled {
   describes, estimate_stays, raised_axes_agree, raised_axes_give_position, total_of,
 }
 import ./sampler { ModelRun, Sampler, are_at, are_kept }
-import ./scale { Scale, mark_at, mark_converts_back, off_the_scale, tick_of, values_of }
+import ./scale { Scale, mark_at, mark_converts_back, off_the_scale, values_of }
 import ./steepest { Steepest }
 
 pub type Grid = grid.Grid
@@ -196,8 +196,9 @@ pub fn Forecast.ask(self, values: [F64]) -> Answer fails Refusal {
   }
 }
 
-// The batches that give every other answer aren't proved. So at a sampled point, their estimate has
-// to be the one that `sample` checked, and if it isn't then none of their answers can be trusted.
+// At a sampled point, a question's estimate has to be the one that `sample` checked. Its batches
+// add the same terms and some zeros, but that's not proved, since it takes reasoning about floats.
+// If the two ever differ, then no other answer can be trusted either.
 inline fn Forecast.checked(self, steps: F64, values: [F64]) -> F64 {
   claim every run in @runs {
     if identical(values, run.values) { is_within_step(result * @step, run.result, @step) }

@@ -11,15 +11,13 @@ import cpu/simd512
 import ./corrections { Block, Corrections, block_has_its_points, correction_at, number_of }
 import ./grid { max_depth }
 import ./grid { count, is_within_limit, marks, shift }
-import ./grid {
-  count_grows, first_layers, layer_has_points, layer_is_small, layer_starts_grow, mark_is_in_level,
-}
+import ./grid { count_grows, first_layers, layer_is_small, layer_starts_grow, mark_is_in_level }
 import ./hats { Hat }
 import ./packed { Number, Packed, Row, Run, lanes, room_shrinks }
 import ./plan { Batch, BatchName, Plan, Shape, first_listed }
 import ./plan {
-  batch_fits, batches_are_in_order, fill_fits, fill_grows, group_is_listed, groups_are_apart,
-  root_is_alone, size_grows,
+  batch_fits, batches_are_in_order, fill_fits, fill_grows, groups_are_apart, root_is_alone,
+  size_grows,
 }
 
 // What a question's estimate depends on: its hats, which are edge hats, and the corrections.
@@ -182,7 +180,6 @@ inline fn list_batch(
   by_rank = u32(u64(block.skipped) + u64(hat.index) * block.stride)
   raise(batch, batch.children, by_rank, hat.height, edit ranks, edit weights)
   if hat.has_twin {
-    prove by_rank >= block.stride
     next = batch.children + batch.count
     raise(batch, next, by_rank - block.stride, 0.0, edit ranks, edit weights)
   }
@@ -203,7 +200,6 @@ inline fn list_root(
   claim question.is_listed_to(ranks, axis, turn + plan.depth - 1) and weights.size == ranks.size
   claim never panics
 
-  proof root_has_source(corrections, plan, hats, axis, plan.depth)
   blocks = corrections.root_blocks(axis)[..plan.depth]
   children = plan.root_children_of(axis)
   for at, hat in hats.chunk(axis, plan.depth)[..plan.depth - 1] {
@@ -257,7 +253,6 @@ inline fn raise(
 
     var parents = [u32(0); lanes], children = [u32(0); lanes], products = [0.0; lanes]
     for k in 0..lanes { parents[k] = ranks[batch.parents + at + k] }
-    prove every k in 0..lanes { parents[k] == rank_at(old ranks, batch.parents + at + k) }
     for k in 0..lanes { children[k] = parents[k] + by_rank }
     for k in 0..lanes { products[k] = weights[batch.parents + at + k] * height }
     for k in 0..lanes { ranks[to + at + k] = children[k] }
@@ -329,7 +324,6 @@ inline fn Terms.add_batch(edit self, batch: Batch, edit rough: RoughSlopes) {
     rough.below = (@weights[batch.parents] * hat.below).mul_add(total, rough.below)
   } else {
     var pulls = @add_rows(brood, batch.count, hat.height)
-    proof one_more_is_added(before, self, brood, batch.name)
     for k in 0..lanes {
       rough.row_above[k] = pulls[k].mul_add(hat.above, rough.row_above[k])
     }
@@ -351,7 +345,6 @@ inline fn Terms.add_root(self, axis: Int, later: F64, edit rough: RoughSlopes) -
   claim identical(result, @question().subtotal(axis, 0, 0))
   claim never panics
 
-  proof root_has_source(@corrections, @plan, @hats, axis, @plan.depth)
   blocks = @corrections.root_blocks(axis)[..@plan.depth]
   children = @plan.root_children_of(axis)
   var sum = later
@@ -402,7 +395,6 @@ inline fn Terms.add_rows(edit self, brood: Brood, size: u32, height: F64?) -> Ro
 
     at -= lanes
     totals = @totals(brood, at)
-    prove every k in max(-at, 0)..lanes { identical(totals[k], (old self).total_at(brood, at + k)) }
     for k in 0..lanes {
       pulls[k] = @weights[brood.parents + at + k].mul_add(totals[k], pulls[k])
     }
@@ -498,7 +490,6 @@ inline fn Terms.total(self, brood: Brood, at: Size) -> F64 {
   claim identical(result, @total_at(brood, at))
   claim never panics
 
-  prove @corrections.packed.has_room(brood.run, rank_at(@ranks, brood.parents + at))
   correction = F64(@corrections.packed.get(brood.run, @ranks[brood.parents + at]))
   if brood.is_listed { correction + @subtotals[brood.children + at] } else { correction }
 }
@@ -511,10 +502,6 @@ inline fn Terms.totals(self, brood: Brood, at: Int) -> Row {
 
   var ranks = [u32(0); lanes]
   for k in 0..lanes { ranks[k] = @ranks[brood.parents + at + k] }
-  prove every k in 0..lanes {
-    ranks[k] == rank_at(@ranks, brood.parents + at + k)
-      and @corrections.packed.has_room(brood.run, ranks[k])
-  }
 
   var totals = @corrections.packed.get_row(brood.run, ranks)
   if brood.is_listed {

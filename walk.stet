@@ -11,7 +11,7 @@ import ./corrections { Block, Corrections, correction_at }
 import ./grid { Grid, Level }
 import ./grid {
   count, count_grows, first_layers, grid_size, layer_start, layer_starts_grow, layers_are_apart,
-  marks, rank_is_in_layer, shift,
+  marks, shift,
 }
 import ./order { Cursor }
 import ./packed { Number, max_magnitude }
@@ -19,9 +19,7 @@ import ./sampled { Raised }
 import ./sampled {
   agree_before, all_shares, axes_left, is_path, layer_of_path, offset, shares, total_of,
 }
-import ./sampled {
-  child_is_in_block, raised_axes_give_position, rank_left_is_in_layer, shares_stay,
-}
+import ./sampled { child_is_in_block, rank_left_is_in_layer, shares_stay }
 import ./scale { Scale, are_values }
 
 // The subtotals of the terms on the axes before a held one, by layer and then by rank. It stops
@@ -99,16 +97,12 @@ internal inline fn Walk.advance(
 
   spec before = self
   kept = @cursor.advance(scales, edit values)
-  proof raised_axes_give_position(@cursor.point, @cursor.raised, @cursor.layer)
-  proof rank_is_in_layer(@cursor.point)
   proof first_layers(@cursor.axes)
   proof layers_are_apart(@cursor.axes, 0, @cursor.layer)
   @coarser = proof_only(corrections.pushed[..layer_start(@cursor.axes, @cursor.layer)])
   @middle = F64(corrections.middle())
   prove kept == 0 or @coarser == before.coarser
   for at, held in @cursor.raised {
-    invariant @tables.size == before.tables.size and @windows.size == before.windows.size
-    invariant every k, table in @tables { table.size == before.tables[k].size }
     invariant every done in 0..at {
       holding_of(@coarser, @cursor, done + 1)
         .is_at(@tables[done + 1], @windows[done], rank_left(@cursor.raised, done + 1))
@@ -124,7 +118,6 @@ internal inline fn Walk.advance(
     proof rank_left_is_in_layer(@cursor.point, @cursor.raised, @cursor.layer, at)
     prove holding.fits(corrections, held)
     prove holding.outer() == holding_of(@coarser, @cursor, at)
-    prove holding.outer().has_table(@tables[at])
     prove if at < kept {
       holding == before.holding(at + 1) and rank == rank_left(before.cursor.raised, at + 1) + 1
     }
@@ -163,13 +156,9 @@ inline fn hold(
   claim holding.has_table(table) and table.size == old table.size
 
   for layer in 0..held.rest {
-    invariant table.size == old table.size
-    invariant every done in 0..layer { holding.has_layer(table[done], held, done) }
-
     size = corrections.block(held.axis, layer, 1).stride
     table[layer].grow_to(size, 0.0)
     add_up(edit table[layer][..size], outer, corrections, held, held.level, layer, 0, holding)
-    prove holding.has_layer(table[layer], held, layer)
   }
 }
 
@@ -231,10 +220,7 @@ inline fn add_up(
   spec later = holding.outer()
   proof count_grows(held.axis, axes_left(holding.path, holding.path.size - 1, holding.axes), layer)
   for i in 0..sums.size {
-    invariant holding.has_sums(sums[..i], 0, layer, first)
-
     sums[i] = if outer.is_empty() { 0.0 } else { outer[layer][first + i] }
-    prove identical(sums[i], all_shares(later.coarser, later.axes, later.path, layer, first + i))
   }
 
   for level in 1..levels + 1 {

@@ -57,12 +57,6 @@ spec fn is_stored(packed: Packed, run: Run, pushed: [Number], start: Int, end: I
   if 0 <= start < end <= pushed.size { packed.holds(run, pushed[start..end]) } else { true }
 }
 
-proof fn bases_are_apart(depth: Int, base: Int, later: Int) {
-  require 0 <= base < later <= depth
-  claim 0 <= within_axis(depth, base)
-  claim within_axis(depth, base) + depth - base <= within_axis(depth, later)
-}
-
 proof fn numbers_grow(
   depth: Int,
   axis: Int,
@@ -74,14 +68,6 @@ proof fn numbers_grow(
   require 0 <= axis, 0 <= base, 1 <= level <= depth - base, 0 <= later_base <= depth
   require axis < later_axis or (axis == later_axis and base < later_base)
   claim 1 <= number_of(depth, axis, base, level) <= number_of(depth, later_axis, later_base, 0)
-
-  bases_are_apart(depth, base, depth)
-  if axis == later_axis {
-    bases_are_apart(depth, base, later_base)
-  } else {
-    prove within_axis(depth, later_base) >= 0
-    prove (axis + 1) * within_axis(depth, depth) <= later_axis * within_axis(depth, depth)
-  }
 }
 
 // A block's number leads to that block.
@@ -94,9 +80,7 @@ proof fn number_finds_block(corrections: Corrections, axis: Int, base: Int, leve
     and corrections.names[number].base == base
     and corrections.names[number].level == level
 
-  numbers_grow(corrections.depth, axis, base, level, corrections.axes, 0)
   name = corrections.names[number]
-  prove is_named(corrections.blocks[number], name, number, corrections.axes, corrections.depth)
   if axis < name.axis or (axis == name.axis and base < name.base) {
     numbers_grow(corrections.depth, axis, base, level, name.axis, name.base)
   } else if axis != name.axis or base != name.base {
@@ -126,13 +110,11 @@ proof fn blocks_are_apart(axes: Int, first: BlockName, later: BlockName) {
   layer = first.base + first.level
   block_is_in_layer(axes, first.axis, first.base, first.level)
   if layer < later.base + later.level {
+    // Positions go by layer first.
     layers_are_apart(axes, layer, later.base + later.level)
   } else if first.axis < later.axis {
     count_grows(first.axis + 1, later.axis, layer)
     below_grows(later.axis, layer, 1, later.level)
-    prove below(later.axis, layer, 1) == count(later.axis, layer)
-  } else {
-    below_grows(first.axis, layer, first.level + 1, later.level)
   }
 }
 
@@ -152,10 +134,8 @@ proof fn other_block_stays(before: Corrections, packed: Packed, correction: Numb
 
   (start, end) = (name.start(before.axes), name.end(before.axes))
   if name.is_before(before.current) {
-    blocks_are_apart(before.axes, name, before.current)
     if start < end {
       run_stays(before.packed, packed, before.blocks[number].run, before.pushed[start..end])
-      prove (before.pushed + [correction])[start..end] == before.pushed[start..end]
     }
   } else if name != before.current {
     blocks_are_apart(before.axes, before.current, name)
@@ -180,13 +160,4 @@ pub proof fn block_has_its_points(corrections: Corrections, axis: Int, base: Int
     name.start(axes),
     name.end(axes),
   )
-  prove name.end(axes) == name.start(axes) + marks(level) * block.stride
-}
-
-pub proof fn block_number_is_small(depth: Int, axis: Int, base: Int) {
-  require 0 <= base < depth <= 31, 0 <= axis
-  claim 0 <= number_of(depth, axis, base, 0) <= if depth == 1 { axis } else { 496 * (axis + 1) }
-
-  bases_are_apart(depth, base, depth)
-  prove within_axis(depth, depth) <= 496
 }

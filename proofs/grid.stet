@@ -76,11 +76,6 @@ proof fn ranks_agree(point: [Mark], axis: Int) {
   if axis < point.size { ranks_agree(point, axis + 1) }
 }
 
-pub proof fn layers_add_up(point: [Mark], axis: Int) {
-  require 0 <= axis <= point.size
-  claim if are_marks(point) { 0 <= layer_of(point[..axis]) <= layer_of(point) }
-}
-
 proof fn sizes_add_up(sizes: [Int], axes: Int, layer: Int) {
   require are_sizes(sizes, axes), 0 <= layer <= sizes.size
   claim sizes[..layer].sum() == layer_start(axes, layer)
@@ -122,12 +117,7 @@ pub proof fn first_layers(axes: Int) {
   claim count(axes, 0) == 1 and count(axes, 1) == 2 * axes
   decreases axes
 
-  if axes > 0 {
-    first_layers(axes - 1)
-    prove below(axes - 1, 0, 1) == 1
-    prove below(axes - 1, 1, 1) == 2 * axes - 2
-    prove below(axes - 1, 1, 2) == 2 * axes
-  }
+  if axes > 0 { first_layers(axes - 1) }
 }
 
 // The first axis has no others to share a layer with.
@@ -145,15 +135,7 @@ proof fn deep_grids_are_large(axes: Int, depth: Int) {
   claim grid_size(axes, depth) > 1 << min(depth, max_depth + 1)
   decreases depth
 
-  if depth == 1 {
-    first_layers(axes)
-    prove layer_start(axes, 1) == 1
-  } else {
-    deep_grids_are_large(axes, depth - 1)
-    first_axis(depth, depth)
-    prove count(1, depth) == marks(depth)
-    count_grows(1, axes, depth)
-  }
+  if depth == 1 { first_layers(axes) } else { deep_grids_are_large(axes, depth - 1) }
 }
 
 // No layer on some of a grid's axes is larger than the grid.
@@ -162,7 +144,6 @@ pub proof fn layer_is_in_grid(axes: Int, depth: Int, fewer: Int, layer: Int) {
   claim layer_start(axes, layer) + count(fewer, layer) <= grid_size(axes, depth)
 
   count_grows(fewer, axes, layer)
-  layers_are_apart(axes, layer, depth + 1)
 }
 
 // The points that share a mark on the last axis all come before those of any later level.
@@ -170,8 +151,6 @@ pub proof fn mark_is_in_level(axis: Int, layer: Int, level: Int, index: Int, lat
   require 0 <= level < later, 0 <= index < marks(level)
   claim below(axis, layer, level) <= shift(axis, layer, level, index)
   claim shift(axis, layer, level, index) + count(axis, layer - level) <= below(axis, layer, later)
-
-  below_grows(axis, layer, level + 1, later)
 }
 
 pub proof fn rank_is_in_layer(point: [Mark]) {
@@ -228,7 +207,6 @@ pub proof fn positions_differ(a: [Mark], b: [Mark]) {
   claim a == b
 
   rank_is_in_layer(a)
-  rank_is_in_layer(b)
   if layer_of(a) != layer_of(b) {
     layers_are_apart(a.size, min(layer_of(a), layer_of(b)), max(layer_of(a), layer_of(b)))
   }
@@ -239,19 +217,11 @@ pub proof fn positions_differ(a: [Mark], b: [Mark]) {
 pub proof fn layer_has_points(axes: Int, layer: Int) {
   require axes >= 0, layer >= 0, axes > 0 or layer == 0
   claim count(axes, layer) >= 1
-
-  if axes > 0 {
-    first_axis(layer, layer)
-    prove count(1, layer) == marks(layer)
-    count_grows(1, axes, layer)
-  }
 }
 
 pub proof fn layer_starts_grow(axes: Int, layer: Int, later: Int) {
   require 0 <= layer <= later
   claim layer_start(axes, layer) <= layer_start(axes, later)
-
-  if layer < later { layers_are_apart(axes, layer, later) }
 }
 
 // The layers below the top, on all but the last axis, are at most half of a grid.
@@ -263,7 +233,6 @@ pub proof fn last_axis_doubles(axes: Int, layer: Int) {
   if layer > 0 {
     last_axis_doubles(axes, layer - 1)
     below_grows(axes - 1, layer, 2, layer + 1)
-    prove below(axes - 1, layer, 2) >= 2 * count(axes - 1, layer - 1)
   }
 }
 
@@ -275,9 +244,6 @@ proof fn second_layer(axes: Int) {
   if axes > 0 {
     second_layer(axes - 1)
     first_layers(axes - 1)
-    prove below(axes - 1, 2, 1) == count(axes - 1, 2)
-    prove below(axes - 1, 2, 2) == count(axes - 1, 2) + 4 * (axes - 1)
-    prove below(axes - 1, 2, 3) == count(axes - 1, 2) + 4 * (axes - 1) + 2
   }
 }
 
@@ -286,12 +252,9 @@ pub proof fn axes_are_few(axes: Int, depth: Int) {
   claim axes < if depth == 1 { 1 << 31 } else { 1 << 16 }
 
   first_layers(axes)
-  layer_is_in_grid(axes, depth, axes, 1)
-  prove layer_start(axes, 1) == 1
   if depth > 1 {
     second_layer(axes)
     layer_is_in_grid(axes, depth, axes, 2)
-    prove axes * axes <= 1 << 31
   }
 }
 
@@ -300,8 +263,6 @@ pub proof fn layer_is_small(axes: Int, depth: Int, fewer: Int, layer: Int) {
   require is_within_limit(axes, depth), 0 <= fewer <= axes, 0 <= layer <= depth
   claim count(fewer, layer) < max_points
 
-  first_layers(fewer)
   first_layers(axes)
   layer_is_in_grid(axes, depth, fewer, layer)
-  if layer > 0 { layers_are_apart(axes, 0, layer) }
 }

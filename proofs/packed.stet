@@ -12,10 +12,7 @@ proof fn one_more_drafted(numbers: [Number], next: Number) {
   claim drafted(numbers + [next]) == drafted(numbers) + leb128.encoding(Int(leb128.zigzag(next)))
   decreases numbers.size
 
-  if numbers.size > 0 {
-    one_more_drafted(numbers[1..], next)
-    prove (numbers + [next])[1..] == numbers[1..] + [next]
-  }
+  if numbers.size > 0 { one_more_drafted(numbers[1..], next) }
 }
 
 spec fn number_in(bytes: [u8], run: Run, index: Int) -> Int {
@@ -35,14 +32,6 @@ proof fn numbers_stay(before: [u8], after: [u8], run: Run, count: Int, end: Int)
   require agree_before(before, after, end), run.first_bit + count * run.width <= end
   claim every index in 0..count {
     number_in(after, run, index) == number_in(before, run, index)
-  }
-
-  prove every index in 0..count {
-    number_in(after, run, index) == number_in(before, run, index)
-  } by {
-    first = run.first_bit + index * run.width
-    prove first + run.width <= end
-    low_bits.same_bits_give_same_number(before, first, after, first, Int(run.width))
   }
 }
 
@@ -72,7 +61,6 @@ proof fn load_has_number(bytes: [u8], bit: Int, width: Int) {
   claim number_at(bytes, bit, width)
     == (bytes.load_le64(bit / 8) >> (bit % 8)) & ((u64(1) <<% width) -% 1)
 
-  low_bits.load_matches(bytes, bit / 8)
   low_bits.field_is_number(bytes.load_le64(bit / 8), bytes, 8 * (bit / 8), bit % 8, width)
 }
 

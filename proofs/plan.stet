@@ -173,10 +173,7 @@ pub proof fn root_is_alone(shape: Shape, axis: Int) {
   claim shape.size(axis, 0) == 1 and shape.size(axis, 1) == 0
   decreases max(axis, 0)
 
-  if axis > 0 {
-    root_is_alone(shape, axis - 1)
-    prove shape.fill(axis - 1, 1, 1) == 0
-  }
+  if axis > 0 { root_is_alone(shape, axis - 1) }
 }
 
 pub proof fn fill_grows(shape: Shape, axis: Int, group: Int, first: Int, later: Int) {
@@ -198,9 +195,6 @@ pub proof fn size_grows(shape: Shape, axis: Int, later: Int, group: Int) {
 pub proof fn fill_fits(shape: Shape, axis: Int, later: Int, group: Int, first: Int) {
   require 0 <= axis < later, 0 <= first, 0 <= group
   claim shape.fill(axis, group, first) <= shape.size(later, group)
-
-  fill_grows(shape, axis, group, 0, first)
-  size_grows(shape, axis + 1, later, group)
 }
 
 pub proof fn groups_are_apart(shape: Shape, group: Int, later: Int) {
@@ -234,14 +228,7 @@ proof fn children_are_points(shape: Shape, axis: Int, layer: Int, level: Int) {
   decreases (axis, 1, level)
 
   terms_are_points(shape, axis, layer - level)
-  prove shape.fill(axis, 2 * layer + 1, first)
-    == shape.fill(axis, 2 * layer + 1, first + 1) + shape.gift(axis, first, 2 * layer + 1)
-  if level > 0 {
-    children_are_points(shape, axis, layer, level - 1)
-    prove shape.fill(axis, 2 * layer, first)
-      == shape.fill(axis, 2 * layer, first + 1) + shape.gift(axis, first, 2 * layer)
-    prove marks(level) * count(axis, layer - level) >= 2 * count(axis, layer - level)
-  }
+  if level > 0 { children_are_points(shape, axis, layer, level - 1) }
 }
 
 proof fn running_is_small(shape: Shape, axis: Int, layer: Int) {
@@ -264,7 +251,6 @@ proof fn sizes_are_small(shape: Shape, axis: Int, group: Int) {
   claim shape.size(axis, group) <= shape.running(axis, group) <= 1 << 31
 
   running_is_small(shape, axis, group / 2)
-  layer_starts_grow(shape.axes() - 1, group / 2 + 1, shape.depth)
   last_axis_doubles(shape.axes(), shape.depth)
 }
 
@@ -276,8 +262,6 @@ proof fn start_follows_layers(shape: Shape, layer: Int) {
   if layer > 1 {
     start_follows_layers(shape, layer - 1)
     terms_are_points(shape, shape.axes() - 1, layer - 1)
-    prove shape.start(2 * layer - 1)
-      <= shape.start(2 * layer - 2) + shape.room(2 * layer - 2) + 2 * lanes
   }
 }
 
@@ -289,7 +273,6 @@ pub proof fn group_is_listed(shape: Shape, group: Int) {
     shape.start(group) + shape.room(group) + 2 * lanes <= shape.start(2 * shape.depth)
   }
 
-  if group + 1 < 2 * shape.depth { groups_are_apart(shape, group + 1, 2 * shape.depth) }
   start_follows_layers(shape, shape.depth)
   last_axis_doubles(shape.axes(), shape.depth)
 }
@@ -323,12 +306,10 @@ pub proof fn batch_fits(shape: Shape, name: BatchName) {
   size_grows(shape, name.axis, shape.axes() - 1, name.group)
   terms_are_points(shape, name.axis, name.group / 2)
   if name.group >= 2 { group_is_listed(shape, name.group) }
-  prove shape.gift(name.axis, name.group, child) == shape.child_count(name)
   if shape.is_listed(name) {
     fill_fits(shape, name.axis, name.axis + 1, child, name.group)
     size_grows(shape, name.axis + 1, shape.axes() - 1, child)
     group_is_listed(shape, child)
-    if name.group >= 2 { groups_are_apart(shape, name.group, child) }
   }
 }
 
@@ -354,19 +335,7 @@ proof fn fill_by_running(shape: Shape, axis: Int, group: Int, level: Int) {
 
   decreases level
 
-  first = 2 * (group / 2 - level)
-  if level > 0 {
-    fill_by_running(shape, axis, group, level - 1)
-    prove shape.fill(axis, group, first)
-      == shape.fill(axis, group, first + 2)
-        + shape.gift(axis, first + 1, group)
-        + shape.gift(axis, first, group)
-    prove shape.running(axis, first) == shape.size(axis, first) + shape.running(axis, first - 2)
-    prove shape.running(axis, first + 1)
-      == shape.size(axis, first + 1) + shape.running(axis, first - 1)
-  } else {
-    prove shape.fill(axis, group, first) == shape.size(axis, group)
-  }
+  if level > 0 { fill_by_running(shape, axis, group, level - 1) }
 }
 
 pub proof fn numbers_are_small(axes: Int, depth: Int, axis: Int, base: Int) {
@@ -375,7 +344,6 @@ pub proof fn numbers_are_small(axes: Int, depth: Int, axis: Int, base: Int) {
   claim axes * depth * depth <= 1 << 31 and 0 <= number_of(depth, axis, base, 0) < 1 << 31
 
   axes_are_few(axes, depth)
-  block_number_is_small(depth, axis, base)
 }
 
 proof fn running_grows(shape: Shape, axis: Int, group: Int, layers: Int) {
@@ -395,41 +363,6 @@ spec fn Shape.has_added(self, earlier: [Batch], batches: [Batch], axis: Int, add
   batches.size == earlier.size + added
     and @has_batches(batches, axis, earlier.size, batches.size)
     and every at in 0..earlier.size { identical(batches[at], earlier[at]) }
-}
-
-proof fn one_more_axis(
-  shape: Shape,
-  earlier: [Batch],
-  batches: [Batch],
-  bounds: [Size],
-  axis: Int,
-) {
-  require 0 <= axis < bounds.size - 1, bounds[axis] == earlier.size, batches.size <= 1 << 48
-  require shape.has_axes(earlier, bounds, axis),
-    shape.has_added(earlier, batches, axis, shape.batches_from(axis, 2))
-  claim shape.has_axes(batches, bounds.with_item_at(axis + 1, Size(batches.size)), axis + 1)
-
-  prove every other in 0..axis {
-    shape.has_batches(batches, other, bounds[other], bounds[other + 1])
-  }
-}
-
-// The root's children in the top layer and on the last axis aren't listed, so they stay 0.
-proof fn rest_of_roots(shape: Shape, children: [u32], axis: Int) {
-  require 0 <= axis < shape.axes()
-
-  spec done = axis * shape.depth + if axis < shape.axes() - 1 { shape.depth - 1 } else { 0 }
-
-  require shape.has_roots(children, done)
-
-  claim shape.has_roots(children, (axis + 1) * shape.depth)
-
-  prove every at in done..(axis + 1) * shape.depth {
-    shape.root_child(at / shape.depth, at % shape.depth + 1) == 0
-  } by {
-    prove at / shape.depth == axis
-    prove at % shape.depth == at - axis * shape.depth
-  }
 }
 
 pub spec fn Shape.is_one_of(self, batch: Batch) -> Bool {

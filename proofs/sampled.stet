@@ -53,10 +53,7 @@ proof fn middles_add_nothing(point: [Mark], first: Int, end: Int) {
   claim layer_of(point[..end]) == layer_of(point[..first])
   decreases end - first
 
-  if first < end {
-    middles_add_nothing(point, first, end - 1)
-    prove point[..end][..end - 1] == point[..end - 1]
-  }
+  if first < end { middles_add_nothing(point, first, end - 1) }
 }
 
 // The marks before the first `held` raised axes make up the rest of the layer, and of the rank.
@@ -71,14 +68,10 @@ proof fn marks_before(point: [Mark], raised: [Raised], layer: Int, held: Int) {
 
   if held == raised.size {
     middles_add_nothing(point, 0, left)
-    prove raised[..held] == raised
   } else {
     axis = Int(raised[held].axis)
     marks_before(point, raised, layer, held + 1)
     middles_add_nothing(point, axis + 1, left)
-    prove point[..axis + 1][..axis] == point[..axis]
-    prove raised[..held + 1][..held] == raised[..held]
-    prove rank_of(point[..axis + 1]) == rank_of(point[..axis]) + raised[held].shift()
   }
 }
 
@@ -88,7 +81,6 @@ pub proof fn raised_axes_give_position(point: [Mark], raised: [Raised], layer: I
   claim are_marks(point) and layer_of(point) == layer and rank_of(point) == offset(raised)
 
   marks_before(point, raised, layer, 0)
-  prove point[..point.size] == point
 }
 
 // What's left of the rank is one that the axes before have.
@@ -107,17 +99,7 @@ pub proof fn raised_axes_agree(point: [Mark], a: [Raised], b: [Raised], layer: I
   claim a == b
   decreases a.size - done
 
-  prove axes_left(a, done, point.size) == axes_left(b, done, point.size)
-  prove layer_left(a, done, layer) == layer_left(b, done, layer)
-
-  if done < a.size and done < b.size {
-    prove point[a[done].axis] != middle and point[b[done].axis] != middle
-    prove a[done].axis == b[done].axis
-    prove a[done] == b[done]
-    raised_axes_agree(point, a, b, layer, done + 1)
-  } else {
-    prove done == a.size and done == b.size
-  }
+  if done < a.size and done < b.size { raised_axes_agree(point, a, b, layer, done + 1) }
 }
 
 // A term's correction, plus the shares of its children on the later axes.
@@ -246,8 +228,6 @@ pub proof fn shares_stay(
       layers_are_apart(axes, layer + levels, layer_of_path(later))
     }
 
-    prove correction_at(a, axes, layer + levels, child)
-      == correction_at(b, axes, layer + levels, child)
     if outer.size > 0 {
       shares_stay(a, b, end, axes, outer, outer[outer.size - 1].level, layer + levels, child)
     }

@@ -33,10 +33,4 @@ proof fn one_more_is_kept(
 ) {
   require are_kept(runs, pushed, step), run.is_kept(pushed + [correction], step)
   claim are_kept(runs + [run], pushed + [correction], step)
-
-  prove every position in 0..runs.size {
-    (pushed + [correction])[..position + 1] == pushed[..position + 1]
-  }
-
-  prove (pushed + [correction])[..runs.size + 1] == pushed + [correction]
 }

@@ -5,9 +5,6 @@ part of sparsegrid
 proof fn level_is_in_layer(point: [Mark], axis: Int) {
   require are_marks(point), 0 <= axis < point.size
   claim point[axis].level <= layer_of(point[..axis]) + point[axis].level <= layer_of(point)
-
-  layers_add_up(point, axis)
-  layers_add_up(point, axis + 1)
 }
 
 // Whether a question about a run's values leads back to its mark on this axis.
@@ -25,9 +22,7 @@ proof fn mark_is_found(forecast: Forecast, position: Int, axis: Int) {
 
   (run, scale, depth) = (forecast.runs[position], forecast.scales[axis], forecast.grid.depth)
   prove run.is_at(position, forecast.grid, forecast.scales) and scale.finds_ticks()
-  level_is_in_layer(run.point, axis)
   mark_converts_back(run.point[axis], depth)
-  prove identical(run.values[axis], scale.value_at(tick_of(run.point[axis], depth)))
 }
 
 // The finished array gives a run the estimate that it had when its own correction was the last.

@@ -57,11 +57,8 @@ proof fn batch_has_source(corrections: Corrections, plan: Plan, hats: [Hat], nam
   layer_starts_grow(axes, layer + 1, plan.depth + 1)
   layer_is_small(axes, plan.depth, name.axis + 1, layer)
   prove has_hats(plan.shape, hats, name.axis)
-  prove hats.get(at) is not none
   (block, hat) = (corrections.blocks[number], hats[at])
-  prove hat.fits(name.level, plan.shape.is_twinned(name))
   mark_is_in_level(name.axis, layer, name.level, hat.index, layer + 1)
-  prove hat.index * block.stride + block.stride <= marks(name.level) * block.stride
   room_shrinks(
     corrections.packed,
     block.run,
@@ -183,10 +180,6 @@ proof fn turns_are_in_order(question: Question, a: BatchName, b: BatchName) {
   if b.group >= 2 {
     batches_are_in_order(question.shape, a.axis, max(min(a.group + 1, b.group), 2), b.group)
   }
-
-  if a.group >= 2 {
-    batches_are_in_order(question.shape, a.axis, max(min(b.group + 1, a.group), 2), a.group)
-  }
 }
 
 proof fn parents_are_bounded(question: Question, ranks: [u32], name: BatchName) {
@@ -219,10 +212,6 @@ proof fn write_is_apart(question: Question, name: BatchName, group: Int) {
   }
 
   batch_fits(shape, name)
-  child = shape.child_group(name)
-  if group != child {
-    groups_are_apart(shape, min(group, child), max(group, child))
-  }
 }
 
 proof fn group_stays_bounded(
@@ -242,14 +231,11 @@ proof fn group_stays_bounded(
   claim question.has_gap(after, group)
   claim question.is_bounded(after, group, question.axes_in(group, name.axis, turn + 1))
 
-  batch_fits(shape, name)
   count_grows(name.axis, name.axis + 1, group / 2)
-  prove turn >= 0
   if shape.is_listed(name) and shape.room(group) > 0 {
     write_is_apart(question, name, group)
     if group == shape.child_group(name) {
       batches_are_in_order(shape, name.axis, max(name.group + 1, 2), group)
-      prove question.axes_in(group, name.axis, turn + 1) == name.axis + 1
     }
   }
 }
@@ -271,15 +257,10 @@ proof fn batch_stays_raised(
 
   if shape.is_listed(name) {
     child = shape.child_group(name)
-    size = shape.size(earlier.axis, earlier.group)
-    batch_fits(shape, name)
     batch_fits(shape, earlier)
     root_is_alone(shape, earlier.axis)
     size_grows(shape, earlier.axis, name.axis, child)
     if earlier.group >= 2 { write_is_apart(question, name, earlier.group) }
-    prove every at in 0..size {
-      question.parent_rank(after, earlier, at) == question.parent_rank(before, earlier, at)
-    }
 
     if shape.is_listed(earlier) {
       write_is_apart(question, name, shape.child_group(earlier))
@@ -290,13 +271,6 @@ proof fn batch_stays_raised(
           turns_are_in_order(question, earlier, name)
           fill_grows(shape, name.axis, child, name.group + 1, earlier.group)
         }
-
-        prove shape.children(earlier) + size <= shape.children(name)
-      }
-
-      prove every at in 0..size {
-        rank_at(after, shape.children(earlier) + at)
-          == rank_at(before, shape.children(earlier) + at)
       }
     }
   }
@@ -313,10 +287,6 @@ proof fn batch_is_raised(question: Question, before: [u32], after: [u32], name: 
 
   batch_fits(shape, name)
   root_is_alone(shape, name.axis)
-  if name.group >= 2 { parents_are_bounded(question, before, name) }
-  prove every at in 0..shape.size(name.axis, name.group) {
-    question.parent_rank(after, name, at) == question.parent_rank(before, name, at)
-  }
 }
 
 proof fn one_more_is_listed(question: Question, before: [u32], after: [u32], name: BatchName) {
@@ -334,7 +304,6 @@ proof fn one_more_is_listed(question: Question, before: [u32], after: [u32], nam
     group_stays_bounded(question, before, after, name, group)
   }
 
-  prove name.group < 2 or question.axes_in(name.group, name.axis, turn) == name.axis
   batch_is_raised(question, before, after, name)
   prove every other: BatchName {
     if question.is_before(other, name.axis, turn + 1) { question.is_raised(after, other) }
@@ -358,17 +327,10 @@ proof fn axis_is_listed(question: Question, ranks: [u32], axis: Int) {
 
   claim question.is_listed_to(ranks, axis + 1, 0)
 
-  prove every group in 2..2 * shape.depth { question.is_bounded(ranks, group, axis + 1) } by {
-    count_grows(axis, axis + 1, group / 2)
-    prove question.is_bounded(ranks, group, question.axes_in(group, axis, turn))
-  }
-
   prove every name: BatchName {
     if question.is_before(name, axis + 1, 0) { question.is_raised(ranks, name) }
   } by {
-    root_is_alone(shape, name.axis)
     if name.group >= 2 { batches_are_in_order(shape, name.axis, 2, name.group) }
-    prove question.turn_of(name) >= 0
     if not question.is_before(name, axis, turn) { batch_is_raised(question, ranks, ranks, name) }
   }
 }
@@ -382,11 +344,7 @@ proof fn all_are_listed(question: Question, ranks: [u32]) {
   prove every name: BatchName {
     if question.shape.has(name) { question.is_raised(ranks, name) }
   } by {
-    if name.axis == question.shape.axes() - 1 {
-      batch_is_raised(question, ranks, ranks, name)
-    } else {
-      prove question.is_before(name, question.shape.axes() - 1, 0)
-    }
+    if name.axis == question.shape.axes() - 1 { batch_is_raised(question, ranks, ranks, name) }
   }
 }
 
@@ -394,10 +352,6 @@ proof fn none_are_listed(question: Question, ranks: [u32]) {
   require ranks.size == question.shape.start(2 * question.shape.depth),
     every rank in ranks { rank == 0 }
   claim question.is_listed_to(ranks, 0, 0)
-
-  prove every name: BatchName { not question.is_before(name, 0, 0) } by {
-    if question.shape.has(name) { prove question.turn_of(name) >= 0 }
-  }
 }
 
 // Whether the first `done` of a row of children have their ranks, and the rest of the list is as it
@@ -531,13 +485,6 @@ proof fn axis_starts(terms: Terms, axis: Int) {
 
   spec left = terms.plan.shape.batches_from(axis, 2)
   claim terms.has_sums(axis, left)
-
-  prove every group in 2..2 * terms.plan.depth {
-    terms.question().has_group_sums(terms.ranks, terms.subtotals, axis, group, left)
-  } by {
-    batches_are_in_order(terms.plan.shape, axis, 2, group)
-    prove terms.question().has_group_subtotals(terms.ranks, terms.subtotals, axis + 1, group)
-  }
 }
 
 proof fn axis_ends(terms: Terms, axis: Int) {
@@ -546,9 +493,6 @@ proof fn axis_ends(terms: Terms, axis: Int) {
 
   prove every group in 2..2 * terms.plan.depth {
     terms.question().has_group_subtotals(terms.ranks, terms.subtotals, axis, group)
-  } by {
-    size_grows(terms.plan.shape, axis, min(axis + 1, terms.plan.shape.axes() - 1), group)
-    prove terms.question().has_group_sums(terms.ranks, terms.subtotals, axis, group, 0)
   }
 }
 
@@ -569,13 +513,9 @@ proof fn child_is_done(terms: Terms, name: BatchName, left: Int, at: Int) {
   )
 
   batch_fits(shape, name)
-  prove question.is_raised(terms.ranks, name)
   if shape.is_listed(name) {
     child = shape.child_group(name)
-    index = shape.fill(name.axis, child, name.group + 1) + at
     prove question.has_group_sums(terms.ranks, terms.subtotals, name.axis, child, left)
-    prove shape.size(name.axis, child) <= index < shape.size(name.axis + 1, child)
-    prove rank_at(terms.ranks, shape.start(child) + index) == parent + question.shift(name)
   }
 }
 
@@ -616,18 +556,6 @@ proof fn run_can_be_read(terms: Terms, name: BatchName, run: Run) {
     and terms.question().has_gap(terms.ranks, name.group)
   prove every slot in first - lanes..first + shape.size(name.axis, name.group) {
     terms.corrections.packed.has_room(run, rank_at(terms.ranks, slot))
-  } by {
-    if slot >= first {
-      prove terms.question().parent_rank(terms.ranks, name, slot - first)
-        < count(name.axis, name.group / 2)
-    }
-
-    room_shrinks(
-      terms.corrections.packed,
-      run,
-      rank_at(terms.ranks, slot),
-      count(name.axis, name.group / 2),
-    )
   }
 }
 
@@ -647,19 +575,9 @@ proof fn share_is_added(before: Terms, after: Terms, brood: Brood, name: BatchNa
   )
 
   (rank, left) = (rank_at(before.ranks, slot), shape.index_of(name) + 1)
-  batch_fits(shape, name)
-  size_grows(shape, name.axis, min(name.axis + 1, shape.axes() - 1), name.group)
   child_is_done(before, name, left, at)
   prove question.has_group_sums(before.ranks, before.subtotals, name.axis, name.group, left)
-  prove identical(
-    sum_at(before.subtotals, slot),
-    question.shares(name.axis, name.group, rank, name.level - 1),
-  )
   prove identical(before.total_at(brood, at), question.child_total(name, rank))
-  prove identical(
-    sum_at(after.subtotals, slot),
-    sum_at(before.subtotals, slot) + question.hat(name).height * before.total_at(brood, at),
-  )
 }
 
 proof fn group_is_added(before: Terms, after: Terms, brood: Brood, name: BatchName, group: Int) {
@@ -697,16 +615,7 @@ proof fn group_is_added(before: Terms, after: Terms, brood: Brood, name: BatchNa
       ),
     )
   } by {
-    if group == name.group and at < size {
-      share_is_added(before, after, brood, name, at)
-    } else {
-      prove question.levels_done(name.axis, group, at, left)
-        == question.levels_done(name.axis, group, at, left + 1)
-      prove identical(
-        sum_at(after.subtotals, shape.start(group) + at),
-        sum_at(before.subtotals, shape.start(group) + at),
-      )
-    }
+    if group == name.group and at < size { share_is_added(before, after, brood, name, at) }
   }
 }
 
@@ -725,7 +634,6 @@ proof fn one_more_is_added(before: Terms, after: Terms, brood: Brood, name: Batc
 
   claim after.has_sums(name.axis, shape.index_of(name))
 
-  prove identical(after.question(), before.question())
   prove every group in 2..2 * shape.depth {
     before.question()
       .has_group_sums(before.ranks, after.subtotals, name.axis, group, shape.index_of(name))

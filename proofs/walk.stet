@@ -151,12 +151,6 @@ proof fn subtotal_is_right(walk: Walk, pushed: [Number], held: Int) {
     last.rest,
     rank,
   )
-  prove identical(
-    window.others[window.at],
-    shares(pushed, axes, raised[..held], last.level - 1, last.rest, rank),
-  )
-  prove raised[..held][..held - 1] == raised[..held - 1]
-  prove rank + last.shift() == rank_left(raised, held - 1)
   if held > 1 {
     subtotal_is_right(walk, pushed, held - 1)
     child_is_in_block(last.axis, axes, last.rest, rank, last.level, last.index)
@@ -168,12 +162,6 @@ proof fn subtotal_is_right(walk: Walk, pushed: [Number], held: Int) {
   }
 
   child = total_of(pushed, axes, raised[..held - 1], last.rest + last.level, rank + last.shift())
-  prove identical(walk.subtotal(held, pushed[pushed.size - 1]), window.others[window.at] + child)
-  prove last.hat(last.level).0 == last.index and identical(last.hat(last.level).1, 1.0)
-  prove identical(
-    shares(pushed, axes, raised[..held], last.level, last.rest, rank),
-    window.others[window.at] + 1.0 * child,
-  )
   prove identical(window.others[window.at] + 1.0 * child, window.others[window.at] + child)
 }
 
@@ -190,8 +178,5 @@ pub proof fn estimate_is_right(walk: Walk, pushed: [Number]) {
   )
 
   raised = walk.cursor.raised
-  if raised.size > 0 {
-    subtotal_is_right(walk, pushed, raised.size)
-    prove raised[..raised.size] == raised
-  }
+  if raised.size > 0 { subtotal_is_right(walk, pushed, raised.size) }
 }
