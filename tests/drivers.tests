@@ -1,5 +1,5 @@
 import sparsegrid { Driver, Forecast, Side }
-import ./helpers { any_values, between }
+import ./helpers { any_assumptions, any_values, between }
 
 fn driver_at(forecast: Forecast, values: [F64]) -> Driver {
   forecast.ask(values).driver else panic("the forecast is flat")
@@ -48,4 +48,13 @@ test "an assumption that the model ignores is never named, however coarse the st
   ranges = List.filled(3, between(0.0, 1.0))
   forecast = Forecast.sample(ranges, 4, 0.1, values => (values[1] + values[2]).sin())
   expect forecast.ask(any_values(ranges, seed)).driver?.assumption != 0
+}
+
+test "a slope is for one unit of its assumption, wherever the range starts" (seed: Int) {
+  ranges = any_assumptions(3, seed)
+  axis = seed.floor_mod(3)
+  step = 1e-6 * (ranges[axis].high - ranges[axis].low)
+  forecast = Forecast.sample(ranges, 2, step, values => -3.0 * (values[axis] - ranges[axis].low))
+  driver = driver_at(forecast, any_values(ranges, seed))
+  expect driver.assumption == axis and driver.slope.is_near(-3.0, 1e-4)
 }
