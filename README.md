@@ -57,9 +57,9 @@ to the cent (bench/load.stet), on one core of a shared Intel Xeon, where times v
 A drag's time is for each of its questions, with many of the other sliders at a middle or an end.
 Without AVX-512, questions take about half as long again. bench/main.stet times other grids.
 
-The array's size depends on how smooth the model is, and on the step. Sampling needs little more
-memory than the array, unless the step is so fine that an F64 might round the sums, as it would with
-a billionth of a dollar here. Then it's several times slower, and holds a layer's results as well.
+The array's size depends on how smooth the model is, and on the step. While it runs, sampling needs
+about a byte a point more than that. A grid of 4.2 billion points took seven minutes and 2 GB
+(slow/point_limit.stet).
 
 **The step is only promised at sampled points.** Between them the answer is an estimate, which is
 good for a smooth model and poor near a jump. Rounding adds up there too, to over a hundred steps on
@@ -69,22 +69,45 @@ point for each halving, and compare a few answers with your model to settle the 
 ## How sure it is
 **Proved**
 - Every point of a grid has exactly one array position, every position converts back to its point,
-  and anything else gives none. Neither conversion can panic. That the levels have the right numbers
-  of marks, and that `Grid.new` accepts every grid within the limit, are only tested.
+  and anything else gives none. Neither conversion can panic. The marks of the levels up to the
+  depth fall on every grid line, one to a line.
+- `Grid.new` accepts every grid of at least one assumption, a depth of at least 1 and at most 2^32
+  points, and no other. It can't panic, given the memory.
+- Sampling visits each position once, in order, and asks for the model's result at that point's
+  values. Those are within the ranges, and are what `values_at` returns.
+- Each correction is stored at its point's position, and reads back from the packed array.
+- **If `sample` gives a forecast, `ask` at any sampled point is within one step of the result that
+  was recorded for it.** This rests on the three checks below. What's proved is that they cover
+  every point, and that the answer that's checked is, to the last bit, the one that `ask` later
+  works out from the packed array.
 - `ask` never answers a question that's outside the ranges that were given to `sample`, or has the
-  wrong number of values, and it never refuses any other. That it doesn't panic is only tested.
-  `sample`'s part in this is proved for the models in this project, such as the one in proved.stet,
-  which can return any results.
+  wrong number of values, and it never refuses any other.
+- For any question, the estimate is a plain sum of corrections times hats (`Question.total` in
+  terms.stet), with each correction read from its point's position. The proof stops at the hats and
+  the sum in steps: turning values into hats' heights, and steps into a value, are only tested.
+- `ask` has no index out of range and no overflow, on a grid of any size. Given the memory, and
+  stack for 31 nested calls, it can only panic at the last check below, or if rounding put a value
+  off its grid. That neither happens is only tested.
+- If each axis's rough slope is within the margin of its exact one, the driver has the steepest
+  exact slope, with ties as NOTES.md says. That the margin holds, and that the slopes are right and
+  in the right units, are only tested.
 
-**Checked on every call of `sample`**
-- Each point's answer is worked out from its correction and the coarser layers in the packed array,
-  and sampling fails unless that's within one step of the model's result. That the correction reads
-  back from the array, and that `ask` later gives this same answer, are only tested.
+`sample`'s own few lines, which hand each result of the model to the code above, are proved for the
+models in this project, such as the one in proved.stet, which can return any results. That they call
+the model once for each point and pass its result on unchanged is only tested.
+
+**Checked on every call**
+- `sample` refuses a range unless the value of each of its grid lines leads back to that line.
+- `sample` works out each point's answer with its own correction, and fails unless that's within one
+  step of the model's result.
+- At a sampled point, `ask` adds up the estimate both as `sample` did and as it does for any other
+  question, and panics if the two differ.
 
 **Only tested**
+- That `sample` doesn't panic, that it accepts good settings and results, and which error it gives.
+- That a sampled point's answer is usually within half a step.
 - The estimate and the driver, against a plain sum over every point and a nudge of each assumption.
 - That answers and sampling errors match the untuned version's (plain.tests), to the last bit.
-- That sampling and `ask`, which work out positions in their own loops, agree with the proved
-  conversions.
-- Packing, and converting between values and grid lines.
-- That the model runs once for each point, and only within the ranges.
+- The margin for rough slopes, by measuring every axis's error with corrections of up to 2^53. It
+  only decides between slopes that differ by rounding.
+- Large grids: up to 15 million points by `stet test --scripts`, and 4.2 billion by hand.
