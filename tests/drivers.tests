@@ -58,3 +58,16 @@ test "a slope is for one unit of its assumption, wherever the range starts" (see
   driver = driver_at(forecast, any_values(ranges, seed))
   expect driver.assumption == axis and driver.slope.is_near(-3.0, 1e-4)
 }
+
+test "there's no driver below a threshold, though the model isn't flat above it" {
+  ranges = [between(100.0, 500.0), between(20.0, 80.0)]
+  forecast = Forecast.sample(ranges, 3, 0.01, x => max(x[0] - 200.0, 0.0) * x[1] - 2500.0)
+  expect forecast.ask([157.0, 51.2]).driver is none
+}
+
+test "the first of three assumptions that tie is named all along the diagonal" {
+  forecast = Forecast.sample(List.filled(3, between(0.0, 100.0)), 3, 0.01, x => x[0] * x[1] * x[2])
+  for value in 1..100 {
+    expect driver_at(forecast, List.filled(3, F64(value))).assumption == 0
+  }
+}
