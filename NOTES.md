@@ -20,8 +20,9 @@
 ## Other rules that a user would notice
 - The driver comes from the estimate's slope at the question itself. On a grid line there's a slope
   on each side, and the steeper counts. At the end of a range, only the inner side does.
-- An exact tie goes to the assumption that's listed first, and then to the side above. Where every
-  slope is 0, there's no driver.
+- A tie goes to the assumption that's listed first, and then to the side above. Where every slope is
+  0, there's no driver. Slopes that floating-point rounding could have parted count as equal, but
+  never if they differ by more than half a step over a whole range.
 - A value inside a range that's within floating-point rounding of a grid line counts as on it, so
   0.3 finds a line at 0.30000000000000004. A value outside a range is refused however close it is,
   as is NaN. The refusal names the first such assumption.

@@ -52,6 +52,15 @@ fn margin_for(usual_plan: Plan, corrections: Corrections) -> F64 {
   2.0 * F64.epsilon() * roundings * sizes * steepest_hat
 }
 
+// Slopes this close count as tied, since rounding alone could part them. The margin is for the
+// worst place on the grid, so with a huge result elsewhere it could hide slopes that are real. So
+// it's never more than half a step over a whole range, which the step could hide anyway.
+pub fn Surface.tolerance(self) -> F64 {
+  claim 0.0 <= result <= 0.5
+
+  if 0.0 <= @margin < 0.5 { @margin } else { 0.5 }
+}
+
 // The estimate for a spot on each axis, and its steepest slope there, which is none if it's flat.
 internal fn Surface.estimate_and_steepest(self, spots: [Spot]) -> (F64, Steepest?) {
   proved require spots.size == @corrections.axes and every spot in spots { spot.fits(@depth) }
@@ -82,7 +91,7 @@ fn Surface.follow(self, plan: Plan, spots: [Spot]) -> (F64, Steepest?) {
   hats = hats_for(spots, @depth)
   var terms = Terms.list(@corrections, plan, hats)
   (estimate, rough) = terms.add_up()
-  steepest = steepest_of(rough, @margin, axis => {
+  steepest = steepest_of(rough, @margin, @tolerance(), axis => {
     (above, below) = terms.exact_slopes(axis)
 
     // At the high end of a range, the only cell is below.

@@ -62,13 +62,13 @@ fn PlainForecast.values_of(self, point: [Mark]) -> List<F64> {
   List.filled_by(point.size, axis => @scales[axis].value_at(tick_of(point[axis], @grid.depth)))
 }
 
-// The values have to be within the ranges.
-pub fn PlainForecast.ask(self, values: [F64]) -> Answer {
+// The values have to be within the ranges. Slopes within the tolerance count as tied.
+pub fn PlainForecast.ask(self, values: [F64], tolerance: F64) -> Answer {
   places = List.filled_by(values.size, axis => {
     @scales[axis].place_of(values[axis]) else panic("the value is in its range")
   })
 
-  (steps, steepest) = @plan.estimate_and_steepest(@layers, places)
+  (steps, steepest) = @plan.estimate_and_steepest(@layers, places, tolerance)
   driver = steepest.map(found => {
     scale = @scales[found.axis]
     slope = found.slope * @step / (scale.high - scale.low)
@@ -145,36 +145,35 @@ fn Plan.estimate(self, corrections: Layers, places: [F64]) -> F64 {
 }
 
 // The estimate at a place, and its steepest slope there, which is none if it's flat.
-fn Plan.estimate_and_steepest(self, corrections: Layers, places: [F64]) -> (F64, Steepest?) {
-  var hats = hats_at(places, @depth, :above), steepest: Steepest? = none
-  estimate = @add_up(corrections, edit hats)
-  @keep_steeper(edit steepest, hats, places, :above)
+fn Plan.estimate_and_steepest(
+  self,
+  corrections: Layers,
+  places: [F64],
+  tolerance: F64,
+) -> (F64, Steepest?) {
+  var above = hats_at(places, @depth, :above), below = hats_at(places, @depth, :below)
+  estimate = @add_up(corrections, edit above)
 
   // One more pass gives every axis's slope below. The hats that it swaps are all 0 at the place, so
   // a swap on one axis doesn't disturb another's slope.
-  if places.any(place => cell_at(place, @depth, :below) != cell_at(place, @depth, :above)) {
-    hats = hats_at(places, @depth, :below)
-    _ = @add_up(corrections, edit hats)
-    @keep_steeper(edit steepest, hats, places, :below)
+  _ = @add_up(corrections, edit below)
+
+  // A tie goes to the earlier axis, and then to the side above.
+  var slopes = List<Steepest>()
+  for axis, place in places {
+    slopes.push(@slope_of(above, axis, place, :above))
+    slopes.push(@slope_of(below, axis, place, :below))
   }
 
-  (estimate, steepest)
+  most = slopes.map(found => found.slope.abs()).max() else panic("a grid has an axis")
+  leaders = slopes.filter(found => found.slope.abs() >= most - tolerance)
+  (estimate, leaders.first_where(found => found.slope.abs() > tolerance))
 }
 
-// A tie goes to the earlier axis, and then to the slope that was found first.
-fn Plan.keep_steeper(self, edit steepest: Steepest?, hats: [Hat], places: [F64], pass: Side) {
-  for axis, place in places {
-    // At an end of the range, both passes look inward.
-    side: Side = if F64(cell_at(place, @depth, pass) + 1) == place { :below } else { :above }
-    slope = hats.chunk(axis, @depth).sum(hat => hat.slope * hat.pull)
-    is_steeper = match steepest {
-      none => slope != 0.0
-      some(best) =>
-        slope.abs() > best.slope.abs() or (slope.abs() == best.slope.abs() and axis < best.axis)
-    }
-
-    if is_steeper { steepest = Steepest { axis, side, slope } }
-  }
+fn Plan.slope_of(self, hats: [Hat], axis: Int, place: F64, pass: Side) -> Steepest {
+  // At an end of the range, both passes look inward.
+  side: Side = if F64(cell_at(place, @depth, pass) + 1) == place { :below } else { :above }
+  Steepest { axis, side, slope: hats.chunk(axis, @depth).sum(hat => hat.slope * hat.pull) }
 }
 
 // The cell that a place is in. On a tick that's the one on the given side, if the range has one.

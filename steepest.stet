@@ -1,5 +1,6 @@
 // Finds the steepest axis. An exact slope is slow to add up, so only the axes that could be the
-// steepest get one.
+// steepest get one. Even that is added up in F64s, so slopes that should be equal, or 0, can miss
+// by a little. Those within a tolerance count as tied, or as flat.
 
 // The estimate bends at a tick, so there it has one slope above and another below.
 pub type Side = above | below
@@ -10,19 +11,36 @@ pub data Steepest { axis: Int, side: Side, slope: F64 }
 pub data Slopes { above: F64, below: F64 }
 
 // Takes each axis's rough steepness, and a function that gives an axis's exact slopes.
-pub inline fn steepest_of(rough: [F64], margin: F64, exact: fn(Int) -> Slopes) -> Steepest? {
-  spec is_margin_kept = every axis, guess in rough { exact(axis).are_near(guess, margin) }
+internal inline fn steepest_of(
+  rough: [F64],
+  margin: F64,
+  tolerance: F64,
+  exact: fn(Int) -> Slopes,
+) -> Steepest? {
+  proved require 0.0 <= tolerance <= 1.0
+  spec all = List.filled_by(rough.size, axis => exact(axis))
+  spec is_margin_kept = margin >= 0.0
+    and every axis, guess in rough { all[axis].are_near(guess, margin) }
 
-  // The slope is the named axis's own, and it's none only if all are flat.
+  // The slope is the named axis's own.
   claim if result is some(found) {
-    0 <= found.axis < rough.size
-      and found.slope != 0.0
-      and identical(found.slope, exact(found.axis).on(found.side))
+    0 <= found.axis < rough.size and identical(found.slope, all[found.axis].on(found.side))
   }
 
-  // No other slope beats it, even on an axis that was skipped.
-  claim if is_margin_kept {
-    every axis in 0..rough.size { exact(axis).lose_to(result else flat, axis) }
+  // It's the first that leads, even counting the axes that were skipped.
+  claim if is_margin_kept and result is some(found) {
+    leads(found.slope, all, tolerance)
+      and (found.side is :above or not leads(all[found.axis].above, all, tolerance))
+      and every slopes in all[..found.axis] {
+        not leads(slopes.above, all, tolerance) and not leads(slopes.below, all, tolerance)
+      }
+  }
+
+  // It's only none if every slope is flat.
+  claim if is_margin_kept and result is none {
+    every slopes in all {
+      slopes.above.abs() <= tolerance and slopes.below.abs() <= tolerance
+    }
   }
 
   var most = 0.0
@@ -32,33 +50,63 @@ pub inline fn steepest_of(rough: [F64], margin: F64, exact: fn(Int) -> Slopes) -
     most = if guess > most { guess } else { most }
   }
 
-  var steepest = flat
+  // An axis that can't lead is left flat.
+  var tried = List.filled(rough.size, flat), best = 0.0
   for axis, guess in rough {
-    invariant identical(steepest, flat)
-      or (0 <= steepest.axis < axis
-        and steepest.slope.abs() > 0.0
-        and identical(steepest.slope, exact(steepest.axis).on(steepest.side)))
-    invariant if is_margin_kept {
-      every done in 0..axis {
-        rough[done] + margin < most - margin or exact(done).lose_to(steepest, done)
+    invariant tried.size == rough.size and best >= 0.0
+    invariant every at, slopes in tried {
+      if at >= axis or rough[at] + margin < most - margin - tolerance {
+        identical(slopes, flat)
+      } else {
+        identical(slopes, all[at]) and not (slopes.above.abs() > best or slopes.below.abs() > best)
       }
     }
 
-    if guess + margin < most - margin { continue }
-    Slopes { above, below } = exact(axis)
-    if above.abs() > steepest.slope.abs() {
-      steepest = Steepest { axis, side: :above, slope: above }
+    invariant best == 0.0 or any at in 0..axis {
+      identical(best, tried[at].above.abs()) or identical(best, tried[at].below.abs())
     }
 
-    if below.abs() > steepest.slope.abs() {
-      steepest = Steepest { axis, side: :below, slope: below }
-    }
+    if guess + margin < most - margin - tolerance { continue }
+    slopes = exact(axis)
+    tried[axis] = slopes
+    if slopes.above.abs() > best { best = slopes.above.abs() }
+    if slopes.below.abs() > best { best = slopes.below.abs() }
   }
 
-  if steepest.slope == 0.0 { none } else { steepest }
+  prove if is_margin_kept { most - margin <= best }
+  prove if is_margin_kept { most - margin - tolerance <= best - tolerance <= best }
+  prove if is_margin_kept {
+    every slopes in all { slopes.above.abs() <= best and slopes.below.abs() <= best }
+  }
+
+  prove every slopes in all {
+    if is_margin_kept {
+      slopes.above.abs() - tolerance <= best - tolerance
+        and slopes.below.abs() - tolerance <= best - tolerance
+    }
+  } by {
+    order_stays(slopes.above.abs(), best, tolerance)
+    order_stays(slopes.below.abs(), best, tolerance)
+  }
+
+  for axis, slopes in tried {
+    invariant every done in tried[..axis] {
+      not ties(done.above, best, tolerance) and not ties(done.below, best, tolerance)
+    }
+
+    Slopes { above, below } = slopes
+    if ties(above, best, tolerance) { return Steepest { axis, side: :above, slope: above } }
+    if ties(below, best, tolerance) { return Steepest { axis, side: :below, slope: below } }
+  }
+
+  none
 }
 
-const flat = Steepest { axis: 0, side: :above, slope: 0.0 }
+const flat = Slopes { above: 0.0, below: 0.0 }
+
+inline fn ties(slope: F64, best: F64, tolerance: F64) -> Bool {
+  slope.abs() > tolerance and slope.abs() >= best - tolerance
+}
 
 spec fn Slopes.on(self, side: Side) -> F64 {
   if side is :above { @above } else { @below }
@@ -66,16 +114,18 @@ spec fn Slopes.on(self, side: Side) -> F64 {
 
 // Whether the steeper side is within the margin of a guess.
 spec fn Slopes.are_near(self, guess: F64, margin: F64) -> Bool {
-  margin >= 0.0
-    and @above.abs() <= guess + margin
+  @above.abs() <= guess + margin
     and @below.abs() <= guess + margin
     and (guess - margin <= @above.abs() or guess - margin <= @below.abs())
 }
 
-// A tie goes to the earlier axis, and then to the side above.
-spec fn Slopes.lose_to(self, winner: Steepest, axis: Int) -> Bool {
-  (above, below, best) = (@above.abs(), @below.abs(), winner.slope.abs())
-  if axis < winner.axis { return above < best and below < best }
-  below <= best
-    and if axis == winner.axis and winner.side is :below { above < best } else { above <= best }
+// Whether a slope isn't flat, and no other beats it by more than the tolerance.
+spec fn leads(slope: F64, all: [Slopes], tolerance: F64) -> Bool {
+  slope.abs() > tolerance and every other in all {
+    other.above.abs() - tolerance <= slope.abs() and other.below.abs() - tolerance <= slope.abs()
+  }
+}
+
+proof fn order_stays(low: F64, high: F64, less: F64) {
+  claim if low <= high and 0.0 <= less <= 1.0 { low - less <= high - less }
 }
