@@ -50,6 +50,13 @@ test "an assumption that the model ignores is never named, however coarse the st
   expect forecast.ask(any_values(ranges, seed)).driver?.assumption != 0
 }
 
+// At a quarter of the first range, the coarser estimate ends in exactly half a cent.
+test "an ignored assumption isn't named where the model is at its floor" {
+  ranges = [between(0.0, 1.0), between(0.0, 1.0)]
+  forecast = Forecast.sample(ranges, 3, 0.01, x => max(114.0 * 0.005, 1000.0 * (x[0] - 0.25)))
+  expect forecast.ask([0.0625, 0.3]).driver?.assumption != 1
+}
+
 test "a slope is for one unit of its assumption, wherever the range starts" (seed: Int) {
   ranges = any_assumptions(3, seed)
   axis = seed.floor_mod(3)
