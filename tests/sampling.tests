@@ -69,6 +69,30 @@ test "a very fine step is either kept to or refused" (seed: Int) {
   }
 }
 
+// The results are whole or half steps, and of many sizes, so their corrections often end in a half.
+test "an assumption that the model ignores changes no answer" (
+  axes: Axes,
+  depth: Depth,
+  seed: Int,
+) {
+  (ranges, ignored) = (any_assumptions(axes + 1, seed), seed.floor_mod(axes + 1))
+  step = [0.01, 0.1, 1e-6][seed.floor_mod(3)]
+  var rng = random.new(seed), results = Map<List<u64>, F64>()
+  forecast = Forecast.sample(ranges, depth, step, values => {
+    var others = values.map(value => value.bits())
+    others[ignored] = 0
+    results.get_or_insert_by(others, () => F64(rng.below(2 << rng.below(44))) * step / 2.0)
+  })
+
+  var question = any_values(ranges, seed)
+  answer = forecast.ask(question)
+  expect answer.driver?.assumption != ignored
+  for value in [ranges[ignored].low, ranges[ignored].high] {
+    question[ignored] = value
+    expect forecast.ask(question).value == answer.value
+  }
+}
+
 fn product(values: [F64]) -> F64 { 7.0 + 3.0 * values[0] * values[1] * values[2] - values[1] }
 
 test "a product of assumptions is exact between the samples too" (seed: Int) {
