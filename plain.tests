@@ -28,19 +28,22 @@ pub fn PlainForecast.sample(
       grid.point_at(start + rank) else panic("each layer's positions are on the grid")
     })
 
-    var results = List<F64>(), corrections = List<Int>()
-    for point in points {
+    var results = List<F64>()
+    forecast.layers.push(List.filled(points.size, 0))
+    for rank, point in points {
       values = forecast.values_of(point)
       result = model(values)
       if not result.is_finite() { fail SampleError.not_finite(values) }
-      coarser = if layer == 0 { 0.0 } else { forecast.steps_at(point, layer - 1) }
-      steps = (result / step - coarser).round_half_even()
-      correction = steps.to_int(-(1 << 53), 1 << 53) else fail SampleError.step_too_fine(values)
-      corrections.push(correction)
+      for _ in 0..2 {
+        miss = (result / step - forecast.steps_at(point, layer)).round_half_even()
+        steps = F64(forecast.layers[layer][rank]) + miss
+        forecast.layers[layer][rank] =
+          steps.to_int(-(1 << 53), 1 << 53) else fail SampleError.step_too_fine(values)
+      }
+
       results.push(result)
     }
 
-    forecast.layers.push(corrections)
     for rank, point in points {
       if not ((forecast.steps_at(point, layer) * step - results[rank]).abs() <= step) {
         fail SampleError.step_too_fine(forecast.values_of(point))

@@ -88,7 +88,7 @@ pub inline fn Sampler.record(edit self, outcome: F64) fails SampleError {
   proof raised_axes_give_position(run.point, run.raised, @walk.cursor.layer)
   prove run.is_at(@runs.size, @points, @scales)
   spec before = @corrections.pushed
-  correction = correction_for(@values, outcome, @walk.estimate_with(0), @step)
+  correction = correction_for(@values, outcome, @walk, @step)
   @corrections.push(correction)
 
   // A step near the limit of an F64's precision can be lost in a sum, so each point's answer is
@@ -124,11 +124,20 @@ pub fn Sampler.finish(take self) -> Corrections fails SampleError {
 
 // The estimate comes from corrections that are already rounded, so this one makes up for their
 // rounding too, and errors don't pile up from layer to layer.
-inline fn correction_for(values: [F64], result: F64, coarser: F64, step: F64) -> Number {
+inline fn correction_for(values: [F64], result: F64, walk: Walk, step: F64) -> Number {
   if not result.is_finite() { fail SampleError.not_finite(values) }
 
   // Half a step has to round to 0, or an assumption that the model ignores would get corrections.
-  steps = (result / step - coarser).round_half_even()
+  steps = result / step
+  first = number_for((steps - walk.estimate_with(0)).round_half_even(), values)
+
+  // So would it if this left a hair over half a step, as it can where a large difference lost its
+  // last bits and was rounded the wrong way.
+  left = steps - walk.estimate_with(first)
+  if left.abs() <= 0.5 { first } else { number_for(F64(first) + left.round_half_even(), values) }
+}
+
+inline fn number_for(steps: F64, values: [F64]) -> Number {
   steps.to_int(-packed.max_magnitude, packed.max_magnitude)
     else fail SampleError.step_too_fine(values)
 }
