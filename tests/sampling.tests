@@ -151,6 +151,16 @@ test "a result whose nearest step is past the largest F64 is refused" {
   expect error_of([between(0.0, 4.0)], 1e308, _ => 1.7e308) == :step_too_fine([2.0])
 }
 
+test "the model isn't run again after a result that can't be given back" {
+  var calls = 0
+  expect Forecast.sample(List.filled(8, between(0.0, 4.0)), 3, 1e308, values => {
+    calls += 1
+    if values[0] == 0.0 { 1.7e308 } else { 0.0 }
+  }) fails SampleError(:step_too_fine(_))
+
+  expect calls == 2
+}
+
 data Diverged {}
 
 test "the model's own failure stops the sampling" {
