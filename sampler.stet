@@ -39,7 +39,9 @@ pub type Sampler {
   claim agree_before(@walk.coarser, @corrections.pushed, @walk.coarser.size)
   claim are_values(@values, @scales, @walk.cursor.point, @points.depth)
   claim are_at(@runs, @points, @scales)
-  claim if @lost is none { are_kept(@runs, @corrections.pushed, @step) }
+
+  // Sampling never goes on from a result that wasn't kept.
+  claim are_kept(@runs, @corrections.pushed, @step)
 
 pub spec fn Sampler.is_for(self, points: Grid, scales: [Scale], step: F64) -> Bool {
   identical(@points, points) and identical(@scales, scales) and identical(@step, step)
