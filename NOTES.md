@@ -34,6 +34,6 @@
 - Settings are checked before the model first runs. It then runs one call at a time, in position
   order, coarse layers first.
 - Sampling fails if a result isn't finite, if a correction is over 2^53 steps, or if an F64 can't
-  give the result back within a step. The error has the values that the model was given. For that
-  last cause, the model first runs for the rest of the point's layer.
+  give the result back within a step. It stops at that point, and the error has the values that the
+  model was given.
 - Names are only for messages, and needn't be distinct.

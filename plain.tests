@@ -28,7 +28,6 @@ pub fn PlainForecast.sample(
       grid.point_at(start + rank) else panic("each layer's positions are on the grid")
     })
 
-    var results = List<F64>()
     forecast.layers.push(List.filled(points.size, 0))
     for rank, point in points {
       values = forecast.values_of(point)
@@ -41,12 +40,8 @@ pub fn PlainForecast.sample(
           steps.to_int(-(1 << 53), 1 << 53) else fail SampleError.step_too_fine(values)
       }
 
-      results.push(result)
-    }
-
-    for rank, point in points {
-      if not ((forecast.steps_at(point, layer) * step - results[rank]).abs() <= step) {
-        fail SampleError.step_too_fine(forecast.values_of(point))
+      if not ((forecast.steps_at(point, layer) * step - result).abs() <= step) {
+        fail SampleError.step_too_fine(values)
       }
     }
 

@@ -28,9 +28,6 @@ pub type Sampler {
   missing: Size,
   corrections: Corrections,
   walk: Walk,
-
-  // The values of the first point whose result couldn't be kept.
-  lost: List<F64>?,
 }
   claim @corrections.axes == @points.axes and @corrections.depth == @points.depth
   claim @walk.cursor.axes == @points.axes and @walk.cursor.depth == @points.depth
@@ -62,7 +59,6 @@ pub fn Sampler.new(points: Grid, scales: [Scale], step: F64) -> Sampler {
     missing: points.size,
     corrections: Corrections.new(points),
     walk,
-    lost: none,
   }
 }
 
@@ -91,36 +87,23 @@ pub inline fn Sampler.record(edit self, outcome: F64) fails SampleError {
   prove run.is_at(@runs.size, @points, @scales)
   spec before = @corrections.pushed
   correction = correction_for(@values, outcome, @walk, @step)
-  @corrections.push(correction)
 
   // A step near the limit of an F64's precision can be lost in a sum, so each point's answer is
   // tried. Later points won't change it, since their hats are 0 here.
+  if not is_kept(outcome, @walk.estimate_with(correction), @step) { fail :step_too_fine(@values) }
+
+  @corrections.push(correction)
   proof estimate_is_right(@walk, @corrections.pushed)
-  if not is_kept(outcome, @walk.estimate_with(correction), @step) and @lost is none {
-    @lost = @values
-  }
-
-  prove if @lost is none { are_kept(@runs + [run], @corrections.pushed, @step) } by {
-    one_more_is_kept(@runs, before, @step, run, correction)
-  }
-
+  proof one_more_is_kept(@runs, before, @step, run, correction)
   @runs = proof_only(@runs + [run])
   @missing -= 1
-  layer = @walk.cursor.layer
   if @missing > 0 { @walk.advance(@corrections, @scales, edit @values) }
-
-  // A result that was lost is reported at the end of its layer.
-  if @walk.cursor.layer != layer and @lost is some(first) { fail :step_too_fine(first) }
 }
 
-pub fn Sampler.finish(take self) -> Corrections fails SampleError {
-  claim if succeeds {
-    result.axes == (old self).points.axes and result.depth == (old self).points.depth
-  }
+pub fn Sampler.finish(take self) -> Corrections {
+  claim result.axes == (old self).points.axes and result.depth == (old self).points.depth
+  claim are_kept((old self).runs, result.pushed, (old self).step)
 
-  claim if succeeds { are_kept((old self).runs, result.pushed, (old self).step) }
-
-  if @lost is some(first) { fail :step_too_fine(first) }
   @corrections
 }
 
