@@ -78,3 +78,8 @@ test "the first of three assumptions that tie is named all along the diagonal" {
     expect driver_at(forecast, List.filled(3, F64(value))).assumption == 0
   }
 }
+
+test "a slope is finite even if the change over its whole range isn't" {
+  forecast = Forecast.sample([between(0.0, 1000.0)], 2, 1e300, x => (x[0] - 500.0) * 2e305)
+  expect (driver_at(forecast, [300.0]).slope / 2e305).is_near(1.0, 1e-9)
+}
