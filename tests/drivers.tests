@@ -83,3 +83,25 @@ test "a slope is finite even if the change over its whole range isn't" {
   forecast = Forecast.sample([between(0.0, 1000.0)], 2, 1e300, x => (x[0] - 500.0) * 2e305)
   expect (driver_at(forecast, [300.0]).slope / 2e305).is_near(1.0, 1e-9)
 }
+
+// A power of two changes no digits, so only a result that overflows on the way can differ.
+test "a change of units only scales the answer, up to the largest F64s" (seed: Int) {
+  ranges = List.filled(2, between(0.0, 1.0))
+  question = any_values(ranges, seed)
+  usual = Forecast.sample(ranges, 3, 1e-6, wave).ask(question)
+  driver = usual.driver else panic("a wave isn't flat")
+  for (worth, width) in [(-900, -900), (-900, 0), (0, 900), (900, 0), (1023, 10), (1023, 1023)] {
+    (unit, high) = (2.0.powi(worth), 2.0.powi(width))
+    forecast = Forecast.sample(List.filled(2, between(0.0, high)), 3, 1e-6 * unit, values => {
+      wave(values.map(value => value / high)) * unit
+    })
+
+    values = question.map(value => value * high)
+    expect forecast.ask(values).value == usual.value * unit
+    found = driver_at(forecast, values)
+    expect found.assumption == driver.assumption
+    expect (found.slope / (unit / high) / driver.slope).is_near(1.0, 1e-14)
+  }
+}
+
+fn wave(values: [F64]) -> F64 { 0.5 * ((9.0 * values[0]).sin() + (7.0 * values[1]).cos()) }
