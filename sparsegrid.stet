@@ -277,6 +277,9 @@ pub spec fn is_within_step(answer: F64, result: F64, step: F64) -> Bool {
 
 fn Forecast.driver_of(self, steepest: Steepest) -> Driver {
   range = @assumptions[steepest.axis]
-  slope = steepest.slope * @step / (range.high - range.low)
+  (change, width) = (steepest.slope * @step, range.high - range.low)
+
+  // The change over the whole range can overflow where the change for one unit doesn't.
+  slope = if change.is_finite() { change / width } else { steepest.slope * (@step / width) }
   Driver { assumption: steepest.axis, slope, side: steepest.side }
 }
