@@ -4,8 +4,16 @@
 - **What does "moves it most nearby" compare?** Assumptions have different units, so each is moved
   by the same small share of its own range, and the steepest wins. A wider range therefore makes an
   assumption count for more.
+- **Should a slope of a few steps name a driver?** It does now. With a step of 0.01 and a depth of
+  6, `min(1000 * x, 333.33)` from 0 to 1 is flat at 0.45, but rounding to the step gives it a slope
+  of 0.02. A larger cutoff would hide that, and real slopes of that size with it.
+- **Should an answer say how far off it may be?** It doesn't now. On bench/load.stet's forecast,
+  whose cap isn't on a grid line, the worst of 1,000 answers was off by $26,500 at depth 5 and by
+  $12,000 at depth 9. For up to 1 question in 90, the driver moved the model under 80% as much as
+  another assumption did. A warning could come from the finest corrections, but would be a guess.
 - **What are "the sampled ranges"?** Each assumption's own range, with both ends. Any mix of values
   within them is answered, though a sparse grid seldom samples the corners where many are extreme.
+  That forecast's worst corner is off by $100,000 at depth 3. Refusing corners would stop sliders.
 - **Should a forecast outlive its program?** SPEC.md doesn't ask for a file format, so a forecast
   is only kept in memory.
 
@@ -29,8 +37,9 @@
 - A result is rounded to the nearest step from its coarser estimate, so an answer needn't be a
   multiple of the step.
 - A grid needs at least one assumption and a depth of at least 1, and has at most 2^32 points.
-- A range has to be finite, with its low end below its high end, and wide enough for an F64 to keep
-  its grid lines apart. An assumption that never varies belongs inside the model.
+- A range has to have a finite width, with its low end below its high end, and be wide enough for an
+  F64 to keep its grid lines apart. An assumption that never varies belongs inside the model.
+- A slope, or an estimate between sampled points, that's too large for an F64 is infinite.
 - Settings are checked before the model first runs. It then runs one call at a time, in position
   order, coarse layers first.
 - Sampling fails if a result isn't finite, if a correction is over 2^53 steps, or if an F64 can't

@@ -55,7 +55,7 @@ to the cent (bench/load.stet), on one core of a shared Intel Xeon, where times v
 | 9 | 1,863,937 | 3.1 MB | 250 ms | 50 µs | 34 µs |
 
 A drag's time is for each of its questions, with many of the other sliders at a middle or an end.
-Without AVX-512, questions take about half as long again. bench/main.stet times other grids.
+Without AVX-512, questions take up to twice as long. bench/main.stet times other grids.
 
 The array's size depends on how smooth the model is, and on the step. While it runs, sampling needs
 about a byte a point more than that. A grid of 4.2 billion points took seven minutes and 2 GB
@@ -65,6 +65,10 @@ about a byte a point more than that. A grid of 4.2 billion points took seven min
 good for a smooth model and poor near a jump. Rounding adds up there too, to over a hundred steps on
 a deep grid, and it blurs the slopes. So choose a step far finer than you need, which costs a bit a
 point for each halving, and compare a few answers with your model to settle the depth.
+
+**The driver is the estimate's, and not the model's.** Near a cap or a threshold that isn't on a
+grid line, they can differ. And where the model is flat, rounding to the step can still leave a
+small slope, which names a driver. So look at the slope before you show one.
 
 ## How sure it is
 **Proved**
@@ -82,15 +86,18 @@ point for each halving, and compare a few answers with your model to settle the 
   works out from the packed array.
 - `ask` never answers a question that's outside the ranges that were given to `sample`, or has the
   wrong number of values, and it never refuses any other.
-- For any question, the estimate is a plain sum of corrections times hats (`Question.total` in
-  terms.stet), with each correction read from its point's position. The proof stops at the hats and
-  the sum in steps: turning values into hats' heights, and steps into a value, are only tested.
+- For any question, the fast sum equals a plain sum of corrections times hats (`Question.total` in
+  terms.stet), with each correction read from its point's position. Between sampled points, that's
+  all that's proved of the value. That the hats are right for the question, and that `ask` returns
+  this sum in the model's units, are only tested.
 - `ask` has no index out of range and no overflow, on a grid of any size. Given the memory, and
   stack for 31 nested calls, it can only panic at the last check below, or if rounding put a value
   off its grid. That neither happens is only tested.
-- If each axis's rough slope is within the margin of its exact one, the driver has the steepest
-  exact slope, with ties as NOTES.md says. That the margin holds, and that the slopes are right and
-  in the right units, are only tested.
+- A driver is always one of the assumptions.
+- Given each assumption's slopes, the step that picks the driver takes the steepest, with ties as
+  NOTES.md says, and picks none only if all are flat. It skips some assumptions by a rough slope, so
+  this assumes that those are within their margin. That they are, that the slopes are right, and
+  that `ask` returns what was picked, in the right units, are only tested.
 
 `sample`'s own few lines, which hand each result of the model to the code above, are proved for the
 models in this project, such as the one in proved.stet, which can return any results. That they call
@@ -107,7 +114,10 @@ the model once for each point and pass its result on unchanged is only tested.
 - That `sample` doesn't panic, that it accepts good settings and results, and which error it gives.
 - That a sampled point's answer is usually within half a step.
 - The estimate and the driver, against a plain sum over every point and a nudge of each assumption.
-- That answers and sampling errors match the untuned version's (plain.tests), to the last bit.
-- The margin for rough slopes, by measuring every axis's error with corrections of up to 2^53. It
-  only decides between slopes that differ by rounding.
+- That floating-point rounding doesn't break a tie or name a driver where the estimate is flat,
+  against exact arithmetic, for results of up to about 10^12 steps.
+- That an assumption that the model ignores changes no answer, and is never the driver.
+- That answers and sampling errors match an untuned version's (plain.tests), to the last bit. It's
+  told how close two slopes have to be to tie.
+- The margin for rough slopes, by measuring every axis's error with corrections of up to 2^53.
 - Large grids: up to 15 million points by `stet test --scripts`, and 4.2 billion by hand.
