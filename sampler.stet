@@ -116,8 +116,8 @@ inline fn correction_for(values: [F64], result: F64, walk: Walk, step: F64) -> N
   steps = result / step
   first = number_for((steps - walk.estimate_with(0)).round_half_even(), values)
 
-  // So would it if this left a hair over half a step, as it can where a large difference lost its
-  // last bits and was rounded the wrong way.
+  // A large difference can lose its last bits, and be rounded the wrong way. An ignored assumption
+  // would pick up what that leaves too, so it's rounded again.
   left = steps - walk.estimate_with(first)
   if left.abs() <= 0.5 { first } else { number_for(F64(first) + left.round_half_even(), values) }
 }

@@ -22,9 +22,11 @@ internal inline fn steepest_of(
   spec is_margin_kept = margin >= 0.0
     and every axis, guess in rough { all[axis].are_near(guess, margin) }
 
-  // The slope is the named axis's own.
+  // The slope is the named axis's own, and isn't flat.
   claim if result is some(found) {
-    0 <= found.axis < rough.size and identical(found.slope, all[found.axis].on(found.side))
+    0 <= found.axis < rough.size
+      and found.slope.abs() > tolerance
+      and identical(found.slope, all[found.axis].on(found.side))
   }
 
   // It's the first that leads, even counting the axes that were skipped.
