@@ -1,21 +1,7 @@
 # Notes
 
 ## Open questions
-- **What does "moves it most nearby" compare?** Assumptions have different units, so each is moved
-  by the same small share of its own range, and the steepest wins. A wider range therefore makes an
-  assumption count for more.
-- **Should a slope of a few steps name a driver?** It does now. With a step of 0.01 and a depth of
-  6, `min(1000 * x, 333.33)` from 0 to 1 is flat at 0.45, but rounding to the step gives it a slope
-  of 0.02. A larger cutoff would hide that, and real slopes of that size with it.
-- **Should an answer say how far off it may be?** It doesn't now. On bench/load.stet's forecast,
-  whose cap isn't on a grid line, the worst of 1,000 answers was off by $26,500 at depth 5 and by
-  $12,000 at depth 9. For up to 1 question in 90, the driver moved the model under 80% as much as
-  another assumption did. A warning could come from the finest corrections, but would be a guess.
-- **What are "the sampled ranges"?** Each assumption's own range, with both ends. Any mix of values
-  within them is answered, though a sparse grid seldom samples the corners where many are extreme.
-  That forecast's worst corner is off by $100,000 at depth 3. Refusing corners would stop sliders.
-- **Should a forecast outlive its program?** SPEC.md doesn't ask for a file format, so a forecast
-  is only kept in memory.
+None.
 
 ## Rules that must always hold
 1. Every grid point has exactly one array position, and each position converts back to its point.
@@ -24,8 +10,17 @@
 4. My slow model runs once for each point, only within my ranges, and never for a question.
 5. The assumption that's named is the one that moves the answer most nearby.
 6. If my model's results can't be kept as promised, I'm told, and get no forecast.
+7. A forecast that I save and load answers exactly as it did, and damaged bytes never give me a
+   forecast.
+8. Deepening never reruns a point that I already have, and gives the forecast that sampling afresh
+   would.
+9. Even bytes made on purpose never crash loading or a later question.
+10. The same forecast and label always give the same bytes, and later versions load them.
 
 ## Other rules that a user would notice
+- To find the driver, each assumption is moved by the same small share of its own range, so a wider
+  range makes it count for more. A slope of just a few steps still names one.
+- Any mix of values within the ranges is answered, corners included. An answer has no error bound.
 - The driver comes from the estimate's slope at the question itself. On a grid line there's a slope
   on each side, and the steeper counts. At the end of a range, only the inner side does.
 - A tie goes to the assumption that's listed first, and then to the side above. Where every slope is
@@ -39,10 +34,23 @@
 - A grid needs at least one assumption and a depth of at least 1, and has at most 2^32 points.
 - A range has to have a finite width, with its low end below its high end, and be wide enough for an
   F64 to keep its grid lines apart. An assumption that never varies belongs inside the model.
-- A slope, or an estimate between sampled points, that's too large for an F64 is infinite.
+- A slope, a last miss or an estimate between sampled points that's too large for an F64 is
+  infinite.
 - Settings are checked before the model first runs. It then runs one call at a time, in position
   order, coarse layers first.
 - Sampling fails if a result isn't finite, if a correction is over 2^53 steps, or if an F64 can't
   give the result back within a step. It stops at that point, and the error has the values that the
   model was given.
 - Names are only for messages, and needn't be distinct.
+- The last miss is the correction of the largest size in the finest layer. A tie goes to the earliest
+  position, even if all are 0.
+- Loading refuses in this order: not a saved forecast, an unknown format version, damaged, another
+  label. Bytes that end inside the opening signature aren't a saved forecast, and any that end later
+  are damaged. So are settings that sampling would refuse.
+- Labels are compared byte for byte. The label isn't part of the forecast, so each save gives one.
+- For eight assumptions at depth 9, the bytes are at most 8 KB more than the packed array, the names
+  and the label, and load in under a second.
+- Deepening to the same depth gives the same forecast. Any lower depth, even 0, is refused as lower.
+  A higher one is checked as sampling would check it, before the model runs.
+- Deepening runs the model and fails as sampling does. It never changes the old forecast, and keeps
+  none of the new results if it fails.
