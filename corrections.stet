@@ -212,3 +212,39 @@ pub fn Corrections.middle(self) -> Int {
   prove @names[0].start(@axes) == 0 and @names[0].end(@axes) == 1
   @packed.get(@blocks[0].run, 0)
 }
+
+// A correction, and its point's rank in its layer.
+pub data Ranked { rank: Size, correction: Int }
+
+// The first of the top layer's corrections that are furthest from 0.
+internal fn Corrections.largest_in_top_layer(self) -> Ranked {
+  proved require @has_layers(@depth + 1)
+  claim @is_largest(result, count(@axes, @depth))
+  claim never panics
+
+  // The layer's first point raises the first axis alone.
+  var largest = Ranked { rank: 0, correction: @packed.get(@block(0, 0, @depth).run, 0) }
+  for axis in 0..@axes {
+    for level in 1..@depth + 1 {
+      block = @block(axis, @depth - level, level)
+      for index in 0..marks_in(level) * block.stride {
+        correction = @packed.get(block.run, u32(index))
+        if correction.abs() > largest.correction.abs() {
+          largest = Ranked { rank: block.skipped + index, correction }
+        }
+      }
+    }
+  }
+
+  largest
+}
+
+// Whether none of the top layer's first few corrections is larger, and no earlier one is as large.
+pub spec fn Corrections.is_largest(self, found: Ranked, ranks: Int) -> Bool {
+  found.rank < count(@axes, @depth)
+    and found.correction == correction_at(@pushed, @axes, @depth, found.rank)
+    and every rank in 0..ranks {
+      size = correction_at(@pushed, @axes, @depth, rank).abs()
+      if rank < found.rank { size < found.correction.abs() } else { size <= found.correction.abs() }
+    }
+}

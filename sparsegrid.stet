@@ -7,7 +7,7 @@ pub module
 
 part proofs/sparsegrid
 
-import ./grid { are_marks, layer_of, positions_differ, rank_is_in_layer }
+import ./grid { are_marks, grid_size, layer_of, positions_differ, rank_is_in_layer }
 import ./hats { Spot }
 import ./interpolation { Surface }
 import ./sampled { Raised, estimate_at, raised_axes }
@@ -40,6 +40,13 @@ pub data Driver {
 
   // Whether that's the slope just above the value that was asked about, or just below it.
   side: Side,
+}
+
+// How far off the forecast one depth shallower was, at the new point where it was furthest off.
+pub data Miss {
+  // The model's result less that forecast's estimate, in the model's units, to the nearest step.
+  correction: F64,
+  position: Int,
 }
 
 pub type SampleError =
@@ -153,6 +160,24 @@ pub fn Forecast.values_at(self, position: Int) -> List<F64>? {
 
 // The size of the packed array, in bytes.
 pub fn Forecast.packed_size(self) -> Int { @surface.corrections.packed.byte_size() }
+
+// The correction of the largest size in the finest layer, which helps in choosing a depth. It's no
+// bound on an answer's error. Each call reads all of that layer.
+pub fn Forecast.last_miss(self) -> Miss {
+  spec steps = @surface.corrections.pushed
+  spec finest = grid_size(@grid.axes, @grid.depth - 1)
+  claim finest <= result.position < @grid.size
+  claim identical(result.correction, F64(steps[result.position]) * @step)
+  claim every other in finest..@grid.size { steps[other].abs() <= steps[result.position].abs() }
+
+  // A tie goes to the earliest position.
+  claim every other in finest..result.position { steps[other].abs() < steps[result.position].abs() }
+  claim never panics
+
+  largest = @surface.corrections.largest_in_top_layer()
+  first = @grid.size - @grid.layer_size(@grid.depth)
+  Miss { correction: F64(largest.correction) * @step, position: first + largest.rank }
+}
 
 // Estimates the model's result for these values, one for each assumption, in their order.
 pub fn Forecast.ask(self, values: [F64]) -> Answer fails Refusal {

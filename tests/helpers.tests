@@ -1,5 +1,5 @@
 import random
-import sparsegrid { Assumption }
+import sparsegrid { Assumption, Forecast }
 
 pub type Axes = Int where 1 <= it <= 4
 pub type Depth = Int where 1 <= it <= 4
@@ -18,4 +18,27 @@ pub fn any_assumptions(count: Int, seed: Int) -> List<Assumption> {
 pub fn any_values(assumptions: [Assumption], seed: Int) -> List<F64> {
   var rng = random.new(seed)
   assumptions.map(range => range.low + (range.high - range.low) * rng.float())
+}
+
+pub fn appeal() -> Forecast {
+  assumptions = [
+    Assumption { name: "donors", low: 100.0, high: 500.0 },
+    Assumption { name: "gift", low: 20.0, high: 80.0 },
+  ]
+
+  Forecast.sample(assumptions, 4, 0.01, values => values[0] * values[1] - 2500.0)
+}
+
+pub fn square(values: [F64]) -> F64 { values[0] * values[0] }
+
+pub fn squares(depth: Int) -> Forecast { Forecast.sample([between(0.0, 8.0)], depth, 0.25, square) }
+
+// A model with no pattern, whose results are between -1 and 1 and depend only on its values.
+pub fn noise(values: [F64], seed: Int) -> F64 {
+  var mixed = seed
+  for value in values {
+    mixed = random.new(mixed ^ Int(value.bits() >> 1)).below(1 << 62)
+  }
+
+  F64(mixed) / F64(1 << 61) - 1.0
 }

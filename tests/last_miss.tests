@@ -1,0 +1,72 @@
+import sparsegrid { Forecast, Grid, Miss }
+import ./helpers { Axes, Depth, appeal, between, noise, squares }
+
+test "the last miss has its sign, its position and the model's units" {
+  expect squares(1).last_miss() == Miss { correction: 48.0, position: 2 }
+  expect squares(2).last_miss() == Miss { correction: -4.0, position: 3 }
+  expect squares(3).last_miss() == Miss { correction: -1.0, position: 5 }
+}
+
+test "if every correction is 0, it's at the finest layer's first position" {
+  expect appeal().last_miss() == Miss { correction: 0.0, position: 29 }
+}
+
+test "a tie between opposite signs goes to the earlier position" {
+  slope = each(1.0, -1.0)
+  forecast = Forecast.sample([between(0.0, 8.0)], 1, 1.0, values => slope * values[0])
+  expect forecast.last_miss() == Miss { correction: -4.0 * slope, position: 1 }
+}
+
+test "it's found at every position of the finest layer" {
+  (first, size) = (Grid.new(3, 2).size, Grid.new(3, 3).size)
+  spike = each(first..size)
+  var calls = 0
+  forecast = Forecast.sample(List.filled(3, between(0.0, 1.0)), 3, 0.5, _ => {
+    calls += 1
+    if calls - 1 == spike { -7.0 } else { 0.0 }
+  })
+
+  expect forecast.last_miss() == Miss { correction: -7.0, position: spike }
+}
+
+// The results are only a few steps apart, so there are many ties. The ranges' ticks need no
+// rounding, so a new point is exactly halfway between two old ones, and both answers are exact.
+test "it's the furthest that the shallower forecast is off at a new point" (
+  axes: Axes,
+  depth: Depth,
+  seed: Int,
+) {
+  ranges = List.filled(axes, between(0.0, 8.0))
+  shallow = Forecast.sample(ranges, depth, 0.5, values => noise(values, seed))
+  deep = Forecast.sample(ranges, depth + 1, 0.5, values => noise(values, seed))
+  var worst = Miss { correction: 0.0, position: shallow.grid.size }
+  for position in shallow.grid.size..deep.grid.size {
+    values = deep.values_at(position) else panic("every position has values")
+    correction = deep.ask(values).value - shallow.ask(values).value
+    if correction.abs() > worst.correction.abs() { worst = Miss { correction, position } }
+  }
+
+  expect deep.last_miss() == worst
+}
+
+fn misses_by_depth(model: fn([F64]) -> F64) -> List<F64> {
+  [2, 3, 4, 5, 6].map(depth => {
+    Forecast.sample([between(0.0, 8.0)], depth, 0.0001, model).last_miss().correction
+  })
+}
+
+// These are the README's figures.
+test "it shrinks with each depth on a smooth model, and not at a jump" {
+  smooth = misses_by_depth(x => x[0] * x[0])
+  jump = misses_by_depth(x => x[0] * x[0] + if x[0] > 3.3 { 100.0 } else { 0.0 })
+  expect smooth.map(miss => miss.to_fixed(2)) == ["-4.00", "-1.00", "-0.25", "-0.06", "-0.02"]
+  expect jump.map(miss => miss.to_fixed(2)) == ["-54.00", "-51.00", "49.75", "-50.06", "49.98"]
+}
+
+test "a miss that's too large for an F64 is infinite" {
+  forecast = Forecast.sample([between(0.0, 2.0)], 1, 1e300, values => {
+    if values[0] == 2.0 { 1.5e308 } else { -1.5e308 }
+  })
+
+  expect forecast.last_miss() == Miss { correction: F64.infinity(), position: 2 }
+}
