@@ -11,7 +11,7 @@ import ./grid { below, count, grid_size, is_within_limit, layer_start, marks }
 import ./grid {
   below_grows, count_grows, first_axis, first_layers, layer_has_points, layers_are_apart,
 }
-import ./packed { Draft, Number, Packed, Run, run_stays }
+import ./packed { Draft, Number, Packed, Run, Strip, run_stays }
 
 // A block starts `skipped` points into its layer, and has `stride` points for each of its marks.
 pub data Block { run: Run, skipped: u32, stride: u32 }
@@ -115,6 +115,57 @@ internal fn Corrections.push(edit self, correction: Number) {
     is_stored(@packed, @blocks[other].run, @pushed, name.start(@axes), name.end(@axes))
   } by {
     if other != number or @missing > 0 { other_block_stays(before, @packed, correction, other) }
+  }
+}
+
+// Makes the corrections of a grid's first `size` positions from the strips of their blocks, in
+// position order. Returns none if the strips don't fit those blocks, or have too large a number.
+internal fn Corrections.of(grid: Grid, strips: [Strip], size: Size) -> Corrections? {
+  proved require size <= grid.size
+  claim if result is some(found) {
+    found.axes == grid.axes and found.depth == grid.depth and found.pushed.size == size
+  }
+
+  claim never panics
+
+  var corrections = Corrections.new(grid), left = size
+  for strip in strips {
+    if left == 0 { return none }
+    if corrections.missing == 0 { corrections.start_block() }
+    if strip.size != corrections.missing or strip.size > left { return none }
+    if not strip.is_in_range() { return none }
+    corrections.push_block(strip)
+    left -= strip.size
+  }
+
+  if left == 0 { corrections } else { none }
+}
+
+// Adds all of the current block's corrections at once.
+fn Corrections.push_block(edit self, strip: Strip) {
+  proved require @pushed.size == @current.start(@axes) and 0 < strip.size == @missing
+  proved require strip.has_only_numbers()
+  claim @pushed == old @pushed + strip.numbers() and @axes == old @axes and @depth == old @depth
+  claim @missing == 0 and @current == old @current
+
+  number = blocks_before(@depth, @current.axis, @current.base) + @current.level
+  @pushed = proof_only(@pushed + strip.numbers())
+  @missing = 0
+  @blocks[number].run = @packed.add_strip(strip)
+}
+
+// The strips of all of the grid's blocks, in position order.
+internal fn Corrections.strips(self, grid: Grid) -> List<Strip> {
+  proved require @axes == grid.axes and @depth == grid.depth and @pushed.size == grid.size
+
+  var strips = List<Strip>(), name = middle_name, left = grid.size
+  loop {
+    block = @blocks[blocks_before(@depth, name.axis, name.base) + name.level]
+    size = block.stride * marks_in(name.level)
+    strips.push(@packed.strip(block.run, size))
+    left -= size
+    if left == 0 { return strips }
+    name = @block_after(name)
   }
 }
 

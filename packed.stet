@@ -16,8 +16,11 @@ pub type Number = Int where -max_magnitude <= it <= max_magnitude
 // A number is read with one 8-byte load, so the array always ends with this many spare bytes.
 const padding = 8
 
+// How many bits each number of a run takes.
+pub type Width = u32 where it <= 55
+
 // Says where a run is. Each of its numbers is stored as its distance above the lowest.
-pub type Run { first_bit: Size, width: u32 where it <= 55, lowest: Number }
+pub type Run { first_bit: Size, width: Width, lowest: Number }
 
 // A run that reads as zeros, however long it is.
 pub fn Run.zeros() -> Run { Run { first_bit: 0, width: 0, lowest: 0 } }
@@ -113,6 +116,59 @@ pub fn Packed.add_run(edit self, take draft: Draft) -> Run {
   }
 
   run
+}
+
+// A run by itself, on its way out of one array or into another.
+pub data Strip { size: Size, width: Width, lowest: Number, bytes: [u8] }
+  where bytes.size == (size * width + 7) / 8
+
+// Whether each of a strip's numbers is a Number. One that came from an array always passes.
+pub fn Strip.is_in_range(self) -> Bool {
+  claim result == @has_only_numbers()
+  claim never panics
+
+  // Nearly every strip is too narrow to need reading, however long it is.
+  if @lowest + (1 << Int(@width)) - 1 <= max_magnitude { return true }
+  var bits = low_bits.reader(@bytes)
+  for _ in 0..@size {
+    above = bits.unsigned(@width) catch _ { panic("a strip has the bits for its numbers") }
+    if @lowest + above > max_magnitude { return false }
+  }
+
+  true
+}
+
+// The strip of a run that has this many numbers.
+internal fn Packed.strip(self, run: Run, size: Size) -> Strip {
+  proved require @has_room(run, size)
+
+  first = run.first_bit / 8
+  bytes = @bytes[first..first + (size * run.width + 7) / 8]
+  Strip { size, width: run.width, lowest: run.lowest, bytes }
+}
+
+// Adds a strip's numbers at the end of the array.
+pub fn Packed.add_strip(edit self, strip: Strip) -> Run {
+  claim if strip.has_only_numbers() { @holds(result, strip.numbers()) }
+  claim @extends(old self)
+  claim never panics
+
+  first = @bytes.size - padding
+  @bytes.grow_by(strip.bytes.size, 0)
+  @bytes[first..first + strip.bytes.size].copy_from(strip.bytes)
+  Run { first_bit: first * 8, width: strip.width, lowest: strip.lowest }
+}
+
+pub spec fn Strip.number(self, index: Int) -> Int {
+  @lowest + number_at(@bytes, index * @width, Int(@width))
+}
+
+pub spec fn Strip.has_only_numbers(self) -> Bool {
+  every index in 0..@size { @number(index) <= max_magnitude }
+}
+
+pub spec fn Strip.numbers(self) -> List<Number> {
+  range_list(0, @size).map(index => Number.of(@number(index)) else 0)
 }
 
 // Writes a value from this bit on. The word has the bits of the byte that isn't full yet.

@@ -51,3 +51,22 @@ test "a run reads the same a row at a time" (numbers: Numbers, repeats: u8) {
   expect sums == longer.map(number => -2.0 * F64(number) + 8.0 * F64(number))
   expect longer.all(number => number.abs() <= run.bound())
 }
+
+test "a strip takes a run to another array" (before: Numbers, numbers: Numbers, other: Numbers) {
+  var from = Packed.new(), to = Packed.new()
+  _ = from.add(before)
+  run = from.add(numbers)
+  first = to.add(other)
+  strip = from.strip(run, numbers.size)
+  moved = to.add_strip(strip)
+  expect strip.is_in_range()
+  expect to.reads_back(first, other) and to.reads_back(moved, numbers)
+}
+
+test "a strip is out of range if any one of its numbers is" {
+  var bytes = List.filled(4, u8(0b1010_1010))
+  expect Strip { size: 16, width: 2, lowest: max_magnitude - 2, bytes }.is_in_range()
+  index = each(0..16)
+  bytes[index / 4] |= u8(1) << (index % 4 * 2)
+  expect not Strip { size: 16, width: 2, lowest: max_magnitude - 2, bytes }.is_in_range()
+}
