@@ -83,6 +83,23 @@ Refusal is Shown {
   }
 }
 
+pub data Labels { expected: Text, saved: Text }
+
+// These are checked for in this order.
+pub type LoadError = not_a_forecast | unknown_version(Int) | damaged | other_label(Labels)
+
+LoadError is Shown {
+  fn text(self) -> Text {
+    match self {
+      :not_a_forecast => "this isn't a saved forecast"
+      :unknown_version(version) => "the forecast is saved in an unknown format, version {version}"
+      :damaged => "the saved forecast is damaged"
+      :other_label(labels) =>
+        "the saved forecast is labeled \"{labels.saved}\", and not \"{labels.expected}\""
+    }
+  }
+}
+
 pub type Forecast {
   pub readonly grid: Grid,
   pub readonly step: F64,
