@@ -35,7 +35,7 @@ pub type Sampler {
   claim @missing == 0 or @walk.cursor.position() == @runs.size
   claim agree_before(@walk.coarser, @corrections.pushed, @walk.coarser.size)
   claim are_values(@values, @scales, @walk.cursor.point, @points.depth)
-  claim are_at(@runs, @points, @scales)
+  claim are_at(@runs, 0, @points, @scales)
 
   // Sampling never goes on from a result that wasn't kept.
   claim are_kept(@runs, @corrections.pushed, @step)

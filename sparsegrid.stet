@@ -1,12 +1,13 @@
 // Samples a slow model on a sparse grid, and answers what-if questions from the results.
 //
 // `Forecast.sample` runs the model once for each point of the grid, and `Forecast.ask` answers a
-// question without it.
+// question without it. `Forecast.save` and `Forecast.load` keep a forecast for another program.
 
 pub module
 
 part proofs/sparsegrid
 
+import ./corrections { Corrections }
 import ./grid { are_marks, grid_size, layer_of, positions_differ, rank_is_in_layer }
 import ./hats { Spot }
 import ./interpolation { Surface }
@@ -15,6 +16,7 @@ import ./sampled {
   describes, estimate_stays, raised_axes_agree, raised_axes_give_position, total_of,
 }
 import ./sampler { ModelRun, Sampler, are_at, are_kept }
+import ./saved { Contents }
 import ./scale { Scale, mark_at, mark_converts_back, off_the_scale, values_of }
 import ./steepest { Steepest }
 
@@ -107,19 +109,24 @@ pub type Forecast {
   pub readonly assumptions: List<Assumption>,
   surface: Surface,
 
-  // The model's runs, in the order that they were made.
+  // The model's runs, in the order that they were made. The points that were loaded have none.
   runs: ProofOnly<List<ModelRun>>,
 }
   claim @scales.size == @assumptions.size and @scales.size == @grid.axes
   claim every scale in @scales { scale.cells == 1 << @grid.depth and scale.finds_ticks() }
   claim @surface.corrections.axes == @grid.axes and @surface.corrections.depth == @grid.depth
 
-  // The model ran once for each point, in position order, and the array keeps every result.
-  claim @runs.size == @grid.size and are_at(@runs, @grid, @scales)
+  // The model ran once for each point that wasn't loaded, in position order, and the array keeps
+  // every result.
+  claim @surface.corrections.pushed.size == @grid.size
+  claim are_at(@runs, @first_run(), @grid, @scales)
   claim are_kept(@runs, @surface.corrections.pushed, @step)
   claim every axis, range in @assumptions {
     identical(@scales[axis].low, range.low) and identical(@scales[axis].high, range.high)
   }
+
+// The position of the first of the model's runs.
+pub spec fn Forecast.first_run(self) -> Int { @grid.size - @runs.size }
 
 // Runs the model once for each point of a grid of this depth, and keeps its results to the nearest
 // step. The model gets a value for each assumption, in their order. If it fails, so does this.
@@ -131,10 +138,11 @@ pub fn Forecast.sample<E>(
 ) -> Forecast fails GridError | SampleError | E {
   claim if succeeds { identical(result.assumptions, assumptions) }
   claim if succeeds { result.grid.depth == depth and identical(result.step, step) }
+  claim if succeeds { result.first_run() == 0 }
 
-  if not (step.is_finite() and step > 0.0) { fail SampleError.bad_step }
+  if not is_good_step(step) { fail SampleError.bad_step }
   points = Grid.new(assumptions.size, depth)
-  scales = assumptions.map(assumption => scale_for(assumption, points.depth))
+  scales = scales_for(assumptions, points.depth)
 
   var sampler = Sampler.new(points, scales, step)
   for position in 0..points.size {
@@ -146,6 +154,48 @@ pub fn Forecast.sample<E>(
   runs = sampler.runs
   surface = Surface.new(points, sampler.finish())
   Forecast { grid: points, step, scales, assumptions, surface, runs }
+}
+
+// Returns bytes for `load`, which FORMAT.md describes. The label names the model's version.
+pub fn Forecast.save(self, label: Str) -> List<u8> {
+  strips = @surface.corrections.strips(@grid)
+  saved.encode(Contents {
+    label,
+    depth: @grid.depth,
+    step: @step,
+    assumptions: @assumptions,
+    strips,
+  })
+}
+
+// Returns the forecast that was saved as these bytes, if it was saved with this label.
+pub fn Forecast.load(bytes: [u8], label: Str) -> Forecast fails LoadError {
+  claim never panics except [off_the_scale]
+
+  contents = saved.decode(bytes)
+  forecast = forecast_from(contents) else fail :damaged
+  if contents.label != label {
+    fail :other_label(Labels { expected: label, saved: contents.label })
+  }
+
+  forecast
+}
+
+// Anyone can make a checksum fit, so this trusts nothing about the contents.
+fn forecast_from(contents: Contents) -> Forecast? {
+  Contents { depth, step, assumptions, strips, .. } = contents
+  if not is_good_step(step) { return none }
+  points = Grid.new(assumptions.size, depth) catch _ { return none }
+  corrections = try Corrections.of(points, strips, points.size)
+  scales = scales_for(assumptions, points.depth) catch _ { return none }
+  surface = Surface.new(points, corrections)
+  Forecast { grid: points, step, scales, assumptions, surface, runs: proof_only([]) }
+}
+
+fn is_good_step(step: F64) -> Bool { step.is_finite() and step > 0.0 }
+
+fn scales_for(assumptions: [Assumption], depth: Level) -> List<Scale> fails SampleError {
+  assumptions.map(assumption => scale_for(assumption, depth))
 }
 
 fn scale_for(range: Assumption, depth: Level) -> Scale fails SampleError {
@@ -163,11 +213,16 @@ fn scale_for(range: Assumption, depth: Level) -> Scale fails SampleError {
 
 // The values that the model was given for an array position, or none if there's no such position.
 pub fn Forecast.values_at(self, position: Int) -> List<F64>? {
-  claim (result is not none) == (0 <= position < @runs.size)
-  claim if result is some(values) { identical(values, @runs[position].values) }
+  claim (result is not none) == (0 <= position < @grid.size)
+  claim if result is some(values) and position >= @first_run() {
+    identical(values, @runs[position - @first_run()].values)
+  }
 
   point = try @grid.point_at(position)
-  proof positions_differ(point, @runs[position].point)
+  prove if position >= @first_run() { point == @runs[position - @first_run()].point } by {
+    positions_differ(point, @runs[position - @first_run()].point)
+  }
+
   prove every axis, mark in point { mark.level <= @grid.depth } by {
     level_is_in_layer(point, axis)
   }
@@ -212,10 +267,10 @@ pub fn Forecast.ask(self, values: [F64]) -> Answer fails Refusal {
   // The recursion is at most 31 calls deep.
   claim never panics except [off_the_scale, sums_disagree, "deep recursion"]
 
-  prove every position, run in @runs {
+  prove every at, run in @runs {
     if identical(values, run.values) { are_within(values, @assumptions) }
   } by {
-    model_runs_within_ranges(self, position)
+    model_runs_within_ranges(self, at)
   }
 
   if values.size != @assumptions.size {
@@ -249,10 +304,10 @@ inline fn Forecast.checked(self, steps: F64, values: [F64]) -> F64 {
   point = @point_with(values) else return steps
   raised = raised_axes(point)
   sampled = estimate_at(@surface.corrections, raised)
-  prove every position, run in @runs {
+  prove every at, run in @runs {
     if identical(values, run.values) { is_within_step(sampled * @step, run.result, @step) }
   } by {
-    run_is_kept(self, position, raised)
+    run_is_kept(self, at, raised)
   }
 
   if sampled != steps { sums_disagree() }
@@ -280,10 +335,10 @@ fn Forecast.point_with(self, values: [F64]) -> List<Mark>? {
       if identical(values, run.values) { point == run.point[..axis] }
     }
 
-    prove every position, run in @runs {
+    prove every at, run in @runs {
       if identical(values, run.values) { @finds_mark(run, axis) }
     } by {
-      mark_is_found(self, position, axis)
+      mark_is_found(self, at, axis)
     }
 
     mark = mark_at(try scale.tick_at(values[axis]), @grid.depth)
@@ -302,14 +357,14 @@ pub spec fn are_within(values: [F64], assumptions: [Assumption]) -> Bool {
 }
 
 // The model is only ever given values within its ranges.
-proof fn model_runs_within_ranges(forecast: Forecast, position: Int) {
-  require 0 <= position < forecast.runs.size
+proof fn model_runs_within_ranges(forecast: Forecast, at: Int) {
+  require 0 <= at < forecast.runs.size
 
-  claim are_within(forecast.runs[position].values, forecast.assumptions)
+  claim are_within(forecast.runs[at].values, forecast.assumptions)
 
-  values = forecast.runs[position].values
+  values = forecast.runs[at].values
   prove every axis, range in forecast.assumptions { range.low <= values[axis] <= range.high } by {
-    mark_is_found(forecast, position, axis)
+    mark_is_found(forecast, at, axis)
   }
 }
 

@@ -15,13 +15,15 @@ pub spec fn ModelRun.is_kept(self, pushed: [Number], step: F64) -> Bool {
   is_within_step(total_of(pushed, @point.size, @raised, 0, 0) * step, @result, step)
 }
 
-pub spec fn are_at(runs: [ModelRun], points: Grid, scales: [Scale]) -> Bool {
-  every position, run in runs { run.is_at(position, points, scales) }
+// Whether the runs are at consecutive positions, from the first on.
+pub spec fn are_at(runs: [ModelRun], first: Int, points: Grid, scales: [Scale]) -> Bool {
+  every at, run in runs { run.is_at(first + at, points, scales) }
 }
 
+// Whether the last corrections give these runs' results back.
 pub spec fn are_kept(runs: [ModelRun], pushed: [Number], step: F64) -> Bool {
-  runs.size == pushed.size
-    and every position, run in runs { run.is_kept(pushed[..position + 1], step) }
+  first = pushed.size - runs.size
+  first >= 0 and every at, run in runs { run.is_kept(pushed[..first + at + 1], step) }
 }
 
 proof fn one_more_is_kept(

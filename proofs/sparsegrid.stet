@@ -16,20 +16,20 @@ spec fn Forecast.finds_mark(self, run: ModelRun, axis: Int) -> Bool {
     and layer_of(run.point[..axis]) + run.point[axis].level <= @grid.depth
 }
 
-proof fn mark_is_found(forecast: Forecast, position: Int, axis: Int) {
-  require 0 <= position < forecast.runs.size, 0 <= axis < forecast.grid.axes
-  claim forecast.finds_mark(forecast.runs[position], axis)
+proof fn mark_is_found(forecast: Forecast, at: Int, axis: Int) {
+  require 0 <= at < forecast.runs.size, 0 <= axis < forecast.grid.axes
+  claim forecast.finds_mark(forecast.runs[at], axis)
 
-  (run, scale, depth) = (forecast.runs[position], forecast.scales[axis], forecast.grid.depth)
-  prove run.is_at(position, forecast.grid, forecast.scales) and scale.finds_ticks()
+  (run, scale, depth) = (forecast.runs[at], forecast.scales[axis], forecast.grid.depth)
+  prove run.is_at(forecast.first_run() + at, forecast.grid, forecast.scales) and scale.finds_ticks()
   mark_converts_back(run.point[axis], depth)
 }
 
 // The finished array gives a run the estimate that it had when its own correction was the last.
-proof fn run_is_kept(forecast: Forecast, position: Int, raised: [Raised]) {
-  require 0 <= position < forecast.runs.size
+proof fn run_is_kept(forecast: Forecast, at: Int, raised: [Raised]) {
+  require 0 <= at < forecast.runs.size
 
-  spec run = forecast.runs[position]
+  spec run = forecast.runs[at]
 
   require describes(raised, run.point, layer_of(run.point))
 
@@ -40,6 +40,7 @@ proof fn run_is_kept(forecast: Forecast, position: Int, raised: [Raised]) {
   )
 
   (pushed, layer) = (forecast.surface.corrections.pushed, layer_of(run.point))
+  position = forecast.first_run() + at
   prove run.is_at(position, forecast.grid, forecast.scales)
   prove run.is_kept(pushed[..position + 1], forecast.step)
   raised_axes_agree(run.point, raised, run.raised, layer, 0)

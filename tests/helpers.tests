@@ -1,5 +1,5 @@
 import random
-import sparsegrid { Assumption, Forecast }
+import sparsegrid { Answer, Assumption, Forecast }
 
 pub type Axes = Int where 1 <= it <= 4
 pub type Depth = Int where 1 <= it <= 4
@@ -41,4 +41,23 @@ pub fn noise(values: [F64], seed: Int) -> F64 {
   }
 
   F64(mixed) / F64(1 << 61) - 1.0
+}
+
+fn bits_of(answer: Answer) -> (u64, u64?) {
+  (answer.value.bits(), answer.driver.map(driver => driver.slope.bits()))
+}
+
+// Compares all that two forecasts show, at every sampled point and at as many other places.
+pub fn expect_same(found: Forecast, expected: Forecast) {
+  expect found.assumptions == expected.assumptions and found.step == expected.step
+  expect found.grid.depth == expected.grid.depth and found.packed_size() == expected.packed_size()
+  expect found.last_miss() == expected.last_miss()
+  for position in 0..expected.grid.size {
+    sampled = expected.values_at(position) else panic("every position has values")
+    expect found.values_at(position) == sampled
+    for values in [sampled, any_values(expected.assumptions, position)] {
+      (answer, right) = (found.ask(values), expected.ask(values))
+      expect answer == right and bits_of(answer) == bits_of(right)
+    }
+  }
 }
