@@ -29,6 +29,24 @@ pub fn Cursor.new(grid: Grid) -> Cursor {
   Cursor { axes: u32(grid.axes), depth: grid.depth, layer: 0, point: proof_only(point), raised: [] }
 }
 
+// Starts at the first point of a later layer, which only raises the first axis.
+pub fn Cursor.at_layer(grid: Grid, layer: Level) -> Cursor {
+  require 1 <= layer <= grid.depth
+  claim result.axes == grid.axes and result.depth == grid.depth and result.layer == layer
+  claim result.position() == layer_start(grid.axes, layer)
+
+  first = Raised { axis: 0, level: layer, index: 0, rest: 0 }
+  spec point = List.filled(grid.axes, middle).with_item_at(0, first.mark())
+  proof first_axis(layer, layer)
+  Cursor {
+    axes: u32(grid.axes),
+    depth: grid.depth,
+    layer,
+    point: proof_only(point),
+    raised: [first],
+  }
+}
+
 // Moves to the next point, which there has to be, and keeps `values` at that point's values.
 // Returns how many of the raised axes stayed as they were.
 internal inline fn Cursor.advance(edit self, scales: [Scale], edit values: [F64]) -> Size {

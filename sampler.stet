@@ -5,8 +5,8 @@
 part proofs/sampler
 
 import ./corrections { Corrections }
-import ./grid { Grid, Mark }
-import ./grid { layer_of, position_for }
+import ./grid { Grid, Level, Mark }
+import ./grid { grid_size, layer_of, position_for }
 import ./packed { Number }
 import ./sampled { Raised, middle }
 import ./sampled { agree_before, describes, raised_axes_give_position, total_of }
@@ -26,16 +26,16 @@ pub type Sampler {
   pub readonly values: List<F64>,
   pub readonly runs: ProofOnly<List<ModelRun>>,
   missing: Size,
-  corrections: Corrections,
+  pub readonly corrections: Corrections,
   walk: Walk,
 }
   claim @corrections.axes == @points.axes and @corrections.depth == @points.depth
   claim @walk.cursor.axes == @points.axes and @walk.cursor.depth == @points.depth
-  claim @runs.size == @corrections.pushed.size and @runs.size + @missing == @points.size
-  claim @missing == 0 or @walk.cursor.position() == @runs.size
+  claim @corrections.pushed.size + @missing == @points.size
+  claim @missing == 0 or @walk.cursor.position() == @corrections.pushed.size
   claim agree_before(@walk.coarser, @corrections.pushed, @walk.coarser.size)
   claim are_values(@values, @scales, @walk.cursor.point, @points.depth)
-  claim are_at(@runs, 0, @points, @scales)
+  claim are_at(@runs, @corrections.pushed.size - @runs.size, @points, @scales)
 
   // Sampling never goes on from a result that wasn't kept.
   claim are_kept(@runs, @corrections.pushed, @step)
@@ -47,6 +47,7 @@ pub spec fn Sampler.is_for(self, points: Grid, scales: [Scale], step: F64) -> Bo
 pub fn Sampler.new(points: Grid, scales: [Scale], step: F64) -> Sampler {
   require scales.size == points.axes
   claim result.is_for(points, scales, step) and result.runs.size == 0
+  claim result.corrections.pushed.size == 0
 
   walk = Walk.new(points)
   first = List.filled(points.axes, middle)
@@ -62,12 +63,44 @@ pub fn Sampler.new(points: Grid, scales: [Scale], step: F64) -> Sampler {
   }
 }
 
+// Carries on from the first point of a layer, given the corrections of the layers before it.
+internal fn Sampler.at_layer(
+  points: Grid,
+  scales: [Scale],
+  step: F64,
+  layer: Level,
+  take corrections: Corrections,
+  runs: ProofOnly<List<ModelRun>>,
+) -> Sampler {
+  spec pushed = (old corrections).pushed
+  proved require scales.size == points.axes and 1 <= layer <= points.depth
+  proved require corrections.axes == points.axes and corrections.depth == points.depth
+  proved require pushed.size == grid_size(points.axes, layer - 1)
+  proved require are_at(runs, pushed.size - runs.size, points, scales)
+    and are_kept(runs, pushed, step)
+  claim result.is_for(points, scales, step) and identical(result.runs, runs)
+  claim result.corrections.pushed == pushed
+
+  var first = List.filled(points.axes, middle), missing = 0
+  first[0] = Mark { level: layer, index: 0 }
+  for later in layer..points.depth + 1 { missing += points.layer_size(later) }
+
+  walk = Walk.at_layer(points, layer, corrections)
+  values = values_of(first, scales, points.depth)
+  Sampler { points, scales, step, values, runs, missing, corrections, walk }
+}
+
 // Takes the model's result for `values`, and moves on to the next point.
 pub inline fn Sampler.record(edit self, outcome: F64) fails SampleError {
   require @missing > 0
   claim @is_for(old @points, old @scales, old @step)
   claim if succeeds {
     @runs.size == old @runs.size + 1 and identical(@runs[..@runs.size - 1], old @runs)
+  }
+
+  claim if succeeds {
+    @corrections.pushed.size == old @corrections.pushed.size + 1
+      and (old @corrections.pushed).is_prefix_of(@corrections.pushed)
   }
 
   claim if succeeds {
@@ -84,7 +117,7 @@ pub inline fn Sampler.record(edit self, outcome: F64) fails SampleError {
   }
 
   proof raised_axes_give_position(run.point, run.raised, @walk.cursor.layer)
-  prove run.is_at(@runs.size, @points, @scales)
+  prove run.is_at(@corrections.pushed.size, @points, @scales)
   spec before = @corrections.pushed
   correction = correction_for(@values, outcome, @walk, @step)
 
@@ -102,6 +135,7 @@ pub inline fn Sampler.record(edit self, outcome: F64) fails SampleError {
 
 pub fn Sampler.finish(take self) -> Corrections {
   claim result.axes == (old self).points.axes and result.depth == (old self).points.depth
+  claim result.pushed == (old self).corrections.pushed
   claim are_kept((old self).runs, result.pushed, (old self).step)
 
   @corrections

@@ -1,7 +1,8 @@
 // Samples a slow model on a sparse grid, and answers what-if questions from the results.
 //
 // `Forecast.sample` runs the model once for each point of the grid, and `Forecast.ask` answers a
-// question without it. `Forecast.save` and `Forecast.load` keep a forecast for another program.
+// question without it. `Forecast.save` and `Forecast.load` keep a forecast for another program,
+// and `Forecast.deepen` adds finer points to it.
 
 pub module
 
@@ -66,6 +67,15 @@ SampleError is Shown {
       :not_finite(values) => "the model's result at {values} isn't a finite number"
       :step_too_fine(values) => "the model's result at {values} is too large for the rounding step"
     }
+  }
+}
+
+// A forecast can't be deepened to less than the depth that it has.
+pub data LowerDepth { current: Int, given: Int }
+
+LowerDepth is Shown {
+  fn text(self) -> Text {
+    "a forecast of depth {@current} can't be deepened to {@given}"
   }
 }
 
@@ -147,6 +157,7 @@ pub fn Forecast.sample<E>(
   var sampler = Sampler.new(points, scales, step)
   for position in 0..points.size {
     invariant sampler.runs.size == position and sampler.is_for(points, scales, step)
+    invariant sampler.corrections.pushed.size == position
 
     sampler.record(model(sampler.values))
   }
@@ -154,6 +165,32 @@ pub fn Forecast.sample<E>(
   runs = sampler.runs
   surface = Surface.new(points, sampler.finish())
   Forecast { grid: points, step, scales, assumptions, surface, runs }
+}
+
+// Returns the forecast that `sample` would give at this depth, but only runs the model for the
+// points that this one lacks. It has to be the same model, which nothing here can check.
+pub fn Forecast.deepen<E>(self, depth: Int, model: fn([F64]) -> F64 fails E) -> Forecast
+    fails LowerDepth | GridError | SampleError | E {
+  if depth < @grid.depth { fail LowerDepth { current: @grid.depth, given: depth } }
+  if depth == @grid.depth { return self }
+  points = Grid.new(@assumptions.size, depth)
+  scales = scales_for(@assumptions, points.depth)
+
+  var sampler = @sampler_for(points, scales)
+  for position in @grid.size..points.size { sampler.record(model(sampler.values)) }
+
+  runs = sampler.runs
+  surface = Surface.new(points, sampler.finish())
+  Forecast { grid: points, step: @step, scales, assumptions: @assumptions, surface, runs }
+}
+
+// A sampler for a deeper grid, which has this forecast's points already.
+fn Forecast.sampler_for(self, points: Grid, scales: [Scale]) -> Sampler {
+  // Positions go by layer, and a correction only depends on the layers before its own.
+  corrections = Corrections.of(points, @surface.corrections.strips(@grid), @grid.size)
+    else panic("a deeper grid starts with the same blocks")
+
+  Sampler.at_layer(points, scales, @step, @grid.depth + 1, corrections, @runs)
 }
 
 // Returns bytes for `load`, which FORMAT.md describes. The label names the model's version.

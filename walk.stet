@@ -79,6 +79,30 @@ pub fn Walk.new(grid: Grid) -> Walk {
   Walk { cursor: Cursor.new(grid), coarser: proof_only([]), middle: 0.0, tables, windows }
 }
 
+// Starts at the first point of a later layer, given the corrections of the layers before it.
+internal fn Walk.at_layer(grid: Grid, layer: Level, corrections: Corrections) -> Walk {
+  proved require corrections.axes == grid.axes and corrections.depth == grid.depth
+  proved require 1 <= layer <= grid.depth
+    and corrections.pushed.size == layer_start(grid.axes, layer)
+  claim identical(result.cursor, Cursor.at_layer(grid, layer))
+    and result.coarser == corrections.pushed
+
+  Walk { tables, windows, .. } = Walk.new(grid)
+  cursor = Cursor.at_layer(grid, layer)
+  spec holding = holding_of(corrections.pushed, cursor, 1)
+
+  // The point's one raised axis has all of the layer, so its table has no layers to fill in.
+  var filled = copy windows
+  filled[0].move_to(0, tables[0], corrections, cursor.raised[0], proof_only(holding))
+  Walk {
+    cursor,
+    coarser: corrections.pushed,
+    middle: F64(corrections.middle()),
+    tables,
+    windows: filled,
+  }
+}
+
 // Moves to the next point, and keeps `values` at that point's values.
 internal inline fn Walk.advance(
   edit self,
