@@ -81,6 +81,13 @@ fn time<E>(name: Str, count: Int, ask: fn(Int) -> u64 fails E) {
   Console.print("  {count} {name}: {took}, {micros} µs each, digest {digest}")
 }
 
+fn timed<T, E>(name: Str, work: fn() -> T fails E) -> T {
+  start = Clock.monotonic()
+  result = work()
+  Console.print("  {name}: {Clock.monotonic() - start}")
+  result
+}
+
 fn main() {
   for (depth, questions) in [(5, 1_000_000), (7, 200_000), (9, 20_000)] {
     start = Clock.monotonic()
@@ -91,5 +98,12 @@ fn main() {
 
     time("drags", questions / 2, count => drag_sliders(forecast, count))
     time("anywhere", questions / 2, count => ask_anywhere(forecast, count))
+
+    bytes = timed("saving", () => forecast.save("v1"))
+    loaded = timed("loading {bytes.size} bytes", () => Forecast.load(bytes, "v1"))
+    time("anywhere, once loaded", questions / 2, count => ask_anywhere(loaded, count))
+    miss = timed("the last miss", () => loaded.last_miss())
+    Console.print("  it's {miss.correction.to_fixed(2)}, at position {miss.position}")
+    _ = timed("deepening by one", () => loaded.deepen(depth + 1, net_income))
   }
 }

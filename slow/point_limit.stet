@@ -1,8 +1,9 @@
 // Samples a grid that's within 2% of the limit of 2^32 points, and checks its answers where a
-// position or a rank needs all 32 bits. It takes about seven minutes and 2 GB, so the gate leaves
-// it out. Run it with `stet build slow/point_limit.stet -o tmp/point_limit && tmp/point_limit`.
+// position or a rank needs all 32 bits. Then it saves and loads it, and reaches it by deepening.
+// It takes up to 15 minutes and 3 GB, so the gate leaves it out. Run it with
+// `stet build slow/point_limit.stet -o tmp/point_limit && tmp/point_limit`.
 import random
-import sparsegrid { Assumption, Forecast, Grid }
+import sparsegrid { Assumption, Forecast, Grid, Miss }
 
 const axes = 23
 const depth = 9
@@ -37,11 +38,29 @@ fn main() {
   })
 
   if calls != forecast.grid.size { panic("the model ran {calls} times") }
+  bytes = forecast.save("")
+  loaded = Forecast.load(bytes, "")
   for at, position in positions {
     if forecast.values_at(position) != given[at] { panic("position {position} has other values") }
     answer = forecast.ask(given[at]).value
     if answer != result_at(position, top_start) { panic("position {position} gives {answer}") }
+    if loaded.ask(given[at]).value != answer { panic("position {position} differs once loaded") }
   }
+
+  var first_one = top_start
+  while result_at(first_one, top_start) == 0.0 { first_one += 1 }
+  if loaded.last_miss() != (Miss { correction: 1.0, position: first_one }) {
+    panic("the last miss is {loaded.last_miss()}")
+  }
+
+  calls = top_start
+  deepened = Forecast.sample(assumptions, depth - 1, 1.0, _ => 0.0).deepen(depth, _ => {
+    calls += 1
+    result_at(calls - 1, top_start)
+  })
+
+  if calls != forecast.grid.size { panic("deepening stopped at position {calls}") }
+  if deepened.save("") != bytes { panic("deepening differs") }
 
   Console.print(
     "{calls} points in {forecast.packed_size()} bytes, {positions.size} of them checked"

@@ -1,4 +1,5 @@
-// Samples large grids, and checks the answer at their sampled points.
+// Samples large grids, and checks the answer at their sampled points. Each is also saved and
+// loaded, and reached by deepening.
 import sparsegrid { Assumption, Forecast }
 
 const step = 0.01
@@ -9,10 +10,31 @@ fn model(values: [F64]) -> F64 {
   1e6 * (3.0 * total).sin() + 5e4 * (values[0] - 0.37).abs() + if total > 0.45 { 25e3 } else { 0.0 }
 }
 
+fn reloaded(forecast: Forecast) -> Forecast {
+  bytes = forecast.save("v1")
+  start = Clock.monotonic()
+  loaded = Forecast.load(bytes, "v1")
+  took = Clock.monotonic() - start
+  if loaded.last_miss() != forecast.last_miss() { panic("the last miss differs once loaded") }
+
+  if forecast.grid.axes == 8 and forecast.grid.depth == 9 {
+    text_size = "v1".size + forecast.assumptions.sum(assumption => assumption.name.size)
+    extra = bytes.size - forecast.packed_size() - text_size
+    if extra > 8000 { panic("saving adds {extra} bytes") }
+    if took >= 1s { panic("loading took {took}") }
+  }
+
+  loaded
+}
+
 // Checks one position in every `stride`.
 fn check(axes: Int, depth: Int, stride: Int) {
   assumptions = List.filled(axes, Assumption { name: "x", low: 0.1, high: 0.7 })
   forecast = Forecast.sample(assumptions, depth, step, model)
+  loaded = reloaded(forecast)
+  shallow = Forecast.sample(assumptions, max(depth - 2, 1), step, model)
+  if shallow.deepen(depth, model).save("v1") != forecast.save("v1") { panic("deepening differs") }
+
   grid = forecast.grid
   for position in 0..grid.size {
     point = grid.point_at(position) else panic("position {position} has no point")
@@ -20,7 +42,9 @@ fn check(axes: Int, depth: Int, stride: Int) {
     if position % stride != 0 { continue }
 
     values = forecast.values_at(position) else panic("position {position} has no values")
-    error = (forecast.ask(values).value - model(values)).abs()
+    answer = forecast.ask(values)
+    if loaded.ask(values) != answer { panic("position {position} has another answer once loaded") }
+    error = (answer.value - model(values)).abs()
     if not (error <= step) { panic("the answer at position {position} is off by {error}") }
   }
 
