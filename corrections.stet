@@ -6,12 +6,13 @@
 
 part proofs/corrections
 
-import ./grid { Grid, Level, Mark, marks_in }
+import ./grid { Grid, Level, Mark, marks_in, max_depth }
 import ./grid { below, count, grid_size, is_within_limit, layer_start, marks }
 import ./grid {
-  below_grows, count_grows, first_axis, first_layers, layer_has_points, layers_are_apart,
+  axes_are_few, below_grows, count_grows, first_axis, first_layers, layer_has_points,
+  layer_is_small, layer_starts_grow, layers_are_apart,
 }
-import ./packed { Draft, Number, Packed, Run, Strip, run_stays }
+import ./packed { Draft, Number, Packed, Run, Strip, room_shrinks, run_stays }
 
 // A block starts `skipped` points into its layer, and has `stride` points for each of its marks.
 pub data Block { run: Run, skipped: u32, stride: u32 }
@@ -56,6 +57,8 @@ pub spec fn Corrections.has_layers(self, end: Int) -> Bool {
 // Every correction reads as 0 until all of its block has been pushed.
 pub fn Corrections.new(grid: Grid) -> Corrections {
   claim result.axes == grid.axes and result.depth == grid.depth and result.pushed == []
+  claim result.current == middle_name and result.missing == 1
+  claim never panics
 
   var blocks = [Block { run: Run.zeros(), skipped: 0, stride: 1 }].list()
   spec var names = [middle_name].list()
@@ -69,6 +72,10 @@ pub fn Corrections.new(grid: Grid) -> Corrections {
       for level in 1..grid.depth - base + 1 {
         invariant blocks.size == number_of(grid.depth, axis, base, level)
 
+        proof block_is_in_layer(grid.axes, axis, base, level)
+        proof below_grows(axis, base + level, level, level + 1)
+        proof layer_is_small(grid.axes, grid.depth, axis + 1, base + level)
+        proof layer_is_small(grid.axes, grid.depth, axis, base)
         skipped = u32(grid.skipped_by(axis, base + level, Mark { level, index: 0 }))
         blocks.push(Block { run: Run.zeros(), skipped, stride: u32(grid.stride(axis, base)) })
         spec names = names + [BlockName { axis: u32(axis), base, level }]
@@ -97,13 +104,7 @@ internal fn Corrections.push(edit self, correction: Number) {
   if @missing == 0 { @start_block() }
 
   spec before = self
-  number = blocks_before(@depth, @current.axis, @current.base) + @current.level
-  prove 0 <= number < @names.size and @names[number] == @current by {
-    if @current.level > 0 {
-      number_finds_block(self, @current.axis, @current.base, @current.level)
-    }
-  }
-
+  number = @index_of(@current)
   @pushed = proof_only(@pushed + [correction])
   @draft.push(correction)
   @missing -= 1
@@ -114,7 +115,7 @@ internal fn Corrections.push(edit self, correction: Number) {
   prove every other, name in @names {
     is_stored(@packed, @blocks[other].run, @pushed, name.start(@axes), name.end(@axes))
   } by {
-    if other != number or @missing > 0 { other_block_stays(before, @packed, correction, other) }
+    if other != number or @missing > 0 { other_block_stays(before, @packed, [correction], other) }
   }
 }
 
@@ -123,13 +124,27 @@ internal fn Corrections.push(edit self, correction: Number) {
 internal fn Corrections.of(grid: Grid, strips: [Strip], size: Size) -> Corrections? {
   proved require size <= grid.size
   claim if result is some(found) {
-    found.axes == grid.axes and found.depth == grid.depth and found.pushed.size == size
+    found.axes == grid.axes
+      and found.depth == grid.depth
+      and found.pushed.size == size
+      and found.pushed == numbers_of(strips)
+  }
+
+  claim if are_blocks_of(strips, grid.axes) and numbers_of(strips).size == size {
+    result is not none
   }
 
   claim never panics
 
   var corrections = Corrections.new(grid), left = size
-  for strip in strips {
+  for at, strip in strips {
+    invariant corrections.axes == grid.axes and corrections.depth == grid.depth
+    invariant corrections.pushed == numbers_of(strips[..at])
+      and corrections.pushed.size + left == size
+    invariant corrections.current == nth_name(grid.axes, at - 1)
+      and corrections.missing == Int(at == 0)
+
+    proof one_more_strip(strips, at)
     if left == 0 { return none }
     if corrections.missing == 0 { corrections.start_block() }
     if strip.size != corrections.missing or strip.size > left { return none }
@@ -147,34 +162,85 @@ fn Corrections.push_block(edit self, strip: Strip) {
   proved require strip.has_only_numbers()
   claim @pushed == old @pushed + strip.numbers() and @axes == old @axes and @depth == old @depth
   claim @missing == 0 and @current == old @current
+  claim never panics
 
-  number = blocks_before(@depth, @current.axis, @current.base) + @current.level
+  spec before = self
+  number = @index_of(@current)
   @pushed = proof_only(@pushed + strip.numbers())
   @missing = 0
   @blocks[number].run = @packed.add_strip(strip)
+  prove every other, name in @names {
+    is_stored(@packed, @blocks[other].run, @pushed, name.start(@axes), name.end(@axes))
+  } by {
+    if other != number { other_block_stays(before, @packed, strip.numbers(), other) }
+  }
 }
 
 // The strips of all of the grid's blocks, in position order.
 internal fn Corrections.strips(self, grid: Grid) -> List<Strip> {
   proved require @axes == grid.axes and @depth == grid.depth and @pushed.size == grid.size
+  claim numbers_of(result) == @pushed and are_blocks_of(result, @axes)
+  claim never panics
 
+  proof block_is_in_grid(@axes, @depth, middle_name)
   var strips = List<Strip>(), name = middle_name, left = grid.size
   loop {
-    block = @blocks[blocks_before(@depth, name.axis, name.base) + name.level]
-    size = block.stride * marks_in(name.level)
-    strips.push(@packed.strip(block.run, size))
-    left -= size
+    invariant name == nth_name(@axes, strips.size) and name.is_used(@axes, @depth)
+    invariant 0 < left <= grid.size and name.start(@axes) + left == grid.size
+    invariant numbers_of(strips) == @pushed[..name.start(@axes)] and are_blocks_of(strips, @axes)
+    decreases left
+
+    strip = @strip_of(name)
+    strips.push(strip)
+    proof one_more_strip(strips, strips.size - 1)
+    left -= strip.size
     if left == 0 { return strips }
     name = @block_after(name)
   }
 }
 
+fn Corrections.strip_of(self, name: BlockName) -> Strip {
+  spec start = name.start(@axes)
+  spec end = name.end(@axes)
+  proved require name.is_used(@axes, @depth) and @pushed.size == grid_size(@axes, @depth)
+  claim 0 <= start < end <= @pushed.size and result.numbers() == @pushed[start..end]
+  claim result.has_only_numbers()
+  claim never panics
+
+  block = @blocks[@index_of(name)]
+  proof block_is_in_grid(@axes, @depth, name)
+  prove @packed.holds(block.run, @pushed[start..end])
+  prove block.stride * marks(name.level) == end - start
+  @packed.strip(block.run, block.stride * marks_in(name.level))
+}
+
+// A block's index in the list of blocks.
+inline fn Corrections.index_of(self, name: BlockName) -> Int {
+  proved require name.is_used(@axes, @depth)
+  claim 0 <= result < @names.size and @names[result] == name
+  claim never panics
+
+  prove if name.level > 0 {
+    @names.get(number_of(@depth, name.axis, name.base, name.level)) == name
+  } by {
+    number_finds_block(self, name.axis, name.base, name.level)
+  }
+
+  proof axes_are_few(@axes, @depth)
+  blocks_before(@depth, name.axis, name.base) + name.level
+}
+
 fn Corrections.start_block(edit self) {
   proved require @missing == 0 and @pushed.size < grid_size(@axes, @depth)
   claim @missing > 0 and @pushed == old @pushed and @axes == old @axes and @depth == old @depth
+  claim @current == (old @current).next(@axes) and @current.start(@axes) == @pushed.size
+  claim never panics
 
   next = @block_after(@current)
   proof layer_has_points(next.axis, next.base)
+  proof block_has_its_points(self, next.axis, next.base, next.level)
+  proof block_is_in_grid(@axes, @depth, next)
+  proof axes_are_few(@axes, @depth)
   @missing = @block(next.axis, next.base, next.level).stride * marks_in(next.level)
   @current = next
 }
@@ -183,7 +249,8 @@ fn Corrections.start_block(edit self) {
 fn Corrections.block_after(self, name: BlockName) -> BlockName {
   proved require name.is_used(@axes, @depth) and name.end(@axes) < grid_size(@axes, @depth)
   claim result.level >= 1 and result.is_used(@axes, @depth)
-  claim result.start(@axes) == name.end(@axes)
+  claim result.start(@axes) == name.end(@axes) and result == name.next(@axes)
+  claim never panics
 
   if name.base > 0 {
     return BlockName { ..name, base: name.base - 1, level: name.level + 1 }
@@ -274,11 +341,25 @@ internal fn Corrections.largest_in_top_layer(self) -> Ranked {
   claim never panics
 
   // The layer's first point raises the first axis alone.
-  var largest = Ranked { rank: 0, correction: @packed.get(@block(0, 0, @depth).run, 0) }
+  proof first_axis(@depth, @depth)
+  proof layer_has_points(@axes, @depth)
+  first = @block(0, 0, @depth)
+  proof room_shrinks(@packed, first.run, 0, marks(@depth))
+  var largest = Ranked { rank: 0, correction: @packed.get(first.run, 0) }
   for axis in 0..@axes {
+    invariant @is_largest(largest, count(axis, @depth))
+
     for level in 1..@depth + 1 {
+      invariant @is_largest(largest, below(axis, @depth, level))
+
       block = @block(axis, @depth - level, level)
-      for index in 0..marks_in(level) * block.stride {
+      size = marks_in(level) * block.stride
+      proof block_is_in_layer(@axes, axis, @depth - level, level)
+      prove below(axis, @depth, level + 1) == block.skipped + size <= count(@axes, @depth)
+      for index in 0..size {
+        invariant @is_largest(largest, block.skipped + index)
+
+        proof room_shrinks(@packed, block.run, index, size)
         correction = @packed.get(block.run, u32(index))
         if correction.abs() > largest.correction.abs() {
           largest = Ranked { rank: block.skipped + index, correction }
@@ -293,6 +374,7 @@ internal fn Corrections.largest_in_top_layer(self) -> Ranked {
 // Whether none of the top layer's first few corrections is larger, and no earlier one is as large.
 pub spec fn Corrections.is_largest(self, found: Ranked, ranks: Int) -> Bool {
   found.rank < count(@axes, @depth)
+    and found.rank < max(ranks, 1)
     and found.correction == correction_at(@pushed, @axes, @depth, found.rank)
     and every rank in 0..ranks {
       size = correction_at(@pushed, @axes, @depth, rank).abs()

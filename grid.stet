@@ -211,7 +211,9 @@ internal fn Grid.skipped_by(self, axis: Int, layer: Int, mark: Mark) -> Int {
 
 // How far apart a level's marks are in position, if the axes before this one make up `layer`.
 internal fn Grid.stride(self, axis: Int, layer: Int) -> Int {
+  require 0 <= axis <= @axes, 0 <= layer <= @depth
   claim result == count(axis, layer)
+  claim never panics
 
   @counts[axis][layer]
 }

@@ -1,10 +1,10 @@
 // Adds up the corrections that bear on a question, reading them straight from the packed array.
 
-import ./corrections { Corrections }
+import ./corrections { Corrections, block_has_its_points }
 import ./grid { Grid, Level, is_within_limit }
 import ./hats { Hat, Spot }
 import ./packed { lanes }
-import ./plan { Plan, Reach, shape_for }
+import ./plan { Plan, Reach, batch_has_axis, shape_for }
 import ./steepest { Slopes, Steepest, steepest_of }
 import ./terms { Question, Terms, has_hats }
 
@@ -28,6 +28,7 @@ internal fn Surface.new(grid: Grid, take corrections: Corrections) -> Surface {
   proved require corrections.axes == grid.axes and corrections.depth == grid.depth
   proved require corrections.pushed.size == grid.size
   claim identical(result.corrections, old corrections)
+  claim never panics
 
   depth = grid.depth
   off_the_lines = Spot { place: 0.5, above: 0, below: 0, top: depth }
@@ -40,10 +41,16 @@ internal fn Surface.new(grid: Grid, take corrections: Corrections) -> Surface {
 // half an epsilon of all the terms' sizes for every rounding, and this allows twice what the two
 // errors can come to. That isn't proved, so a test measures it.
 fn margin_for(usual_plan: Plan, corrections: Corrections) -> F64 {
+  proved require usual_plan.depth == corrections.depth
+    and usual_plan.shape.axes() == corrections.axes
+  claim never panics
+
   // The root's children have no batches, so every block is counted once more for them.
   var terms = F64(corrections.blocks.size)
   var sizes = corrections.blocks.sum(block => F64(block.run.bound()))
-  for batch in usual_plan.batches {
+  for at, batch in usual_plan.batches {
+    proof batch_has_axis(usual_plan, at, corrections.axes)
+    proof block_has_its_points(corrections, batch.name.axis, batch.name.group / 2, batch.name.level)
     terms += F64(batch.count)
     sizes += F64(batch.count) * F64(corrections.blocks[batch.block].run.bound())
   }

@@ -34,6 +34,9 @@ pub fn Cursor.at_layer(grid: Grid, layer: Level) -> Cursor {
   require 1 <= layer <= grid.depth
   claim result.axes == grid.axes and result.depth == grid.depth and result.layer == layer
   claim result.position() == layer_start(grid.axes, layer)
+  claim result.raised == [Raised { axis: 0, level: layer, index: 0, rest: 0 }]
+  claim result.point
+    == List.filled(grid.axes, middle).with_item_at(0, Mark { level: layer, index: 0 })
 
   first = Raised { axis: 0, level: layer, index: 0, rest: 0 }
   spec point = List.filled(grid.axes, middle).with_item_at(0, first.mark())

@@ -65,9 +65,11 @@ pub fn Packed.new() -> Packed { Packed { bytes: List.filled(padding, u8(0)) } }
 
 pub fn Packed.byte_size(self) -> Size { @bytes.size }
 
-// Whether a run starts with these numbers.
+// Whether a run starts at a whole byte, with these numbers.
 pub spec fn Packed.holds(self, run: Run, numbers: [Number]) -> Bool {
-  @has_room(run, numbers.size) and every index, number in numbers { @number(run, index) == number }
+  run.first_bit % 8 == 0
+    and @has_room(run, numbers.size)
+    and every index, number in numbers { @number(run, index) == number }
 }
 
 pub spec fn Packed.has_room(self, run: Run, count: Int) -> Bool {
@@ -128,10 +130,16 @@ pub fn Strip.is_in_range(self) -> Bool {
   claim never panics
 
   // Nearly every strip is too narrow to need reading, however long it is.
+  proof pow2_is_shift(Int(@width))
   if @lowest + (1 << Int(@width)) - 1 <= max_magnitude { return true }
   var bits = low_bits.reader(@bytes)
-  for _ in 0..@size {
+  for index in 0..@size {
+    invariant bits.position == index * @width
+      and bits.remaining() == 8 * @bytes.size - bits.position
+    invariant every done in 0..index { @number(done) <= max_magnitude }
+
     above = bits.unsigned(@width) catch _ { panic("a strip has the bits for its numbers") }
+    prove @lowest + above == @number(index)
     if @lowest + above > max_magnitude { return false }
   }
 
@@ -140,11 +148,16 @@ pub fn Strip.is_in_range(self) -> Bool {
 
 // The strip of a run that has this many numbers.
 internal fn Packed.strip(self, run: Run, size: Size) -> Strip {
-  proved require @has_room(run, size)
+  proved require run.first_bit % 8 == 0 and @has_room(run, size)
+  claim result.size == size
+    and every index in 0..size { result.number(index) == @number(run, index) }
+  claim never panics
 
   first = run.first_bit / 8
   bytes = @bytes[first..first + (size * run.width + 7) / 8]
-  Strip { size, width: run.width, lowest: run.lowest, bytes }
+  strip = Strip { size, width: run.width, lowest: run.lowest, bytes }
+  proof strip_is_run(self, run, strip)
+  strip
 }
 
 // Adds a strip's numbers at the end of the array.
@@ -156,7 +169,9 @@ pub fn Packed.add_strip(edit self, strip: Strip) -> Run {
   first = @bytes.size - padding
   @bytes.grow_by(strip.bytes.size, 0)
   @bytes[first..first + strip.bytes.size].copy_from(strip.bytes)
-  Run { first_bit: first * 8, width: strip.width, lowest: strip.lowest }
+  run = Run { first_bit: first * 8, width: strip.width, lowest: strip.lowest }
+  proof strip_is_run(self, run, strip)
+  run
 }
 
 pub spec fn Strip.number(self, index: Int) -> Int {
@@ -168,6 +183,11 @@ pub spec fn Strip.has_only_numbers(self) -> Bool {
 }
 
 pub spec fn Strip.numbers(self) -> List<Number> {
+  claim result.size == @size
+  claim if @has_only_numbers() {
+    every index, number in result { number == @number(index) }
+  }
+
   range_list(0, @size).map(index => Number.of(@number(index)) else 0)
 }
 

@@ -51,6 +51,7 @@ pub type Plan {
   claim @depth == @shape.depth and is_within_limit(@shape.axes(), @depth)
   claim @listed == @shape.start(2 * @depth) and @listed < 1 << 32
   claim @bounds.size == @shape.axes() + 1 and @shape.has_axes(@batches, @bounds, @shape.axes())
+  claim @bounds[0] == 0 and @bounds[@shape.axes()] == @batches.size
   claim @root_children.size == @shape.axes() * @depth
     and @shape.has_roots(@root_children, @root_children.size)
 
@@ -92,6 +93,7 @@ internal fn Plan.new(corrections: Corrections, depth: Level, spots: [Spot]) -> P
   batches.reserve(spots.size * depth * depth)
   for axis, spot in spots {
     invariant bounds.size == spots.size + 1
+      and bounds[0] == 0
       and bounds[axis] == batches.size
       and shape.has_axes(batches, bounds, axis)
     invariant root_children.size == spots.size * depth

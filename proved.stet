@@ -10,4 +10,12 @@ pub fn sample_any(assumptions: [Assumption], depth: Int, step: F64, results: [F6
   })
 }
 
+pub fn deepen_any(forecast: Forecast, depth: Int, results: [F64]) -> Forecast {
+  var calls = 0
+  forecast.deepen(depth, _ => {
+    calls += 1
+    results.get(calls - 1) else fail NoResult {}
+  })
+}
+
 pub data NoResult {}

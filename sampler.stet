@@ -6,7 +6,7 @@ part proofs/sampler
 
 import ./corrections { Corrections }
 import ./grid { Grid, Level, Mark }
-import ./grid { grid_size, layer_of, position_for }
+import ./grid { grid_size, layer_of, layer_starts_grow, position_for }
 import ./packed { Number }
 import ./sampled { Raised, middle }
 import ./sampled { agree_before, describes, raised_axes_give_position, total_of }
@@ -83,7 +83,12 @@ internal fn Sampler.at_layer(
 
   var first = List.filled(points.axes, middle), missing = 0
   first[0] = Mark { level: layer, index: 0 }
-  for later in layer..points.depth + 1 { missing += points.layer_size(later) }
+  for later in layer..points.depth + 1 {
+    invariant missing >= 0 and pushed.size + missing == grid_size(points.axes, later - 1)
+
+    proof layer_starts_grow(points.axes, later + 1, points.depth + 1)
+    missing += points.layer_size(later)
+  }
 
   walk = Walk.at_layer(points, layer, corrections)
   values = values_of(first, scales, points.depth)

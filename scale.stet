@@ -3,7 +3,7 @@
 // A grid of some depth cuts a range into 2^depth equal cells, and the lines between them are its
 // ticks. A place is measured in cells from the low end, so each tick's place is a whole number.
 
-import ./grid { Level, Mark, is_mark }
+import ./grid { Level, Mark, is_mark, marks_in }
 
 pub type Scale {
   pub readonly low: F64,
@@ -130,3 +130,52 @@ pub spec fn Scale.finds_ticks(self) -> Bool {
 
 // That rounding never leads here is only tested.
 pub fn off_the_scale() -> never { panic("a value within its range has a place within it") }
+
+// Whether this scale gives each mark of a shallower one the same value. Halving a cell's width is
+// exact, so it always does, but that's only an argument about rounding.
+pub fn Scale.agrees_with(self, depth: Level, coarse: Scale, coarse_depth: Level) -> Bool {
+  require 1 <= coarse_depth <= depth
+  claim if result { @keeps_marks(depth, coarse, coarse_depth, coarse_depth + 1) }
+
+  for level in 0..coarse_depth + 1 {
+    invariant @keeps_marks(depth, coarse, coarse_depth, level)
+
+    for index in 0..marks_in(level) {
+      invariant every done in 0..index {
+        @keeps_mark(Mark { level, index: done }, depth, coarse, coarse_depth)
+      }
+
+      mark = Mark { level, index }
+      value = coarse.value_at(tick_of(mark, coarse_depth))
+      if @value_at(tick_of(mark, depth)).bits() != value.bits() { return false }
+    }
+  }
+
+  true
+}
+
+pub spec fn Scale.keeps_marks(
+  self,
+  depth: Level,
+  coarse: Scale,
+  coarse_depth: Level,
+  levels: Int,
+) -> Bool {
+  every mark: Mark {
+    if mark.level < levels { @keeps_mark(mark, depth, coarse, coarse_depth) }
+  }
+}
+
+pub spec fn Scale.keeps_mark(
+  self,
+  mark: Mark,
+  depth: Level,
+  coarse: Scale,
+  coarse_depth: Level,
+) -> Bool {
+  if not (1 <= coarse_depth and is_mark(mark.level, mark.index) and mark.level <= coarse_depth) {
+    return true
+  }
+
+  @is_at(coarse.value_at(tick_of(mark, coarse_depth)), mark, depth)
+}

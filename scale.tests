@@ -87,3 +87,15 @@ test "a scale whose ticks run together is found out" {
   blurred = Scale { ..scale_of(0.0, 1.0, 3), low: 1e16, high: 1e16 + 2.0, cell_width: 0.25 }
   expect not blurred.finds_every_tick()
 }
+
+test "a deeper scale gives the old marks their old values" (a: F64, b: F64, depth: Level) {
+  (low, high, coarse_depth) = (min(a, b), max(a, b), min(depth, 5))
+  if depth == 0 { return }
+  scale = Scale.of(low, high, depth) else return
+  expect scale.agrees_with(depth, scale_of(low, high, coarse_depth), coarse_depth)
+}
+
+test "a scale that moves a mark is found out" {
+  expect not scale_of(0.0, 1.0, 4)
+    .agrees_with(4, Scale { ..scale_of(0.0, 1.0, 3), cell_width: 0.125.nextafter(1.0) }, 3)
+}

@@ -9,9 +9,12 @@ pub module
 part proofs/sparsegrid
 
 import ./corrections { Corrections }
-import ./grid { are_marks, grid_size, layer_of, positions_differ, rank_is_in_layer }
+import ./grid {
+  are_marks, grid_size, layer_of, layer_starts_grow, positions_differ, rank_is_in_layer,
+}
 import ./hats { Spot }
 import ./interpolation { Surface }
+import ./packed
 import ./sampled { Raised, estimate_at, raised_axes }
 import ./sampled {
   describes, estimate_stays, raised_axes_agree, raised_axes_give_position, total_of,
@@ -20,6 +23,8 @@ import ./sampler { ModelRun, Sampler, are_at, are_kept }
 import ./saved { Contents }
 import ./scale { Scale, mark_at, mark_converts_back, off_the_scale, values_of }
 import ./steepest { Steepest }
+
+pub type Number = packed.Number
 
 pub type Grid = grid.Grid
 pub type GridError = grid.GridError
@@ -123,7 +128,7 @@ pub type Forecast {
   runs: ProofOnly<List<ModelRun>>,
 }
   claim @scales.size == @assumptions.size and @scales.size == @grid.axes
-  claim every scale in @scales { scale.cells == 1 << @grid.depth and scale.finds_ticks() }
+  claim are_scales_for(@scales, @assumptions, @grid.depth) and is_good_step(@step)
   claim @surface.corrections.axes == @grid.axes and @surface.corrections.depth == @grid.depth
 
   // The model ran once for each point that wasn't loaded, in position order, and the array keeps
@@ -131,12 +136,12 @@ pub type Forecast {
   claim @surface.corrections.pushed.size == @grid.size
   claim are_at(@runs, @first_run(), @grid, @scales)
   claim are_kept(@runs, @surface.corrections.pushed, @step)
-  claim every axis, range in @assumptions {
-    identical(@scales[axis].low, range.low) and identical(@scales[axis].high, range.high)
-  }
 
 // The position of the first of the model's runs.
 pub spec fn Forecast.first_run(self) -> Int { @grid.size - @runs.size }
+
+// Each point's correction, in steps, by position.
+pub spec fn Forecast.corrections(self) -> List<Number> { @surface.corrections.pushed }
 
 // Runs the model once for each point of a grid of this depth, and keeps its results to the nearest
 // step. The model gets a value for each assumption, in their order. If it fails, so does this.
@@ -171,13 +176,33 @@ pub fn Forecast.sample<E>(
 // points that this one lacks. It has to be the same model, which nothing here can check.
 pub fn Forecast.deepen<E>(self, depth: Int, model: fn([F64]) -> F64 fails E) -> Forecast
     fails LowerDepth | GridError | SampleError | E {
+  claim if depth < @grid.depth { fails LowerDepth }
+  claim if depth == @grid.depth { succeeds and identical(result, self) }
+  claim if succeeds { identical(result.assumptions, @assumptions) }
+  claim if succeeds { result.grid.depth == depth and identical(result.step, @step) }
+
+  // The old points keep their corrections and their runs, so there's one more run for each new one.
+  claim if succeeds { @corrections().is_prefix_of(result.corrections()) }
+  claim if succeeds {
+    result.first_run() == @first_run() and result.runs.size >= @runs.size
+  }
+
+  claim if succeeds { identical(result.runs[..@runs.size], @runs) }
+
   if depth < @grid.depth { fail LowerDepth { current: @grid.depth, given: depth } }
   if depth == @grid.depth { return self }
   points = Grid.new(@assumptions.size, depth)
   scales = scales_for(@assumptions, points.depth)
 
   var sampler = @sampler_for(points, scales)
-  for position in @grid.size..points.size { sampler.record(model(sampler.values)) }
+  for position in @grid.size..points.size {
+    invariant sampler.corrections.pushed.size == position and sampler.is_for(points, scales, @step)
+    invariant @corrections().is_prefix_of(sampler.corrections.pushed)
+    invariant sampler.runs.size == position - @first_run()
+      and identical(sampler.runs[..@runs.size], @runs)
+
+    sampler.record(model(sampler.values))
+  }
 
   runs = sampler.runs
   surface = Surface.new(points, sampler.finish())
@@ -186,6 +211,28 @@ pub fn Forecast.deepen<E>(self, depth: Int, model: fn([F64]) -> F64 fails E) -> 
 
 // A sampler for a deeper grid, which has this forecast's points already.
 fn Forecast.sampler_for(self, points: Grid, scales: [Scale]) -> Sampler {
+  proved require points.axes == @grid.axes
+    and points.depth > @grid.depth
+    and scales.size == points.axes
+  claim result.is_for(points, scales, @step) and identical(result.runs, @runs)
+  claim result.corrections.pushed == @corrections() and @grid.size <= points.size
+
+  for axis, scale in scales {
+    invariant every done in 0..axis {
+      scales[done].keeps_marks(points.depth, @scales[done], @grid.depth, @grid.depth + 1)
+    }
+
+    if not scale.agrees_with(points.depth, @scales[axis], @grid.depth) {
+      panic("an old point has the same values on a deeper grid")
+    }
+  }
+
+  prove every at, run in @runs { run.is_at(@first_run() + at, points, scales) } by {
+    run_stays_put(self, at, points, scales)
+  }
+
+  proof layer_starts_grow(points.axes, @grid.depth + 1, points.depth + 1)
+
   // Positions go by layer, and a correction only depends on the layers before its own.
   corrections = Corrections.of(points, @surface.corrections.strips(@grid), @grid.size)
     else panic("a deeper grid starts with the same blocks")
@@ -232,16 +279,13 @@ fn forecast_from(contents: Contents) -> Forecast? {
 fn is_good_step(step: F64) -> Bool { step.is_finite() and step > 0.0 }
 
 fn scales_for(assumptions: [Assumption], depth: Level) -> List<Scale> fails SampleError {
+  claim if succeeds { are_scales_for(result, assumptions, depth) }
+
   assumptions.map(assumption => scale_for(assumption, depth))
 }
 
 fn scale_for(range: Assumption, depth: Level) -> Scale fails SampleError {
-  claim if succeeds {
-    identical(result.low, range.low)
-      and identical(result.high, range.high)
-      and result.cells == 1 << depth
-      and result.finds_ticks()
-  }
+  claim if succeeds { is_scale_for(result, range, depth) }
 
   scale = Scale.of(range.low, range.high, depth) else fail :bad_range(range)
   if not scale.finds_every_tick() { fail :bad_range(range) }
@@ -273,7 +317,7 @@ pub fn Forecast.packed_size(self) -> Int { @surface.corrections.packed.byte_size
 // The correction of the largest size in the finest layer, which helps in choosing a depth. It's no
 // bound on an answer's error. Each call reads all of that layer.
 pub fn Forecast.last_miss(self) -> Miss {
-  spec steps = @surface.corrections.pushed
+  spec steps = @corrections()
   spec finest = grid_size(@grid.axes, @grid.depth - 1)
   claim finest <= result.position < @grid.size
   claim identical(result.correction, F64(steps[result.position]) * @step)

@@ -90,6 +90,8 @@ internal fn Walk.at_layer(grid: Grid, layer: Level, corrections: Corrections) ->
   Walk { tables, windows, .. } = Walk.new(grid)
   cursor = Cursor.at_layer(grid, layer)
   spec holding = holding_of(corrections.pushed, cursor, 1)
+  proof first_layers(grid.axes)
+  proof layers_are_apart(grid.axes, 0, layer)
 
   // The point's one raised axis has all of the layer, so its table has no layers to fill in.
   var filled = copy windows

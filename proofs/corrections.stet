@@ -40,6 +40,7 @@ spec fn are_blocks(blocks: [Block], names: [BlockName], axes: Int, depth: Int) -
   blocks.size == names.size
     and names.size > 0
     and names[0] == middle_name
+    and blocks[0].stride == 1
     and every number in 1..names.size {
       is_named(blocks[number], names[number], number, axes, depth)
     }
@@ -119,15 +120,17 @@ proof fn blocks_are_apart(axes: Int, first: BlockName, later: BlockName) {
 }
 
 // Completing one block leaves every other as it was.
-proof fn other_block_stays(before: Corrections, packed: Packed, correction: Number, number: Int) {
-  require 0 <= number < before.names.size, before.missing > 0, packed.extends(before.packed)
-  require before.missing > 1 or before.names[number] != before.current
+proof fn other_block_stays(before: Corrections, packed: Packed, more: [Number], number: Int) {
+  require 0 <= number < before.names.size,
+    0 < more.size <= before.missing,
+    packed.extends(before.packed)
+  require before.missing > more.size or before.names[number] != before.current
 
   spec name = before.names[number]
   claim is_stored(
     packed,
     before.blocks[number].run,
-    before.pushed + [correction],
+    before.pushed + more,
     name.start(before.axes),
     name.end(before.axes),
   )
@@ -160,4 +163,46 @@ pub proof fn block_has_its_points(corrections: Corrections, axis: Int, base: Int
     name.start(axes),
     name.end(axes),
   )
+}
+
+// The block after this one in position order, on any grid that's deep enough to have it.
+spec fn BlockName.next(self, axes: Int) -> BlockName {
+  if @base > 0 and @level < max_depth {
+    BlockName { ..self, base: @base - 1, level: @level + 1 }
+  } else if @level > 0 and @axis + 1 < min(axes, 1 << 32) {
+    BlockName { axis: @axis + 1, base: @level - 1, level: 1 }
+  } else {
+    BlockName { axis: 0, base: 0, level: min(@level + 1, max_depth) }
+  }
+}
+
+spec fn nth_name(axes: Int, n: Int) -> BlockName {
+  if n <= 0 { middle_name } else { nth_name(axes, n - 1).next(axes) }
+}
+
+pub spec fn numbers_of(strips: [Strip]) -> List<Number> {
+  strips.flat_map(strip => strip.numbers())
+}
+
+// Whether these could be the first blocks of a grid that has this many axes.
+pub spec fn are_blocks_of(strips: [Strip], axes: Int) -> Bool {
+  every at, strip in strips {
+    strip.has_only_numbers()
+      and 0 < strip.size == nth_name(axes, at).end(axes) - nth_name(axes, at).start(axes)
+  }
+}
+
+proof fn one_more_strip(strips: [Strip], at: Int) {
+  require 0 <= at < strips.size
+  claim numbers_of(strips[..at + 1]) == numbers_of(strips[..at]) + strips[at].numbers()
+  claim numbers_of(strips[..at + 1]).size <= numbers_of(strips).size
+}
+
+proof fn block_is_in_grid(axes: Int, depth: Int, name: BlockName) {
+  require axes >= 1, depth >= 1, name.is_used(axes, depth)
+  claim 0 <= name.start(axes) < name.end(axes) <= grid_size(axes, depth)
+
+  layer_has_points(name.axis, name.base)
+  block_is_in_layer(axes, name.axis, name.base, name.level)
+  layer_starts_grow(axes, name.base + name.level + 1, depth + 1)
 }

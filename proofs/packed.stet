@@ -86,3 +86,25 @@ pub proof fn room_shrinks(packed: Packed, run: Run, count: Int, more: Int) {
   require count <= more, packed.has_room(run, more)
   claim packed.has_room(run, count)
 }
+
+// A strip that has a run's bytes has its numbers.
+proof fn strip_is_run(packed: Packed, run: Run, strip: Strip) {
+  spec first = run.first_bit / 8
+
+  require run.first_bit % 8 == 0, first + strip.bytes.size <= packed.bytes.size
+  require strip.bytes == packed.bytes[first..first + strip.bytes.size]
+  require strip.width == run.width, strip.lowest == run.lowest
+
+  claim every index in 0..strip.size { strip.number(index) == packed.number(run, index) }
+
+  prove every index in 0..strip.size { strip.number(index) == packed.number(run, index) } by {
+    prove (index + 1) * run.width <= strip.size * run.width
+    low_bits.slice_has_same_number(
+      packed.bytes,
+      first,
+      first + strip.bytes.size,
+      index * run.width,
+      Int(run.width),
+    )
+  }
+}

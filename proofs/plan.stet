@@ -368,3 +368,12 @@ spec fn Shape.has_added(self, earlier: [Batch], batches: [Batch], axis: Int, add
 pub spec fn Shape.is_one_of(self, batch: Batch) -> Bool {
   @is_batch(batch, batch.name.axis, @index_of(batch.name))
 }
+
+// Every batch in the list is one of some axis's.
+pub proof fn batch_has_axis(plan: Plan, at: Int, axes: Int) {
+  require 0 <= axes <= plan.shape.axes(), 0 <= at < plan.bounds[axes]
+  claim at < plan.batches.size and plan.shape.is_one_of(plan.batches[at])
+  decreases axes
+
+  if at < plan.bounds[axes - 1] { batch_has_axis(plan, at, axes - 1) }
+}

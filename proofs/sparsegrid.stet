@@ -48,3 +48,38 @@ proof fn run_is_kept(forecast: Forecast, at: Int, raised: [Raised]) {
   rank_is_in_layer(run.point)
   estimate_stays(pushed[..position + 1], pushed, run.point, raised, layer)
 }
+
+spec fn is_scale_for(scale: Scale, range: Assumption, depth: Level) -> Bool {
+  identical(scale.low, range.low)
+    and identical(scale.high, range.high)
+    and scale.cells == 1 << depth
+    and scale.finds_ticks()
+    and identical(Scale.of(range.low, range.high, depth), some(scale))
+}
+
+spec fn are_scales_for(scales: [Scale], assumptions: [Assumption], depth: Level) -> Bool {
+  scales.size == assumptions.size
+    and every axis, scale in scales { is_scale_for(scale, assumptions[axis], depth) }
+}
+
+// A run is at the same position of a deeper grid, and has that point's values there too.
+proof fn run_stays_put(forecast: Forecast, at: Int, points: Grid, scales: [Scale]) {
+  spec depth = forecast.grid.depth
+
+  require 0 <= at < forecast.runs.size
+  require points.axes == forecast.grid.axes, points.depth >= depth, scales.size == points.axes
+  require every axis, scale in scales {
+    scale.keeps_marks(points.depth, forecast.scales[axis], depth, depth + 1)
+  }
+
+  claim forecast.runs[at].is_at(forecast.first_run() + at, points, scales)
+
+  run = forecast.runs[at]
+  prove run.is_at(forecast.first_run() + at, forecast.grid, forecast.scales)
+  prove every axis, mark in run.point {
+    scales[axis].is_at(run.values[axis], mark, points.depth)
+  } by {
+    level_is_in_layer(run.point, axis)
+    prove scales[axis].keeps_mark(mark, points.depth, forecast.scales[axis], depth)
+  }
+}
