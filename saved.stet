@@ -3,6 +3,8 @@
 // Users keep these bytes, so version 1 has to stay as it is. That includes the order of positions,
 // and how a strip is packed. Whether the contents make a forecast is for `Forecast.load` to say.
 
+part proofs/saved
+
 import crc
 import cursor { Cursor }
 import leb128
@@ -24,6 +26,8 @@ pub data Contents {
 }
 
 pub fn encode(contents: Contents) -> List<u8> {
+  claim is_encoding(result, contents)
+
   var out = signature.list()
   out.put_le32(version)
   put_contents(edit out, contents)
@@ -32,6 +36,11 @@ pub fn encode(contents: Contents) -> List<u8> {
 }
 
 pub fn decode(bytes: [u8]) -> Contents fails LoadError {
+  claim every contents: Contents {
+    if is_encoding(bytes, contents) { succeeds and identical(result, contents) }
+  }
+
+  claim if succeeds { is_sealed(bytes) }
   claim never panics
 
   if not bytes.starts_with(signature) { fail :not_a_forecast }
@@ -54,6 +63,8 @@ pub fn decode(bytes: [u8]) -> Contents fails LoadError {
 data BadField {}
 
 fn put_contents(edit out: List<u8>, contents: Contents) {
+  claim out == old out + contents_bytes(contents)
+
   put_text(edit out, contents.label)
   leb128.put(edit out, u64(contents.depth))
   put_float(edit out, contents.step)
@@ -62,6 +73,14 @@ fn put_contents(edit out: List<u8>, contents: Contents) {
 }
 
 fn read_contents(edit input: Cursor) -> Contents {
+  claim every contents: Contents {
+    if (old input.rest).starts_with(contents_bytes(contents)) {
+      succeeds
+        and identical(result, contents)
+        and old input.rest == contents_bytes(contents) + input.rest
+    }
+  }
+
   label = read_text(edit input)
   depth = input.varint_size()
   step = read_float(edit input)
@@ -70,43 +89,106 @@ fn read_contents(edit input: Cursor) -> Contents {
 }
 
 fn put_assumptions(edit out: List<u8>, assumptions: [Assumption]) {
+  claim out == old out + assumptions_bytes(assumptions)
+
   leb128.put(edit out, u64(assumptions.size))
-  for assumption in assumptions { put_assumption(edit out, assumption) }
+  for at, assumption in assumptions {
+    invariant out
+      == old out + leb128.encoding(assumptions.size) + assumptions[..at].flat_map(assumption_bytes)
+
+    put_assumption(edit out, assumption)
+  }
 }
 
 // A count can't be trusted, so no room is reserved for it.
 fn read_assumptions(edit input: Cursor) -> List<Assumption> {
+  claim every assumptions: List<Assumption> {
+    if (old input.rest).starts_with(assumptions_bytes(assumptions)) {
+      succeeds
+        and identical(result, assumptions)
+        and old input.rest == assumptions_bytes(assumptions) + input.rest
+    }
+  }
+
   count = input.varint_size()
   var found = List<Assumption>()
-  for _ in 0..count { found.push(read_assumption(edit input)) }
+  for at in 0..count {
+    invariant every assumptions: List<Assumption> {
+      if (old input.rest).starts_with(assumptions_bytes(assumptions)) {
+        count == assumptions.size
+          and identical(found, assumptions[..at])
+          and old input.rest
+            == leb128.encoding(count) + assumptions[..at].flat_map(assumption_bytes) + input.rest
+      }
+    }
+
+    found.push(read_assumption(edit input))
+  }
+
   found
 }
 
 fn put_assumption(edit out: List<u8>, assumption: Assumption) {
+  claim out == old out + assumption_bytes(assumption)
+
   put_text(edit out, assumption.name)
   put_float(edit out, assumption.low)
   put_float(edit out, assumption.high)
 }
 
 fn read_assumption(edit input: Cursor) -> Assumption {
+  claim every assumption: Assumption {
+    if (old input.rest).starts_with(assumption_bytes(assumption)) {
+      succeeds
+        and identical(result, assumption)
+        and old input.rest == assumption_bytes(assumption) + input.rest
+    }
+  }
+
   name = read_text(edit input)
   low = read_float(edit input)
   Assumption { name, low, high: read_float(edit input) }
 }
 
 fn put_strips(edit out: List<u8>, strips: [Strip]) {
+  claim out == old out + strips_bytes(strips)
+
   leb128.put(edit out, u64(strips.size))
-  for strip in strips { put_strip(edit out, strip) }
+  for at, strip in strips {
+    invariant out == old out + leb128.encoding(strips.size) + strips[..at].flat_map(strip_bytes)
+
+    put_strip(edit out, strip)
+  }
 }
 
 fn read_strips(edit input: Cursor) -> List<Strip> {
+  claim every strips: List<Strip> {
+    if (old input.rest).starts_with(strips_bytes(strips)) {
+      succeeds and identical(result, strips) and old input.rest == strips_bytes(strips) + input.rest
+    }
+  }
+
   count = input.varint_size()
   var found = List<Strip>()
-  for _ in 0..count { found.push(read_strip(edit input)) }
+  for at in 0..count {
+    invariant every strips: List<Strip> {
+      if (old input.rest).starts_with(strips_bytes(strips)) {
+        count == strips.size
+          and identical(found, strips[..at])
+          and old input.rest
+            == leb128.encoding(count) + strips[..at].flat_map(strip_bytes) + input.rest
+      }
+    }
+
+    found.push(read_strip(edit input))
+  }
+
   found
 }
 
 fn put_strip(edit out: List<u8>, strip: Strip) {
+  claim out == old out + strip_bytes(strip)
+
   leb128.put(edit out, u64(strip.size))
   out.push(u8(strip.width))
   leb128.put_zigzag(edit out, strip.lowest)
@@ -114,18 +196,46 @@ fn put_strip(edit out: List<u8>, strip: Strip) {
 }
 
 fn read_strip(edit input: Cursor) -> Strip {
+  claim every strip: Strip {
+    if (old input.rest).starts_with(strip_bytes(strip)) {
+      succeeds and identical(result, strip) and old input.rest == strip_bytes(strip) + input.rest
+    }
+  }
+
   size = input.varint_size()
   width = Width.of(input.u8()) else fail BadField {}
   lowest = Number.of(input.zigzag_varint()) else fail BadField {}
   Strip { size, width, lowest, bytes: input.bytes((size * width + 7) / 8) }
 }
 
-fn put_text(edit out: List<u8>, text: Str) { cursor.put_length_prefixed(edit out, text.bytes) }
+fn put_text(edit out: List<u8>, text: Str) {
+  claim out == old out + text_bytes(text)
+
+  cursor.put_length_prefixed(edit out, text.bytes)
+}
 
 fn read_text(edit input: Cursor) -> Text {
+  claim every text: Text {
+    if (old input.rest).starts_with(text_bytes(text)) {
+      succeeds and identical(result, text) and old input.rest == text_bytes(text) + input.rest
+    }
+  }
+
   copy (input.length_prefixed().utf8() else fail BadField {})
 }
 
-fn put_float(edit out: List<u8>, value: F64) { out.put_le64(value.bits()) }
+fn put_float(edit out: List<u8>, value: F64) {
+  claim out == old out + float_bytes(value)
 
-fn read_float(edit input: Cursor) -> F64 { F64.from_bits(input.le64()) }
+  out.put_le64(value.bits())
+}
+
+fn read_float(edit input: Cursor) -> F64 {
+  claim every value: F64 {
+    if (old input.rest).starts_with(float_bytes(value)) {
+      succeeds and identical(result, value) and old input.rest == float_bytes(value) + input.rest
+    }
+  }
+
+  F64.from_bits(input.le64())
+}

@@ -135,7 +135,7 @@ pub fn off_the_scale() -> never { panic("a value within its range has a place wi
 // exact, so it always does, but that's only an argument about rounding.
 pub fn Scale.agrees_with(self, depth: Level, coarse: Scale, coarse_depth: Level) -> Bool {
   require 1 <= coarse_depth <= depth
-  claim if result { @keeps_marks(depth, coarse, coarse_depth, coarse_depth + 1) }
+  claim result == @keeps_marks(depth, coarse, coarse_depth, coarse_depth + 1)
 
   for level in 0..coarse_depth + 1 {
     invariant @keeps_marks(depth, coarse, coarse_depth, level)
@@ -147,7 +147,9 @@ pub fn Scale.agrees_with(self, depth: Level, coarse: Scale, coarse_depth: Level)
 
       mark = Mark { level, index }
       value = coarse.value_at(tick_of(mark, coarse_depth))
-      if @value_at(tick_of(mark, depth)).bits() != value.bits() { return false }
+      is_same = @value_at(tick_of(mark, depth)).bits() == value.bits()
+      prove is_same == @keeps_mark(mark, depth, coarse, coarse_depth)
+      if not is_same { return false }
     }
   }
 

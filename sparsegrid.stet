@@ -8,7 +8,7 @@ pub module
 
 part proofs/sparsegrid
 
-import ./corrections { Corrections }
+import ./corrections { Corrections, are_blocks_of, numbers_of }
 import ./grid {
   are_marks, grid_size, layer_of, layer_starts_grow, positions_differ, rank_is_in_layer,
 }
@@ -20,7 +20,7 @@ import ./sampled {
   describes, estimate_stays, raised_axes_agree, raised_axes_give_position, total_of,
 }
 import ./sampler { ModelRun, Sampler, are_at, are_kept }
-import ./saved { Contents }
+import ./saved { Contents, is_encoding, is_sealed }
 import ./scale { Scale, mark_at, mark_converts_back, off_the_scale, values_of }
 import ./steepest { Steepest }
 
@@ -242,18 +242,26 @@ fn Forecast.sampler_for(self, points: Grid, scales: [Scale]) -> Sampler {
 
 // Returns bytes for `load`, which FORMAT.md describes. The label names the model's version.
 pub fn Forecast.save(self, label: Str) -> List<u8> {
+  claim @is_saved_as(result, label)
+
+  saved.encode(@contents(label))
+}
+
+fn Forecast.contents(self, label: Str) -> Contents {
+  claim result.label == label and @has_contents(result)
+  claim never panics
+
   strips = @surface.corrections.strips(@grid)
-  saved.encode(Contents {
-    label,
-    depth: @grid.depth,
-    step: @step,
-    assumptions: @assumptions,
-    strips,
-  })
+  Contents { label, depth: @grid.depth, step: @step, assumptions: @assumptions, strips }
 }
 
 // Returns the forecast that was saved as these bytes, if it was saved with this label.
 pub fn Forecast.load(bytes: [u8], label: Str) -> Forecast fails LoadError {
+  claim every original: Forecast {
+    if original.is_saved_as(bytes, label) { succeeds and result.is_like(original) }
+  }
+
+  claim if succeeds { is_sealed(bytes) and saved.decode(bytes).label == label }
   claim never panics except [off_the_scale]
 
   contents = saved.decode(bytes)
@@ -265,8 +273,25 @@ pub fn Forecast.load(bytes: [u8], label: Str) -> Forecast fails LoadError {
   forecast
 }
 
+pub spec fn Forecast.is_saved_as(self, bytes: [u8], label: Str) -> Bool {
+  is_encoding(bytes, @contents(label))
+}
+
+// Whether two forecasts have the same settings, and the same correction at every position.
+pub spec fn Forecast.is_like(self, other: Forecast) -> Bool {
+  identical(@assumptions, other.assumptions)
+    and identical(@scales, other.scales)
+    and @grid.depth == other.grid.depth
+    and identical(@step, other.step)
+    and @corrections() == other.corrections()
+}
+
 // Anyone can make a checksum fit, so this trusts nothing about the contents.
 fn forecast_from(contents: Contents) -> Forecast? {
+  claim every original: Forecast {
+    if original.has_contents(contents) { result is some(found) and found.is_like(original) }
+  }
+
   Contents { depth, step, assumptions, strips, .. } = contents
   if not is_good_step(step) { return none }
   points = Grid.new(assumptions.size, depth) catch _ { return none }
@@ -280,12 +305,18 @@ fn is_good_step(step: F64) -> Bool { step.is_finite() and step > 0.0 }
 
 fn scales_for(assumptions: [Assumption], depth: Level) -> List<Scale> fails SampleError {
   claim if succeeds { are_scales_for(result, assumptions, depth) }
+  claim every scales: List<Scale> {
+    if are_scales_for(scales, assumptions, depth) { succeeds and identical(result, scales) }
+  }
 
   assumptions.map(assumption => scale_for(assumption, depth))
 }
 
 fn scale_for(range: Assumption, depth: Level) -> Scale fails SampleError {
   claim if succeeds { is_scale_for(result, range, depth) }
+  claim if Scale.of(range.low, range.high, depth) is some(found) and found.finds_ticks() {
+    succeeds
+  }
 
   scale = Scale.of(range.low, range.high, depth) else fail :bad_range(range)
   if not scale.finds_every_tick() { fail :bad_range(range) }

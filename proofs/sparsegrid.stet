@@ -50,11 +50,11 @@ proof fn run_is_kept(forecast: Forecast, at: Int, raised: [Raised]) {
 }
 
 spec fn is_scale_for(scale: Scale, range: Assumption, depth: Level) -> Bool {
-  identical(scale.low, range.low)
+  identical(Scale.of(range.low, range.high, depth), some(scale))
+    and identical(scale.low, range.low)
     and identical(scale.high, range.high)
     and scale.cells == 1 << depth
     and scale.finds_ticks()
-    and identical(Scale.of(range.low, range.high, depth), some(scale))
 }
 
 spec fn are_scales_for(scales: [Scale], assumptions: [Assumption], depth: Level) -> Bool {
@@ -82,4 +82,12 @@ proof fn run_stays_put(forecast: Forecast, at: Int, points: Grid, scales: [Scale
     level_is_in_layer(run.point, axis)
     prove scales[axis].keeps_mark(mark, points.depth, forecast.scales[axis], depth)
   }
+}
+
+spec fn Forecast.has_contents(self, contents: Contents) -> Bool {
+  identical(contents.assumptions, @assumptions)
+    and contents.depth == @grid.depth
+    and identical(contents.step, @step)
+    and numbers_of(contents.strips) == @corrections()
+    and are_blocks_of(contents.strips, @grid.axes)
 }
