@@ -39,6 +39,7 @@ pub type Sampler {
 
   // Sampling never goes on from a result that wasn't kept.
   claim are_kept(@runs, @corrections.pushed, @step)
+  claim are_rounded(@runs, @corrections.pushed, @step)
 
 pub spec fn Sampler.is_for(self, points: Grid, scales: [Scale], step: F64) -> Bool {
   identical(@points, points) and identical(@scales, scales) and identical(@step, step)
@@ -78,6 +79,7 @@ internal fn Sampler.at_layer(
   proved require pushed.size == grid_size(points.axes, layer - 1)
   proved require are_at(runs, pushed.size - runs.size, points, scales)
     and are_kept(runs, pushed, step)
+    and are_rounded(runs, pushed, step)
   claim result.is_for(points, scales, step) and identical(result.runs, runs)
   claim result.corrections.pushed == pushed
 
@@ -125,6 +127,8 @@ pub inline fn Sampler.record(edit self, outcome: F64) fails SampleError {
   prove run.is_at(@corrections.pushed.size, @points, @scales)
   spec before = @corrections.pushed
   correction = correction_for(@values, outcome, @walk, @step)
+  proof walk_rounds_plainly(@walk, before, outcome / @step)
+  proof one_more_is_rounded(@runs, before, @step, run, correction)
 
   // A step near the limit of an F64's precision can be lost in a sum, so each point's answer is
   // tried. Later points won't change it, since their hats are 0 here.
@@ -142,17 +146,20 @@ pub fn Sampler.finish(take self) -> Corrections {
   claim result.axes == (old self).points.axes and result.depth == (old self).points.depth
   claim result.pushed == (old self).corrections.pushed
   claim are_kept((old self).runs, result.pushed, (old self).step)
+  claim are_rounded((old self).runs, result.pushed, (old self).step)
 
   @corrections
 }
 
 // The estimate comes from corrections that are already rounded, so this one makes up for their
 // rounding too, and errors don't pile up from layer to layer.
-inline fn correction_for(values: [F64], result: F64, walk: Walk, step: F64) -> Number {
-  if not result.is_finite() { fail SampleError.not_finite(values) }
+inline fn correction_for(values: [F64], outcome: F64, walk: Walk, step: F64) -> Number {
+  claim if succeeds { result == rounded_by(walk, outcome / step) }
+
+  if not outcome.is_finite() { fail SampleError.not_finite(values) }
 
   // Half a step has to round to 0, or an assumption that the model ignores would get corrections.
-  steps = result / step
+  steps = outcome / step
   first = number_for((steps - walk.estimate_with(0)).round_half_even(), values)
 
   // A large difference can lose its last bits, and be rounded the wrong way. An ignored assumption

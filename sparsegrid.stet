@@ -19,7 +19,7 @@ import ./sampled { Raised, estimate_at, raised_axes }
 import ./sampled {
   describes, estimate_stays, raised_axes_agree, raised_axes_give_position, total_of,
 }
-import ./sampler { ModelRun, Sampler, are_at, are_kept }
+import ./sampler { ModelRun, Sampler, are_at, are_kept, are_rounded }
 import ./saved { Contents, is_encoding, is_sealed }
 import ./scale { Scale, mark_at, mark_converts_back, off_the_scale, values_of }
 import ./steepest { Steepest }
@@ -136,6 +136,7 @@ pub type Forecast {
   claim @surface.corrections.pushed.size == @grid.size
   claim are_at(@runs, @first_run(), @grid, @scales)
   claim are_kept(@runs, @surface.corrections.pushed, @step)
+  claim are_rounded(@runs, @surface.corrections.pushed, @step)
 
 // The position of the first of the model's runs.
 pub spec fn Forecast.first_run(self) -> Int { @grid.size - @runs.size }
@@ -207,6 +208,21 @@ pub fn Forecast.deepen<E>(self, depth: Int, model: fn([F64]) -> F64 fails E) -> 
   runs = sampler.runs
   surface = Surface.new(points, sampler.finish())
   Forecast { grid: points, step: @step, scales, assumptions: @assumptions, surface, runs }
+}
+
+// However a forecast was reached, it has the corrections that sampling afresh gives for the same
+// results, at its own depth or a greater one. Any that were loaded have to be right already.
+pub proof fn matches_fresh_sample(forecast: Forecast, fresh: Forecast) {
+  spec first = forecast.first_run()
+
+  require fresh.first_run() == 0, fresh.grid.axes == forecast.grid.axes
+  require fresh.grid.size >= forecast.grid.size, identical(fresh.step, forecast.step)
+  require forecast.corrections()[..first] == fresh.corrections()[..first]
+  require every at, run in forecast.runs { identical(run.result, fresh.runs[first + at].result) }
+
+  claim forecast.corrections().is_prefix_of(fresh.corrections())
+
+  corrections_match(forecast, fresh, forecast.grid.size)
 }
 
 // A sampler for a deeper grid, which has this forecast's points already.

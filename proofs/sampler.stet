@@ -36,3 +36,60 @@ proof fn one_more_is_kept(
   require are_kept(runs, pushed, step), run.is_kept(pushed + [correction], step)
   claim are_kept(runs + [run], pushed + [correction], step)
 }
+
+// The correction that a result gets, given those at the earlier positions. The depth plays no part.
+spec fn rounded(earlier: [Number], axes: Int, raised: [Raised], steps: F64) -> Number {
+  first = nearest(steps - total_of(earlier + [0], axes, raised, 0, 0))
+  rounded_again(first, steps - total_of(earlier + [first], axes, raised, 0, 0))
+}
+
+// The same, by a walk's own sums.
+spec fn rounded_by(walk: Walk, steps: F64) -> Number {
+  first = nearest(steps - walk.estimate(0))
+  rounded_again(first, steps - walk.estimate(first))
+}
+
+spec fn rounded_again(first: Number, left: F64) -> Number {
+  if left.abs() <= 0.5 { first } else { whole(F64(first) + left.round_half_even()) }
+}
+
+spec fn nearest(steps: F64) -> Number { whole(steps.round_half_even()) }
+
+// Sampling fails where this gives its default.
+spec fn whole(steps: F64) -> Number {
+  steps.to_int(-packed.max_magnitude, packed.max_magnitude) else 0
+}
+
+proof fn walk_rounds_plainly(walk: Walk, earlier: [Number], steps: F64) {
+  require agree_before(walk.coarser, earlier, walk.coarser.size),
+    earlier.size == walk.cursor.position()
+  claim rounded_by(walk, steps) == rounded(earlier, walk.cursor.axes, walk.cursor.raised, steps)
+
+  estimate_is_right(walk, earlier + [0])
+  estimate_is_right(walk, earlier + [nearest(steps - walk.estimate(0))])
+}
+
+pub spec fn ModelRun.is_rounded(self, earlier: [Number], correction: Number, step: F64) -> Bool {
+  opaque
+
+  correction == rounded(earlier, @point.size, @raised, @result / step)
+}
+
+// Whether the last corrections are the ones that these runs' results get.
+pub spec fn are_rounded(runs: [ModelRun], pushed: [Number], step: F64) -> Bool {
+  first = pushed.size - runs.size
+  first >= 0 and every at, run in runs {
+    run.is_rounded(pushed[..first + at], pushed[first + at], step)
+  }
+}
+
+proof fn one_more_is_rounded(
+  runs: [ModelRun],
+  pushed: [Number],
+  step: F64,
+  run: ModelRun,
+  correction: Number,
+) {
+  require are_rounded(runs, pushed, step), run.is_rounded(pushed, correction, step)
+  claim are_rounded(runs + [run], pushed + [correction], step)
+}

@@ -91,3 +91,39 @@ spec fn Forecast.has_contents(self, contents: Contents) -> Bool {
     and numbers_of(contents.strips) == @corrections()
     and are_blocks_of(contents.strips, @grid.axes)
 }
+
+// Each correction follows from its result and the earlier ones, so they match one after another.
+proof fn corrections_match(forecast: Forecast, fresh: Forecast, end: Int) {
+  spec first = forecast.first_run()
+
+  require fresh.first_run() == 0, fresh.grid.axes == forecast.grid.axes
+  require first <= end <= forecast.grid.size <= fresh.grid.size,
+    identical(fresh.step, forecast.step)
+  require forecast.corrections()[..first] == fresh.corrections()[..first]
+  require every at, run in forecast.runs { identical(run.result, fresh.runs[first + at].result) }
+
+  claim forecast.corrections()[..end] == fresh.corrections()[..end]
+
+  decreases end - first
+
+  if end > first {
+    position = end - 1
+    (run, other) = (forecast.runs[position - first], fresh.runs[position])
+    corrections_match(forecast, fresh, position)
+    prove run.is_at(position, forecast.grid, forecast.scales)
+    prove other.is_at(position, fresh.grid, fresh.scales)
+    positions_differ(run.point, other.point)
+    raised_axes_agree(run.point, run.raised, other.raised, layer_of(run.point), 0)
+    prove run.is_rounded(
+      forecast.corrections()[..position],
+      forecast.corrections()[position],
+      fresh.step,
+    )
+    prove other.is_rounded(
+      fresh.corrections()[..position],
+      fresh.corrections()[position],
+      fresh.step,
+    )
+    prove forecast.corrections()[position] == fresh.corrections()[position]
+  }
+}
