@@ -73,9 +73,7 @@ pub fn Corrections.new(grid: Grid) -> Corrections {
         invariant blocks.size == number_of(grid.depth, axis, base, level)
 
         proof block_is_in_layer(grid.axes, axis, base, level)
-        proof below_grows(axis, base + level, level, level + 1)
         proof layer_is_small(grid.axes, grid.depth, axis + 1, base + level)
-        proof layer_is_small(grid.axes, grid.depth, axis, base)
         skipped = u32(grid.skipped_by(axis, base + level, Mark { level, index: 0 }))
         blocks.push(Block { run: Run.zeros(), skipped, stride: u32(grid.stride(axis, base)) })
         spec names = names + [BlockName { axis: u32(axis), base, level }]
@@ -138,7 +136,6 @@ internal fn Corrections.of(grid: Grid, strips: [Strip], size: Size) -> Correctio
 
   var corrections = Corrections.new(grid), left = size
   for at, strip in strips {
-    invariant corrections.axes == grid.axes and corrections.depth == grid.depth
     invariant corrections.pushed == numbers_of(strips[..at])
       and corrections.pushed.size + left == size
     invariant corrections.current == nth_name(grid.axes, at - 1)
@@ -226,7 +223,6 @@ inline fn Corrections.index_of(self, name: BlockName) -> Int {
     number_finds_block(self, name.axis, name.base, name.level)
   }
 
-  proof axes_are_few(@axes, @depth)
   blocks_before(@depth, name.axis, name.base) + name.level
 }
 

@@ -40,7 +40,6 @@ pub fn Cursor.at_layer(grid: Grid, layer: Level) -> Cursor {
 
   first = Raised { axis: 0, level: layer, index: 0, rest: 0 }
   spec point = List.filled(grid.axes, middle).with_item_at(0, first.mark())
-  proof first_axis(layer, layer)
   Cursor {
     axes: u32(grid.axes),
     depth: grid.depth,

@@ -136,7 +136,6 @@ pub fn Strip.is_in_range(self) -> Bool {
   for index in 0..@size {
     invariant bits.position == index * @width
       and bits.remaining() == 8 * @bytes.size - bits.position
-    invariant every done in 0..index { @number(done) <= max_magnitude }
 
     above = bits.unsigned(@width) catch _ { panic("a strip has the bits for its numbers") }
     prove @lowest + above == @number(index)

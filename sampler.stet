@@ -88,7 +88,6 @@ internal fn Sampler.at_layer(
   for later in layer..points.depth + 1 {
     invariant missing >= 0 and pushed.size + missing == grid_size(points.axes, later - 1)
 
-    proof layer_starts_grow(points.axes, later + 1, points.depth + 1)
     missing += points.layer_size(later)
   }
 

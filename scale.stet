@@ -138,8 +138,6 @@ pub fn Scale.agrees_with(self, depth: Level, coarse: Scale, coarse_depth: Level)
   claim result == @keeps_marks(depth, coarse, coarse_depth, coarse_depth + 1)
 
   for level in 0..coarse_depth + 1 {
-    invariant @keeps_marks(depth, coarse, coarse_depth, level)
-
     for index in 0..marks_in(level) {
       invariant every done in 0..index {
         @keeps_mark(Mark { level, index: done }, depth, coarse, coarse_depth)
@@ -147,9 +145,7 @@ pub fn Scale.agrees_with(self, depth: Level, coarse: Scale, coarse_depth: Level)
 
       mark = Mark { level, index }
       value = coarse.value_at(tick_of(mark, coarse_depth))
-      is_same = @value_at(tick_of(mark, depth)).bits() == value.bits()
-      prove is_same == @keeps_mark(mark, depth, coarse, coarse_depth)
-      if not is_same { return false }
+      if @value_at(tick_of(mark, depth)).bits() != value.bits() { return false }
     }
   }
 

@@ -163,7 +163,6 @@ pub fn Forecast.sample<E>(
   var sampler = Sampler.new(points, scales, step)
   for position in 0..points.size {
     invariant sampler.runs.size == position and sampler.is_for(points, scales, step)
-    invariant sampler.corrections.pushed.size == position
 
     sampler.record(model(sampler.values))
   }
@@ -198,6 +197,8 @@ pub fn Forecast.deepen<E>(self, depth: Int, model: fn([F64]) -> F64 fails E) -> 
   var sampler = @sampler_for(points, scales)
   for position in @grid.size..points.size {
     invariant sampler.corrections.pushed.size == position and sampler.is_for(points, scales, @step)
+
+    // What the forecast already had stays as it is.
     invariant @corrections().is_prefix_of(sampler.corrections.pushed)
     invariant sampler.runs.size == position - @first_run()
       and identical(sampler.runs[..@runs.size], @runs)
@@ -234,10 +235,6 @@ fn Forecast.sampler_for(self, points: Grid, scales: [Scale]) -> Sampler {
   claim result.corrections.pushed == @corrections() and @grid.size <= points.size
 
   for axis, scale in scales {
-    invariant every done in 0..axis {
-      scales[done].keeps_marks(points.depth, @scales[done], @grid.depth, @grid.depth + 1)
-    }
-
     if not scale.agrees_with(points.depth, @scales[axis], @grid.depth) {
       panic("an old point has the same values on a deeper grid")
     }
@@ -246,8 +243,6 @@ fn Forecast.sampler_for(self, points: Grid, scales: [Scale]) -> Sampler {
   prove every at, run in @runs { run.is_at(@first_run() + at, points, scales) } by {
     run_stays_put(self, at, points, scales)
   }
-
-  proof layer_starts_grow(points.axes, @grid.depth + 1, points.depth + 1)
 
   // Positions go by layer, and a correction only depends on the layers before its own.
   corrections = Corrections.of(points, @surface.corrections.strips(@grid), @grid.size)

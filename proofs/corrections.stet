@@ -204,5 +204,4 @@ proof fn block_is_in_grid(axes: Int, depth: Int, name: BlockName) {
 
   layer_has_points(name.axis, name.base)
   block_is_in_layer(axes, name.axis, name.base, name.level)
-  layer_starts_grow(axes, name.base + name.level + 1, depth + 1)
 }

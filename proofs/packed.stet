@@ -98,7 +98,6 @@ proof fn strip_is_run(packed: Packed, run: Run, strip: Strip) {
   claim every index in 0..strip.size { strip.number(index) == packed.number(run, index) }
 
   prove every index in 0..strip.size { strip.number(index) == packed.number(run, index) } by {
-    prove (index + 1) * run.width <= strip.size * run.width
     low_bits.slice_has_same_number(
       packed.bytes,
       first,

@@ -76,12 +76,6 @@ proof fn run_stays_put(forecast: Forecast, at: Int, points: Grid, scales: [Scale
 
   run = forecast.runs[at]
   prove run.is_at(forecast.first_run() + at, forecast.grid, forecast.scales)
-  prove every axis, mark in run.point {
-    scales[axis].is_at(run.values[axis], mark, points.depth)
-  } by {
-    level_is_in_layer(run.point, axis)
-    prove scales[axis].keeps_mark(mark, points.depth, forecast.scales[axis], depth)
-  }
 }
 
 spec fn Forecast.has_contents(self, contents: Contents) -> Bool {
@@ -110,8 +104,6 @@ proof fn corrections_match(forecast: Forecast, fresh: Forecast, end: Int) {
     position = end - 1
     (run, other) = (forecast.runs[position - first], fresh.runs[position])
     corrections_match(forecast, fresh, position)
-    prove run.is_at(position, forecast.grid, forecast.scales)
-    prove other.is_at(position, fresh.grid, fresh.scales)
     positions_differ(run.point, other.point)
     raised_axes_agree(run.point, run.raised, other.raised, layer_of(run.point), 0)
     prove run.is_rounded(
@@ -124,6 +116,5 @@ proof fn corrections_match(forecast: Forecast, fresh: Forecast, end: Int) {
       fresh.corrections()[position],
       fresh.step,
     )
-    prove forecast.corrections()[position] == fresh.corrections()[position]
   }
 }
