@@ -1,7 +1,9 @@
 # Notes
 
 ## Open questions
-None.
+- **Should loading have a limit on the grid's size?** It has only sampling's. A flat forecast packs
+  to almost nothing, so 417 bytes can validly hold one assumption at depth 31. Checking its range
+  takes 12 seconds, though it doesn't crash. A program that loads strangers' bytes may want less.
 
 ## Rules that must always hold
 1. Every grid point has exactly one array position, and each position converts back to its point.

@@ -3,7 +3,8 @@ A Stet package that answers what-if questions without rerunning a slow model. Yo
 once, and it's run on a sparse grid: with eight assumptions, 15,713 points give each range 33 stops,
 where a full grid would take 1.4 trillion. Only each point's correction to the coarser estimate is
 kept, packed into bits with no coordinates. A question then takes a few microseconds, and gives the
-estimate and the assumption that moves it most nearby.
+estimate and the assumption that moves it most nearby. A forecast can be saved, loaded in another
+program, and deepened later without rerunning the points that it has.
 
 Add it with `stet add PATH/TO/THIS/FOLDER local/sparsegrid`, and then:
 
@@ -38,10 +39,48 @@ demo/main.stet is a fundraising forecast with eight assumptions. Build and run i
 |-|-|
 | `Forecast.sample(assumptions, depth, step, model)` | Runs the model once for each point. It fails on bad settings, on a result that can't be kept to the step, or with the model's own failure. |
 | `forecast.ask(values)` | Returns the estimate and its driver, or refuses a question outside the ranges. |
+| `forecast.save(label)` | Returns bytes for you to store. The label is any text that names your model's version. |
+| `Forecast.load(bytes, label)` | Returns the saved forecast, without the model. It fails with a `LoadError`. |
+| `forecast.deepen(depth, model)` | Returns a deeper forecast, and runs the model only for the new points. It fails as `sample` does, or with `LowerDepth`. |
+| `forecast.last_miss()` | Returns the finest layer's largest correction, and its position. |
 | `forecast.values_at(position)` | Returns the values that were sampled for an array position. |
 | `forecast.packed_size()` | Returns the array's size in bytes. |
 | `Grid.new(axes, depth).size` | Says how often the model would run, before you commit to it. |
 | `grid.point_at(position)`, `grid.position_of(point)` | Convert between a position and a point, which is a level and an index on each axis. A forecast's grid is `forecast.grid`. |
+
+## Keeping a forecast, and deepening it
+```stet
+// In the program that samples:
+io.save("appeal.forecast", forecast.save(label: "v1"))
+
+// In the one that has the sliders:
+loaded = Forecast.load(io.read("appeal.forecast"), label: "v1")
+
+// Later, with the same model:
+deeper = loaded.deepen(depth: 6, model: x => x[0] * x[1] - 2500.0)
+```
+
+A loaded forecast gives the same answers as the saved one, to the last bit, and as quickly. The same
+forecast and label always give the same bytes, which FORMAT.md describes. For eight assumptions at
+depth 9, they're about 2 KB more than the packed array, and load in a few milliseconds.
+
+Loading refuses with the first of these that applies:
+
+| `LoadError` | Why |
+|-|-|
+| `:not_a_forecast` | The bytes don't start as a saved forecast does. |
+| `:unknown_version(n)` | They're in a version of the format that this package doesn't know. |
+| `:damaged` | They were cut short, added to or changed, or have settings that sampling would refuse. |
+| `:other_label(labels)` | `labels.saved` isn't `labels.expected`. |
+
+The checksum is for accidents. Bytes that were made on purpose can give a forecast with any answers,
+and one of billions of points can take over ten seconds to load.
+
+**Deepening can't know that you gave it the same model.** With another, it mixes the old model's
+results with the new one's, and nothing warns you. So change the label whenever the model changes,
+and sample afresh. With the same model, the result is just what sampling at that depth would give.
+The old forecast stays as it was, but a failure loses the new runs, so with a slow model go one depth
+at a time, and save each.
 
 ## Choosing the depth and the step
 The depth cuts each range into 2^depth cells, and is also how many assumptions can leave their
@@ -59,7 +98,21 @@ Without AVX-512, questions take up to twice as long. bench/main.stet times other
 
 The array's size depends on how smooth the model is, and on the step. While it runs, sampling needs
 about a byte a point more than that. A grid of 4.2 billion points took seven minutes and 2 GB
-(slow/point_limit.stet).
+(slow/point_limit.stet). Deepening needs the same, besides the old forecast.
+
+**The last miss** is how far off the forecast one depth shallower was, at the new point where it was
+furthest off. It's in your model's units, and is positive if the model was higher. Watch it as you
+deepen. These are for x from 0 to 8:
+
+| Depth | 2 | 3 | 4 | 5 | 6 |
+|-|-:|-:|-:|-:|-:|
+| x² | -4.00 | -1.00 | -0.25 | -0.06 | -0.02 |
+| x², plus 100 once x is over 3.3 | -54.00 | -51.00 | 49.75 | -50.06 | 49.98 |
+
+On a smooth model it shrinks with each depth, so stop when it's small enough for you. At a jump it
+stays near half the jump, and more depth only narrows the stretch that's wrong. To see where that is,
+call `forecast.values_at(miss.position)`. **It's no bound on an answer's error,** since it knows
+nothing of what the model does between the sampled points.
 
 **The step is only promised at sampled points.** Between them the answer is an estimate, which is
 good for a smooth model and poor near a jump. Rounding adds up there too, to over a hundred steps on
@@ -84,8 +137,11 @@ small slope, which names a driver. So look at the slope before you show one.
   was recorded for it.** This rests on the three checks below. What's proved is that they cover
   every point, and that the answer that's checked is, to the last bit, the one that `ask` later
   works out from the packed array.
-- `ask` never answers a question that's outside the ranges that were given to `sample`, or has the
-  wrong number of values, and it never refuses any other.
+- That holds for a deepened forecast too, at its old points and its new ones. It says nothing of
+  points that were loaded, whose results aren't saved. The rest of what's proved of `ask` holds for
+  every forecast, even one from bytes that were made on purpose.
+- `ask` never answers a question that's outside the forecast's ranges, or has the wrong number of
+  values, and it never refuses any other. Those ranges are the ones that were given to `sample`.
 - For any question, the fast sum equals a plain sum of corrections times hats (`Question.total` in
   terms.stet), with each correction read from its point's position. Between sampled points, that's
   all that's proved of the value. That the hats are right for the question, and that `ask` returns
@@ -98,20 +154,38 @@ small slope, which names a driver. So look at the slope before you show one.
   NOTES.md says, and picks none only if all are flat. It skips some assumptions by a rough slope, so
   this assumes that those are within their margin. That they are, that the slopes are right, and
   that `ask` returns what was picked, in the right units, are only tested.
+- **What's saved loads with its own label,** and has the same names, ranges, depth and step, and the
+  same correction at every position. That it then answers the same to the last bit is only tested.
+- Loading gives no forecast unless the signature, the version, the checksum and the label all match.
+  Given the memory, no bytes can make it panic, unless rounding put a value off its grid.
+- Deepening refuses a lower depth, and returns the same forecast for the same depth. Otherwise it
+  keeps every old correction at its position, and records one result for each new point, in order.
+- **A deepened forecast has the corrections that sampling afresh gives,** if the model's results are
+  the same at each position, and any corrections that were loaded were the same too.
+- The last miss is the finest layer's largest correction times the step, with its position. A tie
+  goes to the earliest. It can't panic.
 
-`sample`'s own few lines, which hand each result of the model to the code above, are proved for the
-models in this project, such as the one in proved.stet, which can return any results. That they call
-the model once for each point and pass its result on unchanged is only tested.
+The few lines of `sample` and `deepen` that hand each result of the model to the code above are
+proved for the models in this project, such as those in proved.stet, which can return any results.
+That they call the model once for each point and pass its result on unchanged is only tested.
 
 **Checked on every call**
-- `sample` refuses a range unless the value of each of its grid lines leads back to that line.
-- `sample` works out each point's answer with its own correction, and fails unless that's within one
-  step of the model's result.
+- `sample`, `deepen` and `load` refuse a range unless the value of each of its grid lines leads back
+  to that line.
+- `sample` and `deepen` work out each new point's answer with its own correction, and fail unless
+  that's within one step of the model's result.
 - At a sampled point, `ask` adds up the estimate both as `sample` did and as it does for any other
   question, and panics if the two differ.
+- `deepen` panics unless each old grid line has the same value on the deeper grid.
 
 **Only tested**
-- That `sample` doesn't panic, that it accepts good settings and results, and which error it gives.
+- That `sample` and `deepen` don't panic, that they accept good settings and results, and which error
+  they give. That a deepened forecast saves to the same bytes as a fresh one.
+- That bytes that are cut short, added to or changed are refused, and which refusal each gets. The
+  checksum is a CRC-64, so random damage has about one chance in 10^19 of fitting it.
+- That forged bytes don't lead a question to one of its two panics.
+- That the bytes are as FORMAT.md says, against two samples that another program wrote from it.
+  Their size, and the time to load them.
 - That a sampled point's answer is usually within half a step.
 - The estimate and the driver, against a plain sum over every point and a nudge of each assumption.
 - That floating-point rounding doesn't break a tie or name a driver where the estimate is flat,
