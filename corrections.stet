@@ -10,7 +10,7 @@ import ./grid { Grid, Level, Mark, marks_in, max_depth }
 import ./grid { below, count, grid_size, is_within_limit, layer_start, marks }
 import ./grid {
   axes_are_few, below_grows, count_grows, first_axis, first_layers, layer_has_points,
-  layer_is_small, layer_starts_grow, layers_are_apart,
+  layer_is_small, layers_are_apart,
 }
 import ./packed { Draft, Number, Packed, Run, Strip, room_shrinks, run_stays }
 

@@ -6,7 +6,7 @@ part proofs/sampler
 
 import ./corrections { Corrections }
 import ./grid { Grid, Level, Mark }
-import ./grid { grid_size, layer_of, layer_starts_grow, position_for }
+import ./grid { grid_size, layer_of, position_for }
 import ./packed { Number }
 import ./sampled { Raised, middle }
 import ./sampled { agree_before, describes, raised_axes_give_position, total_of }

@@ -9,12 +9,10 @@ pub module
 part proofs/sparsegrid
 
 import ./corrections { Corrections, are_blocks_of, numbers_of }
-import ./grid {
-  are_marks, grid_size, layer_of, layer_starts_grow, positions_differ, rank_is_in_layer,
-}
+import ./grid { are_marks, grid_size, layer_of, positions_differ, rank_is_in_layer }
 import ./hats { Spot }
 import ./interpolation { Surface }
-import ./packed
+import ./packed { Number }
 import ./sampled { Raised, estimate_at, raised_axes }
 import ./sampled {
   describes, estimate_stays, raised_axes_agree, raised_axes_give_position, total_of,
@@ -23,8 +21,6 @@ import ./sampler { ModelRun, Sampler, are_at, are_kept, are_rounded }
 import ./saved { Contents, is_encoding, is_sealed }
 import ./scale { Scale, mark_at, mark_converts_back, off_the_scale, values_of }
 import ./steepest { Steepest }
-
-pub type Number = packed.Number
 
 pub type Grid = grid.Grid
 pub type GridError = grid.GridError
@@ -142,7 +138,7 @@ pub type Forecast {
 pub spec fn Forecast.first_run(self) -> Int { @grid.size - @runs.size }
 
 // Each point's correction, in steps, by position.
-pub spec fn Forecast.corrections(self) -> List<Number> { @surface.corrections.pushed }
+spec fn Forecast.corrections(self) -> List<Number> { @surface.corrections.pushed }
 
 // Runs the model once for each point of a grid of this depth, and keeps its results to the nearest
 // step. The model gets a value for each assumption, in their order. If it fails, so does this.

@@ -87,21 +87,21 @@ internal fn Walk.at_layer(grid: Grid, layer: Level, corrections: Corrections) ->
   claim identical(result.cursor, Cursor.at_layer(grid, layer))
     and result.coarser == corrections.pushed
 
-  Walk { tables, windows, .. } = Walk.new(grid)
+  start = Walk.new(grid)
   cursor = Cursor.at_layer(grid, layer)
   spec holding = holding_of(corrections.pushed, cursor, 1)
   proof first_layers(grid.axes)
   proof layers_are_apart(grid.axes, 0, layer)
 
   // The point's one raised axis has all of the layer, so its table has no layers to fill in.
-  var filled = copy windows
-  filled[0].move_to(0, tables[0], corrections, cursor.raised[0], proof_only(holding))
+  var windows = take start.windows
+  windows[0].move_to(0, start.tables[0], corrections, cursor.raised[0], proof_only(holding))
   Walk {
     cursor,
     coarser: corrections.pushed,
     middle: F64(corrections.middle()),
-    tables,
-    windows: filled,
+    tables: take start.tables,
+    windows,
   }
 }
 
