@@ -1,9 +1,12 @@
 # Notes
 
 ## Open questions
-- **Should loading have a limit on the grid's size?** It has only sampling's. A flat forecast packs
-  to almost nothing, so 417 bytes can validly hold one assumption at depth 31. Checking its range
-  takes 12 seconds, though it doesn't crash. A program that loads strangers' bytes may want less.
+- **What should happen when the model itself goes past a limit?** At such a sampled point, no answer
+  can keep both rule 2 and rule 11. So if a result is more than a step beyond a limit, sampling or
+  deepening fails, as rule 6 says. To have the result cut off instead, cap it in the model.
+- **May `deepen` have a new kind of failure?** For that result it fails with `:step_too_fine`, whose
+  message doesn't mention limits. `BeyondLimits`, which sampling gives, would be clearer, but a
+  program that matches on all of `deepen`'s failures would stop compiling.
 
 ## Rules that must always hold
 1. Every grid point has exactly one array position, and each position converts back to its point.
@@ -18,6 +21,9 @@
    would.
 9. Even bytes made on purpose never crash loading or a later question.
 10. The same forecast and label always give the same bytes, and later versions load them.
+11. No answer is below my floor or above my ceiling.
+12. A forecast without limits is just as it was before there were any: its answers, its speed and
+    its saved bytes. Programs that give none work as they're written.
 
 ## Other rules that a user would notice
 - To find the driver, each assumption is moved by the same small share of its own range, so a wider
@@ -31,28 +37,32 @@
 - A value inside a range that's within floating-point rounding of a grid line counts as on it, so
   0.3 finds a line at 0.30000000000000004. A value outside a range is refused however close it is,
   as is NaN. The refusal names the first such assumption.
+- An estimate that's exactly on a limit isn't past it, so it keeps its driver.
+- Limits are checked before the other settings. Giving neither limit is allowed, and is the same as
+  sampling without them.
 - A result is rounded to the nearest step from its coarser estimate, so an answer needn't be a
   multiple of the step.
 - A grid needs at least one assumption and a depth of at least 1, and has at most 2^32 points.
 - A range has to have a finite width, with its low end below its high end, and be wide enough for an
   F64 to keep its grid lines apart. An assumption that never varies belongs inside the model.
 - A slope, a last miss or an estimate between sampled points that's too large for an F64 is
-  infinite.
+  infinite. Such an estimate is past any limit on its side.
 - Settings are checked before the model first runs. It then runs one call at a time, in position
   order, coarse layers first.
-- Sampling fails if a result isn't finite, if a correction is over 2^53 steps, or if an F64 can't
-  give the result back within a step. It stops at that point, and the error has the values that the
-  model was given.
+- Sampling fails if a result isn't finite, if it's more than a step beyond a limit, if a correction
+  is over 2^53 steps, or if an F64 can't give the result back within a step. It stops at that point,
+  and the error has the values that the model was given.
 - Names are only for messages, and needn't be distinct.
 - The last miss is the correction of the largest size in the finest layer. A tie goes to the earliest
   position, even if all are 0.
 - Loading refuses in this order: not a saved forecast, an unknown format version, damaged, another
   label. Bytes that end inside the opening signature aren't a saved forecast, and any that end later
   are damaged. So are settings that sampling would refuse.
+- Loading has no limit of its own on a grid's size, only sampling's.
 - Labels are compared byte for byte. The label isn't part of the forecast, so each save gives one.
 - For eight assumptions at depth 9, the bytes are at most 8 KB more than the packed array, the names
   and the label, and load in under a second.
 - Deepening to the same depth gives the same forecast. Any lower depth, even 0, is refused as lower.
   A higher one is checked as sampling would check it, before the model runs.
-- Deepening runs the model and fails as sampling does. It never changes the old forecast, and keeps
-  none of the new results if it fails.
+- Deepening runs the model and fails as sampling does, except that a result beyond a limit is
+  `:step_too_fine`. It never changes the old forecast, and keeps none of the new results if it fails.
