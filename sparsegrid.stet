@@ -2,11 +2,12 @@
 //
 // `Forecast.sample` runs the model once for each point of the grid, and `Forecast.ask` answers a
 // question without it. `Forecast.save` and `Forecast.load` keep a forecast for another program,
-// and `Forecast.deepen` adds finer points to it.
+// and `Forecast.deepen` adds finer points to it. `Forecast.sample_within` gives the answers a floor
+// and a ceiling.
 
 pub module
 
-part proofs/sparsegrid
+part limits, proofs/sparsegrid
 
 import ./corrections { Corrections, are_blocks_of, numbers_of }
 import ./grid { are_marks, grid_size, layer_of, positions_differ, rank_is_in_layer }
@@ -31,7 +32,7 @@ pub type Side = steepest.Side
 // One of the model's inputs, and the range to sample it over. The range includes both ends.
 pub data Assumption { name: Text, low: F64, high: F64 }
 
-// The driver is none if no assumption moves the value nearby.
+// The driver is none if no assumption moves the value nearby, as when the estimate is past a limit.
 pub data Answer { value: F64, driver: Driver? }
 
 // The assumption that moves the value most, if each is moved by the same small share of its range.
@@ -116,6 +117,7 @@ LoadError is Shown {
 pub type Forecast {
   pub readonly grid: Grid,
   pub readonly step: F64,
+  pub readonly limits: Limits,
   scales: List<Scale>,
   pub readonly assumptions: List<Assumption>,
   surface: Surface,
@@ -152,6 +154,29 @@ pub fn Forecast.sample<E>(
   claim if succeeds { result.grid.depth == depth and identical(result.step, step) }
   claim if succeeds { result.first_run() == 0 }
 
+  forecast_of(assumptions, depth, step, Limits {}, model)
+}
+
+// Samples as `sample` does, for a forecast that answers with a limit wherever its estimate is past
+// one. It's a call of its own so that the callers of `sample` needn't handle its failures.
+pub fn Forecast.sample_within<E>(
+  assumptions: [Assumption],
+  depth: Int,
+  step: F64,
+  limits: Limits,
+  model: fn([F64]) -> F64 fails E,
+) -> Forecast fails BadLimits | GridError | SampleError | E {
+  if not limits.are_good() { fail BadLimits { limits } }
+  forecast_of(assumptions, depth, step, limits, model)
+}
+
+fn forecast_of<E>(
+  assumptions: [Assumption],
+  depth: Int,
+  step: F64,
+  limits: Limits,
+  model: fn([F64]) -> F64 fails E,
+) -> Forecast fails GridError | SampleError | E {
   if not is_good_step(step) { fail SampleError.bad_step }
   points = Grid.new(assumptions.size, depth)
   scales = scales_for(assumptions, points.depth)
@@ -165,11 +190,12 @@ pub fn Forecast.sample<E>(
 
   runs = sampler.runs
   surface = Surface.new(points, sampler.finish())
-  Forecast { grid: points, step, scales, assumptions, surface, runs }
+  Forecast { grid: points, step, limits, scales, assumptions, surface, runs }
 }
 
-// Returns the forecast that `sample` would give at this depth, but only runs the model for the
-// points that this one lacks. It has to be the same model, which nothing here can check.
+// Returns the forecast that sampling would give at this depth, with the same limits, but only runs
+// the model for the points that this one lacks. It has to be the same model, which nothing here can
+// check.
 pub fn Forecast.deepen<E>(self, depth: Int, model: fn([F64]) -> F64 fails E) -> Forecast
     fails LowerDepth | GridError | SampleError | E {
   claim if depth < @grid.depth { fails LowerDepth }
@@ -204,7 +230,15 @@ pub fn Forecast.deepen<E>(self, depth: Int, model: fn([F64]) -> F64 fails E) -> 
 
   runs = sampler.runs
   surface = Surface.new(points, sampler.finish())
-  Forecast { grid: points, step: @step, scales, assumptions: @assumptions, surface, runs }
+  Forecast {
+    grid: points,
+    step: @step,
+    limits: @limits,
+    scales,
+    assumptions: @assumptions,
+    surface,
+    runs,
+  }
 }
 
 // However a forecast was reached, it has the corrections that sampling afresh gives for the same
@@ -305,7 +339,15 @@ fn forecast_from(contents: Contents) -> Forecast? {
   corrections = try Corrections.of(points, strips, points.size)
   scales = scales_for(assumptions, points.depth) catch _ { return none }
   surface = Surface.new(points, corrections)
-  Forecast { grid: points, step, scales, assumptions, surface, runs: proof_only([]) }
+  Forecast {
+    grid: points,
+    step,
+    limits: Limits {},
+    scales,
+    assumptions,
+    surface,
+    runs: proof_only([]),
+  }
 }
 
 fn is_good_step(step: F64) -> Bool { step.is_finite() and step > 0.0 }
@@ -406,10 +448,9 @@ pub fn Forecast.ask(self, values: [F64]) -> Answer fails Refusal {
   })
 
   (steps, steepest) = @surface.estimate_and_steepest(spots)
-  Answer {
-    value: @checked(steps, values) * @step,
-    driver: steepest.map(found => @driver_of(found)),
-  }
+  value = @checked(steps, values) * @step
+  if @limits.passed_by(value) is some(limit) { return Answer { value: limit, driver: none } }
+  Answer { value, driver: steepest.map(found => @driver_of(found)) }
 }
 
 // At a sampled point, a question's estimate has to be the one that `sample` checked. Its batches

@@ -51,7 +51,7 @@ fn bits_of(answer: Answer) -> (u64, u64?) {
 pub fn expect_same(found: Forecast, expected: Forecast) {
   expect found.assumptions == expected.assumptions and found.step == expected.step
   expect found.grid.depth == expected.grid.depth and found.packed_size() == expected.packed_size()
-  expect found.last_miss() == expected.last_miss()
+  expect found.last_miss() == expected.last_miss() and found.limits == expected.limits
   for position in 0..expected.grid.size {
     sampled = expected.values_at(position) else panic("every position has values")
     expect found.values_at(position) == sampled

@@ -1,0 +1,30 @@
+// A floor and a ceiling for a forecast's answers.
+
+part of sparsegrid
+
+// These are in the model's units, and either can be left out.
+pub data Limits { floor: F64? = none, ceiling: F64? = none }
+
+// A limit isn't finite, or the floor isn't below the ceiling.
+pub data BadLimits { limits: Limits }
+
+BadLimits is Shown {
+  fn text(self) -> Text {
+    "limits have to be finite numbers, with the floor below the ceiling"
+  }
+}
+
+fn Limits.are_good(self) -> Bool {
+  match (@floor, @ceiling) {
+    (some(floor), some(ceiling)) => floor.is_finite() and ceiling.is_finite() and floor < ceiling
+    (some(limit), none) | (none, some(limit)) => limit.is_finite()
+    (none, none) => true
+  }
+}
+
+// The limit that a value is past, if any.
+fn Limits.passed_by(self, value: F64) -> F64? {
+  if @floor is some(floor) and value < floor { return floor }
+  if @ceiling is some(ceiling) and value > ceiling { return ceiling }
+  none
+}

@@ -1,0 +1,113 @@
+import sparsegrid { Answer, Assumption, BadLimits, Driver, Forecast, Limits, Miss, OutOfRange }
+import ./helpers { Axes, Depth, any_assumptions, any_values, between, expect_same, noise }
+
+const donors_and_gift: List<Assumption> = [
+  Assumption { name: "donors", low: 0.0, high: 400.0 },
+  Assumption { name: "gift", low: 0.0, high: 80.0 },
+]
+
+const zero_to_cap = Limits { floor: 0.0, ceiling: 12_000.0 }
+
+fn matched(values: [F64]) -> F64 { min(values[0] * values[1], 12_000.0) }
+
+fn matching(limits: Limits, depth: Int = 1) -> Forecast {
+  Forecast.sample_within(donors_and_gift, depth, step: 1.0, limits, model: matched)
+}
+
+fn held_at(value: F64) -> Answer { Answer { value, driver: none } }
+
+fn by_donors(value: F64, slope: F64) -> Answer {
+  Answer { value, driver: Driver { assumption: 0, slope, side: :above } }
+}
+
+fn expect_zero_to_cap(forecast: Forecast) {
+  expect forecast.limits.floor == 0.0 and forecast.limits.ceiling == 12_000.0
+  expect forecast.ask([50.0, 10.0]) == held_at(0.0)
+  expect forecast.ask([380.0, 76.0]) == held_at(12_000.0)
+  expect forecast.ask([150.0, 50.0]) == by_donors(7000.0, slope: 40.0)
+  expect forecast.ask([401.0, 10.0]) fails :out_of_range(OutOfRange {
+    assumption: Assumption { name: "donors", .. },
+    ..,
+  })
+
+  expect forecast.last_miss() == Miss { correction: -8000.0, position: 1 }
+}
+
+test "an estimate past a limit is answered as that limit, with no driver" {
+  expect_zero_to_cap(matching(zero_to_cap))
+}
+
+test "either limit can be left out, and needn't be a multiple of the step" {
+  (limits, low, high) = each(
+    (Limits {}, -4000.0, 15_200.0),
+    (Limits { floor: -2.5 }, -2.5, 15_200.0),
+    (Limits { ceiling: 12_000.25 }, -4000.0, 12_000.25),
+  )
+
+  forecast = matching(limits)
+  expect forecast.limits == limits
+  expect forecast.ask([50.0, 10.0]).value == low and forecast.ask([380.0, 76.0]).value == high
+}
+
+test "giving neither limit is the same as sampling without them" {
+  expect_same(matching(Limits {}), Forecast.sample(donors_and_gift, 1, 1.0, matched))
+}
+
+test "an estimate that's exactly on a limit keeps its driver" {
+  expect matching(zero_to_cap).ask([100.0, 20.0]) == by_donors(0.0, slope: 40.0)
+  expect matching(zero_to_cap).ask([300.0, 60.0]) == by_donors(12_000.0, slope: 20.0)
+}
+
+test "an estimate that's too large for an F64 is past the limit on its side" {
+  (sign, most) = (each(1.0, -1.0), F64.max_value())
+  (ranges, limits) = (List.filled(2, between(0.0, 2.0)), Limits { floor: -most, ceiling: most })
+  forecast = Forecast.sample_within(ranges, 1, 1e300, limits, values => {
+    if values.has(2.0) { sign * 1.5e308 } else { 0.0 }
+  })
+
+  expect forecast.ask([2.0, 2.0]) == held_at(sign * most)
+}
+
+// The model is often at a limit, so many estimates are past one.
+test "limits change only the answers that are past them" (axes: Axes, depth: Depth, seed: Int) {
+  (ranges, floor, ceiling) = (any_assumptions(axes, seed), -0.333, 0.456)
+  plain = Forecast.sample(ranges, depth, 0.01, x => noise(x, seed).clamp(floor, ceiling))
+  limited = Forecast.sample_within(ranges, depth, 0.01, Limits { floor, ceiling }, x => {
+    noise(x, seed).clamp(floor, ceiling)
+  })
+
+  expect limited.last_miss() == plain.last_miss()
+  for position in 0..plain.grid.size {
+    sampled = plain.values_at(position) else panic("every position has values")
+    expect (limited.ask(sampled).value - noise(sampled, seed).clamp(floor, ceiling)).abs() <= 0.01
+    for values in [sampled, any_values(ranges, position)] {
+      estimate = plain.ask(values)
+      value = estimate.value.clamp(floor, ceiling)
+      expect limited.ask(values) == if value == estimate.value { estimate } else { held_at(value) }
+    }
+  }
+}
+
+fn never_called(_values: [F64]) -> F64 { panic("the model was run") }
+
+test "bad limits are refused before the model runs, and before other bad settings" {
+  limits = each(
+    Limits { floor: F64.nan() },
+    Limits { floor: -F64.infinity() },
+    Limits { ceiling: F64.infinity() },
+    Limits { floor: 0.0, ceiling: F64.nan() },
+    Limits { floor: 0.0, ceiling: F64.infinity() },
+    Limits { floor: -F64.infinity(), ceiling: 0.0 },
+    Limits { floor: 5.0, ceiling: 5.0 },
+    Limits { floor: -0.0, ceiling: 0.0 },
+    Limits { floor: 12_000.0, ceiling: 0.0 },
+  )
+
+  step = each(1.0, 0.0)
+  expect Forecast.sample_within(donors_and_gift, 1, step, limits, never_called) fails BadLimits(e)
+    and "{e}" == "limits have to be finite numbers, with the floor below the ceiling"
+}
+
+test "deepening keeps the limits" {
+  expect_same(matching(zero_to_cap).deepen(2, matched), matching(zero_to_cap, depth: 2))
+}
