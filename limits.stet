@@ -14,6 +14,16 @@ BadLimits is Shown {
   }
 }
 
+// The model's result for these values is more than a step past a limit, so no answer there could
+// both match the model and keep to the limits.
+pub data BeyondLimits { values: List<F64>, result: F64 }
+
+BeyondLimits is Shown {
+  fn text(self) -> Text {
+    "the model's result at {@values} is {@result}, which is more than a step outside the limits"
+  }
+}
+
 fn Limits.are_good(self) -> Bool {
   match (@floor, @ceiling) {
     (some(floor), some(ceiling)) => floor.is_finite() and ceiling.is_finite() and floor < ceiling
@@ -27,4 +37,10 @@ fn Limits.passed_by(self, value: F64) -> F64? {
   if @floor is some(floor) and value < floor { return floor }
   if @ceiling is some(ceiling) and value > ceiling { return ceiling }
   none
+}
+
+// Whether no answer within the limits is within a step of this result. One that isn't finite is
+// left for the sampler to refuse.
+fn Limits.rule_out(self, outcome: F64, step: F64) -> Bool {
+  outcome.is_finite() and @passed_by(outcome) is some(limit) and (limit - outcome).abs() > step
 }

@@ -58,6 +58,7 @@ pub type SampleError =
   | bad_step
   | bad_range(Assumption)
   | not_finite(List<F64>)
+  // No answer could be within a step of the result. In deepening, that may be because of a limit.
   | step_too_fine(List<F64>)
 
 SampleError is Shown {
@@ -165,11 +166,16 @@ pub fn Forecast.sample_within<E>(
   step: F64,
   limits: Limits,
   model: fn([F64]) -> F64 fails E,
-) -> Forecast fails BadLimits | GridError | SampleError | E {
+) -> Forecast fails BadLimits | BeyondLimits | GridError | SampleError | E {
   if not limits.are_good() { fail BadLimits { limits } }
-  forecast_of(assumptions, depth, step, limits, model)
+  forecast_of(assumptions, depth, step, limits, values => {
+    outcome = model(values)
+    if limits.rule_out(outcome, step) { fail BeyondLimits { values, result: outcome } }
+    outcome
+  })
 }
 
+// The model has to fail in place of giving a result that the limits rule out.
 fn forecast_of<E>(
   assumptions: [Assumption],
   depth: Int,
@@ -225,7 +231,10 @@ pub fn Forecast.deepen<E>(self, depth: Int, model: fn([F64]) -> F64 fails E) -> 
     invariant sampler.runs.size == position - @first_run()
       and identical(sampler.runs[..@runs.size], @runs)
 
-    sampler.record(model(sampler.values))
+    // Failing with `BeyondLimits` would break every caller that matches on this call's failures.
+    outcome = model(sampler.values)
+    if @limits.rule_out(outcome, @step) { fail SampleError.step_too_fine(sampler.values) }
+    sampler.record(outcome)
   }
 
   runs = sampler.runs

@@ -1,4 +1,7 @@
-import sparsegrid { Answer, Assumption, BadLimits, Driver, Forecast, Limits, Miss, OutOfRange }
+import sparsegrid {
+  Answer, Assumption, BadLimits, BeyondLimits, Driver, Forecast, Limits, Miss, OutOfRange,
+  SampleError,
+}
 import ./helpers { Axes, Depth, any_assumptions, any_values, between, expect_same, noise }
 
 const donors_and_gift: List<Assumption> = [
@@ -110,4 +113,55 @@ test "bad limits are refused before the model runs, and before other bad setting
 
 test "deepening keeps the limits" {
   expect_same(matching(zero_to_cap).deepen(2, matched), matching(zero_to_cap, depth: 2))
+}
+
+// At depth 2, this is run at 4, 0, 8, 2 and 6.
+fn spike(values: [F64], height: F64, edit calls: Int) -> F64 {
+  calls += 1
+  if values[0] == 2.0 { height } else { 5.0 }
+}
+
+fn spiked(depth: Int, height: F64, edit calls: Int) -> Forecast {
+  Forecast.sample_within(
+    [between(0.0, 8.0)],
+    depth,
+    1.0,
+    Limits { floor: 0.0, ceiling: 10.0 },
+    x => { spike(x, height, edit calls) },
+  )
+}
+
+test "a result that's more than a step past a limit stops sampling and deepening" {
+  var calls = 0
+  height = each(11.0.nextafter(12.0), (-1.0).nextafter(-2.0), 1e17)
+  expect spiked(2, height, edit calls) fails BeyondLimits(error)
+    and error == BeyondLimits { values: [2.0], result: height }
+  expect calls == 4
+
+  calls = 0
+  shallow = spiked(1, height, edit calls)
+  expect shallow.deepen(2, x => spike(x, height, edit calls)) fails SampleError(refusal)
+    and refusal == :step_too_fine([2.0])
+  expect calls == 4
+}
+
+test "one that's up to a step past is kept, and answered within the limits" {
+  var calls = 0
+  (height, expected) = each((11.0, 10.0), (10.25, 10.0), (-1.0, 0.0), (-0.25, 0.0))
+  forecast = spiked(2, height, edit calls)
+  expect forecast.ask([2.0]).value == expected
+  expect_same(spiked(1, height, edit calls).deepen(2, x => spike(x, height, edit calls)), forecast)
+}
+
+test "one that isn't finite is still refused as that" {
+  var calls = 0
+  height = each(F64.infinity(), -F64.infinity(), F64.nan())
+  expect spiked(2, height, edit calls) fails SampleError(:not_finite(_))
+  shallow = spiked(1, height, edit calls)
+  expect shallow.deepen(2, x => spike(x, height, edit calls)) fails SampleError(:not_finite(_))
+}
+
+test "the refusal of a result says what's wrong" {
+  expect "{BeyondLimits { values: [2.0], result: 11.5 }}"
+    == "the model's result at [2] is 11.5, which is more than a step outside the limits"
 }
