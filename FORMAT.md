@@ -1,6 +1,7 @@
 # A saved forecast's bytes
-This is version 1, which later versions of the package have to load. A change to anything here needs
-a new version number. The signature and the version stay where they are in every version.
+These are versions 1 and 2, which later versions of the package have to load. A forecast with a floor
+or a ceiling is saved as version 2, and any other as version 1. A change to anything here needs a new
+version number. The signature and the version stay where they are in every version.
 
 ## Fields
 - A **varint** is an unsigned LEB128 number: seven bits to a byte, lowest first, with the top bit set
@@ -8,11 +9,12 @@ a new version number. The signature and the version stay where they are in every
 - A **zigzag** is a varint that counts 0, -1, 1, -2 and so on.
 - A **float** is an IEEE 754 double, in 8 little-endian bytes.
 - A **text** is a varint for its size in bytes, and then that much UTF-8.
+- A **limit** is the byte 0 if there's none, or else the byte 1 and then a float.
 
 | Field | Form |
 |-|-|
 | Signature | The 8 bytes `89 53 47 46 0d 0a 1a 0a` |
-| Version | 1, in 4 little-endian bytes |
+| Version | 1 or 2, in 4 little-endian bytes |
 | Label | Text |
 | Depth | Varint |
 | Step | Float |
@@ -20,6 +22,8 @@ a new version number. The signature and the version stay where they are in every
 | Each assumption, in order | Its name as a text, and then its low and high ends as floats |
 | Number of blocks | Varint |
 | Each block, in position order | See below |
+| Floor, in version 2 only | Limit |
+| Ceiling, in version 2 only | Limit |
 | Checksum | The CRC-64/XZ of all the bytes before it, in 8 little-endian bytes |
 
 A block holds the corrections of some consecutive positions, as whole numbers of steps:
@@ -58,7 +62,8 @@ In this order:
 1. **Not a forecast:** the bytes don't start with the whole signature.
 2. **Unknown version:** the four bytes after it are there, and aren't a known version.
 3. **Damaged:** the checksum is wrong, the fields don't end just where it starts, or one is outside
-   its limits. Or else sampling would refuse the settings, or the blocks aren't those of their grid.
+   its limits. Or else sampling would refuse the settings, or the blocks aren't those of their grid,
+   or it's version 2 and has neither a floor nor a ceiling.
 4. **Other label:** its bytes differ from the expected label's.
 
 A reader doesn't check that a block is packed as tightly as it could be.
@@ -77,4 +82,12 @@ the label is "v1". The corrections are 64, -64 and 192 steps.
 01 00 80 01                                        size 1, width 0, lowest 64
 02 09 7f  00 00 02                                 size 2, width 9, lowest -64, then 0 and 256
 6a c8 91 cd 4c da 4b 9f                            checksum
+```
+
+With a floor of -2.5 and no ceiling, its version is `02 00 00 00`, and this follows the blocks:
+
+```text
+01  00 00 00 00 00 00 04 c0                        a floor of -2.5
+00                                                 no ceiling
+66 f8 3d 38 1c bf 8f 73                            checksum
 ```

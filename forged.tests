@@ -1,7 +1,7 @@
 // Bytes that were made on purpose, so that their checksum fits.
 import crc
 import random
-import ./sparsegrid { Forecast, SampleError }
+import ./sparsegrid { Forecast, Limits, SampleError }
 import ./packed { Strip }
 import ./saved { Contents, decode, encode }
 import ./tests/helpers { Axes, Depth, any_assumptions, any_values, appeal, between, noise }
@@ -27,19 +27,21 @@ fn exercise(forecast: Forecast) {
 
 test "any one byte can be forged without a crash" {
   set_time_limit(120s)
-  original = Forecast.sample(any_assumptions(2, 1), 2, 0.001, values => noise(values, 1)).save("")
+  limits = each(Limits {}, Limits { floor: -1.0, ceiling: 1.0 })
+  forecast = Forecast.sample_within(any_assumptions(2, 1), 2, 0.001, limits, x => noise(x, 1))
+  original = forecast.save("")
   var loads = 0
   for at in 12..original.size - 8 {
     for change in 1..256 {
       var bytes = original[..original.size - 8].list()
       bytes[at] ^= u8(change)
       bytes.put_le64(crc.crc64(0, bytes))
-      forecast = Forecast.load(bytes, "") catch error {
+      forged = Forecast.load(bytes, "") catch error {
         expect error == :damaged
         continue
       }
 
-      exercise(forecast)
+      exercise(forged)
       loads += 1
     }
   }
@@ -87,6 +89,18 @@ test "so is such a range" {
   var contents = decode(bytes)
   contents.assumptions[each(0, 1)] = between(low, high)
   expect_damaged(contents)
+}
+
+test "so are such limits" {
+  limits = each(
+    Limits { floor: F64.nan() },
+    Limits { ceiling: F64.infinity() },
+    Limits { floor: 5.0, ceiling: 5.0 },
+    Limits { floor: 12_000.0, ceiling: 0.0 },
+  )
+
+  bytes = appeal().save("v1")
+  expect_damaged(Contents { ..decode(bytes), limits })
 }
 
 test "so is a grid that sampling would refuse, or that the blocks aren't for" {

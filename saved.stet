@@ -1,7 +1,8 @@
 // Writes and reads the bytes of a saved forecast, which FORMAT.md describes.
 //
-// Users keep these bytes, so version 1 has to stay as it is. That includes the order of positions,
-// and how a strip is packed. Whether the contents make a forecast is for `Forecast.load` to say.
+// Users keep these bytes, so each version has to stay as it is. That includes the order of
+// positions, and how a strip is packed. Whether the contents make a forecast is for `Forecast.load`
+// to say.
 
 part proofs/saved
 
@@ -9,11 +10,12 @@ import crc
 import cursor { Cursor }
 import leb128
 import ./packed { Number, Strip, Width }
-import ./sparsegrid { Assumption, LoadError }
+import ./sparsegrid { Assumption, Limits, LoadError }
 
 // No text starts with this, and a copy that changes line endings spoils it.
 const signature: [u8; 8] = [0x89, 'S', 'G', 'F', '\r', '\n', 0x1a, '\n']
-const version: u32 = 1
+const plain_version: u32 = 1
+const limited_version: u32 = 2
 const header_size = 12
 const checksum_size = 8
 
@@ -23,13 +25,19 @@ pub data Contents {
   step: F64,
   assumptions: List<Assumption>,
   strips: List<Strip>,
+  limits: Limits,
+}
+
+// A forecast without limits keeps the bytes that it has always had.
+fn version_for(limits: Limits) -> u32 {
+  if limits.floor is none and limits.ceiling is none { plain_version } else { limited_version }
 }
 
 pub fn encode(contents: Contents) -> List<u8> {
   claim is_encoding(result, contents)
 
   var out = signature.list()
-  out.put_le32(version)
+  out.put_le32(version_for(contents.limits))
   put_contents(edit out, contents)
   out.put_le64(crc.crc64(0, out))
   out
@@ -46,16 +54,16 @@ pub fn decode(bytes: [u8]) -> Contents fails LoadError {
   if not bytes.starts_with(signature) { fail :not_a_forecast }
 
   // A later version could have another kind of checksum, so this comes first.
-  found = bytes.le32(signature.size) else fail :damaged
-  if found != version { fail :unknown_version(found) }
+  version = bytes.le32(signature.size) else fail :damaged
+  if version != plain_version and version != limited_version { fail :unknown_version(version) }
 
   end = bytes.size - checksum_size
   if end < header_size or bytes.le64(end) != crc.crc64(0, bytes[..end]) { fail :damaged }
 
   // The contents say where they end, so a cut or an addition is found even if the checksum fits.
   var input = cursor.new(bytes[header_size..end])
-  contents = read_contents(edit input) catch _ { fail :damaged }
-  if not input.is_at_end() { fail :damaged }
+  contents = read_contents(edit input, version) catch _ { fail :damaged }
+  if not input.is_at_end() or version != version_for(contents.limits) { fail :damaged }
   contents
 }
 
@@ -70,9 +78,10 @@ fn put_contents(edit out: List<u8>, contents: Contents) {
   put_float(edit out, contents.step)
   put_assumptions(edit out, contents.assumptions)
   put_strips(edit out, contents.strips)
+  if version_for(contents.limits) == limited_version { put_limits(edit out, contents.limits) }
 }
 
-fn read_contents(edit input: Cursor) -> Contents {
+fn read_contents(edit input: Cursor, version: u32) -> Contents {
   claim every contents: Contents {
     if (old input.rest).starts_with(contents_bytes(contents)) {
       succeeds
@@ -85,7 +94,9 @@ fn read_contents(edit input: Cursor) -> Contents {
   depth = input.varint_size()
   step = read_float(edit input)
   assumptions = read_assumptions(edit input)
-  Contents { label, depth, step, assumptions, strips: read_strips(edit input) }
+  strips = read_strips(edit input)
+  limits = if version == limited_version { read_limits(edit input) } else { Limits {} }
+  Contents { label, depth, step, assumptions, strips, limits }
 }
 
 fn put_assumptions(edit out: List<u8>, assumptions: [Assumption]) {
@@ -206,6 +217,29 @@ fn read_strip(edit input: Cursor) -> Strip {
   width = Width.of(input.u8()) else fail BadField {}
   lowest = Number.of(input.zigzag_varint()) else fail BadField {}
   Strip { size, width, lowest, bytes: input.bytes((size * width + 7) / 8) }
+}
+
+fn put_limits(edit out: List<u8>, limits: Limits) {
+  put_limit(edit out, limits.floor)
+  put_limit(edit out, limits.ceiling)
+}
+
+fn read_limits(edit input: Cursor) -> Limits {
+  floor = read_limit(edit input)
+  Limits { floor, ceiling: read_limit(edit input) }
+}
+
+fn put_limit(edit out: List<u8>, limit: F64?) {
+  out.push(if limit is none { 0 } else { 1 })
+  if limit is some(value) { put_float(edit out, value) }
+}
+
+fn read_limit(edit input: Cursor) -> F64? {
+  match input.u8() {
+    0 => none
+    1 => read_float(edit input)
+    else => fail BadField {}
+  }
 }
 
 fn put_text(edit out: List<u8>, text: Str) {

@@ -8,6 +8,7 @@ fn some_contents() -> Contents {
       Strip { size: 1, width: 0, lowest: 64, bytes: [] },
       Strip { size: 2, width: 9, lowest: -64, bytes: two_numbers },
     ],
+    limits: Limits {},
   }
 }
 
@@ -16,8 +17,8 @@ const two_numbers: List<u8> = [0, 0, 2]
 // Adds the checksum, as someone who made the bytes on purpose would.
 fn sealed(bytes: [u8]) -> List<u8> { bytes.list() + crc.crc64(0, bytes).le_bytes() }
 
-fn unsealed() -> List<u8> {
-  bytes = encode(some_contents())
+fn unsealed(limits: Limits = Limits {}) -> List<u8> {
+  bytes = encode(Contents { ..some_contents(), limits })
   bytes[..bytes.size - 8].list()
 }
 
@@ -33,10 +34,31 @@ test "contents read back" (label: Text, depth: Size, step: F64, assumptions: Lis
 }
 
 test "contents that are cut short or added to are damaged, even with the right checksum" {
-  bytes = unsealed()
-  expect decode(sealed(bytes)) == some_contents()
+  limits = each(Limits {}, Limits { floor: 0.0 }, Limits { floor: 0.0, ceiling: 1.0 })
+  bytes = unsealed(limits)
+  expect decode(sealed(bytes)) == Contents { ..some_contents(), limits }
   expect decode(sealed(bytes[..each(header_size..bytes.size)])) fails :damaged
   expect decode(sealed(bytes + [0])) fails :damaged
+}
+
+test "limits read back" (limits: Limits) {
+  expect bits_of(decode(sealed(unsealed(limits))).limits) == bits_of(limits)
+}
+
+fn bits_of(limits: Limits) -> (u64?, u64?) {
+  (limits.floor.map(floor => floor.bits()), limits.ceiling.map(ceiling => ceiling.bits()))
+}
+
+test "version 1 with a limit is damaged, and so is version 2 with none" {
+  var limited = unsealed(Limits { floor: 0.0 }), plain = unsealed()
+  swap(edit limited[signature.size], edit plain[signature.size])
+  expect decode(sealed(each(limited, plain, plain + [0, 0]))) fails :damaged
+}
+
+test "a limit that starts with neither 0 nor 1 is damaged" {
+  var bytes = unsealed(Limits { floor: 0.0 })
+  bytes[bytes.size - each(1, 10)] = each(2, 255)
+  expect decode(sealed(bytes)) fails :damaged
 }
 
 test "a text that isn't UTF-8 is damaged" {

@@ -302,7 +302,14 @@ fn Forecast.contents(self, label: Str) -> Contents {
   claim never panics
 
   strips = @surface.corrections.strips(@grid)
-  Contents { label, depth: @grid.depth, step: @step, assumptions: @assumptions, strips }
+  Contents {
+    label,
+    depth: @grid.depth,
+    step: @step,
+    assumptions: @assumptions,
+    strips,
+    limits: @limits,
+  }
 }
 
 // Returns the forecast that was saved as these bytes, if it was saved with this label.
@@ -342,21 +349,13 @@ fn forecast_from(contents: Contents) -> Forecast? {
     if original.has_contents(contents) { result is some(found) and found.is_like(original) }
   }
 
-  Contents { depth, step, assumptions, strips, .. } = contents
-  if not is_good_step(step) { return none }
+  Contents { depth, step, assumptions, strips, limits, .. } = contents
+  if not is_good_step(step) or not limits.are_good() { return none }
   points = Grid.new(assumptions.size, depth) catch _ { return none }
   corrections = try Corrections.of(points, strips, points.size)
   scales = scales_for(assumptions, points.depth) catch _ { return none }
   surface = Surface.new(points, corrections)
-  Forecast {
-    grid: points,
-    step,
-    limits: Limits {},
-    scales,
-    assumptions,
-    surface,
-    runs: proof_only([]),
-  }
+  Forecast { grid: points, step, limits, scales, assumptions, surface, runs: proof_only([]) }
 }
 
 fn is_good_step(step: F64) -> Bool { step.is_finite() and step > 0.0 }

@@ -7,12 +7,12 @@ pub spec fn is_encoding(bytes: [u8], contents: Contents) -> Bool {
   is_sealed(bytes) and bytes[header_size..bytes.size - checksum_size] == contents_bytes(contents)
 }
 
-// Whether the bytes have this version's header, and end with the checksum of the rest.
+// Whether the bytes have a known version's header, and end with the checksum of the rest.
 pub spec fn is_sealed(bytes: [u8]) -> Bool {
   end = bytes.size - checksum_size
   end >= header_size
     and bytes.starts_with(signature)
-    and bytes.load_le32(signature.size) == version
+    and plain_version <= bytes.load_le32(signature.size) <= limited_version
     and bytes.load_le64(end) == crc.crc64_of(0, bytes[..end])
 }
 

@@ -115,6 +115,30 @@ test "deepening keeps the limits" {
   expect_same(matching(zero_to_cap).deepen(2, matched), matching(zero_to_cap, depth: 2))
 }
 
+test "so do saving and loading" {
+  expect_zero_to_cap(Forecast.load(matching(zero_to_cap).save("v1"), "v1"))
+
+  limits = each(zero_to_cap, Limits { floor: -2.5 }, Limits { ceiling: 12_000.25 })
+  bytes = matching(limits).save("v1")
+  loaded = Forecast.load(bytes, "v1")
+  expect loaded.limits == limits and loaded.save("v1") == bytes
+  expect_same(loaded, matching(limits))
+}
+
+test "a loaded forecast deepens to the one that sampling within its limits gives" {
+  var calls = 0
+  deeper = Forecast.load(matching(zero_to_cap).save("v1"), "v1").deepen(2, values => {
+    calls += 1
+    matched(values)
+  })
+
+  expect calls == 8
+  expect deeper.ask([50.0, 10.0]) == by_donors(500.0, slope: 10.0)
+  expect deeper.ask([300.0, 60.0]) == held_at(12_000.0)
+  expect matching(Limits {}, depth: 2).ask([300.0, 60.0]).value == 15_000.0
+  expect deeper.save("v1") == matching(zero_to_cap, depth: 2).save("v1")
+}
+
 // At depth 2, this is run at 4, 0, 8, 2 and 6.
 fn spike(values: [F64], height: F64, edit calls: Int) -> F64 {
   calls += 1

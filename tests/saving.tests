@@ -1,7 +1,7 @@
 import codec
-import sparsegrid { Assumption, Forecast, Labels, LoadError, Miss, OutOfRange }
+import sparsegrid { Assumption, Forecast, Labels, Limits, LoadError, Miss, OutOfRange }
 import ./helpers {
-  Axes, Depth, any_assumptions, any_values, appeal, between, expect_same, noise, squares,
+  Axes, Depth, any_assumptions, any_values, appeal, between, expect_same, noise, square, squares,
 }
 
 test "a loaded forecast answers, refuses and saves as the first one did" {
@@ -85,6 +85,33 @@ test "version 1 is just as FORMAT.md describes it" {
   }
 }
 
+test "a forecast that was saved before there were limits loads with none" {
+  loaded = Forecast.load(codec.from_hex(documented_example) else panic("it's hex"), "v1")
+  expect loaded.limits.floor is none and loaded.limits.ceiling is none
+  expect loaded.ask([3.0]).value == 12.0
+}
+
+// These were written from FORMAT.md by another program too.
+const with_a_floor =
+  "895347460d0a1a0a0200000002763101000000000000d03f0101780000000000000000000000000000204002"
+    + "0100800102097f0000020100000000000004c00066f83d381cbf8f73"
+
+const with_both_limits =
+  "895347460d0a1a0a0200000002763101000000000000d03f0101780000000000000000000000000000204002"
+    + "0100800102097f0000020100000000000000000100000000001050408ef088b6f675b77a"
+
+test "version 2 is just as FORMAT.md describes it, and is only for a forecast with a limit" {
+  (hex, limits) = each(
+    (with_a_floor, Limits { floor: -2.5 }),
+    (with_both_limits, Limits { floor: 0.0, ceiling: 64.25 }),
+    (documented_example, Limits {}),
+  )
+
+  forecast = Forecast.sample_within([between(0.0, 8.0)], 1, 0.25, limits, square)
+  expect codec.hex(forecast.save("v1")) == hex
+  expect_same(Forecast.load(codec.from_hex(hex) else panic("it's hex"), "v1"), forecast)
+}
+
 fn refusal_of(bytes: [u8], label: Str = "v1") -> LoadError? {
   _ = Forecast.load(bytes, label) catch error { return error }
   none
@@ -99,8 +126,12 @@ test "other bytes aren't a saved forecast" {
   expect refusal_of(each("", "donors,gift")) == :not_a_forecast
 }
 
+fn limited_squares() -> Forecast {
+  Forecast.sample_within([between(0.0, 8.0)], 2, 0.25, Limits { floor: 0.0, ceiling: 64.0 }, square)
+}
+
 test "bytes that are cut short or added to are refused" {
-  (bytes, label) = (appeal().save("v1"), each("v1", "v2"))
+  (bytes, label) = (each(appeal(), limited_squares()).save("v1"), each("v1", "v2"))
   for size in 0..bytes.size {
     expect refusal_of(bytes[..size], label) == if size < 8 { :not_a_forecast } else { :damaged }
   }
@@ -110,13 +141,15 @@ test "bytes that are cut short or added to are refused" {
 }
 
 test "a change to any one byte is refused, and never as another label" {
-  var bytes = appeal().save("v1")
+  (forecast, version) = each((appeal(), 1), (limited_squares(), 2))
+  var bytes = forecast.save("v1")
   for at in 0..bytes.size {
     for change in 1..256 {
       bytes[at] ^= u8(change)
       expected: LoadError = match at {
         0..=7 => :not_a_forecast
-        8..=11 => :unknown_version(1 ^ (change << (8 * (at - 8))))
+        8 if (version ^ change) is 1 | 2 => :damaged
+        8..=11 => :unknown_version(version ^ (change << (8 * (at - 8))))
         else => :damaged
       }
 
@@ -127,7 +160,7 @@ test "a change to any one byte is refused, and never as another label" {
 }
 
 test "a later version is refused as that, whatever follows its number" {
-  expect refusal_of(appeal().save("v1")[..8].list() + [2, 0, 0, 0]) == :unknown_version(2)
+  expect refusal_of(appeal().save("v1")[..8].list() + [3, 0, 0, 0]) == :unknown_version(3)
 }
 
 test "a refusal to load says what's wrong" {
