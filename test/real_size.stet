@@ -1,6 +1,7 @@
 // Samples large grids, and checks the answer at their sampled points. Each is also saved and
-// loaded, and reached by deepening.
-import sparsegrid { Assumption, Forecast }
+// loaded, and reached by deepening. Some are sampled with a floor and a ceiling too.
+import random
+import sparsegrid { Answer, Assumption, Forecast, Limits }
 
 const step = 0.01
 
@@ -51,6 +52,36 @@ fn check(axes: Int, depth: Int, stride: Int) {
   Console.print("{axes} assumptions at depth {depth}: {grid.size} points")
 }
 
+const cap = 50_000.0
+
+// It bends sharply at 0 and at the cap, so estimates overshoot both.
+fn matched(values: [F64]) -> F64 { (1e5 * (values.sum() - 3.0)).clamp(0.0, cap) }
+
+fn check_limits(depth: Int) {
+  assumptions = List.filled(8, Assumption { name: "x", low: 0.1, high: 0.7 })
+  limits = Limits { floor: 0.0, ceiling: cap }
+  plain = Forecast.sample(assumptions, depth, step, matched)
+  bytes = Forecast.sample_within(assumptions, depth, step, limits, matched).save("v1")
+  shallow = reloaded(Forecast.sample_within(assumptions, depth - 2, step, limits, matched))
+  if shallow.deepen(depth, matched).save("v1") != bytes { panic("deepening differs") }
+  limited = reloaded(Forecast.load(bytes, "v1"))
+  if limited.last_miss() != plain.last_miss() { panic("the limits changed the last miss") }
+
+  var rng = random.new(1), under = 0, over = 0
+  for _ in 0..2000 {
+    values = List.filled_by(8, _ => 0.1 + 0.6 * rng.float())
+    estimate = plain.ask(values)
+    value = estimate.value.clamp(0.0, cap)
+    expected = if value == estimate.value { estimate } else { Answer { value, driver: none } }
+    if limited.ask(values) != expected { panic("the answer at {values} isn't {value}") }
+    under += Int(estimate.value < 0.0)
+    over += Int(estimate.value > cap)
+  }
+
+  if under == 0 or over == 0 { panic("a limit was never passed") }
+  Console.print("8 assumptions at depth {depth}: {under} held to the floor, {over} to the ceiling")
+}
+
 fn main() {
   check(axes: 8, depth: 5, stride: 1)
   check(axes: 8, depth: 8, stride: 101)
@@ -60,4 +91,5 @@ fn main() {
   check(axes: 1, depth: 18, stride: 1)
   check(axes: 100, depth: 2, stride: 11)
   check(axes: 3000, depth: 1, stride: 1)
+  for depth in [5, 9] { check_limits(depth) }
 }
