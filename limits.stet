@@ -39,8 +39,8 @@ fn Limits.passed_by(self, value: F64) -> F64? {
   none
 }
 
-// Whether no answer within the limits is within a step of this result. One that isn't finite is
-// left for the sampler to refuse.
-fn Limits.rule_out(self, outcome: F64, step: F64) -> Bool {
+// Whether no answer within the limits is within a step of this result. One that isn't finite has
+// a refusal of its own.
+internal fn Limits.rule_out(self, outcome: F64, step: F64) -> Bool {
   outcome.is_finite() and @passed_by(outcome) is some(limit) and (limit - outcome).abs() > step
 }

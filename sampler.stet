@@ -11,7 +11,7 @@ import ./packed { Number }
 import ./sampled { Raised, middle }
 import ./sampled { agree_before, describes, raised_axes_give_position, total_of }
 import ./scale { Scale, are_values, values_of }
-import ./sparsegrid { SampleError, is_within_step }
+import ./sparsegrid { Limits, SampleError, is_within_step }
 import ./walk { Walk, estimate_is_right }
 
 // One run of the model. Only proofs keep these.
@@ -21,6 +21,7 @@ pub type Sampler {
   points: read Grid,
   scales: [Scale],
   step: F64,
+  limits: Limits,
 
   // What to give the model next.
   pub readonly values: List<F64>,
@@ -40,14 +41,18 @@ pub type Sampler {
   // Sampling never goes on from a result that wasn't kept.
   claim are_kept(@runs, @corrections.pushed, @step)
   claim are_rounded(@runs, @corrections.pushed, @step)
+  claim are_allowed(@runs, @limits, @step)
 
-pub spec fn Sampler.is_for(self, points: Grid, scales: [Scale], step: F64) -> Bool {
-  identical(@points, points) and identical(@scales, scales) and identical(@step, step)
+pub spec fn Sampler.is_for(self, points: Grid, scales: [Scale], step: F64, limits: Limits) -> Bool {
+  identical(@points, points)
+    and identical(@scales, scales)
+    and identical(@step, step)
+    and identical(@limits, limits)
 }
 
-pub fn Sampler.new(points: Grid, scales: [Scale], step: F64) -> Sampler {
+pub fn Sampler.new(points: Grid, scales: [Scale], step: F64, limits: Limits) -> Sampler {
   require scales.size == points.axes
-  claim result.is_for(points, scales, step) and result.runs.size == 0
+  claim result.is_for(points, scales, step, limits) and result.runs.size == 0
   claim result.corrections.pushed.size == 0
 
   walk = Walk.new(points)
@@ -56,6 +61,7 @@ pub fn Sampler.new(points: Grid, scales: [Scale], step: F64) -> Sampler {
     points,
     scales,
     step,
+    limits,
     values: values_of(first, scales, points.depth),
     runs: proof_only([]),
     missing: points.size,
@@ -69,6 +75,7 @@ internal fn Sampler.at_layer(
   points: Grid,
   scales: [Scale],
   step: F64,
+  limits: Limits,
   layer: Level,
   take corrections: Corrections,
   runs: ProofOnly<List<ModelRun>>,
@@ -80,7 +87,8 @@ internal fn Sampler.at_layer(
   proved require are_at(runs, pushed.size - runs.size, points, scales)
     and are_kept(runs, pushed, step)
     and are_rounded(runs, pushed, step)
-  claim result.is_for(points, scales, step) and identical(result.runs, runs)
+    and are_allowed(runs, limits, step)
+  claim result.is_for(points, scales, step, limits) and identical(result.runs, runs)
   claim result.corrections.pushed == pushed
 
   var first = List.filled(points.axes, middle), missing = 0
@@ -93,13 +101,13 @@ internal fn Sampler.at_layer(
 
   walk = Walk.at_layer(points, layer, corrections)
   values = values_of(first, scales, points.depth)
-  Sampler { points, scales, step, values, runs, missing, corrections, walk }
+  Sampler { points, scales, step, limits, values, runs, missing, corrections, walk }
 }
 
 // Takes the model's result for `values`, and moves on to the next point.
 pub inline fn Sampler.record(edit self, outcome: F64) fails SampleError {
   require @missing > 0
-  claim @is_for(old @points, old @scales, old @step)
+  claim @is_for(old @points, old @scales, old @step, old @limits)
   claim if succeeds {
     @runs.size == old @runs.size + 1 and identical(@runs[..@runs.size - 1], old @runs)
   }
@@ -132,6 +140,9 @@ pub inline fn Sampler.record(edit self, outcome: F64) fails SampleError {
   // A step near the limit of an F64's precision can be lost in a sum, so each point's answer is
   // tried. Later points won't change it, since their hats are 0 here.
   if not is_kept(outcome, @walk.estimate_with(correction), @step) { fail :step_too_fine(@values) }
+
+  // A failure of another kind would break every caller that matches on all of them.
+  if @limits.rule_out(outcome, @step) { fail :step_too_fine(@values) }
 
   @corrections.push(correction)
   proof estimate_is_right(@walk, @corrections.pushed)

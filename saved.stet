@@ -83,7 +83,8 @@ fn put_contents(edit out: List<u8>, contents: Contents) {
 
 fn read_contents(edit input: Cursor, version: u32) -> Contents {
   claim every contents: Contents {
-    if (old input.rest).starts_with(contents_bytes(contents)) {
+    if (old input.rest).starts_with(contents_bytes(contents))
+        and version == version_for(contents.limits) {
       succeeds
         and identical(result, contents)
         and old input.rest == contents_bytes(contents) + input.rest
@@ -220,21 +221,37 @@ fn read_strip(edit input: Cursor) -> Strip {
 }
 
 fn put_limits(edit out: List<u8>, limits: Limits) {
+  claim out == old out + limits_bytes(limits)
+
   put_limit(edit out, limits.floor)
   put_limit(edit out, limits.ceiling)
 }
 
 fn read_limits(edit input: Cursor) -> Limits {
+  claim every limits: Limits {
+    if (old input.rest).starts_with(limits_bytes(limits)) {
+      succeeds and identical(result, limits) and old input.rest == limits_bytes(limits) + input.rest
+    }
+  }
+
   floor = read_limit(edit input)
   Limits { floor, ceiling: read_limit(edit input) }
 }
 
 fn put_limit(edit out: List<u8>, limit: F64?) {
+  claim out == old out + limit_bytes(limit)
+
   out.push(if limit is none { 0 } else { 1 })
   if limit is some(value) { put_float(edit out, value) }
 }
 
 fn read_limit(edit input: Cursor) -> F64? {
+  claim every limit: F64? {
+    if (old input.rest).starts_with(limit_bytes(limit)) {
+      succeeds and identical(result, limit) and old input.rest == limit_bytes(limit) + input.rest
+    }
+  }
+
   match input.u8() {
     0 => none
     1 => read_float(edit input)

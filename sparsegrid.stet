@@ -18,7 +18,7 @@ import ./sampled { Raised, estimate_at, raised_axes }
 import ./sampled {
   describes, estimate_stays, raised_axes_agree, raised_axes_give_position, total_of,
 }
-import ./sampler { ModelRun, Sampler, are_at, are_kept, are_rounded }
+import ./sampler { ModelRun, Sampler, are_allowed, are_at, are_kept, are_rounded }
 import ./saved { Contents, is_encoding, is_sealed }
 import ./scale { Scale, mark_at, mark_converts_back, off_the_scale, values_of }
 import ./steepest { Steepest }
@@ -136,6 +136,7 @@ pub type Forecast {
   claim are_at(@runs, @first_run(), @grid, @scales)
   claim are_kept(@runs, @surface.corrections.pushed, @step)
   claim are_rounded(@runs, @surface.corrections.pushed, @step)
+  claim @limits.are_good() and are_allowed(@runs, @limits, @step)
 
 // The position of the first of the model's runs.
 pub spec fn Forecast.first_run(self) -> Int { @grid.size - @runs.size }
@@ -153,7 +154,9 @@ pub fn Forecast.sample<E>(
 ) -> Forecast fails GridError | SampleError | E {
   claim if succeeds { identical(result.assumptions, assumptions) }
   claim if succeeds { result.grid.depth == depth and identical(result.step, step) }
-  claim if succeeds { result.first_run() == 0 }
+  claim if succeeds {
+    result.first_run() == 0 and identical(result.limits, Limits {})
+  }
 
   forecast_of(assumptions, depth, step, Limits {}, model)
 }
@@ -167,15 +170,21 @@ pub fn Forecast.sample_within<E>(
   limits: Limits,
   model: fn([F64]) -> F64 fails E,
 ) -> Forecast fails BadLimits | BeyondLimits | GridError | SampleError | E {
+  claim if succeeds { identical(result.assumptions, assumptions) }
+  claim if succeeds { result.grid.depth == depth and identical(result.step, step) }
+  claim if succeeds { result.first_run() == 0 and identical(result.limits, limits) }
+  claim if not limits.are_good() { fails BadLimits }
+
   if not limits.are_good() { fail BadLimits { limits } }
   forecast_of(assumptions, depth, step, limits, values => {
     outcome = model(values)
+
+    // The sampler would refuse this too, but can't say why without breaking `sample`'s callers.
     if limits.rule_out(outcome, step) { fail BeyondLimits { values, result: outcome } }
     outcome
   })
 }
 
-// The model has to fail in place of giving a result that the limits rule out.
 fn forecast_of<E>(
   assumptions: [Assumption],
   depth: Int,
@@ -183,13 +192,18 @@ fn forecast_of<E>(
   limits: Limits,
   model: fn([F64]) -> F64 fails E,
 ) -> Forecast fails GridError | SampleError | E {
+  require limits.are_good()
+  claim if succeeds { identical(result.assumptions, assumptions) }
+  claim if succeeds { result.grid.depth == depth and identical(result.step, step) }
+  claim if succeeds { result.first_run() == 0 and identical(result.limits, limits) }
+
   if not is_good_step(step) { fail SampleError.bad_step }
   points = Grid.new(assumptions.size, depth)
   scales = scales_for(assumptions, points.depth)
 
-  var sampler = Sampler.new(points, scales, step)
+  var sampler = Sampler.new(points, scales, step, limits)
   for position in 0..points.size {
-    invariant sampler.runs.size == position and sampler.is_for(points, scales, step)
+    invariant sampler.runs.size == position and sampler.is_for(points, scales, step, limits)
 
     sampler.record(model(sampler.values))
   }
@@ -208,6 +222,7 @@ pub fn Forecast.deepen<E>(self, depth: Int, model: fn([F64]) -> F64 fails E) -> 
   claim if depth == @grid.depth { succeeds and identical(result, self) }
   claim if succeeds { identical(result.assumptions, @assumptions) }
   claim if succeeds { result.grid.depth == depth and identical(result.step, @step) }
+  claim if succeeds { identical(result.limits, @limits) }
 
   // The old points keep their corrections and their runs, so there's one more run for each new one.
   claim if succeeds { @corrections().is_prefix_of(result.corrections()) }
@@ -224,17 +239,15 @@ pub fn Forecast.deepen<E>(self, depth: Int, model: fn([F64]) -> F64 fails E) -> 
 
   var sampler = @sampler_for(points, scales)
   for position in @grid.size..points.size {
-    invariant sampler.corrections.pushed.size == position and sampler.is_for(points, scales, @step)
+    invariant sampler.corrections.pushed.size == position
+      and sampler.is_for(points, scales, @step, @limits)
 
     // What the forecast already had stays as it is.
     invariant @corrections().is_prefix_of(sampler.corrections.pushed)
     invariant sampler.runs.size == position - @first_run()
       and identical(sampler.runs[..@runs.size], @runs)
 
-    // Failing with `BeyondLimits` would break every caller that matches on this call's failures.
-    outcome = model(sampler.values)
-    if @limits.rule_out(outcome, @step) { fail SampleError.step_too_fine(sampler.values) }
-    sampler.record(outcome)
+    sampler.record(model(sampler.values))
   }
 
   runs = sampler.runs
@@ -270,7 +283,7 @@ fn Forecast.sampler_for(self, points: Grid, scales: [Scale]) -> Sampler {
   proved require points.axes == @grid.axes
     and points.depth > @grid.depth
     and scales.size == points.axes
-  claim result.is_for(points, scales, @step) and identical(result.runs, @runs)
+  claim result.is_for(points, scales, @step, @limits) and identical(result.runs, @runs)
   claim result.corrections.pushed == @corrections() and @grid.size <= points.size
 
   for axis, scale in scales {
@@ -287,7 +300,7 @@ fn Forecast.sampler_for(self, points: Grid, scales: [Scale]) -> Sampler {
   corrections = Corrections.of(points, @surface.corrections.strips(@grid), @grid.size)
     else panic("a deeper grid starts with the same blocks")
 
-  Sampler.at_layer(points, scales, @step, @grid.depth + 1, corrections, @runs)
+  Sampler.at_layer(points, scales, @step, @limits, @grid.depth + 1, corrections, @runs)
 }
 
 // Returns bytes for `load`, which FORMAT.md describes. The label names the model's version.
@@ -340,6 +353,7 @@ pub spec fn Forecast.is_like(self, other: Forecast) -> Bool {
     and identical(@scales, other.scales)
     and @grid.depth == other.grid.depth
     and identical(@step, other.step)
+    and identical(@limits, other.limits)
     and @corrections() == other.corrections()
 }
 
@@ -431,6 +445,8 @@ pub fn Forecast.ask(self, values: [F64]) -> Answer fails Refusal {
     }
   }
 
+  claim if succeeds and @limits.floor is some(floor) { not (result.value < floor) }
+  claim if succeeds and @limits.ceiling is some(ceiling) { not (result.value > ceiling) }
   claim if succeeds and result.driver is some(driver) { 0 <= driver.assumption < @assumptions.size }
 
   // The recursion is at most 31 calls deep.

@@ -93,3 +93,8 @@ proof fn one_more_is_rounded(
   require are_rounded(runs, pushed, step), run.is_rounded(pushed, correction, step)
   claim are_rounded(runs + [run], pushed + [correction], step)
 }
+
+// Whether each result can be matched by an answer that's within the limits.
+pub spec fn are_allowed(runs: [ModelRun], limits: Limits, step: F64) -> Bool {
+  every run in runs { not limits.rule_out(run.result, step) }
+}

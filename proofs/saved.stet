@@ -4,7 +4,9 @@
 part of saved
 
 pub spec fn is_encoding(bytes: [u8], contents: Contents) -> Bool {
-  is_sealed(bytes) and bytes[header_size..bytes.size - checksum_size] == contents_bytes(contents)
+  is_sealed(bytes)
+    and bytes.load_le32(signature.size) == version_for(contents.limits)
+    and bytes[header_size..bytes.size - checksum_size] == contents_bytes(contents)
 }
 
 // Whether the bytes have a known version's header, and end with the checksum of the rest.
@@ -22,6 +24,11 @@ spec fn contents_bytes(contents: Contents) -> List<u8> {
     + float_bytes(contents.step)
     + assumptions_bytes(contents.assumptions)
     + strips_bytes(contents.strips)
+    + if version_for(contents.limits) == limited_version {
+      limits_bytes(contents.limits)
+    } else {
+      []
+    }
 }
 
 spec fn assumptions_bytes(assumptions: [Assumption]) -> List<u8> {
@@ -41,6 +48,14 @@ spec fn strip_bytes(strip: Strip) -> List<u8> {
     + [u8(strip.width)]
     + leb128.encoding(Int(leb128.zigzag(strip.lowest)))
     + strip.bytes
+}
+
+spec fn limits_bytes(limits: Limits) -> List<u8> {
+  limit_bytes(limits.floor) + limit_bytes(limits.ceiling)
+}
+
+spec fn limit_bytes(limit: F64?) -> List<u8> {
+  if limit is some(value) { [u8(1)] + float_bytes(value) } else { [0] }
 }
 
 spec fn text_bytes(text: Str) -> List<u8> { leb128.encoding(text.size) + text.bytes }

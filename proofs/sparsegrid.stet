@@ -82,6 +82,7 @@ spec fn Forecast.has_contents(self, contents: Contents) -> Bool {
   identical(contents.assumptions, @assumptions)
     and contents.depth == @grid.depth
     and identical(contents.step, @step)
+    and identical(contents.limits, @limits)
     and numbers_of(contents.strips) == @corrections()
     and are_blocks_of(contents.strips, @grid.axes)
 }
