@@ -38,6 +38,8 @@ demo/main.stet is a fundraising forecast with eight assumptions. Build and run i
 | Call | What it does |
 |-|-|
 | `Forecast.sample(assumptions, depth, step, model)` | Runs the model once for each point. It fails on bad settings, on a result that can't be kept to the step, or with the model's own failure. |
+| `Forecast.sample_within(assumptions, depth, step, limits, model)` | The same, with a floor, a ceiling or both for the answers. It can also fail with `BadLimits` or `BeyondLimits`. |
+| `forecast.limits` | Has the `floor` and the `ceiling`. Each is none if it wasn't given. |
 | `forecast.ask(values)` | Returns the estimate and its driver, or refuses a question outside the ranges. |
 | `forecast.save(label)` | Returns bytes for you to store. The label is any text that names your model's version. |
 | `Forecast.load(bytes, label)` | Returns the saved forecast, without the model. It fails with a `LoadError`. |
@@ -47,6 +49,42 @@ demo/main.stet is a fundraising forecast with eight assumptions. Build and run i
 | `forecast.packed_size()` | Returns the array's size in bytes. |
 | `Grid.new(axes, depth).size` | Says how often the model would run, before you commit to it. |
 | `grid.point_at(position)`, `grid.position_of(point)` | Convert between a position and a point, which is a level and an index on each axis. A forecast's grid is `forecast.grid`. |
+
+## A floor and a ceiling
+Between the sampled points, an estimate can go where the model never does, such as over a cap. To
+keep the answers within limits, give either or both when you sample, in your model's units:
+
+```stet
+import local/sparsegrid { Assumption, Forecast, Limits }
+
+fn main() {
+  assumptions = [
+    Assumption { name: "donors", low: 0.0, high: 400.0 },
+    Assumption { name: "gift", low: 0.0, high: 80.0 },
+  ]
+
+  limits = Limits { floor: 0.0, ceiling: 12_000.0 }
+  forecast = Forecast.sample_within(assumptions, depth: 1, step: 1.0, limits, model: x => {
+    min(x[0] * x[1], 12_000.0)
+  })
+
+  Console.print("{forecast.ask([50.0, 10.0]).value}")  // 0, where the estimate is -4000
+  Console.print("{forecast.ask([150.0, 50.0]).value}")  // 7000
+  Console.print("{forecast.ask([380.0, 76.0]).value}")  // 12000, where the estimate is 15200
+}
+```
+
+An estimate that's past a limit is answered as exactly that limit, with no driver. Other answers and
+the last miss are what they'd be without limits. So limits hide an overshoot, but don't make the
+estimates near it any better. They stay with the forecast when it's saved, loaded or deepened.
+
+A limit needn't be a multiple of the step. It has to be finite, and a floor has to be below its
+ceiling, or sampling fails with `BadLimits` before the model runs.
+
+**The model has to keep to the limits too,** as this one does with `min`. If a result is more than a
+step past one, no answer there could both match the model and keep to the limit. Sampling then stops
+with `BeyondLimits`, which has the values and the result. Deepening stops with
+`SampleError.step_too_fine(values)`, whose message only mentions the step.
 
 ## Keeping a forecast, and deepening it
 ```stet
@@ -124,6 +162,8 @@ grid line, they can differ. And where the model is flat, rounding to the step ca
 small slope, which names a driver. So look at the slope before you show one.
 
 ## How sure it is
+What this says of `sample` goes for `sample_within` too.
+
 **Proved**
 - Every point of a grid has exactly one array position, every position converts back to its point,
   and anything else gives none. Neither conversion can panic. The marks of the levels up to the
@@ -134,14 +174,16 @@ small slope, which names a driver. So look at the slope before you show one.
   values. Those are within the ranges, and are what `values_at` returns.
 - Each correction is stored at its point's position, and reads back from the packed array.
 - **If `sample` gives a forecast, `ask` at any sampled point is within one step of the result that
-  was recorded for it.** This rests on the three checks below. What's proved is that they cover
+  was recorded for it.** This rests on the checks below. What's proved is that they cover
   every point, and that the answer that's checked is, to the last bit, the one that `ask` later
-  works out from the packed array.
+  works out from the packed array, and that holding it to a limit leaves it within the step.
 - That holds for a deepened forecast too, at its old points and its new ones. It says nothing of
   points that were loaded, whose results aren't saved. The rest of what's proved of `ask` holds for
   every forecast, even one from bytes that were made on purpose.
 - `ask` never answers a question that's outside the forecast's ranges, or has the wrong number of
   values, and it never refuses any other. Those ranges are the ones that were given to `sample`.
+- **No answer is below the forecast's floor or above its ceiling.** Those are the limits that were
+  given to `sample_within`, or none for `sample`, and deepening keeps them.
 - For any question, the fast sum equals a plain sum of corrections times hats (`Question.total` in
   terms.stet), with each correction read from its point's position. Between sampled points, that's
   all that's proved of the value. That the hats are right for the question, and that `ask` returns
@@ -154,8 +196,9 @@ small slope, which names a driver. So look at the slope before you show one.
   NOTES.md says, and picks none only if all are flat. It skips some assumptions by a rough slope, so
   this assumes that those are within their margin. That they are, that the slopes are right, and
   that `ask` returns what was picked, in the right units, are only tested.
-- **What's saved loads with its own label,** and has the same names, ranges, depth and step, and the
-  same correction at every position. That it then answers the same to the last bit is only tested.
+- **What's saved loads with its own label,** and has the same names, ranges, depth, step and limits,
+  and the same correction at every position. That it then answers the same to the last bit is only
+  tested.
 - Loading gives no forecast unless the signature, the version, the checksum and the label all match.
   Given the memory, no bytes can make it panic, unless rounding put a value off its grid.
 - Deepening refuses a lower depth, and returns the same forecast for the same depth. Otherwise it
@@ -173,7 +216,8 @@ That they call the model once for each point and pass its result on unchanged is
 - `sample`, `deepen` and `load` refuse a range unless the value of each of its grid lines leads back
   to that line.
 - `sample` and `deepen` work out each new point's answer with its own correction, and fail unless
-  that's within one step of the model's result.
+  that's within one step of the model's result. They also fail if the result is more than a step
+  past a limit.
 - At a sampled point, `ask` adds up the estimate both as `sample` did and as it does for any other
   question, and panics if the two differ.
 - `deepen` panics unless each old grid line has the same value on the deeper grid.
@@ -181,11 +225,13 @@ That they call the model once for each point and pass its result on unchanged is
 **Only tested**
 - That `sample` and `deepen` don't panic, that they accept good settings and results, and which error
   they give. That a deepened forecast saves to the same bytes as a fresh one.
+- That an estimate past a limit is answered as exactly that limit with no driver, that limits change
+  no other answer and no last miss, and which limits are refused.
 - That bytes that are cut short, added to or changed are refused, and which refusal each gets. The
   checksum is a CRC-64, so random damage has about one chance in 10^19 of fitting it.
 - That forged bytes don't lead a question to one of its two panics.
-- That the bytes are as FORMAT.md says, against two samples that another program wrote from it.
-  Their size, and the time to load them.
+- That the bytes are as FORMAT.md says, against four samples that another program wrote from it.
+  That a forecast without limits has the bytes that it always had. Their size, and the time to load them.
 - That a sampled point's answer is usually within half a step.
 - The estimate and the driver, against a plain sum over every point and a nudge of each assumption.
 - That floating-point rounding doesn't break a tie or name a driver where the estimate is flat,
