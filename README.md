@@ -231,7 +231,8 @@ That they call the model once for each point and pass its result on unchanged is
   checksum is a CRC-64, so random damage has about one chance in 10^19 of fitting it.
 - That forged bytes don't lead a question to one of its two panics.
 - That the bytes are as FORMAT.md says, against four samples that another program wrote from it.
-  That a forecast without limits has the bytes that it always had. Their size, and the time to load them.
+  Their size, and the time to load them.
+- That a forecast without limits has the answers and the bytes that it always had.
 - That a sampled point's answer is usually within half a step.
 - The estimate and the driver, against a plain sum over every point and a nudge of each assumption.
 - That floating-point rounding doesn't break a tie or name a driver where the estimate is flat,
