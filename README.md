@@ -164,53 +164,51 @@ small slope, which names a driver. So look at the slope before you show one.
 ## How sure it is
 What this says of `sample` goes for `sample_within` too.
 
-**Proved**
-- Every point of a grid has exactly one array position, every position converts back to its point,
-  and anything else gives none. Neither conversion can panic. The marks of the levels up to the
-  depth fall on every grid line, one to a line.
+**Proved, of the grid and sampling**
+- Every point of a grid has exactly one array position, and every position converts back to its
+  point. Anything else gives none, and neither conversion can panic. On each axis, every grid line
+  has exactly one level and index.
 - `Grid.new` accepts every grid of at least one assumption, a depth of at least 1 and at most 2^32
-  points, and no other. It can't panic, given the memory.
-- Sampling visits each position once, in order, and asks for the model's result at that point's
-  values. Those are within the ranges, and are what `values_at` returns.
-- Each correction is stored at its point's position, and reads back from the packed array.
-- **If `sample` gives a forecast, `ask` at any sampled point is within one step of the result that
-  was recorded for it.** This rests on the checks below. What's proved is that they cover
-  every point, and that the answer that's checked is, to the last bit, the one that `ask` later
-  works out from the packed array, and that holding it to a limit leaves it within the step.
-- That holds for a deepened forecast too, at its old points and its new ones. It says nothing of
-  points that were loaded, whose results aren't saved. The rest of what's proved of `ask` holds for
-  every forecast, even one from bytes that were made on purpose.
-- `ask` never answers a question that's outside the forecast's ranges, or has the wrong number of
-  values, and it never refuses any other. Those ranges are the ones that were given to `sample`.
-- **No answer is below the forecast's floor or above its ceiling.** Those are the limits that were
-  given to `sample_within`, or none for `sample`, and deepening keeps them.
-- For any question, the fast sum equals a plain sum of corrections times hats (`Question.total` in
-  terms.stet), with each correction read from its point's position. Between sampled points, that's
-  all that's proved of the value. That the hats are right for the question, and that `ask` returns
-  this sum in the model's units, are only tested.
-- `ask` has no index out of range and no overflow, on a grid of any size. Given the memory, and
-  stack for 31 nested calls, it can only panic at the last check below, or if rounding put a value
-  off its grid. That neither happens is only tested.
-- A driver is always one of the assumptions.
-- Given each assumption's slopes, the step that picks the driver takes the steepest, with ties as
-  NOTES.md says, and picks none only if all are flat. It skips some assumptions by a rough slope, so
-  this assumes that those are within their margin. That they are, that the slopes are right, and
-  that `ask` returns what was picked, in the right units, are only tested.
-- **What's saved loads with its own label,** and has the same names, ranges, depth, step and limits,
-  and the same correction at every position. That it then answers the same to the last bit is only
-  tested.
-- Loading gives no forecast unless the signature, the version, the checksum and the label all match.
-  Given the memory, no bytes can make it panic, unless rounding put a value off its grid.
-- Deepening refuses a lower depth, and returns the same forecast for the same depth. Otherwise it
-  keeps every old correction at its position, and records one result for each new point, in order.
-- **A deepened forecast has the corrections that sampling afresh gives,** if the model's results are
-  the same at each position, and any corrections that were loaded were the same too.
+  points, and no other. It can't panic.
+- Sampling records one result for each point, in position order. Each correction is stored at its
+  point's position, and reads back from the packed array.
+- The values recorded with each result are within the ranges, and are what `values_at` returns.
 - The last miss is the finest layer's largest correction times the step, with its position. A tie
   goes to the earliest. It can't panic.
 
-The few lines of `sample` and `deepen` that hand each result of the model to the code above are
-proved for the models in this project, such as those in proved.stet, which can return any results.
-That they call the model once for each point and pass its result on unchanged is only tested.
+**Proved, of questions**
+- **At a sampled point, the answer is within one step of the recorded result,** even with limits or
+  after deepening. Sampling checks this and fails otherwise, and it's proved that no point escapes
+  that check or changes its answer later. For points that were loaded, it's only tested.
+- **No answer is below the floor or above the ceiling** that you gave. Deepening keeps them.
+- A question is refused if it's outside the ranges that you gave, or has the wrong number of values.
+  No other is refused.
+- The estimate's fast sum equals a plain sum of weighted corrections (`Question.total` in
+  terms.stet). That the weights are right, and that `ask` returns this sum in the model's units, are
+  only tested. So between sampled points, an answer is only proved to keep to the limits.
+- A driver is always one of the assumptions. That it's the right one is only partly proved. The code
+  that picks it takes the steepest slope, with ties as NOTES.md says, provided that its quick first
+  guess at each slope is close enough. Those guesses, the slopes, and whether `ask` returns what was
+  picked are only tested. No driver needn't mean a flat estimate, since one past a limit has none.
+- `ask` can only panic in two ways, even on a forecast from forged bytes: if its two sums for a
+  sampled point differ (see below), or if rounding puts a value off its grid. That neither happens is
+  only tested.
+
+**Proved, of saving and deepening**
+- **What's saved loads with its own label,** and has the same names, ranges, depth, step, limits and
+  corrections. That it then answers the same to the last bit is only tested.
+- Loading gives no forecast unless the signature, the version, the checksum and the label all match.
+  No bytes can make it panic, unless rounding puts a value off its grid.
+- Deepening refuses a lower depth, and returns the same forecast for the same depth. A deeper
+  forecast keeps every old correction, and records one result for each new point, in order.
+- **A deepened forecast has the corrections that sampling afresh gives,** if the model gives the same
+  results, and any corrections that were loaded match a fresh sample's too.
+
+**What those proofs leave out**
+- **The calls to your model are only tested:** that it's run once for each point, that it's given
+  that point's values, and that its result is recorded unchanged.
+- `sample` and `deepen` are proved with stand-in models that can return any results (proved.stet).
+- What's said of panics assumes enough memory, and stack for 31 nested calls.
 
 **Checked on every call**
 - `sample`, `deepen` and `load` refuse a range unless the value of each of its grid lines leads back
@@ -240,5 +238,5 @@ That they call the model once for each point and pass its result on unchanged is
 - That an assumption that the model ignores changes no answer, and is never the driver.
 - That answers and sampling errors match an untuned version's (plain.tests), to the last bit. It's
   told how close two slopes have to be to tie.
-- The margin for rough slopes, by measuring every axis's error with corrections of up to 2^53.
+- That the first guesses at slopes are close enough, with corrections of up to 2^53.
 - Large grids: up to 15 million points by `stet test --scripts`, and 4.2 billion by hand.
