@@ -41,3 +41,43 @@ README.md or NOTES.md allows each of these, but they could hurt. The worst is fi
    with a model that always gives 1, and (200, 40) answers 8,000 while (100, 40) answers 1.
 6. **A flat model can have a driver.** With x from 0 to 1, `min(3 × x, 0.6)` at depth 3 with a step
    of 1 names x at 0.3, with a slope of 2.
+
+## 2027-01-09, a second look at the same code (0671f67)
+**I found no bug.** I tried what the review above didn't, from programs that add the package:
+
+- The largest grids. slow/point_limit.stet passed, in 11 minutes. I also deepened three other shapes
+  with limits: 1 assumption to depth 31, 3 to depth 25, and 46,340 to depth 2, which is 4,294,883,881
+  points. The sampled points that I checked were all within half a step.
+- Six files of 2 to 4 billion drawn corrections, for 1 to 8 assumptions, written from FORMAT.md. They
+  loaded, and 350 answers and drivers agreed with exact fractions.
+- 4,000 drawn grids with extreme numbers: timestamps as ranges, the narrowest and widest ranges,
+  steps from 5e-324 to 1e290, results of up to 10^16 steps, and questions a few bits from a grid line.
+  3,945 were accepted, and their 47,340 answers agreed with exact fractions. For drivers, see item 3.
+- Those grids in other builds: development, without AVX-512, JavaScript and Wasm. Every saved byte,
+  answer and driver was the same to the last bit. An ARM build compiles, but I couldn't run it.
+- 64 tasks that deepen and ask one forecast at once, a model that waits and then fails, README.md's
+  two whole programs, and the demo's drivers against its model, with steps of 0.01 to 100.
+- Times and memory on 12 grids. Sampling one assumption took 2 to 3 bytes a point more than the
+  array, where README.md says about one.
+
+### For the owner to decide
+These are besides the six above. README.md or NOTES.md allows or warns of each. The worst is first.
+
+1. **Exactly on a limit, the driver needn't be what moves the answer most.** In the ticket's case 1,
+   (200, 0) answers 0, driven by donors with a slope of 40 below. But 1% of the range fewer donors
+   still answers 0, and 1% more answers 80, while 1% more gift answers 160. In case 5, (400, 80)
+   answers 12,000 and names donors with a slope of −20, though neither slider moves that answer.
+   NOTES.md says that an estimate on a limit keeps its driver, but its rule 5 says that the driver
+   moves the *answer* most. Sliders meet this: at depth 3, 240 of that model's 32,481 whole-number
+   questions name a side on which the answer doesn't move. Should a slope that leads past the limit
+   count as 0?
+2. **A smooth model's last miss can be 0 while its answers are far off.** With x from 0 to 48 months,
+   `1000 + 500 × sin(2πx / 12)` has a last miss of 0 at depths 1, 2 and 3. There 3 answers 1,000 with
+   no driver, and the model gives 1,500. So has `x × y × z`, each from −10 to 10, at depths 1 and 2,
+   where (10, 10, 10) answers 0 and not 1,000. README.md says that the miss is no bound, but also
+   that on a smooth model it shrinks with each depth, "so stop when it's small enough for you".
+3. **With results of over 10^12 steps, floating-point rounding can pick the driver.** In 8 of those
+   47,340 questions, it broke a tie, or passed over a slope that was steeper by half a step to one
+   step over the whole range. README.md only claims to have tested up to that size, but NOTES.md's
+   "never … more than half a step" has no such limit. A step below 1e-305 can also cost a slope some
+   of its digits.
