@@ -1,6 +1,6 @@
 import sparsegrid {
   Answer, Assumption, BadLimits, BeyondLimits, Driver, Forecast, Limits, Miss, OutOfRange,
-  SampleError,
+  SampleError, Side,
 }
 import ./helpers { Axes, Depth, any_assumptions, any_values, between, expect_same, noise }
 
@@ -56,9 +56,33 @@ test "giving neither limit is the same as sampling without them" {
   expect_same(matching(Limits {}), Forecast.sample(donors_and_gift, 1, 1.0, matched))
 }
 
-test "an estimate that's exactly on a limit keeps its driver" {
-  expect matching(zero_to_cap).ask([100.0, 20.0]) == by_donors(0.0, slope: 40.0)
-  expect matching(zero_to_cap).ask([300.0, 60.0]) == by_donors(12_000.0, slope: 20.0)
+fn driven(value: F64, assumption: Int, slope: F64, side: Side) -> Answer {
+  Answer { value, driver: Driver { assumption, slope, side } }
+}
+
+test "on a limit, the driver is the steepest slope that doesn't lead past it" {
+  forecast = matching(zero_to_cap)
+  expect forecast.ask([200.0, 0.0]) == driven(0.0, assumption: 1, slope: 200.0, side: :above)
+  expect forecast.ask([300.0, 60.0]) == driven(12_000.0, assumption: 0, slope: 20.0, side: :below)
+  expect forecast.ask([100.0, 20.0]) == by_donors(0.0, slope: 40.0)
+  expect matching(zero_to_cap, depth: 2).ask([0.0, 80.0]) == by_donors(0.0, slope: 60.0)
+
+  higher = Forecast.sample_within(donors_and_gift, 3, 1.0, Limits { ceiling: 15_000.0 }, x => {
+    min(x[0] * x[1], 15_000.0)
+  })
+
+  expect higher.ask([300.0, 80.0]) == driven(15_000.0, assumption: 1, slope: 12.5, side: :below)
+}
+
+test "if every slope leads past it, there's no driver" {
+  expect matching(zero_to_cap, depth: 2).ask([400.0, 80.0]) == held_at(12_000.0)
+  expect matching(zero_to_cap, depth: 3).ask([300.0, 80.0]) == held_at(12_000.0)
+}
+
+test "without limits, those slopes still count" {
+  forecast = matching(Limits {})
+  expect forecast.ask([200.0, 0.0]) == driven(0.0, assumption: 0, slope: 40.0, side: :below)
+  expect forecast.ask([300.0, 60.0]) == by_donors(12_000.0, slope: 20.0)
 }
 
 test "an estimate that's too large for an F64 is past the limit on its side" {
