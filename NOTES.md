@@ -13,7 +13,8 @@
 2. At a sampled point, the answer matches my model within the rounding step that I chose.
 3. A question outside the sampled ranges is refused, and one inside them is answered.
 4. My slow model runs once for each point, only within my ranges, and never for a question.
-5. The assumption that's named is the one that moves the answer most nearby.
+5. The assumption that's named, on the side that's named, moves the answer most nearby, even on a
+   limit.
 6. If my model's results can't be kept as promised, I'm told, and get no forecast.
 7. A forecast that I save and load answers exactly as it did, and damaged bytes never give me a
    forecast.
@@ -37,7 +38,6 @@
 - A value inside a range that's within floating-point rounding of a grid line counts as on it, so
   0.3 finds a line at 0.30000000000000004. A value outside a range is refused however close it is,
   as is NaN. The refusal names the first such assumption.
-- An estimate that's exactly on a limit isn't past it, so it keeps its driver.
 - Limits are checked before the other settings. Giving neither limit is allowed, and is the same as
   sampling without them.
 - A result is rounded to the nearest step from its coarser estimate, so an answer needn't be a

@@ -74,9 +74,13 @@ fn main() {
 }
 ```
 
-An estimate that's past a limit is answered as exactly that limit, with no driver. Other answers and
+An estimate that's past a limit is answered as exactly that limit, with no driver. Other values and
 the last miss are what they'd be without limits. So limits hide an overshoot, but don't make the
 estimates near it any better. They stay with the forecast when it's saved, loaded or deepened.
+
+On a limit, a slope that leads past it counts as 0, and the steepest of the rest is the driver. If
+none is left, there's no driver. Here (200, 0) answers 0 and names the gift, above, since fewer
+donors couldn't lower that answer, and more would raise it less.
 
 A limit needn't be a multiple of the step. It has to be finite, and a floor has to be below its
 ceiling, or sampling fails with `BadLimits` before the model runs.
@@ -189,7 +193,7 @@ What this says of `sample` goes for `sample_within` too.
 - A driver is always one of the assumptions. That it's the right one is only partly proved. The code
   that picks it takes the steepest slope, with ties as NOTES.md says, provided that its quick first
   guess at each slope is close enough. Those guesses, the slopes, and whether `ask` returns what was
-  picked are only tested. No driver needn't mean a flat estimate, since one past a limit has none.
+  picked are only tested. No driver needn't mean a flat estimate, since a limit can hold the answer.
 - `ask` can only panic in two ways, even on a forecast from forged bytes: if its two sums for a
   sampled point differ (see below), or if rounding puts a value off its grid. That neither happens is
   only tested.
@@ -224,7 +228,8 @@ What this says of `sample` goes for `sample_within` too.
 - That `sample` and `deepen` don't panic, that they accept good settings and results, and which error
   they give. That a deepened forecast saves to the same bytes as a fresh one.
 - That an estimate past a limit is answered as exactly that limit with no driver, that limits change
-  no other answer and no last miss, and which limits are refused.
+  no other value, no last miss and no driver away from them, and which limits are refused.
+- That the driver moves the answer most even on a limit, against a nudge of each assumption.
 - That bytes that are cut short, added to or changed are refused, and which refusal each gets. The
   checksum is a CRC-64, so random damage has about one chance in 10^19 of fitting it.
 - That forged bytes don't lead a question to one of its two panics.

@@ -5,7 +5,7 @@ import ./grid { Grid, Level, is_within_limit }
 import ./hats { Hat, Spot }
 import ./packed { lanes }
 import ./plan { Plan, Reach, batch_has_axis, shape_for }
-import ./steepest { Slopes, Steepest, steepest_of }
+import ./steepest { Side, Slopes, Steepest, steepest_of }
 import ./terms { Question, Terms, has_hats }
 
 pub type Surface {
@@ -68,16 +68,29 @@ pub fn Surface.tolerance(self) -> F64 {
   if 0.0 <= @margin < 0.5 { @margin } else { 0.5 }
 }
 
-// The estimate for a spot on each axis, and its steepest slope there, which is none if it's flat.
-internal fn Surface.estimate_and_steepest(self, spots: [Spot]) -> (F64, Steepest?) {
+// Which ways an answer can follow its estimate. On a limit that's only one, and past it neither.
+pub data Room { can_rise: Bool = true, can_fall: Bool = true }
+
+// Whether the answer can follow a slope to this side.
+pub inline fn Room.allows(self, side: Side, slope: F64) -> Bool {
+  if (slope > 0.0) == (side is :above) { @can_rise } else { @can_fall }
+}
+
+// The estimate for a spot on each axis, and the steepest slope there that it has room to follow, if
+// any.
+internal fn Surface.estimate_and_steepest(
+  self,
+  spots: [Spot],
+  room_at: fn(F64) -> Room,
+) -> (F64, Steepest?) {
   proved require spots.size == @corrections.axes and every spot in spots { spot.fits(@depth) }
   claim identical(result.0, @plain_sum(spots, hats_for(spots, @depth)))
   claim if result.1 is some(steepest) { 0 <= steepest.axis < spots.size }
   claim never panics
 
-  if spots.all(spot => spot.top == @depth) { return @follow(@usual_plan, spots) }
+  if spots.all(spot => spot.top == @depth) { return @follow(@usual_plan, spots, room_at) }
 
-  @follow(Plan.new(@corrections, @depth, spots), spots)
+  @follow(Plan.new(@corrections, @depth, spots), spots, room_at)
 }
 
 spec fn Surface.plain_sum(self, spots: [Spot], hats: [Hat]) -> F64 {
@@ -88,7 +101,7 @@ spec fn Surface.plain_sum(self, spots: [Spot], hats: [Hat]) -> F64 {
   )
 }
 
-fn Surface.follow(self, plan: Plan, spots: [Spot]) -> (F64, Steepest?) {
+fn Surface.follow(self, plan: Plan, spots: [Spot], room_at: fn(F64) -> Room) -> (F64, Steepest?) {
   proved require spots.size == @corrections.axes and every spot in spots { spot.fits(@depth) }
   proved require plan.shape == shape_for(spots, @depth)
   claim identical(result.0, @plain_sum(spots, hats_for(spots, @depth)))
@@ -97,15 +110,31 @@ fn Surface.follow(self, plan: Plan, spots: [Spot]) -> (F64, Steepest?) {
 
   hats = hats_for(spots, @depth)
   var terms = Terms.list(@corrections, plan, hats)
-  (estimate, rough) = terms.add_up()
+  var (estimate, rough) = terms.add_up()
+  room = room_at(estimate)
+  if not room.can_rise and not room.can_fall { return (estimate, none) }
+
+  // The slope that's steepest without limits may not count, so it mustn't rule out the others.
+  if room != Room {} {
+    for axis, edit slopes in rough { slopes = @open_slopes(slopes, spots[axis], room) }
+  }
+
   steepest = steepest_of(rough, @margin, @tolerance(), axis => {
     (above, below) = terms.exact_slopes(axis)
-
-    // At the high end of a range, the only cell is below.
-    Slopes { above: if spots[axis].place < F64(1 << @depth) { above } else { 0.0 }, below }
+    @open_slopes(Slopes { above, below }, spots[axis], room)
   })
 
   (estimate, steepest)
+}
+
+// A slope counts as 0 if it leads out of the range, or past a limit. That brings a rough slope no
+// further from the exact one, so the margin still holds.
+inline fn Surface.open_slopes(self, slopes: Slopes, spot: Spot, room: Room) -> Slopes {
+  Slopes { above, below } = slopes
+  Slopes {
+    above: if spot.place < F64(1 << @depth) and room.allows(:above, above) { above } else { 0.0 },
+    below: if spot.place > 0.0 and room.allows(:below, below) { below } else { 0.0 },
+  }
 }
 
 // Lists the hats of levels 1 and up, axis by axis.

@@ -2,9 +2,9 @@ import random
 import ./samples { Axes, Depth, Sample, sample }
 import ./steepest { Side }
 
-fn Sample.answer(self, places: [F64]) -> (F64, Steepest?) {
+fn Sample.answer(self, places: [F64], room: Room = Room {}) -> (F64, Steepest?) {
   spots = places.map(place => Spot.at(place, @grid.depth))
-  Surface.new(@grid, @corrections).estimate_and_steepest(spots)
+  Surface.new(@grid, @corrections).estimate_and_steepest(spots, _ => room)
 }
 
 // Places in quarters of a cell, for which both versions' arithmetic is exact. Many are on a tick.
@@ -29,7 +29,7 @@ test "the estimate is the plain sum with eight axes, and with many levels" {
 }
 
 // The plain version moves each axis a little to each side. An eighth of a cell crosses no tick.
-fn Sample.plain_steepest(self, places: [F64]) -> Steepest? {
+fn Sample.plain_steepest(self, places: [F64], room: Room) -> Steepest? {
   cells = 2.0.powi(@grid.depth)
   here = @plain_estimate(places)
   var found: Steepest? = none
@@ -38,7 +38,9 @@ fn Sample.plain_steepest(self, places: [F64]) -> Steepest? {
       var moved = copy places
       moved[axis] += nudge
       if not (0.0 <= moved[axis] <= cells) { continue }
-      slope = (@plain_estimate(moved) - here) / nudge * cells
+      rise = @plain_estimate(moved) - here
+      if (rise > 0.0 and not room.can_rise) or (rise < 0.0 and not room.can_fall) { continue }
+      slope = rise / nudge * cells
       if slope.abs() > (found?.slope else 0.0).abs() { found = Steepest { axis, side, slope } }
     }
   }
@@ -56,13 +58,15 @@ test "the steepest slope is what nudging each axis finds" (
   known = sample(axes, depth, seed, largest: if has_ties { 1 } else { 1000 })
   anywhere = any_places(known.grid, seed)
   for places in [anywhere, anywhere.map(place => place.floor())] {
-    (estimate, steepest) = known.answer(places)
-    expect estimate == known.plain_estimate(places)
-    expect steepest == known.plain_steepest(places)
+    for room in [Room {}, Room { can_rise: false }, Room { can_fall: false }] {
+      (estimate, steepest) = known.answer(places, room)
+      expect estimate == known.plain_estimate(places)
+      expect steepest == known.plain_steepest(places, room)
+    }
   }
 }
 
-// How much of the margin each axis's rough slope uses up, at some places on ticks and off them.
+// How much of the margin each rough slope uses up, at some places on ticks and off them.
 fn margin_used(grid: Grid, corrections: Corrections, seed: Int) -> List<F64> {
   var rng = random.new(seed), used = List<F64>()
   margin = Surface.new(grid, corrections).margin
@@ -77,7 +81,8 @@ fn margin_used(grid: Grid, corrections: Corrections, seed: Int) -> List<F64> {
     (_, rough) = terms.add_up()
     for axis, guess in rough {
       (above, below) = terms.exact_slopes(axis)
-      used.push((guess - max(above.abs(), below.abs())).abs() / margin)
+      used.push((guess.above - above).abs() / margin)
+      used.push((guess.below - below).abs() / margin)
     }
   }
 

@@ -39,6 +39,12 @@ fn Limits.passed_by(self, value: F64) -> F64? {
   none
 }
 
+// Which ways the answer can move from this estimate.
+fn Limits.room_at(self, value: F64) -> Room {
+  if @passed_by(value) is not none { return Room { can_rise: false, can_fall: false } }
+  Room { can_rise: @ceiling != value, can_fall: @floor != value }
+}
+
 // Whether no answer within the limits is within a step of this result. One that isn't finite has
 // a refusal of its own.
 internal fn Limits.rule_out(self, outcome: F64, step: F64) -> Bool {

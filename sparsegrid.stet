@@ -12,7 +12,7 @@ part limits, proofs/sparsegrid
 import ./corrections { Corrections, are_blocks_of, numbers_of }
 import ./grid { are_marks, grid_size, layer_of, positions_differ, rank_is_in_layer }
 import ./hats { Spot }
-import ./interpolation { Surface }
+import ./interpolation { Room, Surface }
 import ./packed { Number }
 import ./sampled { Raised, estimate_at, raised_axes }
 import ./sampled {
@@ -471,9 +471,9 @@ pub fn Forecast.ask(self, values: [F64]) -> Answer fails Refusal {
     Spot.at(place, @grid.depth)
   })
 
-  (steps, steepest) = @surface.estimate_and_steepest(spots)
-  value = @checked(steps, values) * @step
-  if @limits.passed_by(value) is some(limit) { return Answer { value: limit, driver: none } }
+  (steps, steepest) = @surface.estimate_and_steepest(spots, found => @limits.room_at(found * @step))
+  estimate = @checked(steps, values) * @step
+  value = @limits.passed_by(estimate) else estimate
   Answer { value, driver: steepest.map(found => @driver_of(found)) }
 }
 

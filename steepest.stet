@@ -10,9 +10,14 @@ pub data Steepest { axis: Int, side: Side, slope: F64 }
 
 pub data Slopes { above: F64, below: F64 }
 
-// Takes each axis's rough steepness, and a function that gives an axis's exact slopes.
+// How steep the steeper side is.
+pub inline fn Slopes.steepness(self) -> F64 {
+  if @above.abs() > @below.abs() { @above.abs() } else { @below.abs() }
+}
+
+// Takes each axis's rough slopes, and a function that gives an axis's exact ones.
 internal inline fn steepest_of(
-  rough: [F64],
+  rough: [Slopes],
   margin: F64,
   tolerance: F64,
   exact: fn(Int) -> Slopes,
@@ -20,7 +25,7 @@ internal inline fn steepest_of(
   proved require 0.0 <= tolerance <= 1.0
   spec all = List.filled_by(rough.size, axis => exact(axis))
   spec is_margin_kept = margin >= 0.0
-    and every axis, guess in rough { all[axis].are_near(guess, margin) }
+    and every axis, guess in rough { all[axis].are_near(guess.steepness(), margin) }
 
   // The slope is the named axis's own, and isn't flat.
   claim if result is some(found) {
@@ -47,9 +52,9 @@ internal inline fn steepest_of(
 
   var most = 0.0
   for axis, guess in rough {
-    invariant most == 0.0 or any at in 0..axis { identical(most, rough[at]) }
+    invariant most == 0.0 or any at in 0..axis { identical(most, rough[at].steepness()) }
 
-    most = if guess > most { guess } else { most }
+    most = if guess.steepness() > most { guess.steepness() } else { most }
   }
 
   // An axis that can't lead is left flat.
@@ -57,7 +62,7 @@ internal inline fn steepest_of(
   for axis, guess in rough {
     invariant tried.size == rough.size and best >= 0.0
     invariant every at, slopes in tried {
-      if at >= axis or rough[at] + margin < most - margin - tolerance {
+      if at >= axis or rough[at].steepness() + margin < most - margin - tolerance {
         identical(slopes, flat)
       } else {
         identical(slopes, all[at]) and not (slopes.above.abs() > best or slopes.below.abs() > best)
@@ -68,7 +73,7 @@ internal inline fn steepest_of(
       identical(best, tried[at].above.abs()) or identical(best, tried[at].below.abs())
     }
 
-    if guess + margin < most - margin - tolerance { continue }
+    if guess.steepness() + margin < most - margin - tolerance { continue }
     slopes = exact(axis)
     tried[axis] = slopes
     if slopes.above.abs() > best { best = slopes.above.abs() }

@@ -19,6 +19,7 @@ import ./plan {
   batch_fits, batches_are_in_order, fill_fits, fill_grows, groups_are_apart, root_is_alone,
   size_grows,
 }
+import ./steepest { Slopes }
 
 // What a question's estimate depends on: its hats, which are edge hats, and the corrections.
 pub spec data Question { shape: Shape, hats: List<Hat>, by_position: List<Number> }
@@ -262,8 +263,8 @@ inline fn raise(
 }
 
 // From the leaves to the root, adds each term's share to its parent's subtotal. Returns the
-// estimate, and roughly how steep each axis is on its steeper side.
-internal simd fn Terms.add_up(edit self) -> (F64, List<F64>) {
+// estimate, and each axis's rough slopes.
+internal simd fn Terms.add_up(edit self) -> (F64, List<Slopes>) {
   proved require @is_fresh()
   claim identical(result.0, (old self).question().total(0, 0, 0))
   claim result.1.size == @plan.shape.axes() and @is_like(old self)
@@ -272,9 +273,9 @@ internal simd fn Terms.add_up(edit self) -> (F64, List<F64>) {
   simd512.enable()
   simd.enable_gathers()
   spec question = @question()
-  var steepness = List.filled(@plan.bounds.size - 1, 0.0), sum = 0.0
-  for axis in reverse 0..steepness.size {
-    invariant @is_like(old self) and steepness.size == @plan.shape.axes()
+  var slopes = List.filled(@plan.bounds.size - 1, Slopes { above: 0.0, below: 0.0 }), sum = 0.0
+  for axis in reverse 0..slopes.size {
+    invariant @is_like(old self) and slopes.size == @plan.shape.axes()
     invariant @has_subtotals(axis) and identical(sum, question.subtotal(axis, 0, 0))
 
     proof axis_starts(self, axis)
@@ -288,14 +289,15 @@ internal simd fn Terms.add_up(edit self) -> (F64, List<F64>) {
 
     sum = @add_root(axis, sum, edit rough)
     proof axis_ends(self, axis)
-    (above, below) =
-      ((rough.above + sum_of(rough.row_above)).abs(), (rough.below + sum_of(rough.row_below)).abs())
-    steepness[axis] = if above > below { above } else { below }
+    slopes[axis] = Slopes {
+      above: rough.above + sum_of(rough.row_above),
+      below: rough.below + sum_of(rough.row_below),
+    }
   }
 
   proof first_layers(@plan.shape.axes())
   proof layer_starts_grow(@plan.shape.axes(), 1, @plan.depth + 1)
-  (F64(@corrections.middle()) + sum, steepness)
+  (F64(@corrections.middle()) + sum, slopes)
 }
 
 // An axis's slopes so far. What whole rows have added is kept apart, by lane.
