@@ -85,6 +85,35 @@ test "without limits, those slopes still count" {
   expect forecast.ask([300.0, 60.0]) == by_donors(12_000.0, slope: 20.0)
 }
 
+// The value and the slope only have to be as near as floating point allows.
+fn expect_near(answer: Answer, expected: Answer) {
+  expect answer.driver?.assumption == expected.driver?.assumption
+  expect answer.driver?.side == expected.driver?.side
+  expect (answer.value - expected.value).abs() <= 1e-13
+  expect ((answer.driver?.slope else 0.0) - (expected.driver?.slope else 0.0)).abs() <= 1e-13
+}
+
+fn rising_to(top: F64, ceiling: F64) -> Forecast {
+  Forecast.sample_within([between(0.0, 1.0)], 1, 0.01, Limits { ceiling }, x => top * x[0])
+}
+
+// 95 steps of 0.01 come to 0.9500000000000001.
+test "an estimate that only rounding puts past a limit is on it" {
+  answer = rising_to(0.95, ceiling: 0.95).ask([1.0])
+  expect_near(answer, driven(0.95, assumption: 0, slope: 0.94, side: :below))
+  expect answer.value == 0.95
+  expect rising_to(1.0, ceiling: 1.0).ask([1.0]) == driven(1.0, 0, slope: 1.0, side: :below)
+  expect rising_to(0.95, ceiling: 0.943).ask([1.0]) == held_at(0.943)
+}
+
+test "so is one that only rounding puts short of it" {
+  forecast = Forecast.sample_within(donors_and_gift, 1, 0.01, Limits { floor: 0.95 }, values => {
+    0.95 + matched(values) / 100.0
+  })
+
+  expect_near(forecast.ask([200.0, 0.0]), driven(0.95, assumption: 1, slope: 2.0, side: :above))
+}
+
 test "an estimate that's too large for an F64 is past the limit on its side" {
   (sign, most) = (each(1.0, -1.0), F64.max_value())
   (ranges, limits) = (List.filled(2, between(0.0, 2.0)), Limits { floor: -most, ceiling: most })
