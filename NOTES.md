@@ -38,6 +38,9 @@
 - A value inside a range that's within floating-point rounding of a grid line counts as on it, so
   0.3 finds a line at 0.30000000000000004. A value outside a range is refused however close it is,
   as is NaN. The refusal names the first such assumption.
+- For the driver, an estimate is on a limit if floating-point rounding could have parted them, on
+  either side. That's rounding in the estimate or in the question's values, and never half a step or
+  more. It changes no answer's value.
 - Limits are checked before the other settings. Giving neither limit is allowed, and is the same as
   sampling without them.
 - A result is rounded to the nearest step from its coarser estimate, so an answer needn't be a

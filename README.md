@@ -80,7 +80,9 @@ estimates near it any better. They stay with the forecast when it's saved, loade
 
 On a limit, a slope that leads past it counts as 0, and the steepest of the rest is the driver. If
 none is left, there's no driver. Here (200, 0) answers 0 and names the gift, above, since fewer
-donors couldn't lower that answer, and more would raise it less.
+donors couldn't lower that answer, and more would raise it less. An estimate that's within
+floating-point rounding of a limit, on either side, counts as on it for this. One that's half a step
+or more away never does.
 
 A limit needn't be a multiple of the step. It has to be finite, and a floor has to be below its
 ceiling, or sampling fails with `BadLimits` before the model runs.
@@ -230,6 +232,7 @@ What this says of `sample` goes for `sample_within` too.
 - That an estimate past a limit is answered as exactly that limit with no driver, that limits change
   no other value, no last miss and no driver away from them, and which limits are refused.
 - That the driver moves the answer most even on a limit, against a nudge of each assumption.
+  That rounding doesn't decide what's on a limit, against the same model in exact units.
 - That bytes that are cut short, added to or changed are refused, and which refusal each gets. The
   checksum is a CRC-64, so random damage has about one chance in 10^19 of fitting it.
 - That forged bytes don't lead a question to one of its two panics.

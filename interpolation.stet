@@ -17,6 +17,9 @@ pub type Surface {
 
   // A rough slope is never further than this from the exact one.
   margin: F64,
+
+  // Rounding in its sum never moves an estimate by more steps than this.
+  pub readonly rounding: F64,
 }
   claim @corrections.depth == @depth and @corrections.has_layers(@depth + 1)
   claim @usual_plan.depth == @depth and @usual_plan.shape.axes() == @corrections.axes
@@ -33,14 +36,25 @@ internal fn Surface.new(grid: Grid, take corrections: Corrections) -> Surface {
   depth = grid.depth
   off_the_lines = Spot { place: 0.5, above: 0, below: 0, top: depth }
   usual_plan = Plan.new(corrections, depth, List.filled(grid.axes, off_the_lines))
-  margin = margin_for(usual_plan, corrections)
-  Surface { corrections, depth, usual_plan, margin }
+
+  // A sum is off by at most half an epsilon of all its terms' sizes for every rounding, and these
+  // allow twice what that can come to. That isn't proved, so it's tested.
+  (terms, sizes) = count_terms(usual_plan, corrections)
+
+  // A rough slope and an exact one add up the same terms in different orders, so both can be off.
+  steepest_hat = F64(1 << depth)
+  margin = 2.0 * F64.epsilon() * (terms + F64(lanes)) * sizes * steepest_hat
+
+  // An estimate's sum is nested, so a term is rounded at most once for each hat, and three more
+  // times for each axis that it raises. Four more are for the middle, the step, their product and
+  // the limit that it's compared with.
+  roundings = (F64(grid.axes) + 3.0) * F64(depth) + 4.0
+  rounding = F64.epsilon() * roundings * sizes
+  Surface { corrections, depth, usual_plan, margin, rounding }
 }
 
-// A rough slope and an exact one add up the same terms in different orders. Each is off by at most
-// half an epsilon of all the terms' sizes for every rounding, and this allows twice what the two
-// errors can come to. That isn't proved, so a test measures it.
-fn margin_for(usual_plan: Plan, corrections: Corrections) -> F64 {
+// The most terms that a question can have, and the most that their corrections' sizes add up to.
+fn count_terms(usual_plan: Plan, corrections: Corrections) -> (F64, F64) {
   proved require usual_plan.depth == corrections.depth
     and usual_plan.shape.axes() == corrections.axes
   claim never panics
@@ -55,8 +69,7 @@ fn margin_for(usual_plan: Plan, corrections: Corrections) -> F64 {
     sizes += F64(batch.count) * F64(corrections.blocks[batch.block].run.bound())
   }
 
-  (roundings, steepest_hat) = (terms + F64(lanes), F64(1 << usual_plan.depth))
-  2.0 * F64.epsilon() * roundings * sizes * steepest_hat
+  (terms, sizes)
 }
 
 // Slopes this close count as tied, since rounding alone could part them. The margin is for the
@@ -77,11 +90,11 @@ pub inline fn Room.allows(self, side: Side, slope: F64) -> Bool {
 }
 
 // The estimate for a spot on each axis, and the steepest slope there that it has room to follow, if
-// any.
+// any. `room_at` is given the estimate, and each axis's rough slopes.
 internal fn Surface.estimate_and_steepest(
   self,
   spots: [Spot],
-  room_at: fn(F64) -> Room,
+  room_at: fn(F64, [Slopes]) -> Room,
 ) -> (F64, Steepest?) {
   proved require spots.size == @corrections.axes and every spot in spots { spot.fits(@depth) }
   claim identical(result.0, @plain_sum(spots, hats_for(spots, @depth)))
@@ -101,7 +114,12 @@ spec fn Surface.plain_sum(self, spots: [Spot], hats: [Hat]) -> F64 {
   )
 }
 
-fn Surface.follow(self, plan: Plan, spots: [Spot], room_at: fn(F64) -> Room) -> (F64, Steepest?) {
+fn Surface.follow(
+  self,
+  plan: Plan,
+  spots: [Spot],
+  room_at: fn(F64, [Slopes]) -> Room,
+) -> (F64, Steepest?) {
   proved require spots.size == @corrections.axes and every spot in spots { spot.fits(@depth) }
   proved require plan.shape == shape_for(spots, @depth)
   claim identical(result.0, @plain_sum(spots, hats_for(spots, @depth)))
@@ -111,7 +129,7 @@ fn Surface.follow(self, plan: Plan, spots: [Spot], room_at: fn(F64) -> Room) -> 
   hats = hats_for(spots, @depth)
   var terms = Terms.list(@corrections, plan, hats)
   var (estimate, rough) = terms.add_up()
-  room = room_at(estimate)
+  room = room_at(estimate, rough)
   if not room.can_rise and not room.can_fall { return (estimate, none) }
 
   // The slope that's steepest without limits may not count, so it mustn't rule out the others.

@@ -4,7 +4,7 @@ import ./steepest { Side }
 
 fn Sample.answer(self, places: [F64], room: Room = Room {}) -> (F64, Steepest?) {
   spots = places.map(place => Spot.at(place, @grid.depth))
-  Surface.new(@grid, @corrections).estimate_and_steepest(spots, _ => room)
+  Surface.new(@grid, @corrections).estimate_and_steepest(spots, (_, _) => room)
 }
 
 // Places in quarters of a cell, for which both versions' arithmetic is exact. Many are on a tick.

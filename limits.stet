@@ -39,14 +39,34 @@ fn Limits.passed_by(self, value: F64) -> F64? {
   none
 }
 
-// Which ways the answer can move from this estimate.
-fn Limits.room_at(self, value: F64) -> Room {
-  if @passed_by(value) is not none { return Room { can_rise: false, can_fall: false } }
-  Room { can_rise: @ceiling != value, can_fall: @floor != value }
-}
-
 // Whether no answer within the limits is within a step of this result. One that isn't finite has
 // a refusal of its own.
 internal fn Limits.rule_out(self, outcome: F64, step: F64) -> Bool {
   outcome.is_finite() and @passed_by(outcome) is some(limit) and (limit - outcome).abs() > step
+}
+
+// Which ways the answer can move from an estimate, which has roughly these slopes.
+inline fn Forecast.room_at(self, estimate: F64, slopes: [Slopes]) -> Room {
+  on_floor = @limits.floor is some(floor) and @is_on(floor, estimate, slopes)
+  on_ceiling = @limits.ceiling is some(ceiling) and @is_on(ceiling, estimate, slopes)
+  if on_floor or on_ceiling {
+    return Room { can_rise: not on_ceiling, can_fall: not on_floor }
+  }
+
+  is_between = @limits.passed_by(estimate) is none
+  Room { can_rise: is_between, can_fall: is_between }
+}
+
+// Huge results can make rounding's worst case any size, but half a step never counts as rounding.
+// This stops short of that, since the gap is rounded too.
+const widest_gap = 0.49
+
+// Whether floating-point rounding could be all that parts an estimate from a limit. That's rounding
+// in its sum, and in the question's values, which moves it along its slopes.
+fn Forecast.is_on(self, limit: F64, estimate: F64, slopes: [Slopes]) -> Bool {
+  gap = (estimate - limit).abs() / @step
+  if not (gap <= widest_gap) { return false }
+  var rounding = @surface.rounding
+  for axis, scale in @scales { rounding += slopes[axis].steepness() * scale.slack_share() }
+  gap <= rounding
 }

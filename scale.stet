@@ -28,6 +28,9 @@ pub fn Scale.of(low: F64, high: F64, depth: Level) -> Scale? {
   if is_usable { Scale { low, high, cells, cell_width, slack } } else { none }
 }
 
+// How far rounding can put a value from where it belongs, as a share of the range.
+pub fn Scale.slack_share(self) -> F64 { @slack / (@high - @low) }
+
 // The tick that a mark is at, on a grid of this depth.
 pub inline fn tick_of(mark: Mark, depth: Level) -> Int {
   match mark.level {

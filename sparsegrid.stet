@@ -21,7 +21,7 @@ import ./sampled {
 import ./sampler { ModelRun, Sampler, are_allowed, are_at, are_kept, are_rounded }
 import ./saved { Contents, is_encoding, is_sealed }
 import ./scale { Scale, mark_at, mark_converts_back, off_the_scale, values_of }
-import ./steepest { Steepest }
+import ./steepest { Slopes, Steepest }
 
 pub type Grid = grid.Grid
 pub type GridError = grid.GridError
@@ -471,7 +471,8 @@ pub fn Forecast.ask(self, values: [F64]) -> Answer fails Refusal {
     Spot.at(place, @grid.depth)
   })
 
-  (steps, steepest) = @surface.estimate_and_steepest(spots, found => @limits.room_at(found * @step))
+  (steps, steepest) =
+    @surface.estimate_and_steepest(spots, (sum, slopes) => @room_at(sum * @step, slopes))
   estimate = @checked(steps, values) * @step
   value = @limits.passed_by(estimate) else estimate
   Answer { value, driver: steepest.map(found => @driver_of(found)) }

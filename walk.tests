@@ -49,7 +49,7 @@ test "a point's own estimate is just what a question gives" (axes: Axes, depth: 
   for position in 0..known.grid.size {
     point = point_at(known.grid, position)
     spots = places_of(point, depth).map(place => Spot.at(place, depth))
-    (estimate, _) = surface.estimate_and_steepest(spots, _ => Room {})
+    (estimate, _) = surface.estimate_and_steepest(spots, (_, _) => Room {})
     expect estimate_at(known.corrections, raised_axes(point)) == estimate
   }
 }

@@ -114,6 +114,18 @@ test "so is one that only rounding puts short of it" {
   expect_near(forecast.ask([200.0, 0.0]), driven(0.95, assumption: 1, slope: 2.0, side: :above))
 }
 
+// An F64 has few digits left for the hundredths of a year.
+test "so is one that's parted from it by the rounding of the question's own values" {
+  years = [between(2020.0, 2021.0), between(0.0, 1.0)]
+  forecast = Forecast.sample_within(years, 1, 1.0, Limits { ceiling: 17.0 }, x => {
+    10.0 * (x[0] - 2020.0 + x[1])
+  })
+
+  hundredths = each(70..=100)
+  values = [F64(202_000 + hundredths) / 100.0, F64(170 - hundredths) / 100.0]
+  expect forecast.ask(values).driver == Driver { assumption: 0, slope: 10.0, side: :below }
+}
+
 test "an estimate that's too large for an F64 is past the limit on its side" {
   (sign, most) = (each(1.0, -1.0), F64.max_value())
   (ranges, limits) = (List.filled(2, between(0.0, 2.0)), Limits { floor: -most, ceiling: most })
