@@ -254,3 +254,45 @@ test "the refusal of a result says what's wrong" {
   expect "{BeyondLimits { values: [2.0], result: 11.5 }}"
     == "the model's result at [2] is 11.5, which is more than a step outside the limits"
 }
+
+fn uncapped(values: [F64], sign: F64, edit calls: Int) -> F64 {
+  calls += 1
+  sign * values[0] * values[1]
+}
+
+test "deepening names the limits, the values and the result, as sampling does" {
+  (sign, limits, result) = each(
+    (1.0, Limits { ceiling: 20_000.0 }, "32000"),
+    (-1.0, Limits { floor: -20_000.0 }, "-32000"),
+  )
+  var calls = 0
+  bytes = Forecast.sample_within(donors_and_gift, 1, 1.0, limits, x => sign * x[0] * x[1]).save("")
+  loaded = Forecast.load(bytes, "")
+  message =
+    "the model's result at [400, 80] is {result}, which is more than a step outside the limits"
+  expect loaded.deepen(2, x => uncapped(x, sign, edit calls)) fails error and "{error}" == message
+  expect calls == 6 and loaded.save("") == bytes
+  expect Forecast.sample_within(
+    donors_and_gift,
+    2,
+    1.0,
+    limits,
+    x => sign * x[0] * x[1],
+  ) fails error and "{error}" == message
+
+  deeper = loaded.deepen(2, x => sign * min(x[0] * x[1], 20_001.0))
+  expect deeper.ask([400.0, 80.0]).value == sign * 20_000.0
+}
+
+test "it only blames the step for a result that's within the limits" {
+  too_large = "the model's result at [2] is too large for the rounding step"
+  (limits, message) = each(
+    (Limits {}, too_large),
+    (Limits { floor: 0.0, ceiling: 1e18 }, too_large),
+    (Limits { ceiling: 10.0 }, "{BeyondLimits { values: [2.0], result: 1e17 }}"),
+  )
+
+  var calls = 0
+  shallow = Forecast.sample_within([between(0.0, 8.0)], 1, 1.0, limits, _ => 5.0)
+  expect shallow.deepen(2, x => spike(x, 1e17, edit calls)) fails error and "{error}" == message
+}
