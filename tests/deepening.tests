@@ -1,4 +1,5 @@
-import sparsegrid { Assumption, Forecast, GridError, LowerDepth, Miss, SampleError }
+import random
+import sparsegrid { Assumption, Forecast, Grid, GridError, Limits, LowerDepth, Miss, SampleError }
 import ./helpers { Axes, Depth, any_assumptions, between, expect_same, noise, square, squares }
 
 // Deepens a forecast of squares, and records the values that the model is run at.
@@ -97,6 +98,56 @@ test "it fails at just the point where sampling would" (axes: Axes, seed: Int) {
   }
 
   expect calls == fresh_calls and error == fresh_error and deepened == fresh
+}
+
+// Each of these is kept, or refused for one reason, or could be refused for several.
+const odd_results: List<F64> = [
+  1.25,
+  1.5,
+  1.75,
+  1e17,
+  1e19,
+  F64.max_value(),
+  F64.infinity(),
+  F64.nan(),
+]
+
+fn odd_at(values: [F64], position: Int, odd: F64, edit calls: Int) -> F64 {
+  calls += 1
+  if calls - 1 == position { odd } else { noise(values, position) }
+}
+
+type Outcome = saved(List<u8>) | refused(Text)
+
+fn outcome_of<E: Shown>(make: fn() -> Forecast fails E) -> Outcome {
+  forecast = make() catch error { return :refused("{error}") }
+  :saved(forecast.save(""))
+}
+
+test "whatever the limits, it refuses the same result as sampling, for the same reason" (
+  axes: Axes,
+  seed: Int,
+) {
+  var rng = random.new(seed)
+  (ranges, position) = (any_assumptions(axes, seed), rng.below(Grid.new(axes, 3).size))
+  floor = [none, some(-1.0), some(-1e18)][rng.below(3)]
+  limits = Limits { floor, ceiling: [none, some(1.0), some(1e18)][rng.below(3)] }
+  for odd in odd_results + odd_results.map(result => -result) {
+    var calls = 0, fresh_calls = 0
+    fresh = outcome_of(() => Forecast.sample_within(ranges, 3, 0.5, limits, x => {
+      odd_at(x, position, odd, edit fresh_calls)
+    }))
+
+    deepened = outcome_of(() => {
+      shallow = Forecast.sample_within(ranges, 1, 0.5, limits, x => {
+        odd_at(x, position, odd, edit calls)
+      })
+
+      shallow.deepen(3, x => odd_at(x, position, odd, edit calls))
+    })
+
+    expect deepened == fresh and calls == fresh_calls
+  }
 }
 
 fn never_called(_values: [F64]) -> F64 { panic("the model was run") }
