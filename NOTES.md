@@ -1,12 +1,7 @@
 # Notes
 
 ## Open questions
-- **What should happen when the model itself goes past a limit?** At such a sampled point, no answer
-  can keep both rule 2 and rule 11. So if a result is more than a step beyond a limit, sampling or
-  deepening fails, as rule 6 says. To have the result cut off instead, cap it in the model.
-- **May `deepen` have a new kind of failure?** For that result it fails with `:step_too_fine`, whose
-  message doesn't mention limits. `BeyondLimits`, which sampling gives, would be clearer, but a
-  program that matches on all of `deepen`'s failures would stop compiling.
+None.
 
 ## Rules that must always hold
 1. Every grid point has exactly one array position, and each position converts back to its point.
@@ -24,7 +19,9 @@
 10. The same forecast and label always give the same bytes, and later versions load them.
 11. No answer is below my floor or above my ceiling.
 12. A forecast without limits is just as it was before there were any: its answers, its speed and
-    its saved bytes. Programs that give none work as they're written.
+    its saved bytes. Programs that give none work as they're written, except that one that lists
+    all of deepening's failures has to have `BeyondLimits`.
+13. Sampling and deepening refuse the same result for the same reason.
 
 ## Other rules that a user would notice
 - To find the driver, each assumption is moved by the same small share of its own range, so a wider
@@ -54,7 +51,7 @@
   order, coarse layers first.
 - Sampling fails if a result isn't finite, if it's more than a step beyond a limit, if a correction
   is over 2^53 steps, or if an F64 can't give the result back within a step. It stops at that point,
-  and the error has the values that the model was given.
+  for the first of those reasons, and the error has the values that the model was given.
 - Names are only for messages, and needn't be distinct.
 - The last miss is the correction of the largest size in the finest layer. A tie goes to the earliest
   position, even if all are 0.
@@ -67,5 +64,5 @@
   and the label, and load in under a second.
 - Deepening to the same depth gives the same forecast. Any lower depth, even 0, is refused as lower.
   A higher one is checked as sampling would check it, before the model runs.
-- Deepening runs the model and fails as sampling does, except that a result beyond a limit is
-  `:step_too_fine`. It never changes the old forecast, and keeps none of the new results if it fails.
+- Deepening runs the model as sampling does. It never changes the old forecast, and keeps none of the
+  new results if it fails.

@@ -43,7 +43,7 @@ demo/main.stet is a fundraising forecast with eight assumptions. Build and run i
 | `forecast.ask(values)` | Returns the estimate and its driver, or refuses a question outside the ranges. |
 | `forecast.save(label)` | Returns bytes for you to store. The label is any text that names your model's version. |
 | `Forecast.load(bytes, label)` | Returns the saved forecast, without the model. It fails with a `LoadError`. |
-| `forecast.deepen(depth, model)` | Returns a deeper forecast, and runs the model only for the new points. It fails as `sample` does, or with `LowerDepth`. |
+| `forecast.deepen(depth, model)` | Returns a deeper forecast, and runs the model only for the new points. It fails as `sample` does, or with `BeyondLimits` or `LowerDepth`. |
 | `forecast.last_miss()` | Returns the finest layer's largest correction, and its position. |
 | `forecast.values_at(position)` | Returns the values that were sampled for an array position. |
 | `forecast.packed_size()` | Returns the array's size in bytes. |
@@ -88,9 +88,10 @@ A limit needn't be a multiple of the step. It has to be finite, and a floor has 
 ceiling, or sampling fails with `BadLimits` before the model runs.
 
 **The model has to keep to the limits too,** as this one does with `min`. If a result is more than a
-step past one, no answer there could both match the model and keep to the limit. Sampling then stops
-with `BeyondLimits`, which has the values and the result. Deepening stops with
-`SampleError.step_too_fine(values)`, whose message only mentions the step.
+step past one, no answer there could both match the model and keep to the limit. Sampling or deepening
+then stops with `BeyondLimits`, which has the values and the result. **A program that lists all of
+`deepen`'s failures,** in a `match` or after `fails`, may have to add `BeyondLimits`, even if its
+forecasts have no limits.
 
 ## Keeping a forecast, and deepening it
 ```stet
@@ -228,7 +229,8 @@ What this says of `sample` goes for `sample_within` too.
 
 **Only tested**
 - That `sample` and `deepen` don't panic, that they accept good settings and results, and which error
-  they give. That a deepened forecast saves to the same bytes as a fresh one.
+  they give. That both refuse the same result for the same reason, and that a deepened forecast saves
+  to the same bytes as a fresh one.
 - That an estimate past a limit is answered as exactly that limit with no driver, that limits change
   no other value, no last miss and no driver away from them, and which limits are refused.
 - That the driver moves the answer most even on a limit, against a nudge of each assumption.

@@ -1,7 +1,7 @@
 // Bytes that were made on purpose, so that their checksum fits.
 import crc
 import random
-import ./sparsegrid { Forecast, Limits, SampleError }
+import ./sparsegrid { BeyondLimits, Forecast, Limits, SampleError }
 import ./packed { Strip }
 import ./saved { Contents, decode, encode }
 import ./tests/helpers { Axes, Depth, any_assumptions, any_values, appeal, between, noise }
@@ -21,7 +21,8 @@ fn exercise(forecast: Forecast) {
   expect 0 < forecast.last_miss().position < forecast.grid.size
   expect Forecast.load(forecast.save(""), "").save("") == forecast.save("")
   _ = forecast.deepen(forecast.grid.depth + 1, _ => 1.0) catch error {
-    expect error is SampleError(_)
+    is_past = forecast.limits.rule_out(1.0, forecast.step)
+    expect if is_past { error is BeyondLimits(_) } else { error is SampleError(_) }
   }
 }
 

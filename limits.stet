@@ -45,6 +45,13 @@ internal fn Limits.rule_out(self, outcome: F64, step: F64) -> Bool {
   outcome.is_finite() and @passed_by(outcome) is some(limit) and (limit - outcome).abs() > step
 }
 
+// Passes the model's result on, unless the limits rule it out. Sampling and deepening both do this
+// before they record a result, so they refuse it for the same reason.
+inline fn Limits.admit(self, values: [F64], outcome: F64, step: F64) -> F64 fails BeyondLimits {
+  if @rule_out(outcome, step) { fail BeyondLimits { values, result: outcome } }
+  outcome
+}
+
 // Which ways the answer can move from an estimate, which has roughly these slopes.
 inline fn Forecast.room_at(self, estimate: F64, slopes: [Slopes]) -> Room {
   on_floor = @limits.floor is some(floor) and @is_on(floor, estimate, slopes)

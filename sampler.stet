@@ -107,6 +107,9 @@ internal fn Sampler.at_layer(
 // Takes the model's result for `values`, and moves on to the next point.
 pub inline fn Sampler.record(edit self, outcome: F64) fails SampleError {
   require @missing > 0
+
+  // The caller refuses such a result, since `sample` has no limits and mustn't gain that failure.
+  require not @limits.rule_out(outcome, @step)
   claim @is_for(old @points, old @scales, old @step, old @limits)
   claim if succeeds {
     @runs.size == old @runs.size + 1 and identical(@runs[..@runs.size - 1], old @runs)
@@ -140,9 +143,6 @@ pub inline fn Sampler.record(edit self, outcome: F64) fails SampleError {
   // A step near the limit of an F64's precision can be lost in a sum, so each point's answer is
   // tried. Later points won't change it, since their hats are 0 here.
   if not is_kept(outcome, @walk.estimate_with(correction), @step) { fail :step_too_fine(@values) }
-
-  // A failure of another kind would break every caller that matches on all of them.
-  if @limits.rule_out(outcome, @step) { fail :step_too_fine(@values) }
 
   @corrections.push(correction)
   proof estimate_is_right(@walk, @corrections.pushed)

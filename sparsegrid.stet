@@ -58,7 +58,6 @@ pub type SampleError =
   | bad_step
   | bad_range(Assumption)
   | not_finite(List<F64>)
-  // No answer could be within a step of the result. In deepening, that may be because of a limit.
   | step_too_fine(List<F64>)
 
 SampleError is Shown {
@@ -176,13 +175,7 @@ pub fn Forecast.sample_within<E>(
   claim if not limits.are_good() { fails BadLimits }
 
   if not limits.are_good() { fail BadLimits { limits } }
-  forecast_of(assumptions, depth, step, limits, values => {
-    outcome = model(values)
-
-    // The sampler would refuse this too, but can't say why without breaking `sample`'s callers.
-    if limits.rule_out(outcome, step) { fail BeyondLimits { values, result: outcome } }
-    outcome
-  })
+  forecast_of(assumptions, depth, step, limits, values => limits.admit(values, model(values), step))
 }
 
 fn forecast_of<E>(
@@ -217,7 +210,7 @@ fn forecast_of<E>(
 // the model for the points that this one lacks. It has to be the same model, which nothing here can
 // check.
 pub fn Forecast.deepen<E>(self, depth: Int, model: fn([F64]) -> F64 fails E) -> Forecast
-    fails LowerDepth | GridError | SampleError | E {
+    fails LowerDepth | BeyondLimits | GridError | SampleError | E {
   claim if depth < @grid.depth { fails LowerDepth }
   claim if depth == @grid.depth { succeeds and identical(result, self) }
   claim if succeeds { identical(result.assumptions, @assumptions) }
@@ -247,7 +240,7 @@ pub fn Forecast.deepen<E>(self, depth: Int, model: fn([F64]) -> F64 fails E) -> 
     invariant sampler.runs.size == position - @first_run()
       and identical(sampler.runs[..@runs.size], @runs)
 
-    sampler.record(model(sampler.values))
+    sampler.record(@limits.admit(sampler.values, model(sampler.values), @step))
   }
 
   runs = sampler.runs

@@ -229,8 +229,8 @@ test "a result that's more than a step past a limit stops sampling and deepening
 
   calls = 0
   shallow = spiked(1, height, edit calls)
-  expect shallow.deepen(2, x => spike(x, height, edit calls)) fails SampleError(refusal)
-    and refusal == :step_too_fine([2.0])
+  expect shallow.deepen(2, x => spike(x, height, edit calls)) fails BeyondLimits(refusal)
+    and refusal == BeyondLimits { values: [2.0], result: height }
   expect calls == 4
 }
 

@@ -1,6 +1,6 @@
 // Programs may match on every way that a call can fail. These stop compiling if a call gains a new
 // kind of failure, or an error gains a case, and so would those programs.
-import sparsegrid { Forecast, GridError, LowerDepth, SampleError }
+import sparsegrid { BeyondLimits, Forecast, GridError, LowerDepth, SampleError }
 import ./helpers { between, square, squares }
 
 fn blame(error: SampleError) -> Str {
@@ -27,6 +27,7 @@ test "so does one on all of deepening's" {
   _ = squares(1).deepen(depth: 2, model: _ => F64.nan()) catch error {
     match error {
       LowerDepth(_) | GridError(_) => panic("the depth is a good one")
+      BeyondLimits(_) => panic("there are no limits")
       SampleError(found) => expect blame(found) == "model"
     }
 
