@@ -22,6 +22,8 @@ None.
     its saved bytes. Programs that give none work as they're written, except that one that lists
     all of deepening's failures has to have `BeyondLimits`.
 13. Sampling and deepening refuse the same result for the same reason.
+14. Any question that's answered has an estimate, which is exactly its value without limits. A
+    refused one has none, and is refused for the same reason.
 
 ## Other rules that a user would notice
 - To find the driver, each assumption is moved by the same small share of its own range, so a wider
