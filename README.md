@@ -40,7 +40,8 @@ demo/main.stet is a fundraising forecast with eight assumptions. Build and run i
 | `Forecast.sample(assumptions, depth, step, model)` | Runs the model once for each point. It fails on bad settings, on a result that can't be kept to the step, or with the model's own failure. |
 | `Forecast.sample_within(assumptions, depth, step, limits, model)` | The same, with a floor, a ceiling or both for the answers. It can also fail with `BadLimits` or `BeyondLimits`. |
 | `forecast.limits` | Has the `floor` and the `ceiling`. Each is none if it wasn't given. |
-| `forecast.ask(values)` | Returns the estimate and its driver, or refuses a question outside the ranges. |
+| `forecast.ask(values)` | Returns the estimate, held to any limits, and its driver. It refuses a question outside the ranges. |
+| `forecast.estimate(values)` | Returns exactly the value that `ask` would without limits. It takes as long, and refuses the same questions. |
 | `forecast.save(label)` | Returns bytes for you to store. The label is any text that names your model's version. |
 | `Forecast.load(bytes, label)` | Returns the saved forecast, without the model. It fails with a `LoadError`. |
 | `forecast.deepen(depth, model)` | Returns a deeper forecast, and runs the model only for the new points. It fails as `sample` does, or with `BeyondLimits` or `LowerDepth`. |
@@ -68,15 +69,24 @@ fn main() {
     min(x[0] * x[1], 12_000.0)
   })
 
-  Console.print("{forecast.ask([50.0, 10.0]).value}")  // 0, where the estimate is -4000
-  Console.print("{forecast.ask([150.0, 50.0]).value}")  // 7000
-  Console.print("{forecast.ask([380.0, 76.0]).value}")  // 12000, where the estimate is 15200
+  // 0, from an estimate of -4000
+  // 7000, from an estimate of 7000
+  // 12000, from an estimate of 15200
+  for values in [[50.0, 10.0], [150.0, 50.0], [380.0, 76.0]] {
+    Console.print("{forecast.ask(values).value}, from an estimate of {forecast.estimate(values)}")
+  }
 }
 ```
 
 An estimate that's past a limit is answered as exactly that limit, with no driver. Other values and
 the last miss are what they'd be without limits. So limits hide an overshoot, but don't make the
 estimates near it any better. They stay with the forecast when it's saved, loaded or deepened.
+
+**A cap, like a jump, can put estimates far off,** and an answer that was held to a limit looks like
+any other. Take eight assumptions from 0 to 1, and 120,000 × a × b + 10,000 × the sum of the other
+six, capped at 50,000, at depth 5 with a floor of 0 and a ceiling of 50,000. With a and b at 0.9 and
+the rest at 0, the model gives 50,000, but the answer is 0, from an estimate of −94,000. So when an
+answer equals a limit, get its `estimate`, and distrust the answer if that's far past.
 
 On a limit, a slope that leads past it counts as 0, and the steepest of the rest is the driver. If
 none is left, there's no driver. Here (200, 0) answers 0 and names the gift, above, since fewer
@@ -160,7 +170,7 @@ call `forecast.values_at(miss.position)`. **It's no bound on an answer's error,*
 nothing of what the model does between the sampled points.
 
 **The step is only promised at sampled points.** Between them the answer is an estimate, which is
-good for a smooth model and poor near a jump. Rounding adds up there too, to over a hundred steps on
+good for a smooth model and poor near a jump or a cap. Rounding adds up there too, to over a hundred steps on
 a deep grid, and it blurs the slopes. So choose a step far finer than you need, which costs a bit a
 point for each halving, and compare a few answers with your model to settle the depth.
 
@@ -189,7 +199,7 @@ What this says of `sample` goes for `sample_within` too.
   that check or changes its answer later. For points that were loaded, it's only tested.
 - **No answer is below the floor or above the ceiling** that you gave. Deepening keeps them.
 - A question is refused if it's outside the ranges that you gave, or has the wrong number of values.
-  No other is refused.
+  No other is refused, by `ask` or by `estimate`.
 - The estimate's fast sum equals a plain sum of weighted corrections (`Question.total` in
   terms.stet). That the weights are right, and that `ask` returns this sum in the model's units, are
   only tested. So between sampled points, an answer is only proved to keep to the limits.
@@ -197,9 +207,9 @@ What this says of `sample` goes for `sample_within` too.
   that picks it takes the steepest slope, with ties as NOTES.md says, provided that its quick first
   guess at each slope is close enough. Those guesses, the slopes, and whether `ask` returns what was
   picked are only tested. No driver needn't mean a flat estimate, since a limit can hold the answer.
-- `ask` can only panic in two ways, even on a forecast from forged bytes: if its two sums for a
-  sampled point differ (see below), or if rounding puts a value off its grid. That neither happens is
-  only tested.
+- `ask` and `estimate` can only panic in two ways, even on a forecast from forged bytes: if two sums
+  for a sampled point differ (see below), or if rounding puts a value off its grid. That neither
+  happens is only tested.
 
 **Proved, of saving and deepening**
 - **What's saved loads with its own label,** and has the same names, ranges, depth, step, limits and
@@ -233,6 +243,7 @@ What this says of `sample` goes for `sample_within` too.
   to the same bytes as a fresh one.
 - That an estimate past a limit is answered as exactly that limit with no driver, that limits change
   no other value, no last miss and no driver away from them, and which limits are refused.
+- That `estimate` gives the value that a forecast without limits does, to the last bit.
 - That the driver moves the answer most even on a limit, against a nudge of each assumption.
   That rounding doesn't decide what's on a limit, against the same model in exact units.
 - That bytes that are cut short, added to or changed are refused, and which refusal each gets. The

@@ -3,7 +3,7 @@
 // `Forecast.sample` runs the model once for each point of the grid, and `Forecast.ask` answers a
 // question without it. `Forecast.save` and `Forecast.load` keep a forecast for another program,
 // and `Forecast.deepen` adds finer points to it. `Forecast.sample_within` gives the answers a floor
-// and a ceiling.
+// and a ceiling, and `Forecast.estimate` says what an answer would be without them.
 
 pub module
 
@@ -427,7 +427,8 @@ pub fn Forecast.last_miss(self) -> Miss {
   Miss { correction: F64(largest.correction) * @step, position: first + largest.rank }
 }
 
-// Estimates the model's result for these values, one for each assumption, in their order.
+// Estimates the model's result for these values, one for each assumption, in their order, and holds
+// that to the limits.
 pub fn Forecast.ask(self, values: [F64]) -> Answer fails Refusal {
   claim succeeds == are_within(values, @assumptions)
 
@@ -444,6 +445,28 @@ pub fn Forecast.ask(self, values: [F64]) -> Answer fails Refusal {
 
   // The recursion is at most 31 calls deep.
   claim never panics except [off_the_scale, sums_disagree, "deep recursion"]
+
+  (estimate, steepest) = @estimate_and_steepest(values)
+  value = @limits.passed_by(estimate) else estimate
+  Answer { value, driver: steepest.map(found => @driver_of(found)) }
+}
+
+// The value that `ask` would answer if there were no limits. Where the two differ, the answer was
+// held to a limit.
+pub fn Forecast.estimate(self, values: [F64]) -> F64 fails Refusal {
+  claim succeeds == are_within(values, @assumptions)
+  claim never panics except [off_the_scale, sums_disagree, "deep recursion"]
+
+  @estimate_and_steepest(values).0
+}
+
+inline fn Forecast.estimate_and_steepest(self, values: [F64]) -> (F64, Steepest?) fails Refusal {
+  claim succeeds == are_within(values, @assumptions)
+  claim every run in @runs {
+    if identical(values, run.values) { succeeds and is_within_step(result.0, run.result, @step) }
+  }
+
+  claim if succeeds and result.1 is some(steepest) { 0 <= steepest.axis < @assumptions.size }
 
   prove every at, run in @runs {
     if identical(values, run.values) { are_within(values, @assumptions) }
@@ -466,9 +489,7 @@ pub fn Forecast.ask(self, values: [F64]) -> Answer fails Refusal {
 
   (steps, steepest) =
     @surface.estimate_and_steepest(spots, (sum, slopes) => @room_at(sum * @step, slopes))
-  estimate = @checked(steps, values) * @step
-  value = @limits.passed_by(estimate) else estimate
-  Answer { value, driver: steepest.map(found => @driver_of(found)) }
+  (@checked(steps, values) * @step, steepest)
 }
 
 // At a sampled point, a question's estimate has to be the one that `sample` checked. Its batches

@@ -74,6 +74,7 @@ fn check_limits(depth: Int) {
     value = estimate.value.clamp(0.0, cap)
     expected = if value == estimate.value { estimate } else { Answer { value, driver: none } }
     if limited.ask(values) != expected { panic("the answer at {values} isn't {value}") }
+    if limited.estimate(values) != estimate.value { panic("the estimate at {values} differs") }
     under += Int(estimate.value < 0.0)
     over += Int(estimate.value > cap)
   }

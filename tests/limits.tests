@@ -40,6 +40,29 @@ test "an estimate past a limit is answered as that limit, with no driver" {
   expect_zero_to_cap(matching(zero_to_cap))
 }
 
+test "the estimate is the value without limits, and is refused as the answer is" {
+  sampled = matching(each(zero_to_cap, Limits {}))
+  forecast = each(sampled, Forecast.load(sampled.save("v1"), "v1"))
+  expect forecast.estimate([50.0, 10.0]) == -4000.0
+  expect forecast.estimate([380.0, 76.0]) == 15_200.0
+  expect forecast.estimate([150.0, 50.0]) == 7000.0
+  expect forecast.estimate([401.0, 10.0]) fails :out_of_range(refusal)
+    and refusal == OutOfRange { assumption: donors_and_gift[0], value: 401.0 }
+  expect forecast.estimate([50.0]) fails :wrong_count(_)
+}
+
+// These are the README's figures.
+test "it shows when a cap has put an answer at the opposite limit" {
+  limits = Limits { floor: 0.0, ceiling: 50_000.0 }
+  forecast = Forecast.sample_within(List.filled(8, between(0.0, 1.0)), 5, 0.01, limits, x => {
+    min(120_000.0 * x[0] * x[1] + 10_000.0 * x[2..].sum(), 50_000.0)
+  })
+
+  values = [0.9, 0.9, 0.0, 0.0, 0.0, 0.0, 0.0, 0.0]
+  expect forecast.ask(values) == held_at(0.0)
+  expect forecast.estimate(values).to_fixed(6) == "-94000.000000"
+}
+
 test "either limit can be left out, and needn't be a multiple of the step" {
   (limits, low, high) = each(
     (Limits {}, -4000.0, 15_200.0),
@@ -102,6 +125,7 @@ test "an estimate that only rounding puts past a limit is on it" {
   answer = rising_to(0.95, ceiling: 0.95).ask([1.0])
   expect_near(answer, driven(0.95, assumption: 0, slope: 0.94, side: :below))
   expect answer.value == 0.95
+  expect rising_to(0.95, ceiling: 0.95).estimate([1.0]) == 0.9500000000000001
   expect rising_to(1.0, ceiling: 1.0).ask([1.0]) == driven(1.0, 0, slope: 1.0, side: :below)
   expect rising_to(0.95, ceiling: 0.943).ask([1.0]) == held_at(0.943)
 }
@@ -134,6 +158,7 @@ test "an estimate that's too large for an F64 is past the limit on its side" {
   })
 
   expect forecast.ask([2.0, 2.0]) == held_at(sign * most)
+  expect forecast.estimate([2.0, 2.0]) == sign * F64.infinity()
 }
 
 // The model is often at a limit, so many estimates are past one.
@@ -150,6 +175,8 @@ test "limits change only the answers that are past them" (axes: Axes, depth: Dep
     expect (limited.ask(sampled).value - noise(sampled, seed).clamp(floor, ceiling)).abs() <= 0.01
     for values in [sampled, any_values(ranges, position)] {
       estimate = plain.ask(values)
+      expect limited.estimate(values).bits() == estimate.value.bits()
+      expect plain.estimate(values).bits() == estimate.value.bits()
       value = estimate.value.clamp(floor, ceiling)
       expect limited.ask(values) == if value == estimate.value { estimate } else { held_at(value) }
     }
