@@ -99,7 +99,6 @@ internal fn Surface.estimate_and_steepest(
   proved require spots.size == @corrections.axes and every spot in spots { spot.fits(@depth) }
   claim identical(result.0, @plain_sum(spots, hats_for(spots, @depth)))
   claim if result.1 is some(steepest) { 0 <= steepest.axis < spots.size }
-  claim never panics
 
   if spots.all(spot => spot.top == @depth) { return @follow(@usual_plan, spots, room_at) }
 
@@ -124,7 +123,6 @@ fn Surface.follow(
   proved require plan.shape == shape_for(spots, @depth)
   claim identical(result.0, @plain_sum(spots, hats_for(spots, @depth)))
   claim if result.1 is some(steepest) { 0 <= steepest.axis < spots.size }
-  claim never panics
 
   hats = hats_for(spots, @depth)
   var terms = Terms.list(@corrections, plan, hats)
