@@ -198,11 +198,13 @@ What this says of `sample` goes for `sample_within` too.
   after deepening. Sampling checks this and fails otherwise, and it's proved that no point escapes
   that check or changes its answer later. For points that were loaded, it's only tested.
 - **No answer is below the floor or above the ceiling** that you gave. Deepening keeps them.
+- An answer's value is what `estimate` returns, or else a limit that this is past.
+- If an answer equals a limit, its driver's side and slope never lead past that limit.
 - A question is refused if it's outside the ranges that you gave, or has the wrong number of values.
   No other is refused, by `ask` or by `estimate`.
 - The estimate's fast sum equals a plain sum of weighted corrections (`Question.total` in
-  terms.stet). That the weights are right, and that `ask` returns this sum in the model's units, are
-  only tested. So between sampled points, an answer is only proved to keep to the limits.
+  terms.stet). That the weights are right, and that `estimate` returns this sum in the model's
+  units, are only tested. So between sampled points, an answer is only proved to keep to the limits.
 - A driver is always one of the assumptions. That it's the right one is only partly proved. The code
   that picks it takes the steepest slope, with ties as NOTES.md says, provided that its quick first
   guess at each slope is close enough. Those guesses, the slopes, and whether `ask` returns what was
@@ -241,8 +243,8 @@ What this says of `sample` goes for `sample_within` too.
 - That `sample` and `deepen` don't panic, that they accept good settings and results, and which error
   they give. That both refuse the same result for the same reason, and that a deepened forecast saves
   to the same bytes as a fresh one.
-- That an estimate past a limit is answered as exactly that limit with no driver, that limits change
-  no other value, no last miss and no driver away from them, and which limits are refused.
+- That an estimate past a limit by more than rounding has no driver, that limits change no last miss
+  and no driver away from them, and which limits are refused.
 - That `estimate` gives the value that a forecast without limits does, to the last bit.
 - That the driver moves the answer most even on a limit, against a nudge of each assumption.
   That rounding doesn't decide what's on a limit, against the same model in exact units.

@@ -99,6 +99,11 @@ internal fn Surface.estimate_and_steepest(
   proved require spots.size == @corrections.axes and every spot in spots { spot.fits(@depth) }
   claim identical(result.0, @plain_sum(spots, hats_for(spots, @depth)))
   claim if result.1 is some(steepest) { 0 <= steepest.axis < spots.size }
+  claim if result.1 is some(steepest) {
+    any rough: List<Slopes> {
+      rough.size == spots.size and room_at(result.0, rough).allows(steepest.side, steepest.slope)
+    }
+  }
 
   if spots.all(spot => spot.top == @depth) { return @follow(@usual_plan, spots, room_at) }
 
@@ -123,6 +128,11 @@ fn Surface.follow(
   proved require plan.shape == shape_for(spots, @depth)
   claim identical(result.0, @plain_sum(spots, hats_for(spots, @depth)))
   claim if result.1 is some(steepest) { 0 <= steepest.axis < spots.size }
+  claim if result.1 is some(steepest) {
+    any rough: List<Slopes> {
+      rough.size == spots.size and room_at(result.0, rough).allows(steepest.side, steepest.slope)
+    }
+  }
 
   hats = hats_for(spots, @depth)
   var terms = Terms.list(@corrections, plan, hats)

@@ -54,14 +54,17 @@ inline fn Limits.admit(self, values: [F64], outcome: F64, step: F64) -> F64 fail
 
 // Which ways the answer can move from an estimate, which has roughly these slopes.
 inline fn Forecast.room_at(self, estimate: F64, slopes: [Slopes]) -> Room {
-  on_floor = @limits.floor is some(floor) and @is_on(floor, estimate, slopes)
-  on_ceiling = @limits.ceiling is some(ceiling) and @is_on(ceiling, estimate, slopes)
-  if on_floor or on_ceiling {
-    return Room { can_rise: not on_ceiling, can_fall: not on_floor }
+  claim if @limits.ceiling is some(ceiling) and estimate >= ceiling { not result.can_rise }
+  claim if @limits.floor is some(floor) and estimate <= floor { not result.can_fall }
+
+  if @limits.passed_by(estimate) is some(limit) and not @is_on(limit, estimate, slopes) {
+    return Room { can_rise: false, can_fall: false }
   }
 
-  is_between = @limits.passed_by(estimate) is none
-  Room { can_rise: is_between, can_fall: is_between }
+  Room {
+    can_rise: not (@limits.ceiling is some(ceiling) and @is_on(ceiling, estimate, slopes)),
+    can_fall: not (@limits.floor is some(floor) and @is_on(floor, estimate, slopes)),
+  }
 }
 
 // Huge results can make rounding's worst case any size, but half a step never counts as rounding.
@@ -71,6 +74,9 @@ const widest_gap = 0.49
 // Whether floating-point rounding could be all that parts an estimate from a limit. That's rounding
 // in its sum, and in the question's values, which moves it along its slopes.
 fn Forecast.is_on(self, limit: F64, estimate: F64, slopes: [Slopes]) -> Bool {
+  claim if estimate == limit { result }
+
+  if estimate == limit { return true }
   gap = (estimate - limit).abs() / @step
   if not (gap <= widest_gap) { return false }
   var rounding = @surface.rounding

@@ -443,6 +443,19 @@ pub fn Forecast.ask(self, values: [F64]) -> Answer fails Refusal {
   claim if succeeds and @limits.ceiling is some(ceiling) { not (result.value > ceiling) }
   claim if succeeds and result.driver is some(driver) { 0 <= driver.assumption < @assumptions.size }
 
+  // An answer only differs from its estimate by being the limit that the estimate is past.
+  claim if succeeds {
+    identical(result.value, @estimate(values))
+      or (@limits.floor == result.value and @estimate(values) < result.value)
+      or (@limits.ceiling == result.value and @estimate(values) > result.value)
+  }
+
+  // The driver never says that an answer on a limit would move past it.
+  claim if succeeds and result.driver is some(driver) {
+    not (@limits.ceiling == result.value and driver.raises())
+      and not (@limits.floor == result.value and driver.lowers())
+  }
+
   // The recursion is at most 31 calls deep.
   claim never panics except [off_the_scale, sums_disagree, "deep recursion"]
 
@@ -467,6 +480,11 @@ inline fn Forecast.estimate_and_steepest(self, values: [F64]) -> (F64, Steepest?
   }
 
   claim if succeeds and result.1 is some(steepest) { 0 <= steepest.axis < @assumptions.size }
+  claim if succeeds and result.1 is some(steepest) {
+    rises = (steepest.slope > 0.0) == (steepest.side is :above)
+    not (rises and @limits.ceiling is some(ceiling) and result.0 >= ceiling)
+      and not (not rises and @limits.floor is some(floor) and result.0 <= floor)
+  }
 
   prove every at, run in @runs {
     if identical(values, run.values) { are_within(values, @assumptions) }
@@ -571,7 +589,19 @@ pub spec fn is_within_step(answer: F64, result: F64, step: F64) -> Bool {
   (answer - result).abs() <= step
 }
 
+// Whether moving the assumption to the driver's side is said to raise the answer, or to lower it.
+spec fn Driver.raises(self) -> Bool {
+  if @side is :above { @slope > 0.0 } else { @slope < 0.0 }
+}
+
+spec fn Driver.lowers(self) -> Bool {
+  if @side is :above { @slope < 0.0 } else { @slope > 0.0 }
+}
+
 fn Forecast.driver_of(self, steepest: Steepest) -> Driver {
+  claim result.side == steepest.side and result.assumption == steepest.axis
+  claim if steepest.slope > 0.0 { not (result.slope < 0.0) } else { not (result.slope > 0.0) }
+
   range = @assumptions[steepest.axis]
   (change, width) = (steepest.slope * @step, range.high - range.low)
 
