@@ -164,15 +164,37 @@ deepen. These are for x from 0 to 8:
 | x² | -4.00 | -1.00 | -0.25 | -0.06 | -0.02 |
 | x², plus 100 once x is over 3.3 | -54.00 | -51.00 | 49.75 | -50.06 | 49.98 |
 
-On a smooth model it shrinks with each depth, so stop when it's small enough for you. At a jump it
-stays near half the jump, and more depth only narrows the stretch that's wrong. To see where that is,
-call `forecast.values_at(miss.position)`. **It's no bound on an answer's error,** since it knows
-nothing of what the model does between the sampled points.
+On a smooth model it shrinks with each depth, once the grid is fine enough to see the model's shape.
+At a jump it stays near half the jump, and more depth only narrows the stretch that's wrong. To see
+where that is, call `forecast.values_at(miss.position)`.
+
+**A small last miss doesn't mean that you can stop,** even on a smooth model, and even at several
+depths in a row. It knows nothing of what the model does between the sampled points, so it's no bound
+on an answer's error. With x from 0 to 48 months, 1,000 + 500 × sin(2πx / 12) is 1,000 at every point
+of depths 1, 2 and 3, so their last misses are all 0. There month 3 answers 1,000, and the model gives
+1,500. Only at depth 4 is the last miss 500 in size. A product of more assumptions than the depth can
+hide in the same way.
+
+**To check a depth before you trust it,** run your model at questions that weren't sampled, and compare.
+Draw them at random from the whole of the ranges, since round values tend to be on grid lines, and add
+any that matter most to you. With `import random`:
+
+```stet
+var rng = random.new(1), worst = 0.0
+for _ in 0..100 {
+  values = forecast.assumptions.map(range => range.low + (range.high - range.low) * rng.float())
+  worst = max(worst, (forecast.estimate(values) - model(values)).abs())
+}
+```
+
+Deepen until `worst` is small enough for you. For those months it's 500 at depths 1 to 3, 105 at depth
+4 and 9 at depth 6. If your model is slow, keep its results for these questions, and use them at each
+depth. This is no bound either, since a narrow spike can fall between the questions too.
 
 **The step is only promised at sampled points.** Between them the answer is an estimate, which is
 good for a smooth model and poor near a jump or a cap. Rounding adds up there too, to over a hundred steps on
 a deep grid, and it blurs the slopes. So choose a step far finer than you need, which costs a bit a
-point for each halving, and compare a few answers with your model to settle the depth.
+point for each halving.
 
 **The driver is the estimate's, and not the model's.** Near a cap or a threshold that isn't on a
 grid line, they can differ. And where the model is flat, rounding to the step can still leave a

@@ -410,7 +410,8 @@ pub fn Forecast.values_at(self, position: Int) -> List<F64>? {
 pub fn Forecast.packed_size(self) -> Int { @surface.corrections.packed.byte_size() }
 
 // The correction of the largest size in the finest layer, which helps in choosing a depth. It's no
-// bound on an answer's error. Each call reads all of that layer.
+// bound on an answer's error, and can be 0 where answers are far off. Each call reads all of that
+// layer.
 pub fn Forecast.last_miss(self) -> Miss {
   spec steps = @corrections()
   spec finest = grid_size(@grid.axes, @grid.depth - 1)

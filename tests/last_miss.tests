@@ -1,3 +1,5 @@
+import math { tau }
+import random
 import sparsegrid { Forecast, Grid, Miss }
 import ./helpers { Axes, Depth, appeal, between, noise, squares }
 
@@ -56,11 +58,37 @@ fn misses_by_depth(model: fn([F64]) -> F64) -> List<F64> {
 }
 
 // These are the README's figures.
-test "it shrinks with each depth on a smooth model, and not at a jump" {
+test "it shrinks with each depth on a parabola, and not at a jump" {
   smooth = misses_by_depth(x => x[0] * x[0])
   jump = misses_by_depth(x => x[0] * x[0] + if x[0] > 3.3 { 100.0 } else { 0.0 })
   expect smooth.map(miss => miss.to_fixed(2)) == ["-4.00", "-1.00", "-0.25", "-0.06", "-0.02"]
   expect jump.map(miss => miss.to_fixed(2)) == ["-54.00", "-51.00", "49.75", "-50.06", "49.98"]
+}
+
+fn seasonal(values: [F64]) -> F64 { 1000.0 + 500.0 * (tau * values[0] / 12.0).sin() }
+
+fn seasons(depth: Int) -> Forecast { Forecast.sample([between(0.0, 48.0)], depth, 0.01, seasonal) }
+
+test "it's 0 for a smooth model whose swings all fall between the sampled points" {
+  shallow = seasons(each(1, 2, 3))
+  expect shallow.last_miss().correction == 0.0 and shallow.ask([3.0]).value == 1000.0
+  expect seasons(4).last_miss().correction.abs() == 500.0 and seasons(4).ask([3.0]).value == 1500.0
+}
+
+// This is the README's way to check a depth.
+fn worst_error(forecast: Forecast, model: fn([F64]) -> F64) -> F64 {
+  var rng = random.new(1), worst = 0.0
+  for _ in 0..100 {
+    values = forecast.assumptions.map(range => range.low + (range.high - range.low) * rng.float())
+    worst = max(worst, (forecast.estimate(values) - model(values)).abs())
+  }
+
+  worst
+}
+
+test "drawn questions show the error that it can't" {
+  errors = [1, 2, 3, 4, 6, 8].map(depth => worst_error(seasons(depth), seasonal).to_fixed(0))
+  expect errors == ["500", "500", "500", "105", "9", "1"]
 }
 
 test "a miss that's too large for an F64 is infinite" {
