@@ -53,9 +53,13 @@ internal inline fn steepest_of(
   var most = 0.0
   for axis, guess in rough {
     invariant most == 0.0 or any at in 0..axis { identical(most, rough[at].steepness()) }
+    invariant every done in rough[..axis] { not (done.steepness() > most) }
 
     most = if guess.steepness() > most { guess.steepness() } else { most }
   }
+
+  // On a limit, it's common that no slope is left, and then none needs adding up.
+  if most == 0.0 and margin <= tolerance { return none }
 
   // An axis that can't lead is left flat.
   var tried = List.filled(rough.size, flat), best = 0.0

@@ -26,3 +26,9 @@ test "a slope that's within the tolerance of 0 isn't named, even if it's close t
   expect steepest_of(exact, 1.0, 0.25, axis => exact[axis])?.axis == 1
   expect steepest_of(exact[..1], 1.0, 0.25, axis => exact[axis]) is none
 }
+
+test "if every rough slope is 0, no axis gets an exact one, unless the margin could hide it" {
+  rough = [0.0, 0.0].map(rising)
+  expect steepest_of(rough, 0.25, 0.25, _ => panic("every axis is too flat to try")) is none
+  expect steepest_of(rough, 1.0, 0.5, axis => rising(F64(axis)))?.axis == 1
+}
