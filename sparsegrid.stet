@@ -508,13 +508,16 @@ inline fn Forecast.estimate_and_steepest(self, values: [F64]) -> (F64, Steepest?
 
   (steps, steepest) =
     @surface.estimate_and_steepest(spots, (sum, slopes) => @room_at(sum * @step, slopes))
-  (@checked(steps, values) * @step, steepest)
+  estimate = @checked(steps, values) * @step
+  prove estimate.is_nan() or estimate == steps * @step
+  (estimate, steepest)
 }
 
 // At a sampled point, a question's estimate has to be the one that `sample` checked. Its batches
 // add the same terms and some zeros, but that's not proved, since it takes reasoning about floats.
 // If the two ever differ, then no other answer can be trusted either.
 inline fn Forecast.checked(self, steps: F64, values: [F64]) -> F64 {
+  claim identical(result, steps) or result == steps
   claim every run in @runs {
     if identical(values, run.values) { is_within_step(result * @step, run.result, @step) }
   }
