@@ -55,8 +55,8 @@ None.
   is over 2^53 steps, or if an F64 can't give the result back within a step. It stops at that point,
   for the first of those reasons, and the error has the values that the model was given.
 - Names are only for messages, and needn't be distinct.
-- The last miss is the correction of the largest size in the finest layer. A tie goes to the earliest
-  position, even if all are 0.
+- The last miss is the correction of the largest size in the finest layer. A tie goes to the
+  earliest position, even if all are 0.
 - Loading refuses in this order: not a saved forecast, an unknown format version, damaged, another
   label. Bytes that end inside the opening signature aren't a saved forecast, and any that end later
   are damaged. So are settings that sampling would refuse.
@@ -66,5 +66,5 @@ None.
   and the label, and load in under a second.
 - Deepening to the same depth gives the same forecast. Any lower depth, even 0, is refused as lower.
   A higher one is checked as sampling would check it, before the model runs.
-- Deepening runs the model as sampling does. It never changes the old forecast, and keeps none of the
-  new results if it fails.
+- Deepening runs the model as sampling does. It never changes the old forecast, and keeps none of
+  the new results if it fails.

@@ -82,26 +82,26 @@ An estimate that's past a limit is answered as exactly that limit, with no drive
 the last miss are what they'd be without limits. So limits hide an overshoot, but don't make the
 estimates near it any better. They stay with the forecast when it's saved, loaded or deepened.
 
+On a limit, a slope that leads past it counts as 0, and the steepest of the rest is the driver. If
+none is left, there's no driver. Here (200, 0) answers 0 and names the gift, above, since fewer
+donors couldn't lower that answer, and more would raise it less. An estimate that's within
+floating-point rounding of a limit, on either side, counts as on it, and so can have a driver. One
+that's half a step or more away never counts.
+
 **A cap, like a jump, can put estimates far off,** and an answer that was held to a limit looks like
 any other. Take eight assumptions from 0 to 1, and 120,000 × a × b + 10,000 × the sum of the other
 six, capped at 50,000, at depth 5 with a floor of 0 and a ceiling of 50,000. With a and b at 0.9 and
 the rest at 0, the model gives 50,000, but the answer is 0, from an estimate of −94,000. So when an
 answer equals a limit, get its `estimate`, and distrust the answer if that's far past.
 
-On a limit, a slope that leads past it counts as 0, and the steepest of the rest is the driver. If
-none is left, there's no driver. Here (200, 0) answers 0 and names the gift, above, since fewer
-donors couldn't lower that answer, and more would raise it less. An estimate that's within
-floating-point rounding of a limit, on either side, counts as on it for this. One that's half a step
-or more away never does.
-
 A limit needn't be a multiple of the step. It has to be finite, and a floor has to be below its
 ceiling, or sampling fails with `BadLimits` before the model runs.
 
 **The model has to keep to the limits too,** as this one does with `min`. If a result is more than a
-step past one, no answer there could both match the model and keep to the limit. Sampling or deepening
-then stops with `BeyondLimits`, which has the values and the result. **A program that lists all of
-`deepen`'s failures,** in a `match` or after `fails`, may have to add `BeyondLimits`, even if its
-forecasts have no limits.
+step past one, no answer there could both match the model and keep to the limit. Sampling or
+deepening then stops with `BeyondLimits`, which has the values and the result. **A program that
+lists all of `deepen`'s failures,** in a `match` or after `fails`, may have to add `BeyondLimits`,
+even if its forecasts have no limits.
 
 ## Keeping a forecast, and deepening it
 ```stet
@@ -134,8 +134,8 @@ and one of billions of points can take over ten seconds to load.
 **Deepening can't know that you gave it the same model.** With another, it mixes the old model's
 results with the new one's, and nothing warns you. So change the label whenever the model changes,
 and sample afresh. With the same model, the result is just what sampling at that depth would give.
-The old forecast stays as it was, but a failure loses the new runs, so with a slow model go one depth
-at a time, and save each.
+The old forecast stays as it was, but a failure loses the new runs, so with a slow model go one
+depth at a time, and save each.
 
 ## Choosing the depth and the step
 The depth cuts each range into 2^depth cells, and is also how many assumptions can leave their
@@ -169,15 +169,15 @@ At a jump it stays near half the jump, and more depth only narrows the stretch t
 where that is, call `forecast.values_at(miss.position)`.
 
 **A small last miss doesn't mean that you can stop,** even on a smooth model, and even at several
-depths in a row. It knows nothing of what the model does between the sampled points, so it's no bound
-on an answer's error. With x from 0 to 48 months, 1,000 + 500 × sin(2πx / 12) is 1,000 at every point
-of depths 1, 2 and 3, so their last misses are all 0. There month 3 answers 1,000, and the model gives
-1,500. Only at depth 4 is the last miss 500 in size. A product of more assumptions than the depth can
-hide in the same way.
+depths in a row. It knows nothing of what the model does between the sampled points, so it's no
+bound on an answer's error. With x from 0 to 48 months, 1,000 + 500 × sin(2πx / 12) is 1,000 at
+every point of depths 1, 2 and 3, so their last misses are all 0. There month 3 answers 1,000, and
+the model gives 1,500. Only at depth 4 is the last miss 500 in size. A product of more assumptions
+than the depth can hide in the same way.
 
-**To check a depth before you trust it,** run your model at questions that weren't sampled, and compare.
-Draw them at random from the whole of the ranges, since round values tend to be on grid lines, and add
-any that matter most to you. With `import random`:
+**To check a depth before you trust it,** run your model at questions that weren't sampled, and
+compare. Draw them at random from the whole of the ranges, since round values tend to be on grid
+lines, and add any that matter most to you. With `import random`:
 
 ```stet
 var rng = random.new(1), worst = 0.0
@@ -187,14 +187,14 @@ for _ in 0..100 {
 }
 ```
 
-Deepen until `worst` is small enough for you. For those months it's 500 at depths 1 to 3, 105 at depth
-4 and 9 at depth 6. If your model is slow, keep its results for these questions, and use them at each
-depth. This is no bound either, since a narrow spike can fall between the questions too.
+Deepen until `worst` is small enough for you. For those months it's 500 at depths 1 to 3, 105 at
+depth 4 and 9 at depth 6. If your model is slow, keep its results for these questions, and use them
+at each depth. This is no bound either, since a narrow spike can fall between the questions too.
 
 **The step is only promised at sampled points.** Between them the answer is an estimate, which is
-good for a smooth model and poor near a jump or a cap. Rounding adds up there too, to over a hundred steps on
-a deep grid, and it blurs the slopes. So choose a step far finer than you need, which costs a bit a
-point for each halving.
+good for a smooth model and poor near a jump or a cap. Rounding adds up there too, to over a hundred
+steps on a deep grid, and it blurs the slopes. So choose a step far finer than you need, which costs
+a bit a point for each halving.
 
 **The driver is the estimate's, and not the model's.** Near a cap or a threshold that isn't on a
 grid line, they can differ. And where the model is flat, rounding to the step can still leave a
@@ -242,8 +242,8 @@ What this says of `sample` goes for `sample_within` too.
   No bytes can make it panic, unless rounding puts a value off its grid.
 - Deepening refuses a lower depth, and returns the same forecast for the same depth. A deeper
   forecast keeps every old correction, and records one result for each new point, in order.
-- **A deepened forecast has the corrections that sampling afresh gives,** if the model gives the same
-  results, and any corrections that were loaded match a fresh sample's too.
+- **A deepened forecast has the corrections that sampling afresh gives,** if the model gives the
+  same results, and any corrections that were loaded match a fresh sample's too.
 
 **What those proofs leave out**
 - **The calls to your model are only tested:** that it's run once for each point, that it's given
@@ -262,9 +262,9 @@ What this says of `sample` goes for `sample_within` too.
 - `deepen` panics unless each old grid line has the same value on the deeper grid.
 
 **Only tested**
-- That `sample` and `deepen` don't panic, that they accept good settings and results, and which error
-  they give. That both refuse the same result for the same reason, and that a deepened forecast saves
-  to the same bytes as a fresh one.
+- That `sample` and `deepen` don't panic, that they accept good settings and results, and which
+  error they give. That both refuse the same result for the same reason, and that a deepened
+  forecast saves to the same bytes as a fresh one.
 - That an estimate past a limit by more than rounding has no driver, that limits change no last miss
   and no driver away from them, and which limits are refused.
 - That `estimate` gives the value that a forecast without limits does, to the last bit.
