@@ -51,6 +51,17 @@ test "the estimate is the value without limits, and is refused as the answer is"
   expect forecast.estimate([50.0]) fails :wrong_count(_)
 }
 
+test "an answer and an estimate are refused for the count first, then for the first bad value" {
+  (values, message) = each<(List<F64>, Str)>(
+    ([401.0, 81.0], "donors is 401, but was only sampled from 0 to 400"),
+    ([400.0, 81.0], "gift is 81, but was only sampled from 0 to 80"),
+    ([401.0, 81.0, 1.0], "the question has 3 values, and needs 2"),
+  )
+
+  expect matching(zero_to_cap).ask(values) fails refusal and "{refusal}" == message
+  expect matching(zero_to_cap).estimate(values) fails refusal and "{refusal}" == message
+}
+
 // These are the README's figures.
 test "it shows when a cap has put an answer at the opposite limit" {
   limits = Limits { floor: 0.0, ceiling: 50_000.0 }
@@ -100,6 +111,19 @@ test "on a limit, the driver is the steepest slope that doesn't lead past it" {
 test "if every slope leads past it, there's no driver" {
   expect matching(zero_to_cap, depth: 2).ask([400.0, 80.0]) == held_at(12_000.0)
   expect matching(zero_to_cap, depth: 3).ask([300.0, 80.0]) == held_at(12_000.0)
+}
+
+test "if both sides lead down from a ceiling, the steeper is named, and a tie goes above" {
+  (at_zero, expected) = each(
+    (2.0, driven(10.0, assumption: 0, slope: -2.0, side: :above)),
+    (-2.0, driven(10.0, assumption: 0, slope: 3.0, side: :below)),
+  )
+
+  peak = Forecast.sample_within([between(0.0, 8.0)], 1, 1.0, Limits { ceiling: 10.0 }, x => {
+    if x[0] == 0.0 { at_zero } else { 10.0 - 2.0 * (x[0] - 4.0).abs() }
+  })
+
+  expect peak.ask([4.0]) == expected
 }
 
 test "without limits, those slopes still count" {
@@ -207,6 +231,13 @@ test "deepening keeps the limits" {
   expect_same(matching(zero_to_cap).deepen(2, matched), matching(zero_to_cap, depth: 2))
 }
 
+test "a deepened forecast holds its answers and its drivers to the limits" {
+  deeper = matching(zero_to_cap).deepen(2, matched)
+  expect deeper.ask([300.0, 60.0]) == held_at(12_000.0)
+  expect deeper.estimate([300.0, 60.0]) == 15_000.0
+  expect deeper.ask([100.0, 0.0]) == driven(0.0, assumption: 1, slope: 100.0, side: :above)
+}
+
 test "so do saving and loading" {
   expect_zero_to_cap(Forecast.load(matching(zero_to_cap).save("v1"), "v1"))
 
@@ -267,6 +298,14 @@ test "one that's up to a step past is kept, and answered within the limits" {
   forecast = spiked(2, height, edit calls)
   expect forecast.ask([2.0]).value == expected
   expect_same(spiked(1, height, edit calls).deepen(2, x => spike(x, height, edit calls)), forecast)
+}
+
+test "a result that's a step past a limit still shapes the estimate, the slopes and the last miss" {
+  var calls = 0
+  forecast = spiked(2, 11.0, edit calls)
+  expect forecast.ask([2.0]) == held_at(10.0) and forecast.estimate([2.0]) == 11.0
+  expect forecast.last_miss() == Miss { correction: 6.0, position: 3 }
+  expect forecast.ask([3.0]) == driven(8.0, assumption: 0, slope: -3.0, side: :above)
 }
 
 test "one that isn't finite is still refused as that" {

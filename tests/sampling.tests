@@ -1,5 +1,5 @@
 import random
-import sparsegrid { Assumption, Forecast, GridError, SampleError }
+import sparsegrid { Assumption, Forecast, GridError, Limits, SampleError }
 import ./helpers { Axes, Depth, any_assumptions, any_values, between }
 
 data Call { values: List<F64>, result: F64 }
@@ -137,6 +137,21 @@ test "bad settings are refused before the model is run" {
   expect Forecast.sample([good], 32, 1.0, never_called) fails GridError.too_many_points
 }
 
+test "of several bad settings, the step is blamed first, then the grid, then a range" {
+  (count, depth, step, message) = each(
+    (0, 0, 0.0, "the rounding step has to be a finite number above 0"),
+    (0, 0, 1.0, "a grid needs at least one assumption"),
+    (1, 0, 1.0, "the depth has to be at least 1, to reach the ends of the ranges"),
+    (1, 32, 1.0, "the grid would have more than 4,294,967,296 points"),
+    (1, 1, 1.0, "x can't be sampled from 2 to 2"),
+  )
+
+  (ranges, limits) = (List.filled(count, between(2.0, 2.0)), Limits { floor: 0.0 })
+  expect Forecast.sample(ranges, depth, step, never_called) fails error and "{error}" == message
+  expect Forecast.sample_within(ranges, depth, step, limits, never_called) fails error
+    and "{error}" == message
+}
+
 fn error_if_3_gives(result: F64) -> SampleError? {
   error_of([between(0.0, 4.0)], 1.0, values => if values[0] == 3.0 { result } else { 0.0 })
 }
@@ -145,6 +160,16 @@ test "a result that can't be stored is refused, with the values that gave it" {
   expect error_if_3_gives(each(F64.nan(), F64.infinity())) == :not_finite([3.0])
   expect error_if_3_gives(each(1e17, -1e17)) == :step_too_fine([3.0])
   expect error_if_3_gives(1e15) is none
+}
+
+test "a result that isn't a number stops sampling, and the refusal says where" {
+  var calls = 0
+  expect Forecast.sample([between(0.0, 8.0)], 1, 1.0, x => {
+    calls += 1
+    if x[0] == 0.0 { F64.nan() } else { 1.0 }
+  }) fails error and "{error}" == "the model's result at [0] isn't a finite number"
+
+  expect calls == 2
 }
 
 test "a result whose nearest step is past the largest F64 is refused" {
