@@ -1,6 +1,73 @@
-// The terms and lemmas that show a sampled point's answer to match the model.
+// The terms that the calls' claims use, and the lemmas that show an answer to match the model, and
+// a deepened forecast to match a fresh one.
 
 part of sparsegrid
+
+// The position of the first of the model's runs.
+pub spec fn Forecast.first_run(self) -> Int { @grid.size - @runs.size }
+
+// Each point's correction, in steps, by position.
+spec fn Forecast.corrections(self) -> List<Number> { @surface.corrections.pushed }
+
+// Whether there's one value for each assumption, and each is in its range.
+pub spec fn are_within(values: [F64], assumptions: [Assumption]) -> Bool {
+  values.size == assumptions.size
+    and every axis, range in assumptions { range.low <= values[axis] <= range.high }
+}
+
+pub spec fn is_within_step(answer: F64, result: F64, step: F64) -> Bool {
+  (answer - result).abs() <= step
+}
+
+// Whether moving the assumption to the driver's side is said to raise the answer, or to lower it.
+spec fn Driver.raises(self) -> Bool {
+  if @side is :above { @slope > 0.0 } else { @slope < 0.0 }
+}
+
+spec fn Driver.lowers(self) -> Bool {
+  if @side is :above { @slope < 0.0 } else { @slope > 0.0 }
+}
+
+pub spec fn Forecast.is_saved_as(self, bytes: [u8], label: Str) -> Bool {
+  is_encoding(bytes, @contents(label))
+}
+
+// Whether two forecasts have the same settings, and the same correction at every position.
+pub spec fn Forecast.is_like(self, other: Forecast) -> Bool {
+  identical(@assumptions, other.assumptions)
+    and identical(@scales, other.scales)
+    and @grid.depth == other.grid.depth
+    and identical(@step, other.step)
+    and identical(@limits, other.limits)
+    and @corrections() == other.corrections()
+}
+
+// However a forecast was reached, it has the corrections that sampling afresh gives for the same
+// results, at its own depth or a greater one. Any that were loaded have to be right already.
+pub proof fn matches_fresh_sample(forecast: Forecast, fresh: Forecast) {
+  spec first = forecast.first_run()
+
+  require fresh.first_run() == 0, fresh.grid.axes == forecast.grid.axes
+  require fresh.grid.size >= forecast.grid.size, identical(fresh.step, forecast.step)
+  require forecast.corrections()[..first] == fresh.corrections()[..first]
+  require every at, run in forecast.runs { identical(run.result, fresh.runs[first + at].result) }
+
+  claim forecast.corrections().is_prefix_of(fresh.corrections())
+
+  corrections_match(forecast, fresh, forecast.grid.size)
+}
+
+// The model is only ever given values within its ranges.
+proof fn model_runs_within_ranges(forecast: Forecast, at: Int) {
+  require 0 <= at < forecast.runs.size
+
+  claim are_within(forecast.runs[at].values, forecast.assumptions)
+
+  values = forecast.runs[at].values
+  prove every axis, range in forecast.assumptions { range.low <= values[axis] <= range.high } by {
+    mark_is_found(forecast, at, axis)
+  }
+}
 
 proof fn level_is_in_layer(point: [Mark], axis: Int) {
   require are_marks(point), 0 <= axis < point.size

@@ -1,28 +1,6 @@
-// A floor and a ceiling for a forecast's answers.
+// What a floor and a ceiling mean for a result, an answer and a driver.
 
 part of sparsegrid
-
-// These are in the model's units, and either can be left out.
-pub data Limits { floor: F64? = none, ceiling: F64? = none }
-
-// A limit isn't finite, or the floor isn't below the ceiling.
-pub data BadLimits { limits: Limits }
-
-BadLimits is Shown {
-  fn text(self) -> Text {
-    "limits have to be finite numbers, with the floor below the ceiling"
-  }
-}
-
-// The model's result for these values is more than a step past a limit, so no answer there could
-// both match the model and keep to the limits.
-pub data BeyondLimits { values: List<F64>, result: F64 }
-
-BeyondLimits is Shown {
-  fn text(self) -> Text {
-    "the model's result at {@values} is {@result}, which is more than a step outside the limits"
-  }
-}
 
 fn Limits.are_good(self) -> Bool {
   match (@floor, @ceiling) {
