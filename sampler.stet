@@ -18,15 +18,15 @@ import ./walk { Walk, estimate_is_right }
 pub spec data ModelRun { values: List<F64>, result: F64, point: List<Mark>, raised: List<Raised> }
 
 pub type Sampler {
-  points: read Grid,
-  scales: [Scale],
-  step: F64,
-  limits: Limits,
+  pub readonly points: Grid,
+  pub readonly scales: List<Scale>,
+  pub readonly step: F64,
+  pub readonly limits: Limits,
 
   // What to give the model next.
   pub readonly values: List<F64>,
   pub readonly runs: ProofOnly<List<ModelRun>>,
-  missing: Size,
+  pub readonly missing: Size,
   pub readonly corrections: Corrections,
   walk: Walk,
 }
@@ -50,30 +50,26 @@ pub spec fn Sampler.is_for(self, points: Grid, scales: [Scale], step: F64, limit
     and identical(@limits, limits)
 }
 
-pub fn Sampler.new(points: Grid, scales: [Scale], step: F64, limits: Limits) -> Sampler {
+pub fn Sampler.new(
+  take points: Grid,
+  take scales: List<Scale>,
+  step: F64,
+  limits: Limits,
+) -> Sampler {
   require scales.size == points.axes
-  claim result.is_for(points, scales, step, limits) and result.runs.size == 0
+  claim result.is_for(old points, old scales, step, limits) and result.runs.size == 0
   claim result.corrections.pushed.size == 0
 
   walk = Walk.new(points)
-  first = List.filled(points.axes, middle)
-  Sampler {
-    points,
-    scales,
-    step,
-    limits,
-    values: values_of(first, scales, points.depth),
-    runs: proof_only([]),
-    missing: points.size,
-    corrections: Corrections.new(points),
-    walk,
-  }
+  values = values_of(List.filled(points.axes, middle), scales, points.depth)
+  (missing, corrections) = (points.size, Corrections.new(points))
+  Sampler { points, scales, step, limits, values, runs: proof_only([]), missing, corrections, walk }
 }
 
 // Carries on from the first point of a layer, given the corrections of the layers before it.
 internal fn Sampler.at_layer(
-  points: Grid,
-  scales: [Scale],
+  take points: Grid,
+  take scales: List<Scale>,
   step: F64,
   limits: Limits,
   layer: Level,
@@ -88,7 +84,7 @@ internal fn Sampler.at_layer(
     and are_kept(runs, pushed, step)
     and are_rounded(runs, pushed, step)
     and are_allowed(runs, limits, step)
-  claim result.is_for(points, scales, step, limits) and identical(result.runs, runs)
+  claim result.is_for(old points, old scales, step, limits) and identical(result.runs, runs)
   claim result.corrections.pushed == pushed
 
   var first = List.filled(points.axes, middle), missing = 0
@@ -152,13 +148,16 @@ pub inline fn Sampler.record(edit self, outcome: F64) fails SampleError {
   if @missing > 0 { @walk.advance(@corrections, @scales, edit @values) }
 }
 
-pub fn Sampler.finish(take self) -> Corrections {
-  claim result.axes == (old self).points.axes and result.depth == (old self).points.depth
-  claim result.pushed == (old self).corrections.pushed
-  claim are_kept((old self).runs, result.pushed, (old self).step)
-  claim are_rounded((old self).runs, result.pushed, (old self).step)
+// Hands over what a forecast keeps, without copying it.
+pub fn Sampler.finish(take self) -> (Grid, List<Scale>, Corrections) {
+  spec last = old self
+  claim identical(result.0, last.points) and identical(result.1, last.scales)
+  claim result.2.axes == last.points.axes and result.2.depth == last.points.depth
+  claim result.2.pushed == last.corrections.pushed
+  claim are_kept(last.runs, result.2.pushed, last.step)
+  claim are_rounded(last.runs, result.2.pushed, last.step)
 
-  @corrections
+  (take @points, take @scales, take @corrections)
 }
 
 // The estimate comes from corrections that are already rounded, so this one makes up for their

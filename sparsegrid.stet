@@ -99,7 +99,7 @@ pub fn Forecast.sample<E>(
     result.first_run() == 0 and identical(result.limits, Limits {})
   }
 
-  forecast_of(assumptions, depth, step, Limits {}, model)
+  sample_afresh(assumptions, depth, step, Limits {}, model)
 }
 
 // Samples as `sample` does, for a forecast that answers with a limit wherever its estimate is past
@@ -117,7 +117,9 @@ pub fn Forecast.sample_within<E>(
   claim if not limits.are_good() { fails BadLimits }
 
   if not limits.are_good() { fail BadLimits { limits } }
-  forecast_of(assumptions, depth, step, limits, values => limits.admit(values, model(values), step))
+  sample_afresh(assumptions, depth, step, limits, values => {
+    limits.admit(values, model(values), step)
+  })
 }
 
 // Estimates the model's result for these values, one for each assumption, in their order, and holds
@@ -189,31 +191,9 @@ pub fn Forecast.deepen<E>(self, depth: Int, model: fn([F64]) -> F64 fails E) -> 
   if depth == @grid.depth { return self }
   points = Grid.new(@assumptions.size, depth)
   scales = scales_for(@assumptions, points.depth)
-
-  var sampler = @sampler_for(points, scales)
-  for position in @grid.size..points.size {
-    invariant sampler.corrections.pushed.size == position
-      and sampler.is_for(points, scales, @step, @limits)
-
-    // What the forecast already had stays as it is.
-    invariant @corrections().is_prefix_of(sampler.corrections.pushed)
-    invariant sampler.runs.size == position - @first_run()
-      and identical(sampler.runs[..@runs.size], @runs)
-
-    sampler.record(@limits.admit(sampler.values, model(sampler.values), @step))
-  }
-
-  runs = sampler.runs
-  surface = Surface.new(points, sampler.finish())
-  Forecast {
-    grid: points,
-    step: @step,
-    limits: @limits,
-    scales,
-    assumptions: @assumptions,
-    surface,
-    runs,
-  }
+  run_model(@sampler_for(points, scales), @assumptions, values => {
+    @limits.admit(values, model(values), @step)
+  })
 }
 
 // The correction of the largest size in the finest layer, which helps in choosing a depth. It's no
@@ -252,7 +232,7 @@ pub fn Forecast.load(bytes: [u8], label: Str) -> Forecast fails LoadError {
   claim never panics except [off_the_scale]
 
   contents = saved.decode(bytes)
-  forecast = forecast_from(contents) else fail :damaged
+  forecast = load_contents(contents) else fail :damaged
   if contents.label != label {
     fail :other_label(Labels { expected: label, saved: contents.label })
   }

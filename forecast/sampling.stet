@@ -2,7 +2,7 @@
 
 part of sparsegrid
 
-fn forecast_of<E>(
+fn sample_afresh<E>(
   assumptions: [Assumption],
   depth: Int,
   step: F64,
@@ -17,26 +17,55 @@ fn forecast_of<E>(
   if not is_good_step(step) { fail SampleError.bad_step }
   points = Grid.new(assumptions.size, depth)
   scales = scales_for(assumptions, points.depth)
+  run_model(Sampler.new(points, scales, step, limits), assumptions, model)
+}
 
-  var sampler = Sampler.new(points, scales, step, limits)
-  for position in 0..points.size {
-    invariant sampler.runs.size == position and sampler.is_for(points, scales, step, limits)
+// Runs the model at each point that the sampler lacks, and makes the forecast. If there are limits,
+// the model has to pass its results through `Limits.admit`. That isn't done here, since `sample`
+// would then gain its failure.
+fn run_model<E>(
+  take sampler: Sampler,
+  assumptions: [Assumption],
+  model: fn([F64]) -> F64 fails E,
+) -> Forecast fails SampleError | E {
+  spec start = old sampler
+  proved require are_scales_for(start.scales, assumptions, start.points.depth)
+  proved require is_good_step(start.step) and start.limits.are_good()
+  claim if succeeds {
+    identical(result.assumptions, assumptions)
+      and start.is_for(result.grid, result.scales, result.step, result.limits)
+  }
+
+  // What the sampler already had stays as it is.
+  claim if succeeds { start.corrections.pushed.is_prefix_of(result.corrections()) }
+  claim if succeeds {
+    result.runs.size == start.runs.size + start.missing
+      and identical(result.runs[..start.runs.size], start.runs)
+  }
+
+  for done in 0..sampler.missing {
+    invariant sampler.is_for(start.points, start.scales, start.step, start.limits)
+    invariant start.corrections.pushed.is_prefix_of(sampler.corrections.pushed)
+      and sampler.missing == start.missing - done
+    invariant sampler.runs.size == start.runs.size + done
+      and identical(sampler.runs[..start.runs.size], start.runs)
 
     sampler.record(model(sampler.values))
   }
 
-  runs = sampler.runs
-  surface = Surface.new(points, sampler.finish())
+  (step, limits, runs) = (sampler.step, sampler.limits, sampler.runs)
+  (points, scales, corrections) = sampler.finish()
+  surface = Surface.new(points, corrections)
   Forecast { grid: points, step, limits, scales, assumptions, surface, runs }
 }
 
 // A sampler for a deeper grid, which has this forecast's points already.
-fn Forecast.sampler_for(self, points: Grid, scales: [Scale]) -> Sampler {
+fn Forecast.sampler_for(self, take points: Grid, take scales: List<Scale>) -> Sampler {
   proved require points.axes == @grid.axes
     and points.depth > @grid.depth
     and scales.size == points.axes
-  claim result.is_for(points, scales, @step, @limits) and identical(result.runs, @runs)
-  claim result.corrections.pushed == @corrections() and @grid.size <= points.size
+  claim result.is_for(old points, old scales, @step, @limits) and identical(result.runs, @runs)
+  claim result.corrections.pushed == @corrections() and @grid.size <= result.points.size
 
   for axis, scale in scales {
     if not scale.agrees_with(points.depth, @scales[axis], @grid.depth) {

@@ -18,7 +18,7 @@ fn Forecast.contents(self, label: Str) -> Contents {
 }
 
 // Anyone can make a checksum fit, so this trusts nothing about the contents.
-fn forecast_from(contents: Contents) -> Forecast? {
+fn load_contents(contents: Contents) -> Forecast? {
   claim every original: Forecast {
     if original.has_contents(contents) { result is some(found) and found.is_like(original) }
   }
