@@ -41,7 +41,7 @@ demo/main.stet is a fundraising forecast with eight assumptions. Build and run i
 | `Forecast.sample_within(assumptions, depth, step, limits, model)` | The same, with a floor, a ceiling or both for the answers. It can also fail with `BadLimits` or `BeyondLimits`. |
 | `forecast.limits` | Has the `floor` and the `ceiling`. Each is none if it wasn't given. |
 | `forecast.ask(values)` | Returns the estimate, held to any limits, and its driver. It refuses a question outside the ranges. |
-| `forecast.estimate(values)` | Returns exactly the value that `ask` would without limits. It takes as long, and refuses the same questions. |
+| `forecast.estimate(values)` | Returns exactly the value that `ask` would without limits. It takes no longer, and refuses the same questions. |
 | `forecast.save(label)` | Returns bytes for you to store. The label is any text that names your model's version. |
 | `Forecast.load(bytes, label)` | Returns the saved forecast, without the model. It fails with a `LoadError`. |
 | `forecast.deepen(depth, model)` | Returns a deeper forecast, and runs the model only for the new points. It fails as `sample` does, or with `BeyondLimits` or `LowerDepth`. |

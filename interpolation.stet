@@ -1,22 +1,22 @@
-// Adds up the corrections that bear on a question, reading them straight from the packed array.
+// Finds the terms that bear on a question, among a grid's finished corrections. Adding them up
+// gives its estimate and its slopes, in steps. Nothing here knows of limits or picks a driver.
 
 import ./corrections { Corrections, block_has_its_points }
 import ./grid { Grid, Level, is_within_limit }
 import ./hats { Hat, Spot }
 import ./packed { lanes }
 import ./plan { Plan, Reach, batch_has_axis, shape_for }
-import ./steepest { Side, Slopes, Steepest, steepest_of }
-import ./terms { Question, Terms, has_hats }
+import ./terms { Question, Terms, are_matched, has_hats }
 
 pub type Surface {
   pub readonly corrections: Corrections,
-  depth: Level,
+  pub readonly depth: Level,
 
   // Every question that has no edge hats has this plan.
   usual_plan: Plan,
 
   // A rough slope is never further than this from the exact one.
-  margin: F64,
+  pub readonly margin: F64,
 
   // Rounding in its sum never moves an estimate by more steps than this.
   pub readonly rounding: F64,
@@ -81,86 +81,45 @@ pub fn Surface.tolerance(self) -> F64 {
   if 0.0 <= @margin < 0.5 { @margin } else { 0.5 }
 }
 
-// Which ways an answer can follow its estimate. On a limit that's only one, and past it neither.
-pub data Room { can_rise: Bool = true, can_fall: Bool = true }
+// One question's hats and plan. Its terms borrow them, so they need a value of their own.
+pub type Layout {
+  pub readonly surface: read Surface,
+  pub readonly spots: [Spot],
+  pub readonly hats: List<Hat>,
 
-// Whether the answer can follow a slope to this side.
-pub inline fn Room.allows(self, side: Side, slope: F64) -> Bool {
-  if (slope > 0.0) == (side is :above) { @can_rise } else { @can_fall }
+  // This is none if the usual plan will do.
+  own_plan: Plan?,
 }
+  claim @plan().shape == shape_for(@spots, @surface.depth)
+  claim are_matched(@surface.corrections, @plan(), @hats)
 
-// The estimate for a spot on each axis, and the steepest slope there that it has room to follow, if
-// any. `room_at` is given the estimate, and each axis's rough slopes.
-internal fn Surface.estimate_and_steepest(
-  self,
-  spots: [Spot],
-  room_at: fn(F64, [Slopes]) -> Room,
-) -> (F64, Steepest?) {
+// Takes a spot on each axis.
+internal inline fn Surface.lay_out(self, spots: [Spot]) -> Layout {
   proved require spots.size == @corrections.axes and every spot in spots { spot.fits(@depth) }
-  claim identical(result.0, @plain_sum(spots, hats_for(spots, @depth)))
-  claim if result.1 is some(steepest) { 0 <= steepest.axis < spots.size }
-  claim if result.1 is some(steepest) {
-    any rough: List<Slopes> {
-      rough.size == spots.size and room_at(result.0, rough).allows(steepest.side, steepest.slope)
-    }
-  }
+  claim identical(result.surface, self) and identical(result.spots, spots)
+  claim identical(result.hats, hats_for(spots, @depth))
 
-  if spots.all(spot => spot.top == @depth) { return @follow(@usual_plan, spots, room_at) }
-
-  @follow(Plan.new(@corrections, @depth, spots), spots, room_at)
+  is_usual = spots.all(spot => spot.top == @depth)
+  own_plan = if is_usual { none } else { some(Plan.new(@corrections, @depth, spots)) }
+  Layout { surface: self, spots, hats: hats_for(spots, @depth), own_plan }
 }
 
-spec fn Surface.plain_sum(self, spots: [Spot], hats: [Hat]) -> F64 {
-  Question { shape: shape_for(spots, @depth), hats, by_position: @corrections.pushed }.total(
-    0,
-    0,
-    0,
-  )
+inline fn Layout.plan(self) -> read Plan {
+  if @own_plan is some(own) { own } else { @surface.usual_plan }
 }
 
-fn Surface.follow(
-  self,
-  plan: Plan,
-  spots: [Spot],
-  room_at: fn(F64, [Slopes]) -> Room,
-) -> (F64, Steepest?) {
-  proved require spots.size == @corrections.axes and every spot in spots { spot.fits(@depth) }
-  proved require plan.shape == shape_for(spots, @depth)
-  claim identical(result.0, @plain_sum(spots, hats_for(spots, @depth)))
-  claim if result.1 is some(steepest) { 0 <= steepest.axis < spots.size }
-  claim if result.1 is some(steepest) {
-    any rough: List<Slopes> {
-      rough.size == spots.size and room_at(result.0, rough).allows(steepest.side, steepest.slope)
-    }
-  }
-
-  hats = hats_for(spots, @depth)
-  var terms = Terms.list(@corrections, plan, hats)
-  var (estimate, rough) = terms.add_up()
-  room = room_at(estimate, rough)
-  if not room.can_rise and not room.can_fall { return (estimate, none) }
-
-  // The slope that's steepest without limits may not count, so it mustn't rule out the others.
-  if room != Room {} {
-    for axis, edit slopes in rough { slopes = @open_slopes(slopes, spots[axis], room) }
-  }
-
-  steepest = steepest_of(rough, @margin, @tolerance(), axis => {
-    (above, below) = terms.exact_slopes(axis)
-    @open_slopes(Slopes { above, below }, spots[axis], room)
+// Lists the question's terms, ready for `Terms.add_up`, which is proved to give their plain sum.
+internal inline fn Layout.terms(self) -> Terms {
+  spec shape = shape_for(@spots, @surface.depth)
+  claim identical(result.question(), Question {
+    shape,
+    hats: @hats,
+    by_position: @surface.corrections.pushed,
   })
 
-  (estimate, steepest)
-}
+  claim result.is_fresh()
 
-// A slope counts as 0 if it leads out of the range, or past a limit. That brings a rough slope no
-// further from the exact one, so the margin still holds.
-inline fn Surface.open_slopes(self, slopes: Slopes, spot: Spot, room: Room) -> Slopes {
-  Slopes { above, below } = slopes
-  Slopes {
-    above: if spot.place < F64(1 << @depth) and room.allows(:above, above) { above } else { 0.0 },
-    below: if spot.place > 0.0 and room.allows(:below, below) { below } else { 0.0 },
-  }
+  Terms.list(@surface.corrections, @plan(), @hats)
 }
 
 // Lists the hats of levels 1 and up, axis by axis.

@@ -1,22 +1,18 @@
 import random
-import ./samples { Axes, Depth, Sample, sample }
-import ./steepest { Side }
+import ./samples { Axes, Depth, Sample, any_places, sample }
 
-fn Sample.answer(self, places: [F64], room: Room = Room {}) -> (F64, Steepest?) {
+fn Sample.estimate(self, places: [F64]) -> F64 {
   spots = places.map(place => Spot.at(place, @grid.depth))
-  Surface.new(@grid, @corrections).estimate_and_steepest(spots, (_, _) => room)
-}
-
-// Places in quarters of a cell, for which both versions' arithmetic is exact. Many are on a tick.
-fn any_places(grid: Grid, seed: Int) -> List<F64> {
-  var rng = random.new(seed)
-  List.filled_by(grid.axes, _ => F64(rng.below((4 << grid.depth) + 1)) / 4.0)
+  surface = Surface.new(@grid, @corrections)
+  layout = surface.lay_out(spots)
+  var terms = layout.terms()
+  terms.add_up().0
 }
 
 test "the estimate is the plain sum over every point" (axes: Axes, depth: Depth, seed: Int) {
   known = sample(axes, depth, seed)
   places = any_places(known.grid, seed)
-  expect known.answer(places).0 == known.plain_estimate(places)
+  expect known.estimate(places) == known.plain_estimate(places)
 }
 
 test "the estimate is the plain sum with eight axes, and with many levels" {
@@ -24,65 +20,27 @@ test "the estimate is the plain sum with eight axes, and with many levels" {
   known = sample(axes, depth, 1)
   corners = [List.filled(axes, 0.0), List.filled(axes, F64(1 << depth))]
   for places in corners.list() + [any_places(known.grid, 2), any_places(known.grid, 3)] {
-    expect known.answer(places).0 == known.plain_estimate(places)
-  }
-}
-
-// The plain version moves each axis a little to each side. An eighth of a cell crosses no tick.
-fn Sample.plain_steepest(self, places: [F64], room: Room) -> Steepest? {
-  cells = 2.0.powi(@grid.depth)
-  here = @plain_estimate(places)
-  var found: Steepest? = none
-  for axis in 0..places.size {
-    for (side, nudge) in [(Side.above, 0.125), (Side.below, -0.125)] {
-      var moved = copy places
-      moved[axis] += nudge
-      if not (0.0 <= moved[axis] <= cells) { continue }
-      rise = @plain_estimate(moved) - here
-      if (rise > 0.0 and not room.can_rise) or (rise < 0.0 and not room.can_fall) { continue }
-      slope = rise / nudge * cells
-      if slope.abs() > (found?.slope else 0.0).abs() { found = Steepest { axis, side, slope } }
-    }
-  }
-
-  found
-}
-
-// Corrections of just -1 and 0 make many ties.
-test "the steepest slope is what nudging each axis finds" (
-  axes: Axes,
-  depth: Depth,
-  seed: Int,
-  has_ties: Bool,
-) {
-  known = sample(axes, depth, seed, largest: if has_ties { 1 } else { 1000 })
-  anywhere = any_places(known.grid, seed)
-  for places in [anywhere, anywhere.map(place => place.floor())] {
-    for room in [Room {}, Room { can_rise: false }, Room { can_fall: false }] {
-      (estimate, steepest) = known.answer(places, room)
-      expect estimate == known.plain_estimate(places)
-      expect steepest == known.plain_steepest(places, room)
-    }
+    expect known.estimate(places) == known.plain_estimate(places)
   }
 }
 
 // How much of the margin each rough slope uses up, at some places on ticks and off them.
 fn margin_used(grid: Grid, corrections: Corrections, seed: Int) -> List<F64> {
   var rng = random.new(seed), used = List<F64>()
-  margin = Surface.new(grid, corrections).margin
+  surface = Surface.new(grid, corrections)
   for on_ticks in [0, 0, 1, 2, grid.axes] {
     spots = List.filled_by(grid.axes, _ => {
       place = rng.float() * F64(1 << grid.depth)
       Spot.at(if rng.below(grid.axes) < on_ticks { place.round() } else { place }, grid.depth)
     })
 
-    (plan, hats) = (Plan.new(corrections, grid.depth, spots), hats_for(spots, grid.depth))
-    var terms = Terms.list(corrections, plan, hats)
+    layout = surface.lay_out(spots)
+    var terms = layout.terms()
     (_, rough) = terms.add_up()
     for axis, guess in rough {
-      (above, below) = terms.exact_slopes(axis)
-      used.push((guess.above - above).abs() / margin)
-      used.push((guess.below - below).abs() / margin)
+      exact = terms.exact_slopes(axis)
+      used.push((guess.above - exact.above).abs() / surface.margin)
+      used.push((guess.below - exact.below).abs() / surface.margin)
     }
   }
 

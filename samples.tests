@@ -46,3 +46,9 @@ pub fn Sample.plain_estimate(self, places: [F64]) -> F64 {
 
   sum
 }
+
+// Places in quarters of a cell, for which both versions' arithmetic is exact. Many are on a tick.
+pub fn any_places(grid: Grid, seed: Int) -> List<F64> {
+  var rng = random.new(seed)
+  List.filled_by(grid.axes, _ => F64(rng.below((4 << grid.depth) + 1)) / 4.0)
+}

@@ -15,9 +15,10 @@ part forecast/sampling, forecast/asking, forecast/cross_check, forecast/limits
 part forecast/saving, forecast/errors, proofs/sparsegrid
 
 import ./corrections { Corrections, are_blocks_of, numbers_of }
+import ./driver { Room, steepest_within }
 import ./grid { are_marks, grid_size, layer_of, positions_differ, rank_is_in_layer }
 import ./hats { Spot }
-import ./interpolation { Room, Surface }
+import ./interpolation { Surface }
 import ./packed { Number }
 import ./sampled { Raised, estimate_at, raised_axes }
 import ./sampled {
@@ -154,8 +155,14 @@ pub fn Forecast.ask(self, values: [F64]) -> Answer fails Refusal {
   // The recursion is at most 31 calls deep.
   claim never panics except [off_the_scale, sums_disagree, "deep recursion"]
 
-  (estimate, steepest) = @estimate_and_steepest(values)
-  value = @limits.passed_by(estimate) else estimate
+  spots = @spots_for(values)
+  layout = @surface.lay_out(spots)
+  var terms = layout.terms()
+  (steps, rough_slopes) = terms.add_up()
+
+  room = @room_at(steps * @step, rough_slopes)
+  steepest = steepest_within(room, rough_slopes, terms, layout)
+  value = @held(@checked_estimate(steps, values))
   Answer { value, driver: steepest.map(found => @driver_of(found)) }
 }
 
@@ -165,7 +172,11 @@ pub fn Forecast.estimate(self, values: [F64]) -> F64 fails Refusal {
   claim succeeds == are_within(values, @assumptions)
   claim never panics except [off_the_scale, sums_disagree, "deep recursion"]
 
-  @estimate_and_steepest(values).0
+  spots = @spots_for(values)
+  layout = @surface.lay_out(spots)
+  var terms = layout.terms()
+  (steps, _) = terms.add_up()
+  @checked_estimate(steps, values)
 }
 
 // Returns the forecast that sampling would give at this depth, with the same limits, but only runs

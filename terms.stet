@@ -414,8 +414,8 @@ inline fn Terms.add_rows(edit self, brood: Brood, size: u32, height: F64?) -> Ro
   pulls
 }
 
-// Once the terms are added up, returns one axis's slope above its spot and below.
-pub simd fn Terms.exact_slopes(self, axis: Int) -> (F64, F64) {
+// Once the terms are added up, returns one axis's slopes.
+pub simd fn Terms.exact_slopes(self, axis: Int) -> Slopes {
   require 0 <= axis < @plan.bounds.size - 1
   claim never panics
 
@@ -449,7 +449,7 @@ pub simd fn Terms.exact_slopes(self, axis: Int) -> (F64, F64) {
     below += hat.below * pulls[at].1
   }
 
-  (above, below)
+  Slopes { above, below }
 }
 
 // Unlike a rough pull, this adds the children one after another.

@@ -1,6 +1,6 @@
 import ./grid { Mark }
 import ./hats { Spot }
-import ./interpolation { Room, Surface }
+import ./interpolation { Surface }
 import ./sampled { estimate_at, raised_axes }
 import ./samples { Axes, Depth, sample }
 import ./scale { tick_of }
@@ -49,7 +49,9 @@ test "a point's own estimate is just what a question gives" (axes: Axes, depth: 
   for position in 0..known.grid.size {
     point = point_at(known.grid, position)
     spots = places_of(point, depth).map(place => Spot.at(place, depth))
-    (estimate, _) = surface.estimate_and_steepest(spots, (_, _) => Room {})
+    layout = surface.lay_out(spots)
+    var terms = layout.terms()
+    (estimate, _) = terms.add_up()
     expect estimate_at(known.corrections, raised_axes(point)) == estimate
   }
 }

@@ -1,18 +1,16 @@
-// Converts a question's values to places on the grid, and what's found there to the model's units.
+// Converts a question's values to spots on the grid, and the steepest slope there to a driver.
 
 part of sparsegrid
 
-inline fn Forecast.estimate_and_steepest(self, values: [F64]) -> (F64, Steepest?) fails Refusal {
+// Finds each value's spot on its axis, or refuses the question.
+inline fn Forecast.spots_for(self, values: [F64]) -> List<Spot> fails Refusal {
   claim succeeds == are_within(values, @assumptions)
   claim every run in @runs {
-    if identical(values, run.values) { succeeds and is_within_step(result.0, run.result, @step) }
+    if identical(values, run.values) { succeeds }
   }
 
-  claim if succeeds and result.1 is some(steepest) { 0 <= steepest.axis < @assumptions.size }
-  claim if succeeds and result.1 is some(steepest) {
-    rises = (steepest.slope > 0.0) == (steepest.side is :above)
-    not (rises and @limits.ceiling is some(ceiling) and result.0 >= ceiling)
-      and not (not rises and @limits.floor is some(floor) and result.0 <= floor)
+  claim if succeeds {
+    result.size == @grid.axes and every spot in result { spot.fits(@grid.depth) }
   }
 
   prove every at, run in @runs {
@@ -25,7 +23,7 @@ inline fn Forecast.estimate_and_steepest(self, values: [F64]) -> (F64, Steepest?
     fail :wrong_count(WrongCount { expected: @assumptions.size, given: values.size })
   }
 
-  spots = List.filled_by(values.size, axis => {
+  List.filled_by(values.size, axis => {
     place = @scales[axis].place_of(values[axis]) else fail Refusal.out_of_range(OutOfRange {
       assumption: @assumptions[axis],
       value: values[axis],
@@ -33,14 +31,10 @@ inline fn Forecast.estimate_and_steepest(self, values: [F64]) -> (F64, Steepest?
 
     Spot.at(place, @grid.depth)
   })
-
-  (steps, steepest) =
-    @surface.estimate_and_steepest(spots, (sum, slopes) => @room_at(sum * @step, slopes))
-  estimate = @checked(steps, values) * @step
-  prove estimate.is_nan() or estimate == steps * @step
-  (estimate, steepest)
 }
 
+// Converts a slope from steps over the whole range to the model's units for each of the
+// assumption's.
 fn Forecast.driver_of(self, steepest: Steepest) -> Driver {
   claim result.side == steepest.side and result.assumption == steepest.axis
   claim if steepest.slope > 0.0 { not (result.slope < 0.0) } else { not (result.slope > 0.0) }

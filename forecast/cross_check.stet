@@ -2,16 +2,18 @@
 
 part of sparsegrid
 
+// Converts a question's sum from steps to the model's units.
+//
 // At a sampled point, a question's estimate has to be the one that `sample` checked. Its batches
 // add the same terms and some zeros, but that's not proved, since it takes reasoning about floats.
 // If the two ever differ, then no other answer can be trusted either.
-inline fn Forecast.checked(self, steps: F64, values: [F64]) -> F64 {
-  claim identical(result, steps) or result == steps
+inline fn Forecast.checked_estimate(self, steps: F64, values: [F64]) -> F64 {
+  claim identical(result, steps * @step) or result == steps * @step
   claim every run in @runs {
-    if identical(values, run.values) { is_within_step(result * @step, run.result, @step) }
+    if identical(values, run.values) { is_within_step(result, run.result, @step) }
   }
 
-  point = @point_with(values) else return steps
+  point = @point_with(values) else return steps * @step
   raised = raised_axes(point)
   sampled = estimate_at(@surface.corrections, raised)
   prove every at, run in @runs {
@@ -21,7 +23,7 @@ inline fn Forecast.checked(self, steps: F64, values: [F64]) -> F64 {
   }
 
   if sampled != steps { sums_disagree() }
-  sampled
+  sampled * @step
 }
 
 fn sums_disagree() -> never {

@@ -30,6 +30,17 @@ inline fn Limits.admit(self, values: [F64], outcome: F64, step: F64) -> F64 fail
   outcome
 }
 
+// The answer's value for an estimate.
+inline fn Forecast.held(self, estimate: F64) -> F64 {
+  claim every run in @runs {
+    if is_within_step(estimate, run.result, @step) { is_within_step(result, run.result, @step) }
+  } by {
+    held_stays_near(@limits, estimate, run.result, @step)
+  }
+
+  @limits.passed_by(estimate) else estimate
+}
+
 // Which ways the answer can move from an estimate, which has roughly these slopes.
 inline fn Forecast.room_at(self, estimate: F64, slopes: [Slopes]) -> Room {
   claim if @limits.ceiling is some(ceiling) and estimate >= ceiling { not result.can_rise }

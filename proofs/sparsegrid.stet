@@ -69,6 +69,15 @@ proof fn model_runs_within_ranges(forecast: Forecast, at: Int) {
   }
 }
 
+// An estimate that's held to a limit either gets closer to the result, or stops at a limit that the
+// result is no more than a step past.
+proof fn held_stays_near(limits: Limits, estimate: F64, outcome: F64, step: F64) {
+  require limits.are_good(), is_good_step(step), not limits.rule_out(outcome, step)
+  claim if is_within_step(estimate, outcome, step) {
+    is_within_step(limits.passed_by(estimate) else estimate, outcome, step)
+  }
+}
+
 proof fn level_is_in_layer(point: [Mark], axis: Int) {
   require are_marks(point), 0 <= axis < point.size
   claim point[axis].level <= layer_of(point[..axis]) + point[axis].level <= layer_of(point)
