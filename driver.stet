@@ -36,13 +36,13 @@ internal inline fn steepest_within(
     }
   }
 
-  steepest_of(rough, surface.margin, surface.tolerance(), axis => {
+  steepest_of(rough, surface.allowances.slope_error, surface.allowances.tie_width(), axis => {
     open_slopes(terms.exact_slopes(axis), spots[axis], surface.depth, room)
   })
 }
 
 // A slope counts as 0 if it leads out of the range, or past a limit. That brings a rough slope no
-// further from the exact one, so the margin still holds.
+// further from the exact one, so the slope error still covers it.
 inline fn open_slopes(slopes: Slopes, spot: Spot, depth: Level, room: Room) -> Slopes {
   Slopes { above, below } = slopes
   Slopes {

@@ -50,7 +50,7 @@ test "any one byte can be forged without a crash" {
   expect loads > 1000
 }
 
-// No model could give most of these, whose sums are rounded or overflow the step.
+// No model could give most of these, whose sums lose digits or overflow the step.
 test "any corrections can be forged without a crash" (axes: Axes, depth: Depth, seed: Int) {
   original = Forecast.sample(any_assumptions(axes, seed), depth, 1.0, _ => 0.0).save("")
   var contents = decode(original), rng = random.new(seed)

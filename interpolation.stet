@@ -1,11 +1,11 @@
 // Finds the terms that bear on a question, among a grid's finished corrections. Adding them up
 // gives its estimate and its slopes, in steps. Nothing here knows of limits or picks a driver.
 
-import ./corrections { Corrections, block_has_its_points }
+import ./allowances { Allowances }
+import ./corrections { Corrections }
 import ./grid { Grid, Level, is_within_limit }
 import ./hats { Hat, Spot }
-import ./packed { lanes }
-import ./plan { Plan, Reach, batch_has_axis, shape_for }
+import ./plan { Plan, Reach, shape_for }
 import ./terms { Question, Terms, are_matched, has_hats }
 
 pub type Surface {
@@ -14,12 +14,7 @@ pub type Surface {
 
   // Every question that has no edge hats has this plan.
   usual_plan: Plan,
-
-  // A rough slope is never further than this from the exact one.
-  pub readonly margin: F64,
-
-  // Rounding in its sum never moves an estimate by more steps than this.
-  pub readonly rounding: F64,
+  pub readonly allowances: Allowances,
 }
   claim @corrections.depth == @depth and @corrections.has_layers(@depth + 1)
   claim @usual_plan.depth == @depth and @usual_plan.shape.axes() == @corrections.axes
@@ -36,49 +31,8 @@ internal fn Surface.new(grid: Grid, take corrections: Corrections) -> Surface {
   depth = grid.depth
   off_the_lines = Spot { place: 0.5, above: 0, below: 0, top: depth }
   usual_plan = Plan.new(corrections, depth, List.filled(grid.axes, off_the_lines))
-
-  // A sum is off by at most half an epsilon of all its terms' sizes for every rounding, and these
-  // allow twice what that can come to. That isn't proved, so it's tested.
-  (terms, sizes) = count_terms(usual_plan, corrections)
-
-  // A rough slope and an exact one add up the same terms in different orders, so both can be off.
-  steepest_hat = F64(1 << depth)
-  margin = 2.0 * F64.epsilon() * (terms + F64(lanes)) * sizes * steepest_hat
-
-  // An estimate's sum is nested, so a term is rounded at most once for each hat, and three more
-  // times for each axis that it raises. Four more are for the middle, the step, their product and
-  // the limit that it's compared with.
-  roundings = (F64(grid.axes) + 3.0) * F64(depth) + 4.0
-  rounding = F64.epsilon() * roundings * sizes
-  Surface { corrections, depth, usual_plan, margin, rounding }
-}
-
-// The most terms that a question can have, and the most that their corrections' sizes add up to.
-fn count_terms(usual_plan: Plan, corrections: Corrections) -> (F64, F64) {
-  proved require usual_plan.depth == corrections.depth
-    and usual_plan.shape.axes() == corrections.axes
-  claim never panics
-
-  // The root's children have no batches, so every block is counted once more for them.
-  var terms = F64(corrections.blocks.size)
-  var sizes = corrections.blocks.sum(block => F64(block.run.bound()))
-  for at, batch in usual_plan.batches {
-    proof batch_has_axis(usual_plan, at, corrections.axes)
-    proof block_has_its_points(corrections, batch.name.axis, batch.name.group / 2, batch.name.level)
-    terms += F64(batch.count)
-    sizes += F64(batch.count) * F64(corrections.blocks[batch.block].run.bound())
-  }
-
-  (terms, sizes)
-}
-
-// Slopes this close count as tied, since rounding alone could part them. The margin is for the
-// worst place on the grid, so with a huge result elsewhere it could hide slopes that are real. So
-// it's never more than half a step over a whole range, which the step could hide anyway.
-pub fn Surface.tolerance(self) -> F64 {
-  claim 0.0 <= result <= 0.5
-
-  if 0.0 <= @margin < 0.5 { @margin } else { 0.5 }
+  allowances = Allowances.new(usual_plan, corrections)
+  Surface { corrections, depth, usual_plan, allowances }
 }
 
 // One question's hats and plan. Its terms borrow them, so they need a value of their own.

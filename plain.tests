@@ -60,13 +60,13 @@ fn PlainForecast.values_of(self, point: [Mark]) -> List<F64> {
   List.filled_by(point.size, axis => @scales[axis].value_at(tick_of(point[axis], @grid.depth)))
 }
 
-// The values have to be within the ranges. Slopes within the tolerance count as tied.
-pub fn PlainForecast.ask(self, values: [F64], tolerance: F64) -> Answer {
+// The values have to be within the ranges. Slopes within the tie width count as tied.
+pub fn PlainForecast.ask(self, values: [F64], tie_width: F64) -> Answer {
   places = List.filled_by(values.size, axis => {
     @scales[axis].place_of(values[axis]) else panic("the value is in its range")
   })
 
-  (steps, steepest) = @plan.estimate_and_steepest(@layers, places, tolerance)
+  (steps, steepest) = @plan.estimate_and_steepest(@layers, places, tie_width)
   driver = steepest.map(found => {
     scale = @scales[found.axis]
     slope = found.slope * @step / (scale.high - scale.low)
@@ -147,7 +147,7 @@ fn Plan.estimate_and_steepest(
   self,
   corrections: Layers,
   places: [F64],
-  tolerance: F64,
+  tie_width: F64,
 ) -> (F64, Steepest?) {
   var above = hats_at(places, @depth, :above), below = hats_at(places, @depth, :below)
   estimate = @add_up(corrections, edit above)
@@ -164,8 +164,8 @@ fn Plan.estimate_and_steepest(
   }
 
   most = slopes.map(found => found.slope.abs()).max() else panic("a grid has an axis")
-  leaders = slopes.filter(found => found.slope.abs() >= most - tolerance)
-  (estimate, leaders.first_where(found => found.slope.abs() > tolerance))
+  leaders = slopes.filter(found => found.slope.abs() >= most - tie_width)
+  (estimate, leaders.first_where(found => found.slope.abs() > tie_width))
 }
 
 fn Plan.slope_of(self, hats: [Hat], axis: Int, place: F64, pass: Side) -> Steepest {

@@ -11,8 +11,8 @@ pub type Scale {
   pub readonly cells: Size,
   cell_width: F64,
 
-  // How far rounding can put a tick's value from where it belongs.
-  slack: F64,
+  // How far floating-point error can put a value from where it belongs, in the assumption's units.
+  value_error: F64,
 }
 
 // Returns none unless the range is finite, and wide enough for an F64 to keep its ticks well apart.
@@ -23,13 +23,13 @@ pub fn Scale.of(low: F64, high: F64, depth: Level) -> Scale? {
 
   cells = 1 << depth
   cell_width = (high - low) / F64(cells)
-  slack = 4.0 * F64.epsilon() * max(low.abs(), high.abs())
-  is_usable = cell_width.is_finite() and cell_width > max(4.0 * slack, F64.smallest_normal())
-  if is_usable { Scale { low, high, cells, cell_width, slack } } else { none }
+  value_error = 4.0 * F64.epsilon() * max(low.abs(), high.abs())
+  is_usable = cell_width.is_finite() and cell_width > max(4.0 * value_error, F64.smallest_normal())
+  if is_usable { Scale { low, high, cells, cell_width, value_error } } else { none }
 }
 
-// How far rounding can put a value from where it belongs, as a share of the range.
-pub fn Scale.slack_share(self) -> F64 { @slack / (@high - @low) }
+// The value error, as a share of the range.
+pub fn Scale.value_error_share(self) -> F64 { @value_error / (@high - @low) }
 
 // The tick that a mark is at, on a grid of this depth.
 pub inline fn tick_of(mark: Mark, depth: Level) -> Int {
@@ -68,7 +68,7 @@ pub proof fn mark_converts_back(mark: Mark, depth: Level) {
 }
 
 pub fn Scale.value_at(self, tick: Int) -> F64 {
-  // The sum could be rounded to just past the high end.
+  // The sum could come out just past the high end.
   if tick == @cells { @high } else { @low + F64(tick) * @cell_width }
 }
 
@@ -96,12 +96,12 @@ pub fn Scale.place_of(self, value: F64) -> F64? {
 
   if not (@low <= value <= @high) { return none }
 
-  // A value that only rounding separates from a tick is on it. That makes a sampled point's place
+  // A value that's within the value error of a tick is on it. That makes a sampled point's place
   // exact, and lets a caller write 0.3 for a tick that came out as 0.30000000000000004.
   place = (value - @low) / @cell_width
   nearest = place.round_half_even()
   tick = nearest.to_int() else off_the_scale()
-  if (value - @value_at(tick)).abs() <= @slack { nearest } else { place }
+  if (value - @value_at(tick)).abs() <= @value_error { nearest } else { place }
 }
 
 // Returns the tick that a value is on, if any.
@@ -115,7 +115,7 @@ pub fn Scale.tick_at(self, value: F64) -> Int? {
 }
 
 // Tries every tick, to see that a question about its value finds it again. `Scale.of` leaves room
-// for that, but only by an argument about rounding. A grid has a point for each tick of each axis,
+// for that, but only by an argument about floats. A grid has a point for each tick of each axis,
 // so this is quick beside sampling it.
 pub fn Scale.finds_every_tick(self) -> Bool {
   claim result == @finds_ticks()
@@ -131,11 +131,11 @@ pub spec fn Scale.finds_ticks(self) -> Bool {
   every tick in 0..@cells + 1 { @tick_at(@value_at(tick)) == tick }
 }
 
-// That rounding never leads here is only tested.
+// That floating-point error never leads here is only tested.
 pub fn off_the_scale() -> never { panic("a value within its range has a place within it") }
 
 // Whether this scale gives each mark of a shallower one the same value. Halving a cell's width is
-// exact, so it always does, but that's only an argument about rounding.
+// exact, so it always does, but that's only an argument about floats.
 pub fn Scale.agrees_with(self, depth: Level, coarse: Scale, coarse_depth: Level) -> Bool {
   require 1 <= coarse_depth <= depth
   claim result == @keeps_marks(depth, coarse, coarse_depth, coarse_depth + 1)

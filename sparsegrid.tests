@@ -66,7 +66,7 @@ fn compare(axes: Int, depth: Int, step: F64, model: Model, seed: Int) {
   var rng = random.new(seed)
   for _ in 0..30 {
     for values in [any_question(forecast.grid, edit rng), calls[rng.below(calls.size)]] {
-      expect forecast.ask(values) == expected.ask(values, forecast.surface.tolerance())
+      expect forecast.ask(values) == expected.ask(values, forecast.surface.allowances.tie_width())
     }
   }
 }
@@ -101,13 +101,14 @@ test "the fundraising forecast gives the plain version's answers" {
   compare(8, 5, 0.01, :campaign, 1)
 }
 
-// Here every slope is the same but for rounding, which differs between rough slopes and exact ones.
+// Here every slope is the same but for floating-point error, which differs between rough slopes and
+// exact ones.
 test "slopes that only differ in their last bits give the plain version's driver" {
   forecast = Forecast.sample(unit_ranges(6), 4, 0.01, values => 1e4 * values.sum().exp())
   expected = PlainForecast.sample(unit_ranges(6), 4, 0.01, values => 1e4 * values.sum().exp())
   for hundredths in 0..=100 {
     values = List.filled(6, F64(hundredths) / 100.0)
-    expect forecast.ask(values) == expected.ask(values, forecast.surface.tolerance())
+    expect forecast.ask(values) == expected.ask(values, forecast.surface.allowances.tie_width())
   }
 }
 

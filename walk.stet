@@ -3,7 +3,7 @@
 // Neighbors in that order mostly share their marks on the later axes, and so share the subtotals of
 // the terms that only raise earlier ones. Those are kept in tables, each made from the last by
 // holding one more axis at its mark. So a point costs a few sums, where adding up its own terms
-// would take hundreds. They're the very sums that a question makes, so they're rounded alike.
+// would take hundreds. They're the very sums that a question makes, so they agree to the bit.
 
 part proofs/walk
 

@@ -32,7 +32,7 @@ fn check_walk(axes: Int, depth: Int, largest: Int) {
   }
 }
 
-// The larger corrections make the sums round, so that their order matters.
+// The larger corrections make the sums lose digits, so that their order matters.
 test "a walk visits each position in turn, and has its estimate to the last bit" {
   check_walk(each(1..=4), each(1..=5), each(1000, 1 << 53))
 }
@@ -42,7 +42,7 @@ test "so does a walk that needs many windows, or has many levels" {
   check_walk(axes, depth, 1 << 53)
 }
 
-// The corrections are large enough for the sums to be rounded, so that their order matters.
+// The corrections are large enough for the sums to lose digits, so that their order matters.
 test "a point's own estimate is just what a question gives" (axes: Axes, depth: Depth, seed: Int) {
   known = sample(axes, depth, seed, largest: 1 << 53)
   surface = Surface.new(known.grid, known.corrections)

@@ -33,6 +33,6 @@ fn main() {
     time_grid(axes, depth, 0.01)
   }
 
-  // This step is so fine that the sums at the sampled points are rounded.
+  // This step is so fine that the sums at the sampled points have floating-point error.
   time_grid(8, 6, 1e-9)
 }

@@ -56,19 +56,10 @@ inline fn Forecast.room_at(self, estimate: F64, slopes: [Slopes]) -> Room {
   }
 }
 
-// Huge results can make rounding's worst case any size, but half a step never counts as rounding.
-// This stops short of that, since the gap is rounded too.
-const widest_gap = 0.49
-
-// Whether floating-point rounding could be all that parts an estimate from a limit. That's rounding
-// in its sum, and in the question's values, which moves it along its slopes.
+// Whether floating-point error could be all that parts an estimate from a limit.
 fn Forecast.is_on(self, limit: F64, estimate: F64, slopes: [Slopes]) -> Bool {
   claim if estimate == limit { result }
 
   if estimate == limit { return true }
-  gap = (estimate - limit).abs() / @step
-  if not (gap <= widest_gap) { return false }
-  var rounding = @surface.rounding
-  for axis, scale in @scales { rounding += slopes[axis].steepness() * scale.slack_share() }
-  gap <= rounding
+  @surface.allowances.could_explain((estimate - limit).abs() / @step, slopes, @scales)
 }

@@ -6,7 +6,7 @@ pub type Depth = Int where 1 <= it <= 4
 
 pub fn between(low: F64, high: F64) -> Assumption { Assumption { name: "x", low, high } }
 
-// Ranges of very different sizes, whose ticks have to be rounded.
+// Ranges of very different sizes, whose ticks an F64 can't hold exactly.
 pub fn any_assumptions(count: Int, seed: Int) -> List<Assumption> {
   var rng = random.new(seed)
   List.filled_by(count, _ => {

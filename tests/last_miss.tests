@@ -31,8 +31,8 @@ test "it's found at every position of the finest layer" {
   expect forecast.last_miss() == Miss { correction: -7.0, position: spike }
 }
 
-// The results are only a few steps apart, so there are many ties. The ranges' ticks need no
-// rounding, so a new point is exactly halfway between two old ones, and both answers are exact.
+// The results are only a few steps apart, so there are many ties. The ranges' ticks have no
+// error, so a new point is exactly halfway between two old ones, and both answers are exact.
 test "it's the furthest that the shallower forecast is off at a new point" (
   axes: Axes,
   depth: Depth,

@@ -81,7 +81,7 @@ test "that holds on wide and deep grids too, where many answers on a limit have 
   expect on_a_limit >= 10
 }
 
-// Asks the same questions of the same model in other units, where nearly every number is rounded.
+// Asks the same questions of the same model in other units, where nearly every number is inexact.
 // That may break a tie, so any driver will do that moves the exact answer as much.
 fn expect_same_drivers_in_other_units(axes: Int, depth: Int, seed: Int) {
   var rng = random.new(seed)
@@ -99,7 +99,7 @@ fn expect_same_drivers_in_other_units(axes: Int, depth: Int, seed: Int) {
   }
 
   exact = exact_forecast(axes, depth, limits, seed)
-  rounded = Forecast.sample_within(ranges, depth, step, in_units, values => {
+  inexact = Forecast.sample_within(ranges, depth, step, in_units, values => {
     ticks = List.filled_by(axes, at => {
       ((values[at] - ranges[at].low) / (ranges[at].high - ranges[at].low) * cells).round()
     })
@@ -113,7 +113,7 @@ fn expect_same_drivers_in_other_units(axes: Int, depth: Int, seed: Int) {
       min(range.low + (range.high - range.low) * places[at] / cells, range.high)
     })
 
-    found = rounded.ask(values).driver
+    found = inexact.ask(values).driver
       .map(driver => { nudged_slope(exact, places, driver.assumption, driver.side) })
 
     expected = exact.ask(places).driver?.slope
@@ -121,7 +121,7 @@ fn expect_same_drivers_in_other_units(axes: Int, depth: Int, seed: Int) {
   }
 }
 
-test "rounding doesn't decide what's on a limit, whatever the units" (
+test "floating-point error doesn't decide what's on a limit, whatever the units" (
   axes: Axes,
   depth: Depth,
   seed: Int,
@@ -135,8 +135,8 @@ test "nor on wide and deep grids" {
 }
 
 // The model is never past 0, but the estimate at the question reaches it, and is still rising
-// there. The spike is elsewhere, and only adds to the rounding that has to be allowed for.
-test "an estimate that's further from a limit than rounding could put it isn't on it" {
+// there. The spike is elsewhere, and only adds to the error that has to be allowed for.
+test "an estimate that's further from a limit than floating-point error explains isn't on it" {
   (spike, gap) = each((0.0, 1e-9), (1e6, 1e-5), (1e15, 0.5), (3e15, 0.5), (3e15, 0.75))
   (sign, step) = (each(1.0, -1.0), each(1.0, 0.01))
   (shift, expected) = each<(F64, Side?)>((gap, :above), (0.0, :below), (-gap, none))

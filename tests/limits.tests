@@ -145,7 +145,7 @@ fn rising_to(top: F64, ceiling: F64) -> Forecast {
 }
 
 // 95 steps of 0.01 come to 0.9500000000000001.
-test "an estimate that only rounding puts past a limit is on it" {
+test "an estimate that only floating-point error puts past a limit is on it" {
   answer = rising_to(0.95, ceiling: 0.95).ask([1.0])
   expect_near(answer, driven(0.95, assumption: 0, slope: 0.94, side: :below))
   expect answer.value == 0.95
@@ -154,7 +154,7 @@ test "an estimate that only rounding puts past a limit is on it" {
   expect rising_to(0.95, ceiling: 0.943).ask([1.0]) == held_at(0.943)
 }
 
-test "so is one that only rounding puts short of it" {
+test "an estimate that only floating-point error puts short of a limit is on it" {
   forecast = Forecast.sample_within(donors_and_gift, 1, 0.01, Limits { floor: 0.95 }, values => {
     0.95 + matched(values) / 100.0
   })
@@ -163,7 +163,7 @@ test "so is one that only rounding puts short of it" {
 }
 
 // An F64 has few digits left for the hundredths of a year.
-test "so is one that's parted from it by the rounding of the question's own values" {
+test "an estimate that only the error in the question's values parts from a limit is on it" {
   years = [between(2020.0, 2021.0), between(0.0, 1.0)]
   forecast = Forecast.sample_within(years, 1, 1.0, Limits { ceiling: 17.0 }, x => {
     10.0 * (x[0] - 2020.0 + x[1])

@@ -41,7 +41,7 @@ test "a refusal says what's wrong" {
   expect refusal_of([300.0, 0.02, 1.0]) == "the question has 3 values, and needs 2"
 }
 
-// Only rounding could put these off the grid, and no proof covers that.
+// Only floating-point error could put these off the grid, and no proof covers that.
 test "values at and beside the ends of any range are answered" (a: F64, b: F64, depth: Depth) {
   (low, high) = (min(a, b), max(a, b))
   forecast = Forecast.sample([between(low, high)], depth, 1.0, _ => 7.0) catch e {
