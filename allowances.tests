@@ -2,7 +2,7 @@ import random
 import ./grid { Grid }
 import ./hats { Spot }
 import ./interpolation { Surface }
-import ./samples { Axes, Depth }
+import ./tests/helpers { Axes, Depth }
 
 // How much of the slope error each rough slope uses up, at some places on ticks and off them.
 fn error_used(grid: Grid, corrections: Corrections, seed: Int) -> List<F64> {

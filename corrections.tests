@@ -1,4 +1,5 @@
-import ./samples { Axes, Depth, sample }
+import ./samples { sample }
+import ./tests/helpers { Axes, Depth }
 
 // Finds a point's correction through the block of each axis that it raises.
 fn Corrections.at(self, point: [Mark]) -> Int {

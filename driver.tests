@@ -1,5 +1,6 @@
 import ./interpolation { Surface }
-import ./samples { Axes, Depth, Sample, any_places, sample }
+import ./samples { Sample, any_places, sample }
+import ./tests/helpers { Axes, Depth }
 
 fn Sample.answer(self, places: [F64], room: Room) -> (F64, Steepest?) {
   spots = places.map(place => Spot.at(place, @grid.depth))

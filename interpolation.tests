@@ -1,4 +1,5 @@
-import ./samples { Axes, Depth, Sample, any_places, sample }
+import ./samples { Sample, any_places, sample }
+import ./tests/helpers { Axes, Depth }
 
 fn Sample.estimate(self, places: [F64]) -> F64 {
   spots = places.map(place => Spot.at(place, @grid.depth))

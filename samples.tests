@@ -4,9 +4,6 @@ import ./corrections { Corrections }
 import ./grid { Grid, Mark }
 import ./packed { Number }
 
-pub type Axes = Int where 1 <= it <= 4
-pub type Depth = Int where 1 <= it <= 4
-
 // Corrections with no pattern, so that reading a wrong one can't go unnoticed.
 pub data Sample { grid: Grid, by_position: List<Number>, corrections: Corrections }
 

@@ -1,9 +1,7 @@
 // Compares forecasts with the plain version's, to the last bit.
 import random
 import ./plain { PlainForecast }
-
-type Axes = Int where 1 <= it <= 4
-type Depth = Int where 1 <= it <= 4
+import ./tests/helpers { Axes, Calls, Depth, between, campaign, logged }
 
 // Between them, these have corrections of every width, and slopes that tie or nearly tie.
 type Model = campaign | noise | symmetric | linear | flat | spike
@@ -11,10 +9,7 @@ type Model = campaign | noise | symmetric | linear | flat | spike
 fn Model.result(self, values: [F64]) -> F64 {
   total = values.sum()
   match self {
-    :campaign => {
-      gifts = 1e5 * (1.0 + values[0]) * (total / 4.0).exp()
-      gifts + min(gifts * values[values.size - 1], 9e4)
-    }
+    :campaign => campaign(values)
     :noise => {
       var seed = 0.0
       for value in values { seed = (seed + value) * 12_345.678 }
@@ -27,9 +22,7 @@ fn Model.result(self, values: [F64]) -> F64 {
   }
 }
 
-fn unit_ranges(axes: Int) -> List<Assumption> {
-  List.filled(axes, Assumption { name: "x", low: 0.0, high: 1.0 })
-}
+fn unit_ranges(axes: Int) -> List<Assumption> { List.filled(axes, between(0.0, 1.0)) }
 
 // A question's values are of the first few of these kinds, so some questions have none on a grid
 // line, and some have the same value throughout.
@@ -42,19 +35,17 @@ fn any_question(grid: Grid, edit rng: random.Rng) -> List<F64> {
 }
 
 fn compare(axes: Int, depth: Int, step: F64, model: Model, seed: Int) {
-  var calls = List<List<F64>>(), plain_calls = List<List<F64>>()
+  var calls = Calls(), plain_calls = Calls()
   var error: SampleError? = none, plain_error: SampleError? = none
   fast: Forecast? = some(Forecast.sample(unit_ranges(axes), depth, step, values => {
-    calls.push(values)
-    model.result(values)
+    logged(edit calls, values, model.result(values))
   })) catch SampleError(found) {
     error = found
     none
   }
 
   slow: PlainForecast? = some(PlainForecast.sample(unit_ranges(axes), depth, step, values => {
-    plain_calls.push(values)
-    model.result(values)
+    logged(edit plain_calls, values, model.result(values))
   })) catch SampleError(found) {
     plain_error = found
     none
@@ -113,7 +104,7 @@ test "slopes that only differ in their last bits give the plain version's driver
 }
 
 test "a question is checked at every sampled point, and nowhere else" {
-  forecast = Forecast.sample(unit_ranges(2), 3, 0.01, values => Model.campaign.result(values))
+  forecast = Forecast.sample(unit_ranges(2), 3, 0.01, campaign)
   var found = 0
   for x in 0..=16 {
     for y in 0..=16 {

@@ -2,8 +2,9 @@ import ./grid { Mark }
 import ./hats { Spot }
 import ./interpolation { Surface }
 import ./sampled { estimate_at, raised_axes }
-import ./samples { Axes, Depth, sample }
+import ./samples { sample }
 import ./scale { tick_of }
+import ./tests/helpers { Axes, Depth }
 
 fn point_at(grid: Grid, position: Int) -> List<Mark> {
   grid.point_at(position) else panic("every position has a point")

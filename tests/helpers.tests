@@ -43,6 +43,23 @@ pub fn noise(values: [F64], seed: Int) -> F64 {
   F64(mixed) / F64(1 << 61) - 1.0
 }
 
+// A smooth model with a cap, of any number of assumptions.
+pub fn campaign(values: [F64]) -> F64 {
+  gifts = 1e5 * (1.0 + values[0]) * (values.sum() / 4.0).exp()
+  gifts + min(gifts * values[values.size - 1], 9e4)
+}
+
+pub fn never_called(_values: [F64]) -> F64 { panic("the model was run") }
+
+// The values that a model was run at, in order.
+pub type Calls = List<List<F64>>
+
+// Logs a run of a model, and passes its result on, as in `x => logged(edit calls, x, square(x))`.
+pub fn logged(edit calls: Calls, values: [F64], result: F64) -> F64 {
+  calls.push(values)
+  result
+}
+
 fn bits_of(answer: Answer) -> (u64, u64?) {
   (answer.value.bits(), answer.driver.map(driver => driver.slope.bits()))
 }
@@ -61,3 +78,6 @@ pub fn expect_same(found: Forecast, expected: Forecast) {
     }
   }
 }
+
+// A failure of the model's own.
+pub data Diverged {}

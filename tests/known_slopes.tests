@@ -6,7 +6,7 @@ import random
 import sparsegrid { Forecast, Side }
 import ./helpers { between }
 
-type Axes = Int where 1 <= it <= 3
+type FewAxes = Int where 1 <= it <= 3
 
 // A ramp is 0 on one side of its bend, and rises by 1 a unit on the other.
 data Ramp { axis: Int, bend: Int, direction: Int }
@@ -55,7 +55,7 @@ fn steepest_of(model: [Product], values: [Int]) -> Slope? {
 }
 
 test "the driver is the one that exact arithmetic finds, or none where that's flat" (
-  axes: Axes,
+  axes: FewAxes,
   seed: Int,
 ) {
   var rng = random.new(seed)

@@ -1,7 +1,7 @@
 import math { tau }
 import random
 import sparsegrid { Forecast, Grid, Miss }
-import ./helpers { Axes, Depth, appeal, between, noise, squares }
+import ./helpers { Axes, Calls, Depth, appeal, between, logged, noise, squares }
 
 test "the last miss has its sign, its position and the model's units" {
   expect squares(1).last_miss() == Miss { correction: 48.0, position: 2 }
@@ -22,10 +22,10 @@ test "a tie between opposite signs goes to the earlier position" {
 test "it's found at every position of the finest layer" {
   (first, size) = (Grid.new(3, 2).size, Grid.new(3, 3).size)
   spike = each(first..size)
-  var calls = 0
-  forecast = Forecast.sample(List.filled(3, between(0.0, 1.0)), 3, 0.5, _ => {
-    calls += 1
-    if calls - 1 == spike { -7.0 } else { 0.0 }
+  var calls = Calls()
+  forecast = Forecast.sample(List.filled(3, between(0.0, 1.0)), 3, 0.5, values => {
+    result = if calls.size == spike { -7.0 } else { 0.0 }
+    logged(edit calls, values, result)
   })
 
   expect forecast.last_miss() == Miss { correction: -7.0, position: spike }

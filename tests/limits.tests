@@ -2,7 +2,10 @@ import sparsegrid {
   Answer, Assumption, BadLimits, BeyondLimits, Driver, Forecast, Limits, Miss, OutOfRange,
   SampleError, Side,
 }
-import ./helpers { Axes, Depth, any_assumptions, any_values, between, expect_same, noise }
+import ./helpers {
+  Axes, Calls, Depth, any_assumptions, any_values, between, expect_same, logged, never_called,
+  noise,
+}
 
 const donors_and_gift: List<Assumption> = [
   Assumption { name: "donors", low: 0.0, high: 400.0 },
@@ -19,15 +22,15 @@ fn matching(limits: Limits, depth: Int = 1) -> Forecast {
 
 fn held_at(value: F64) -> Answer { Answer { value, driver: none } }
 
-fn by_donors(value: F64, slope: F64) -> Answer {
-  Answer { value, driver: Driver { assumption: 0, slope, side: :above } }
+fn driven(value: F64, assumption: Int, slope: F64, side: Side) -> Answer {
+  Answer { value, driver: Driver { assumption, slope, side } }
 }
 
 fn expect_zero_to_cap(forecast: Forecast) {
   expect forecast.limits.floor == 0.0 and forecast.limits.ceiling == 12_000.0
   expect forecast.ask([50.0, 10.0]) == held_at(0.0)
   expect forecast.ask([380.0, 76.0]) == held_at(12_000.0)
-  expect forecast.ask([150.0, 50.0]) == by_donors(7000.0, slope: 40.0)
+  expect forecast.ask([150.0, 50.0]) == driven(7000.0, assumption: 0, slope: 40.0, side: :above)
   expect forecast.ask([401.0, 10.0]) fails :out_of_range(OutOfRange {
     assumption: Assumption { name: "donors", .. },
     ..,
@@ -90,16 +93,13 @@ test "giving neither limit is the same as sampling without them" {
   expect_same(matching(Limits {}), Forecast.sample(donors_and_gift, 1, 1.0, matched))
 }
 
-fn driven(value: F64, assumption: Int, slope: F64, side: Side) -> Answer {
-  Answer { value, driver: Driver { assumption, slope, side } }
-}
-
 test "on a limit, the driver is the steepest slope that doesn't lead past it" {
   forecast = matching(zero_to_cap)
   expect forecast.ask([200.0, 0.0]) == driven(0.0, assumption: 1, slope: 200.0, side: :above)
   expect forecast.ask([300.0, 60.0]) == driven(12_000.0, assumption: 0, slope: 20.0, side: :below)
-  expect forecast.ask([100.0, 20.0]) == by_donors(0.0, slope: 40.0)
-  expect matching(zero_to_cap, depth: 2).ask([0.0, 80.0]) == by_donors(0.0, slope: 60.0)
+  expect forecast.ask([100.0, 20.0]) == driven(0.0, assumption: 0, slope: 40.0, side: :above)
+  expect matching(zero_to_cap, depth: 2).ask([0.0, 80.0])
+    == driven(0.0, assumption: 0, slope: 60.0, side: :above)
 
   higher = Forecast.sample_within(donors_and_gift, 3, 1.0, Limits { ceiling: 15_000.0 }, x => {
     min(x[0] * x[1], 15_000.0)
@@ -129,7 +129,7 @@ test "if both sides lead down from a ceiling, the steeper is named, and a tie go
 test "without limits, those slopes still count" {
   forecast = matching(Limits {})
   expect forecast.ask([200.0, 0.0]) == driven(0.0, assumption: 0, slope: 40.0, side: :below)
-  expect forecast.ask([300.0, 60.0]) == by_donors(12_000.0, slope: 20.0)
+  expect forecast.ask([300.0, 60.0]) == driven(12_000.0, assumption: 0, slope: 20.0, side: :above)
 }
 
 // The value and the slope only have to be as near as floating point allows.
@@ -207,8 +207,6 @@ test "limits change only the answers that are past them" (axes: Axes, depth: Dep
   }
 }
 
-fn never_called(_values: [F64]) -> F64 { panic("the model was run") }
-
 test "bad limits are refused before the model runs, and before other bad settings" {
   limits = each(
     Limits { floor: F64.nan() },
@@ -249,71 +247,64 @@ test "so do saving and loading" {
 }
 
 test "a loaded forecast deepens to the one that sampling within its limits gives" {
-  var calls = 0
-  deeper = Forecast.load(matching(zero_to_cap).save("v1"), "v1").deepen(2, values => {
-    calls += 1
-    matched(values)
-  })
-
-  expect calls == 8
-  expect deeper.ask([50.0, 10.0]) == by_donors(500.0, slope: 10.0)
+  var calls = Calls()
+  loaded = Forecast.load(matching(zero_to_cap).save("v1"), "v1")
+  deeper = loaded.deepen(2, x => logged(edit calls, x, matched(x)))
+  expect calls.size == 8
+  expect deeper.ask([50.0, 10.0]) == driven(500.0, assumption: 0, slope: 10.0, side: :above)
   expect deeper.ask([300.0, 60.0]) == held_at(12_000.0)
   expect matching(Limits {}, depth: 2).ask([300.0, 60.0]).value == 15_000.0
   expect deeper.save("v1") == matching(zero_to_cap, depth: 2).save("v1")
 }
 
+const zero_to_ten = Limits { floor: 0.0, ceiling: 10.0 }
+
 // At depth 2, this is run at 4, 0, 8, 2 and 6.
-fn spike(values: [F64], height: F64, edit calls: Int) -> F64 {
-  calls += 1
+fn spike(values: [F64], height: F64) -> F64 {
   if values[0] == 2.0 { height } else { 5.0 }
 }
 
-fn spiked(depth: Int, height: F64, edit calls: Int) -> Forecast {
-  Forecast.sample_within(
-    [between(0.0, 8.0)],
-    depth,
-    1.0,
-    Limits { floor: 0.0, ceiling: 10.0 },
-    x => { spike(x, height, edit calls) },
-  )
+fn spiked(depth: Int, height: F64) -> Forecast {
+  Forecast.sample_within([between(0.0, 8.0)], depth, 1.0, zero_to_ten, x => spike(x, height))
 }
 
 test "a result that's more than a step past a limit stops sampling and deepening" {
-  var calls = 0
+  var calls = Calls()
   height = each(11.0.nextafter(12.0), (-1.0).nextafter(-2.0), 1e17)
-  expect spiked(2, height, edit calls) fails BeyondLimits(error)
-    and error == BeyondLimits { values: [2.0], result: height }
-  expect calls == 4
+  expected = BeyondLimits { values: [2.0], result: height }
+  expect Forecast.sample_within([between(0.0, 8.0)], 2, 1.0, zero_to_ten, x => {
+    logged(edit calls, x, spike(x, height))
+  }) fails BeyondLimits(error) and error == expected
 
-  calls = 0
-  shallow = spiked(1, height, edit calls)
-  expect shallow.deepen(2, x => spike(x, height, edit calls)) fails BeyondLimits(refusal)
-    and refusal == BeyondLimits { values: [2.0], result: height }
-  expect calls == 4
+  expect calls == [[4.0], [0.0], [8.0], [2.0]]
+
+  calls.clear()
+  expect spiked(1, height)
+      .deepen(2, x => { logged(edit calls, x, spike(x, height)) }) fails BeyondLimits(refusal)
+    and refusal == expected
+
+  expect calls == [[2.0]]
 }
 
 test "one that's up to a step past is kept, and answered within the limits" {
-  var calls = 0
   (height, expected) = each((11.0, 10.0), (10.25, 10.0), (-1.0, 0.0), (-0.25, 0.0))
-  forecast = spiked(2, height, edit calls)
+  forecast = spiked(2, height)
   expect forecast.ask([2.0]).value == expected
-  expect_same(spiked(1, height, edit calls).deepen(2, x => spike(x, height, edit calls)), forecast)
+  expect_same(spiked(1, height).deepen(2, x => spike(x, height)), forecast)
 }
 
 test "a result that's a step past a limit still shapes the estimate, the slopes and the last miss" {
-  var calls = 0
-  forecast = spiked(2, 11.0, edit calls)
+  forecast = spiked(2, 11.0)
   expect forecast.ask([2.0]) == held_at(10.0) and forecast.estimate([2.0]) == 11.0
   expect forecast.last_miss() == Miss { correction: 6.0, position: 3 }
   expect forecast.ask([3.0]) == driven(8.0, assumption: 0, slope: -3.0, side: :above)
 }
 
 test "one that isn't finite is still refused as that" {
-  var calls = 0
   height = each(F64.infinity(), -F64.infinity(), F64.nan())
-  expect spiked(2, height, edit calls) fails SampleError(:not_finite(_))
-  shallow = spiked(1, height, edit calls)
-  expect shallow.deepen(2, x => spike(x, height, edit calls)) fails SampleError(:not_finite(_))
+  expect spiked(2, height) fails SampleError(:not_finite(_))
+  shallow = spiked(1, height)
+  expect shallow.deepen(2, x => spike(x, height)) fails SampleError(:not_finite(_))
 }
 
 test "the refusal of a result says what's wrong" {
@@ -321,23 +312,20 @@ test "the refusal of a result says what's wrong" {
     == "the model's result at [2] is 11.5, which is more than a step outside the limits"
 }
 
-fn uncapped(values: [F64], sign: F64, edit calls: Int) -> F64 {
-  calls += 1
-  sign * values[0] * values[1]
-}
-
 test "deepening names the limits, the values and the result, as sampling does" {
   (sign, limits, result) = each(
     (1.0, Limits { ceiling: 20_000.0 }, "32000"),
     (-1.0, Limits { floor: -20_000.0 }, "-32000"),
   )
-  var calls = 0
+
+  var calls = Calls()
   bytes = Forecast.sample_within(donors_and_gift, 1, 1.0, limits, x => sign * x[0] * x[1]).save("")
   loaded = Forecast.load(bytes, "")
   message =
     "the model's result at [400, 80] is {result}, which is more than a step outside the limits"
-  expect loaded.deepen(2, x => uncapped(x, sign, edit calls)) fails error and "{error}" == message
-  expect calls == 6 and loaded.save("") == bytes
+  expect loaded.deepen(2, x => logged(edit calls, x, sign * x[0] * x[1])) fails error
+    and "{error}" == message
+  expect calls.size == 6 and loaded.save("") == bytes
   expect Forecast.sample_within(
     donors_and_gift,
     2,
@@ -358,7 +346,6 @@ test "it only blames the step for a result that's within the limits" {
     (Limits { ceiling: 10.0 }, "{BeyondLimits { values: [2.0], result: 1e17 }}"),
   )
 
-  var calls = 0
   shallow = Forecast.sample_within([between(0.0, 8.0)], 1, 1.0, limits, _ => 5.0)
-  expect shallow.deepen(2, x => spike(x, 1e17, edit calls)) fails error and "{error}" == message
+  expect shallow.deepen(2, x => spike(x, 1e17)) fails error and "{error}" == message
 }

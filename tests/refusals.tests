@@ -1,7 +1,7 @@
 import sparsegrid { Assumption, Forecast, SampleError, WrongCount }
 import ./helpers { Depth, between }
 
-fn appeal() -> Forecast {
+fn mailing() -> Forecast {
   assumptions = [
     Assumption { name: "donors", low: 100.0, high: 500.0 },
     Assumption { name: "response rate", low: 0.01, high: 0.07 },
@@ -11,19 +11,19 @@ fn appeal() -> Forecast {
 }
 
 fn refusal_of(values: [F64]) -> Text? {
-  _ = appeal().ask(values) catch refusal { return "{refusal}" }
+  _ = mailing().ask(values) catch refusal { return "{refusal}" }
   none
 }
 
 test "the corners of the ranges are answered" {
   values = [each(100.0, 500.0), each(0.01, 0.07)]
-  expect appeal().ask(values).value.is_near(values[0] * values[1], 0.001)
+  expect mailing().ask(values).value.is_near(values[0] * values[1], 0.001)
 }
 
 test "a value just outside its range is refused, as is one that isn't a number" {
   rate = each(0.01.nextafter(0.0), 0.07.nextafter(1.0), F64.nan(), F64.infinity())
-  expect appeal().ask([300.0, rate]) fails :out_of_range(_)
-  expect appeal().ask([each(99.999, 500.001), 0.02]) fails :out_of_range(_)
+  expect mailing().ask([300.0, rate]) fails :out_of_range(_)
+  expect mailing().ask([each(99.999, 500.001), 0.02]) fails :out_of_range(_)
 }
 
 test "a question is answered exactly when it's within the ranges" (donors: F64, rate: F64) {
@@ -33,7 +33,7 @@ test "a question is answered exactly when it's within the ranges" (donors: F64, 
 
 test "a question needs one value for each assumption" {
   values = List.filled(each(0, 1, 3), 100.0)
-  expect appeal().ask(values) fails :wrong_count(WrongCount { expected: 2, .. })
+  expect mailing().ask(values) fails :wrong_count(WrongCount { expected: 2, .. })
 }
 
 test "a refusal says what's wrong" {

@@ -1,23 +1,20 @@
 import random
 import sparsegrid { Assumption, Forecast, GridError, Limits, SampleError }
-import ./helpers { Axes, Depth, any_assumptions, any_values, between }
+import ./helpers {
+  Axes, Calls, Depth, Diverged, any_assumptions, any_values, between, logged, never_called, noise,
+}
 
-data Call { values: List<F64>, result: F64 }
+// Pure noise is the worst case for corrections.
+fn loud_noise(values: [F64], seed: Int) -> F64 { 5e5 * noise(values, seed) }
 
-// Samples a model that's pure noise, the worst case for corrections, and records its calls.
 fn sample_noise(
-  assumptions: [Assumption],
+  ranges: [Assumption],
   depth: Int,
   step: F64,
   seed: Int,
-  edit calls: List<Call>,
+  edit calls: Calls,
 ) -> Forecast {
-  var rng = random.new(seed)
-  Forecast.sample(assumptions, depth, step, values => {
-    result = (rng.float() - 0.5) * 1e6
-    calls.push(Call { values, result })
-    result
-  })
+  Forecast.sample(ranges, depth, step, x => logged(edit calls, x, loud_noise(x, seed)))
 }
 
 test "a sampled point's answer is the model's, to the nearest step" (
@@ -26,10 +23,10 @@ test "a sampled point's answer is the model's, to the nearest step" (
   seed: Int,
 ) {
   step = [0.01, 1.0, 250.0, 1e7][seed.floor_mod(4)]
-  var calls = List<Call>()
+  var calls = Calls()
   forecast = sample_noise(any_assumptions(axes, seed), depth, step, seed, edit calls)
   for call in calls {
-    expect (forecast.ask(call.values).value - call.result).abs() <= 0.5001 * step
+    expect (forecast.ask(call).value - loud_noise(call, seed)).abs() <= 0.5001 * step
   }
 }
 
@@ -39,15 +36,15 @@ test "the model runs once for each position, within the ranges" (
   seed: Int,
 ) {
   assumptions = any_assumptions(axes, seed)
-  var calls = List<Call>()
+  var calls = Calls()
   forecast = sample_noise(assumptions, depth, 1.0, seed, edit calls)
   expect calls.size == forecast.grid.size
-  expect Set.of(calls.map(call => call.values.map(value => value.bits()))).size == calls.size
-  for position, call in calls { expect forecast.values_at(position) == call.values }
+  expect Set.of(calls.map(call => call.map(value => value.bits()))).size == calls.size
+  for position, call in calls { expect forecast.values_at(position) == call }
   expect forecast.values_at(-1) is none and forecast.values_at(calls.size) is none
 
   for axis, range in assumptions {
-    given = calls.map(call => call.values[axis])
+    given = calls.map(call => call[axis])
     expect given.all(value => range.low <= value <= range.high)
     expect given.has(range.low) and given.has(range.high)
   }
@@ -57,14 +54,14 @@ test "the model runs once for each position, within the ranges" (
 test "a very fine step is either kept to or refused" (seed: Int) {
   for power in [-26, -30, -31, -32, -33, -34, -40] {
     step = 1.1 * 2.0.powi(power)
-    var calls = List<Call>()
+    var calls = Calls()
     forecast = sample_noise(any_assumptions(3, seed), 3, step, seed, edit calls) catch e {
       expect e is SampleError(:step_too_fine(_)) and power < -26
       continue
     }
 
     for call in calls {
-      expect (forecast.ask(call.values).value - call.result).abs() <= step
+      expect (forecast.ask(call).value - loud_noise(call, seed)).abs() <= step
     }
   }
 }
@@ -121,8 +118,6 @@ test "a smooth model's corrections take far less room than its results" {
   expect forecast.packed_size() < 2 * forecast.grid.size
 }
 
-fn never_called(_values: [F64]) -> F64 { panic("the model was run") }
-
 fn error_of(assumptions: [Assumption], step: F64, model: fn([F64]) -> F64) -> SampleError? {
   _ = Forecast.sample(assumptions, 2, step, model) catch SampleError(error) { return error }
   none
@@ -163,13 +158,12 @@ test "a result that can't be stored is refused, with the values that gave it" {
 }
 
 test "a result that isn't a number stops sampling, and the refusal says where" {
-  var calls = 0
+  var calls = Calls()
   expect Forecast.sample([between(0.0, 8.0)], 1, 1.0, x => {
-    calls += 1
-    if x[0] == 0.0 { F64.nan() } else { 1.0 }
+    logged(edit calls, x, if x[0] == 0.0 { F64.nan() } else { 1.0 })
   }) fails error and "{error}" == "the model's result at [0] isn't a finite number"
 
-  expect calls == 2
+  expect calls.size == 2
 }
 
 test "a result whose nearest step is past the largest F64 is refused" {
@@ -177,24 +171,21 @@ test "a result whose nearest step is past the largest F64 is refused" {
 }
 
 test "the model isn't run again after a result that can't be given back" {
-  var calls = 0
+  var calls = Calls()
   expect Forecast.sample(List.filled(8, between(0.0, 4.0)), 3, 1e308, values => {
-    calls += 1
-    if values[0] == 0.0 { 1.7e308 } else { 0.0 }
+    logged(edit calls, values, if values[0] == 0.0 { 1.7e308 } else { 0.0 })
   }) fails SampleError(:step_too_fine(_))
 
-  expect calls == 2
+  expect calls.size == 2
 }
 
-data Diverged {}
-
 test "the model's own failure stops the sampling" {
-  var calls = 0
-  expect Forecast.sample([between(0.0, 1.0)], 4, 1.0, _ => {
-    calls += 1
-    if calls == 3 { fail Diverged {} }
-    1.0
+  var calls = Calls()
+  expect Forecast.sample([between(0.0, 1.0)], 4, 1.0, values => {
+    result = logged(edit calls, values, 1.0)
+    if calls.size == 3 { fail Diverged {} }
+    result
   }) fails Diverged {}
 
-  expect calls == 3
+  expect calls.size == 3
 }
