@@ -4,6 +4,7 @@ import ./helpers {
   Axes, Calls, Depth, Diverged, any_assumptions, between, campaign, expect_same, logged,
   never_called, noise, square, squares,
 }
+import ./limit_helpers { driven, held_at, matched, matching, zero_to_cap }
 
 test "deepening runs the model at the new points, and leaves the old forecast as it was" {
   var calls = Calls()
@@ -165,4 +166,26 @@ test "a saved forecast of eight assumptions deepens from 5 to 7" {
   expect deepened.save("v1") == expected
   expect loaded.deepen(6, campaign).deepen(7, campaign).save("v1") == expected
   expect loaded.deepen(20, never_called) fails GridError.too_many_points
+}
+
+test "deepening keeps the limits" {
+  expect_same(matching(zero_to_cap).deepen(2, matched), matching(zero_to_cap, depth: 2))
+}
+
+test "a deepened forecast holds its answers and its drivers to the limits" {
+  deeper = matching(zero_to_cap).deepen(2, matched)
+  expect deeper.ask([300.0, 60.0]) == held_at(12_000.0)
+  expect deeper.estimate([300.0, 60.0]) == 15_000.0
+  expect deeper.ask([100.0, 0.0]) == driven(0.0, assumption: 1, slope: 100.0, side: :above)
+}
+
+test "a loaded forecast deepens to the one that sampling within its limits gives" {
+  var calls = Calls()
+  loaded = Forecast.load(matching(zero_to_cap).save("v1"), "v1")
+  deeper = loaded.deepen(2, x => logged(edit calls, x, matched(x)))
+  expect calls.size == 8
+  expect deeper.ask([50.0, 10.0]) == driven(500.0, assumption: 0, slope: 10.0, side: :above)
+  expect deeper.ask([300.0, 60.0]) == held_at(12_000.0)
+  expect matching(Limits {}, depth: 2).ask([300.0, 60.0]).value == 15_000.0
+  expect deeper.save("v1") == matching(zero_to_cap, depth: 2).save("v1")
 }

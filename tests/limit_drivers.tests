@@ -1,7 +1,89 @@
-// Checks the driver of a forecast with limits against how its answers really move.
+// The driver of a forecast with limits: in worked cases, and then against how its answers move.
 import random
-import sparsegrid { Driver, Forecast, Limits, Side }
+import sparsegrid { Answer, Driver, Forecast, Limits, Side }
 import ./helpers { Axes, Depth, between, noise }
+import ./limit_helpers { donors_and_gift, driven, held_at, matched, matching, zero_to_cap }
+
+test "on a limit, the driver is the steepest slope that doesn't lead past it" {
+  forecast = matching(zero_to_cap)
+  expect forecast.ask([200.0, 0.0]) == driven(0.0, assumption: 1, slope: 200.0, side: :above)
+  expect forecast.ask([300.0, 60.0]) == driven(12_000.0, assumption: 0, slope: 20.0, side: :below)
+  expect forecast.ask([100.0, 20.0]) == driven(0.0, assumption: 0, slope: 40.0, side: :above)
+  expect matching(zero_to_cap, depth: 2).ask([0.0, 80.0])
+    == driven(0.0, assumption: 0, slope: 60.0, side: :above)
+
+  higher = Forecast.sample_within(donors_and_gift, 3, 1.0, Limits { ceiling: 15_000.0 }, x => {
+    min(x[0] * x[1], 15_000.0)
+  })
+
+  expect higher.ask([300.0, 80.0]) == driven(15_000.0, assumption: 1, slope: 12.5, side: :below)
+}
+
+test "if every slope leads past it, there's no driver" {
+  expect matching(zero_to_cap, depth: 2).ask([400.0, 80.0]) == held_at(12_000.0)
+  expect matching(zero_to_cap, depth: 3).ask([300.0, 80.0]) == held_at(12_000.0)
+}
+
+test "if both sides lead down from a ceiling, the steeper is named, and a tie goes above" {
+  (at_zero, expected) = each(
+    (2.0, driven(10.0, assumption: 0, slope: -2.0, side: :above)),
+    (-2.0, driven(10.0, assumption: 0, slope: 3.0, side: :below)),
+  )
+
+  peak = Forecast.sample_within([between(0.0, 8.0)], 1, 1.0, Limits { ceiling: 10.0 }, x => {
+    if x[0] == 0.0 { at_zero } else { 10.0 - 2.0 * (x[0] - 4.0).abs() }
+  })
+
+  expect peak.ask([4.0]) == expected
+}
+
+test "without limits, those slopes still count" {
+  forecast = matching(Limits {})
+  expect forecast.ask([200.0, 0.0]) == driven(0.0, assumption: 0, slope: 40.0, side: :below)
+  expect forecast.ask([300.0, 60.0]) == driven(12_000.0, assumption: 0, slope: 20.0, side: :above)
+}
+
+// The value and the slope only have to be as near as floating point allows.
+fn expect_near(answer: Answer, expected: Answer) {
+  expect answer.driver?.assumption == expected.driver?.assumption
+  expect answer.driver?.side == expected.driver?.side
+  expect (answer.value - expected.value).abs() <= 1e-13
+  expect ((answer.driver?.slope else 0.0) - (expected.driver?.slope else 0.0)).abs() <= 1e-13
+}
+
+fn rising_to(top: F64, ceiling: F64) -> Forecast {
+  Forecast.sample_within([between(0.0, 1.0)], 1, 0.01, Limits { ceiling }, x => top * x[0])
+}
+
+// 95 steps of 0.01 come to 0.9500000000000001.
+test "an estimate that only floating-point error puts past a limit is on it" {
+  answer = rising_to(0.95, ceiling: 0.95).ask([1.0])
+  expect_near(answer, driven(0.95, assumption: 0, slope: 0.94, side: :below))
+  expect answer.value == 0.95
+  expect rising_to(0.95, ceiling: 0.95).estimate([1.0]) == 0.9500000000000001
+  expect rising_to(1.0, ceiling: 1.0).ask([1.0]) == driven(1.0, 0, slope: 1.0, side: :below)
+  expect rising_to(0.95, ceiling: 0.943).ask([1.0]) == held_at(0.943)
+}
+
+test "an estimate that only floating-point error puts short of a limit is on it" {
+  forecast = Forecast.sample_within(donors_and_gift, 1, 0.01, Limits { floor: 0.95 }, values => {
+    0.95 + matched(values) / 100.0
+  })
+
+  expect_near(forecast.ask([200.0, 0.0]), driven(0.95, assumption: 1, slope: 2.0, side: :above))
+}
+
+// An F64 has few digits left for the hundredths of a year.
+test "an estimate that only the error in the question's values parts from a limit is on it" {
+  years = [between(2020.0, 2021.0), between(0.0, 1.0)]
+  forecast = Forecast.sample_within(years, 1, 1.0, Limits { ceiling: 17.0 }, x => {
+    10.0 * (x[0] - 2020.0 + x[1])
+  })
+
+  hundredths = each(70..=100)
+  values = [F64(202_000 + hundredths) / 100.0, F64(170 - hundredths) / 100.0]
+  expect forecast.ask(values).driver == Driver { assumption: 0, slope: 10.0, side: :below }
+}
 
 // The results are only a few values, which include both limits, so many estimates are on a limit,
 // and many slopes tie. Each is a multiple of 64 steps, so no correction has to be rounded.

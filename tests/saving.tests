@@ -1,8 +1,9 @@
 import codec
 import sparsegrid { Assumption, Forecast, Labels, Limits, LoadError, Miss, OutOfRange }
 import ./helpers {
-  Axes, Depth, any_assumptions, any_values, appeal, between, expect_same, noise, square, squares,
+  Axes, Depth, any_assumptions, appeal, between, expect_same, noise, square, squares,
 }
+import ./limit_helpers { expect_zero_to_cap, matching, zero_to_cap }
 
 test "a loaded forecast answers, refuses and saves as the first one did" {
   bytes = appeal().save("v1")
@@ -49,6 +50,16 @@ test "names and ranges are kept exactly" {
 test "a range that ends at -0 keeps its sign" {
   bytes = Forecast.sample([between(-1.0, -0.0)], 2, 0.01, values => values[0]).save("")
   expect Forecast.load(bytes, "").assumptions[0].high.bits() == 1 << 63
+}
+
+test "so do saving and loading" {
+  expect_zero_to_cap(Forecast.load(matching(zero_to_cap).save("v1"), "v1"))
+
+  limits = each(zero_to_cap, Limits { floor: -2.5 }, Limits { ceiling: 12_000.25 })
+  bytes = matching(limits).save("v1")
+  loaded = Forecast.load(bytes, "v1")
+  expect loaded.limits == limits and loaded.save("v1") == bytes
+  expect_same(loaded, matching(limits))
 }
 
 // These were written from FORMAT.md by another program. Users have bytes like them, so they have to
