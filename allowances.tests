@@ -57,7 +57,7 @@ test "every axis's rough slope is within half of the slope error" (
   expect error_used(grid, corrections_with(grid, pattern, seed), seed).all(used => used <= 0.5)
 }
 
-test "rough slopes are within half of the slope error on wide and deep grids, where they do differ" {
+test "on wide and deep grids, rough slopes do differ, but by at most half of the slope error" {
   (axes, depth) = each((8, 5), (2, 11), (1, 14), (60, 2))
   grid = Grid.new(axes, depth)
   used = Pattern.all.flat_map(pattern => error_used(grid, corrections_with(grid, pattern, 1), 1))

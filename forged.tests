@@ -71,12 +71,12 @@ fn expect_damaged(contents: Contents) {
   for label in ["v1", "v2"] { expect Forecast.load(encode(contents), label) fails :damaged }
 }
 
-test "a step that sampling would refuse is refused" {
+test "a saved step that sampling would refuse is damaged" {
   bytes = appeal().save("v1")
   expect_damaged(Contents { ..decode(bytes), step: each(0.0, -0.01, F64.nan(), F64.infinity()) })
 }
 
-test "so is such a range" {
+test "a saved range that sampling would refuse is damaged" {
   (low, high) = each(
     (1.0, 1.0),
     (2.0, 1.0),
@@ -92,7 +92,7 @@ test "so is such a range" {
   expect_damaged(contents)
 }
 
-test "so are such limits" {
+test "saved limits that sampling would refuse are damaged" {
   limits = each(
     Limits { floor: F64.nan() },
     Limits { ceiling: F64.infinity() },
@@ -104,7 +104,7 @@ test "so are such limits" {
   expect_damaged(Contents { ..decode(bytes), limits })
 }
 
-test "so is a grid that sampling would refuse, or that the blocks aren't for" {
+test "a saved grid that sampling would refuse, or that the blocks aren't for, is damaged" {
   bytes = appeal().save("v1")
   expect_damaged(Contents { ..decode(bytes), depth: each(0, 3, 5, 27, 31, 32, 1 << 56) })
   assumptions = List.filled(each(0, 1, 3, 1000), between(0.0, 1.0))
@@ -113,7 +113,7 @@ test "so is a grid that sampling would refuse, or that the blocks aren't for" {
 
 const one_bit: List<u8> = [1]
 
-test "so is a correction of over 2^53 steps" {
+test "a saved correction of over 2^53 steps is damaged" {
   bytes = appeal().save("v1")
   var contents = decode(bytes)
   contents.strips[0] = Strip { size: 1, width: 1, lowest: (1 << 53) - 1, bytes: one_bit }

@@ -38,7 +38,7 @@ test "a walk visits each position in turn, and has its estimate to the last bit"
   check_walk(each(1..=4), each(1..=5), each(1000, 1 << 53))
 }
 
-test "so does a walk that needs many windows, or has many levels" {
+test "a walk that needs many windows, or has many levels, has each estimate to the last bit" {
   (axes, depth) = each((1, 9), (2, 9), (5, 5), (40, 2))
   check_walk(axes, depth, 1 << 53)
 }

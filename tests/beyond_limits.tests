@@ -32,7 +32,7 @@ test "a result that's more than a step past a limit stops sampling and deepening
   expect calls == [[2.0]]
 }
 
-test "one that's up to a step past is kept, and answered within the limits" {
+test "a result that's up to a step past a limit is kept, and answered within the limits" {
   (height, expected) = each((11.0, 10.0), (10.25, 10.0), (-1.0, 0.0), (-0.25, 0.0))
   forecast = spiked(2, height)
   expect forecast.ask([2.0]).value == expected
@@ -46,14 +46,14 @@ test "a result that's a step past a limit still shapes the estimate, the slopes 
   expect forecast.ask([3.0]) == driven(8.0, assumption: 0, slope: -3.0, side: :above)
 }
 
-test "one that isn't finite is still refused as that" {
+test "a result that isn't finite is refused as that, and not as past a limit" {
   height = each(F64.infinity(), -F64.infinity(), F64.nan())
   expect spiked(2, height) fails SampleError(:not_finite(_))
   shallow = spiked(1, height)
   expect shallow.deepen(2, x => spike(x, height)) fails SampleError(:not_finite(_))
 }
 
-test "the refusal of a result says what's wrong" {
+test "the refusal of a result past a limit says what's wrong" {
   expect "{BeyondLimits { values: [2.0], result: 11.5 }}"
     == "the model's result at [2] is 11.5, which is more than a step outside the limits"
 }
@@ -84,7 +84,7 @@ test "deepening names the limits, the values and the result, as sampling does" {
   expect deeper.ask([400.0, 80.0]).value == sign * 20_000.0
 }
 
-test "it only blames the step for a result that's within the limits" {
+test "deepening only blames the step for a result that's within the limits" {
   too_large = "the model's result at [2] is too large for the rounding step"
   (limits, message) = each(
     (Limits {}, too_large),

@@ -19,7 +19,7 @@ test "deepening runs the model at the new points, and leaves the old forecast as
   expect second.ask([3.0]).value == 10.0
 }
 
-test "it stops at once if the model fails or a result can't be kept, and can be tried again" {
+test "deepening stops at once if the model fails or a result can't be kept, and can be retried" {
   forecast = squares(2)
   before = forecast.save("v1")
   var calls = Calls()
@@ -73,7 +73,7 @@ fn outcome_of<E: Shown>(make: fn() -> Forecast fails E) -> Outcome {
 }
 
 // These steps run from where sampling always works to where it seldom does.
-test "it fails at just the point where sampling would" (axes: Axes, seed: Int) {
+test "deepening fails at just the point where sampling would" (axes: Axes, seed: Int) {
   (ranges, step) = (any_assumptions(axes, seed), 1.1 * 2.0.powi(-50 - seed.floor_mod(4)))
   var calls = Calls(), fresh_calls = Calls()
   fresh = outcome_of(() => Forecast.sample(ranges, 4, step, x => {
@@ -106,7 +106,7 @@ fn odd_at(place: [F64], odd: F64, values: [F64], seed: Int) -> F64 {
   if values == place { odd } else { noise(values, seed) }
 }
 
-test "whatever the limits, it refuses the same result as sampling, for the same reason" (
+test "whatever the limits, deepening refuses the same result as sampling, for the same reason" (
   axes: Axes,
   seed: Int,
 ) {
@@ -134,7 +134,7 @@ test "whatever the limits, it refuses the same result as sampling, for the same 
   }
 }
 
-test "a depth that's lower, or that sampling would refuse, is refused before the model runs" {
+test "deepening refuses a lower depth, or one that sampling would refuse, before the model runs" {
   narrow = Assumption { name: "reserves", low: 1e15, high: 1e15 + 64.0 }
   forecast = Forecast.sample([narrow], 4, 1.0, values => values[0] - 1e15)
   expect forecast.deepen(5, never_called) fails SampleError(:bad_range(range)) and range == narrow

@@ -20,7 +20,7 @@ test "the driver changes with the question" {
   expect driver_at(forecast, [3.0, 3.0]).assumption == 0  // It's a tie.
 }
 
-test "at a bend, the steeper side counts" {
+test "at a bend, the steeper side counts for the driver" {
   ranges = [between(0.0, 1.0), between(0.1, 0.5)]
   cap = Forecast.sample(ranges, 3, 1e-6, values => values[0] + 50.0 * min(values[1], 0.3))
   floor = Forecast.sample(ranges, 3, 1e-6, values => values[0] + 50.0 * max(values[1], 0.3))

@@ -26,7 +26,7 @@ test "an answer and an estimate are refused for the count first, then for the fi
 }
 
 // These are the README's figures.
-test "it shows when a cap has put an answer at the opposite limit" {
+test "the estimate shows when a cap has put an answer at the opposite limit" {
   limits = Limits { floor: 0.0, ceiling: 50_000.0 }
   forecast = Forecast.sample_within(List.filled(8, between(0.0, 1.0)), 5, 0.01, limits, x => {
     min(120_000.0 * x[0] * x[1] + 10_000.0 * x[2..].sum(), 50_000.0)

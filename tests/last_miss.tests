@@ -9,17 +9,17 @@ test "the last miss has its sign, its position and the model's units" {
   expect squares(3).last_miss() == Miss { correction: -1.0, position: 5 }
 }
 
-test "if every correction is 0, it's at the finest layer's first position" {
+test "if every correction is 0, the last miss is at the finest layer's first position" {
   expect appeal().last_miss() == Miss { correction: 0.0, position: 29 }
 }
 
-test "a tie between opposite signs goes to the earlier position" {
+test "a tie for the last miss between opposite signs goes to the earlier position" {
   slope = each(1.0, -1.0)
   forecast = Forecast.sample([between(0.0, 8.0)], 1, 1.0, values => slope * values[0])
   expect forecast.last_miss() == Miss { correction: -4.0 * slope, position: 1 }
 }
 
-test "it's found at every position of the finest layer" {
+test "the last miss is found at every position of the finest layer" {
   (first, size) = (Grid.new(3, 2).size, Grid.new(3, 3).size)
   spike = each(first..size)
   var calls = Calls()
@@ -33,7 +33,7 @@ test "it's found at every position of the finest layer" {
 
 // The results are only a few steps apart, so there are many ties. The ranges' ticks have no
 // error, so a new point is exactly halfway between two old ones, and both answers are exact.
-test "it's the furthest that the shallower forecast is off at a new point" (
+test "the last miss is the furthest that the shallower forecast is off at a new point" (
   axes: Axes,
   depth: Depth,
   seed: Int,
@@ -58,7 +58,7 @@ fn misses_by_depth(model: fn([F64]) -> F64) -> List<F64> {
 }
 
 // These are the README's figures.
-test "it shrinks with each depth on a parabola, and not at a jump" {
+test "the last miss shrinks with each depth on a parabola, and not at a jump" {
   smooth = misses_by_depth(x => x[0] * x[0])
   jump = misses_by_depth(x => x[0] * x[0] + if x[0] > 3.3 { 100.0 } else { 0.0 })
   expect smooth.map(miss => miss.to_fixed(2)) == ["-4.00", "-1.00", "-0.25", "-0.06", "-0.02"]
@@ -69,7 +69,7 @@ fn seasonal(values: [F64]) -> F64 { 1000.0 + 500.0 * (tau * values[0] / 12.0).si
 
 fn seasons(depth: Int) -> Forecast { Forecast.sample([between(0.0, 48.0)], depth, 0.01, seasonal) }
 
-test "it's 0 for a smooth model whose swings all fall between the sampled points" {
+test "the last miss is 0 for a smooth model whose swings all fall between the sampled points" {
   shallow = seasons(each(1, 2, 3))
   expect shallow.last_miss().correction == 0.0 and shallow.ask([3.0]).value == 1000.0
   expect seasons(4).last_miss().correction.abs() == 500.0 and seasons(4).ask([3.0]).value == 1500.0
@@ -86,7 +86,7 @@ fn worst_error(forecast: Forecast, model: fn([F64]) -> F64) -> F64 {
   worst
 }
 
-test "drawn questions show the error that it can't" {
+test "drawn questions show the error that the last miss can't" {
   errors = [1, 2, 3, 4, 6, 8].map(depth => worst_error(seasons(depth), seasonal).to_fixed(0))
   expect errors == ["500", "500", "500", "105", "9", "1"]
 }

@@ -19,7 +19,7 @@ test "on a limit, the driver is the steepest slope that doesn't lead past it" {
   expect higher.ask([300.0, 80.0]) == driven(15_000.0, assumption: 1, slope: 12.5, side: :below)
 }
 
-test "if every slope leads past it, there's no driver" {
+test "if every slope leads past the limit that an answer is on, there's no driver" {
   expect matching(zero_to_cap, depth: 2).ask([400.0, 80.0]) == held_at(12_000.0)
   expect matching(zero_to_cap, depth: 3).ask([300.0, 80.0]) == held_at(12_000.0)
 }
@@ -37,7 +37,7 @@ test "if both sides lead down from a ceiling, the steeper is named, and a tie go
   expect peak.ask([4.0]) == expected
 }
 
-test "without limits, those slopes still count" {
+test "without limits, a slope counts even if it leads past the model's own floor or cap" {
   forecast = matching(Limits {})
   expect forecast.ask([200.0, 0.0]) == driven(0.0, assumption: 0, slope: 40.0, side: :below)
   expect forecast.ask([300.0, 60.0]) == driven(12_000.0, assumption: 0, slope: 20.0, side: :above)
@@ -150,7 +150,7 @@ test "the driver is what moves the answer most, on a limit or off it" (
   }
 }
 
-test "that holds on wide and deep grids too, where many answers on a limit have a driver" {
+test "the driver moves the answer most on wide and deep grids, where many on a limit have one" {
   (axes, depth) = each((8, 4), (2, 6), (30, 2))
   forecast = exact_forecast(axes, depth, any_limits(0), 1)
   var on_a_limit = 0
@@ -211,7 +211,7 @@ test "floating-point error doesn't decide what's on a limit, whatever the units"
   expect_same_drivers_in_other_units(axes, depth, seed)
 }
 
-test "nor on wide and deep grids" {
+test "floating-point error doesn't decide what's on a limit on wide and deep grids" {
   (axes, depth) = each((8, 4), (2, 6), (30, 2))
   expect_same_drivers_in_other_units(axes, depth, seed: each(0..6))
 }

@@ -39,7 +39,11 @@ test "an estimate that's too large for an F64 is past the limit on its side" {
 }
 
 // The model is often at a limit, so many estimates are past one.
-test "limits change only the answers that are past them" (axes: Axes, depth: Depth, seed: Int) {
+test "limits change no estimate, no last miss and no answer that's strictly within them" (
+  axes: Axes,
+  depth: Depth,
+  seed: Int,
+) {
   (ranges, floor, ceiling) = (any_assumptions(axes, seed), -0.333, 0.456)
   plain = Forecast.sample(ranges, depth, 0.01, x => noise(x, seed).clamp(floor, ceiling))
   limited = Forecast.sample_within(ranges, depth, 0.01, Limits { floor, ceiling }, x => {

@@ -23,7 +23,7 @@ test "a match on all of sampling's failures still compiles" {
   panic("the step is a bad one")
 }
 
-test "so does one on all of deepening's" {
+test "a match on all of deepening's failures still compiles" {
   _ = squares(1).deepen(depth: 2, model: _ => F64.nan()) catch error {
     match error {
       LowerDepth(_) | GridError(_) => panic("the depth is a good one")

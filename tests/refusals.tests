@@ -36,7 +36,7 @@ test "a question needs one value for each assumption" {
   expect mailing().ask(values) fails :wrong_count(WrongCount { expected: 2, .. })
 }
 
-test "a refusal says what's wrong" {
+test "the refusal of a question says what's wrong" {
   expect refusal_of([300.0, 0.5]) == "response rate is 0.5, but was only sampled from 0.01 to 0.07"
   expect refusal_of([300.0, 0.02, 1.0]) == "the question has 3 values, and needs 2"
 }
@@ -56,7 +56,7 @@ test "values at and beside the ends of any range are answered" (a: F64, b: F64, 
   }
 }
 
-test "so are those of the widest and narrowest ranges" {
+test "values at and beside the ends of the widest and narrowest ranges are answered" {
   (low, high) = each((-8e307, 8e307), (1e308, 1.7e308), (0.0, 1e-305), (1.0, 1.0 + 1e-13))
   forecast = Forecast.sample([between(low, high)], 4, 1.0, _ => 7.0)
   for value in [low, low.nextafter(high), high.nextafter(low), high] {

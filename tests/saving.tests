@@ -36,7 +36,7 @@ test "a loaded forecast is the same to the last bit" (
   expect loaded.save(label) == forecast.save(label)
 }
 
-test "names and ranges are kept exactly" {
+test "saving and loading keep names and ranges exactly" {
   ranges = ["", "Spenden (€)", "Spenden (€)", "two\nlines"].map(name => Assumption {
     name,
     low: 0.1,
@@ -47,12 +47,12 @@ test "names and ranges are kept exactly" {
   expect Forecast.load(bytes, "").assumptions == ranges
 }
 
-test "a range that ends at -0 keeps its sign" {
+test "a saved range that ends at -0 keeps its sign" {
   bytes = Forecast.sample([between(-1.0, -0.0)], 2, 0.01, values => values[0]).save("")
   expect Forecast.load(bytes, "").assumptions[0].high.bits() == 1 << 63
 }
 
-test "so do saving and loading" {
+test "saving and loading keep the limits" {
   expect_zero_to_cap(Forecast.load(matching(zero_to_cap).save("v1"), "v1"))
 
   limits = each(zero_to_cap, Limits { floor: -2.5 }, Limits { ceiling: 12_000.25 })
@@ -128,12 +128,12 @@ fn refusal_of(bytes: [u8], label: Str = "v1") -> LoadError? {
   none
 }
 
-test "another label is refused, with both labels" {
+test "loading with another label is refused, with both labels" {
   expected = each("v2", "", "V1", "v1 ", "v")
   expect refusal_of(appeal().save("v1"), expected) == :other_label(Labels { expected, saved: "v1" })
 }
 
-test "other bytes aren't a saved forecast" {
+test "bytes without the signature aren't a saved forecast" {
   expect refusal_of(each("", "donors,gift")) == :not_a_forecast
 }
 
