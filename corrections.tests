@@ -1,4 +1,4 @@
-import ./samples { sample }
+import ./random_grids { random_grid }
 import ./tests/helpers { Axes, Depth }
 
 // Finds a point's correction through the block of each axis that it raises.
@@ -47,7 +47,7 @@ test "strips give their corrections back, on the same grid or a deeper one" (
   seed: Int,
   is_deeper: Bool,
 ) {
-  known = sample(axes, depth, seed, largest: 1 << seed.floor_mod(54))
+  known = random_grid(axes, depth, seed, largest: 1 << seed.floor_mod(54))
   grid = Grid.new(axes, depth + Int(is_deeper))
   var rebuilt = Corrections.of(grid, known.corrections.strips(known.grid), known.grid.size)
     else panic("the strips were refused")
@@ -62,7 +62,7 @@ test "strips give their corrections back, on the same grid or a deeper one" (
 }
 
 test "strips that are too few, too many or of the wrong size are refused" {
-  known = sample(2, 3, 1)
+  known = random_grid(2, 3, 1)
   (grid, strips) = (known.grid, known.corrections.strips(known.grid))
   at = each(0..strips.size)
   var resized = copy strips

@@ -1,8 +1,8 @@
 import ./interpolation { Surface }
-import ./samples { Sample, any_places, sample }
+import ./random_grids { RandomGrid, any_places, random_grid }
 import ./tests/helpers { Axes, Depth }
 
-fn Sample.answer(self, places: [F64], room: Room) -> (F64, Steepest?) {
+fn RandomGrid.answer(self, places: [F64], room: Room) -> (F64, Steepest?) {
   spots = places.map(place => Spot.at(place, @grid.depth))
   surface = Surface.new(@grid, @corrections)
   layout = surface.lay_out(spots)
@@ -12,7 +12,7 @@ fn Sample.answer(self, places: [F64], room: Room) -> (F64, Steepest?) {
 }
 
 // The plain version moves each axis a little to each side. An eighth of a cell crosses no tick.
-fn Sample.plain_steepest(self, places: [F64], room: Room) -> Steepest? {
+fn RandomGrid.plain_steepest(self, places: [F64], room: Room) -> Steepest? {
   cells = 2.0.powi(@grid.depth)
   here = @plain_estimate(places)
   var found: Steepest? = none
@@ -38,7 +38,7 @@ test "the steepest slope is what nudging each axis finds" (
   seed: Int,
   has_ties: Bool,
 ) {
-  known = sample(axes, depth, seed, largest: if has_ties { 1 } else { 1000 })
+  known = random_grid(axes, depth, seed, largest: if has_ties { 1 } else { 1000 })
   anywhere = any_places(known.grid, seed)
   for places in [anywhere, anywhere.map(place => place.floor())] {
     for room in [Room {}, Room { can_rise: false }, Room { can_fall: false }] {

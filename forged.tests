@@ -3,7 +3,7 @@ import crc
 import random
 import ./sparsegrid { BeyondLimits, Forecast, Limits, SampleError }
 import ./packed { Strip }
-import ./saved { Contents, decode, encode }
+import ./format { Contents, decode, encode }
 import ./tests/helpers { Axes, Depth, any_assumptions, any_values, appeal, between, noise }
 
 // Asks at the sampled points, beside them and anywhere. Only a crash could fail this.

@@ -2,8 +2,8 @@
 
 import ./grid { Grid, Level, Mark, marks_in }
 import ./grid { count, first_axis, first_layers, grid_size, layer_start }
-import ./sampled { Raised, middle }
-import ./sampled { axes_left, describes, has_marks, is_path, layer_left, offset }
+import ./point_estimate { Raised, middle }
+import ./point_estimate { axes_left, describes, has_marks, is_path, layer_left, offset }
 import ./scale { Scale, are_values, tick_of }
 
 pub type Cursor {

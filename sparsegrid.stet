@@ -16,16 +16,16 @@ part forecast/saving, forecast/errors, proofs/sparsegrid
 
 import ./corrections { Corrections, are_blocks_of, numbers_of }
 import ./driver { Room, steepest_within }
+import ./format { Contents, is_encoding, is_sealed }
 import ./grid { are_marks, grid_size, layer_of, positions_differ, rank_is_in_layer }
 import ./hats { Spot }
 import ./interpolation { Surface }
 import ./packed { Number }
-import ./sampled { Raised, estimate_at, raised_axes }
-import ./sampled {
+import ./point_estimate { Raised, estimate_at, raised_axes }
+import ./point_estimate {
   describes, estimate_stays, raised_axes_agree, raised_axes_give_position, total_of,
 }
-import ./sampler { ModelRun, Sampler, are_allowed, are_at, are_kept, are_rounded }
-import ./saved { Contents, is_encoding, is_sealed }
+import ./recorder { ModelRun, Recorder, are_allowed, are_at, are_kept, are_rounded }
 import ./scale { Scale, mark_at, mark_converts_back, off_the_scale, values_of }
 import ./steepest { Slopes, Steepest }
 
@@ -202,7 +202,7 @@ pub fn Forecast.deepen<E>(self, depth: Int, model: fn([F64]) -> F64 fails E) -> 
   if depth == @grid.depth { return self }
   points = Grid.new(@assumptions.size, depth)
   scales = scales_for(@assumptions, points.depth)
-  run_model(@sampler_for(points, scales), @assumptions, values => {
+  run_model(@recorder_for(points, scales), @assumptions, values => {
     @limits.admit(values, model(values), @step)
   })
 }
@@ -230,7 +230,7 @@ pub fn Forecast.last_miss(self) -> Miss {
 pub fn Forecast.save(self, label: Str) -> List<u8> {
   claim @is_saved_as(result, label)
 
-  saved.encode(@contents(label))
+  format.encode(@contents(label))
 }
 
 // Returns the forecast that was saved as these bytes, if it was saved with this label.
@@ -239,10 +239,10 @@ pub fn Forecast.load(bytes: [u8], label: Str) -> Forecast fails LoadError {
     if original.is_saved_as(bytes, label) { succeeds and result.is_like(original) }
   }
 
-  claim if succeeds { is_sealed(bytes) and saved.decode(bytes).label == label }
+  claim if succeeds { is_sealed(bytes) and format.decode(bytes).label == label }
   claim never panics except [off_the_scale]
 
-  contents = saved.decode(bytes)
+  contents = format.decode(bytes)
   forecast = load_contents(contents) else fail :damaged
   if contents.label != label {
     fail :other_label(Labels { expected: label, saved: contents.label })

@@ -15,11 +15,11 @@ import ./grid {
 }
 import ./order { Cursor }
 import ./packed { Number, max_magnitude }
-import ./sampled { Raised }
-import ./sampled {
+import ./point_estimate { Raised }
+import ./point_estimate {
   agree_before, all_shares, axes_left, is_path, layer_of_path, offset, shares, total_of,
 }
-import ./sampled { child_is_in_block, rank_left_is_in_layer, shares_stay }
+import ./point_estimate { child_is_in_block, rank_left_is_in_layer, shares_stay }
 import ./scale { Scale, are_values }
 
 // The subtotals of the terms on the axes before a held one, by layer and then by rank. It stops

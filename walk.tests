@@ -1,8 +1,8 @@
 import ./grid { Mark }
 import ./hats { Spot }
 import ./interpolation { Surface }
-import ./sampled { estimate_at, raised_axes }
-import ./samples { sample }
+import ./point_estimate { estimate_at, raised_axes }
+import ./random_grids { random_grid }
 import ./scale { tick_of }
 import ./tests/helpers { Axes, Depth }
 
@@ -15,7 +15,7 @@ fn places_of(point: [Mark], depth: Level) -> List<F64> {
 }
 
 fn check_walk(axes: Int, depth: Int, largest: Int) {
-  known = sample(axes, depth, 1, largest)
+  known = random_grid(axes, depth, 1, largest)
   grid = known.grid
   cells = Scale.of(0.0, F64(1 << depth), grid.depth) else panic("the range is a good one")
   scales = List.filled(axes, cells)
@@ -45,7 +45,7 @@ test "a walk that needs many windows, or has many levels, has each estimate to t
 
 // The corrections are large enough for the sums to lose digits, so that their order matters.
 test "a point's own estimate is just what a question gives" (axes: Axes, depth: Depth, seed: Int) {
-  known = sample(axes, depth, seed, largest: 1 << 53)
+  known = random_grid(axes, depth, seed, largest: 1 << 53)
   surface = Surface.new(known.grid, known.corrections)
   for position in 0..known.grid.size {
     point = point_at(known.grid, position)

@@ -17,18 +17,18 @@ fn sample_afresh<E>(
   if not is_good_step(step) { fail SampleError.bad_step }
   points = Grid.new(assumptions.size, depth)
   scales = scales_for(assumptions, points.depth)
-  run_model(Sampler.new(points, scales, step, limits), assumptions, model)
+  run_model(Recorder.new(points, scales, step, limits), assumptions, model)
 }
 
-// Runs the model at each point that the sampler lacks, and makes the forecast. If there are limits,
-// the model has to pass its results through `Limits.admit`. That isn't done here, since `sample`
-// would then gain its failure.
+// Runs the model at each point that the recorder lacks, and makes the forecast. If there are
+// limits, the model has to pass its results through `Limits.admit`. That isn't done here, since
+// `sample` would then gain its failure.
 fn run_model<E>(
-  take sampler: Sampler,
+  take recorder: Recorder,
   assumptions: [Assumption],
   model: fn([F64]) -> F64 fails E,
 ) -> Forecast fails SampleError | E {
-  spec start = old sampler
+  spec start = old recorder
   proved require are_scales_for(start.scales, assumptions, start.points.depth)
   proved require is_good_step(start.step) and start.limits.are_good()
   claim if succeeds {
@@ -36,31 +36,31 @@ fn run_model<E>(
       and start.is_for(result.grid, result.scales, result.step, result.limits)
   }
 
-  // What the sampler already had stays as it is.
+  // What the recorder already had stays as it is.
   claim if succeeds { start.corrections.pushed.is_prefix_of(result.corrections()) }
   claim if succeeds {
     result.runs.size == start.runs.size + start.missing
       and identical(result.runs[..start.runs.size], start.runs)
   }
 
-  for done in 0..sampler.missing {
-    invariant sampler.is_for(start.points, start.scales, start.step, start.limits)
-    invariant start.corrections.pushed.is_prefix_of(sampler.corrections.pushed)
-      and sampler.missing == start.missing - done
-    invariant sampler.runs.size == start.runs.size + done
-      and identical(sampler.runs[..start.runs.size], start.runs)
+  for done in 0..recorder.missing {
+    invariant recorder.is_for(start.points, start.scales, start.step, start.limits)
+    invariant start.corrections.pushed.is_prefix_of(recorder.corrections.pushed)
+      and recorder.missing == start.missing - done
+    invariant recorder.runs.size == start.runs.size + done
+      and identical(recorder.runs[..start.runs.size], start.runs)
 
-    sampler.record(model(sampler.values))
+    recorder.record(model(recorder.values))
   }
 
-  (step, limits, runs) = (sampler.step, sampler.limits, sampler.runs)
-  (points, scales, corrections) = sampler.finish()
+  (step, limits, runs) = (recorder.step, recorder.limits, recorder.runs)
+  (points, scales, corrections) = recorder.finish()
   surface = Surface.new(points, corrections)
   Forecast { grid: points, step, limits, scales, assumptions, surface, runs }
 }
 
-// A sampler for a deeper grid, which has this forecast's points already.
-fn Forecast.sampler_for(self, take points: Grid, take scales: List<Scale>) -> Sampler {
+// A recorder for a deeper grid, which has this forecast's points already.
+fn Forecast.recorder_for(self, take points: Grid, take scales: List<Scale>) -> Recorder {
   proved require points.axes == @grid.axes
     and points.depth > @grid.depth
     and scales.size == points.axes
@@ -81,7 +81,7 @@ fn Forecast.sampler_for(self, take points: Grid, take scales: List<Scale>) -> Sa
   corrections = Corrections.of(points, @surface.corrections.strips(@grid), @grid.size)
     else panic("a deeper grid starts with the same blocks")
 
-  Sampler.at_layer(points, scales, @step, @limits, @grid.depth + 1, corrections, @runs)
+  Recorder.at_layer(points, scales, @step, @limits, @grid.depth + 1, corrections, @runs)
 }
 
 fn is_good_step(step: F64) -> Bool { step.is_finite() and step > 0.0 }

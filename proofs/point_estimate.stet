@@ -1,6 +1,6 @@
 // The terms and lemmas that tie a point's raised axes to its marks, and to its estimate.
 
-part of sampled
+part of point_estimate
 
 // How many axes come before the first `held` raised ones, and what they have of the layer.
 pub spec fn axes_left(raised: [Raised], held: Int, axes: Int) -> Int {

@@ -3,7 +3,7 @@
 // Only the terms that are no finer than the point on any axis bear on it, so a point is given here
 // by the axes that it raises, with the last one first.
 
-part proofs/sampled
+part proofs/point_estimate
 
 import ./corrections { Corrections, block_has_its_points, correction_at }
 import ./grid { Level, Mark, marks_in, max_depth }
@@ -12,8 +12,8 @@ import ./grid {
   count_grows, first_layers, layer_is_small, layer_starts_grow, layers_are_apart, mark_is_in_level,
   rank_is_in_layer,
 }
-import ./packed { Number, room_shrinks }
 import ./hats { power_of_two }
+import ./packed { Number, room_shrinks }
 import ./scale { tick_of }
 
 // An axis that a point raises. The axes before it have `rest` of the point's layer to share.

@@ -2,14 +2,14 @@
 //
 // It never calls the model itself, so its proofs are the same whatever model a program has.
 
-part proofs/sampler
+part proofs/recorder
 
 import ./corrections { Corrections }
 import ./grid { Grid, Level, Mark }
 import ./grid { grid_size, layer_of, position_for }
 import ./packed { Number }
-import ./sampled { Raised, middle }
-import ./sampled { agree_before, describes, raised_axes_give_position, total_of }
+import ./point_estimate { Raised, middle }
+import ./point_estimate { agree_before, describes, raised_axes_give_position, total_of }
 import ./scale { Scale, are_values, values_of }
 import ./sparsegrid { Limits, SampleError, is_within_step }
 import ./walk { Walk, estimate_is_right }
@@ -17,7 +17,7 @@ import ./walk { Walk, estimate_is_right }
 // One run of the model. Only proofs keep these.
 pub spec data ModelRun { values: List<F64>, result: F64, point: List<Mark>, raised: List<Raised> }
 
-pub type Sampler {
+pub type Recorder {
   pub readonly points: Grid,
   pub readonly scales: List<Scale>,
   pub readonly step: F64,
@@ -43,19 +43,25 @@ pub type Sampler {
   claim are_rounded(@runs, @corrections.pushed, @step)
   claim are_allowed(@runs, @limits, @step)
 
-pub spec fn Sampler.is_for(self, points: Grid, scales: [Scale], step: F64, limits: Limits) -> Bool {
+pub spec fn Recorder.is_for(
+  self,
+  points: Grid,
+  scales: [Scale],
+  step: F64,
+  limits: Limits,
+) -> Bool {
   identical(@points, points)
     and identical(@scales, scales)
     and identical(@step, step)
     and identical(@limits, limits)
 }
 
-pub fn Sampler.new(
+pub fn Recorder.new(
   take points: Grid,
   take scales: List<Scale>,
   step: F64,
   limits: Limits,
-) -> Sampler {
+) -> Recorder {
   require scales.size == points.axes
   claim result.is_for(old points, old scales, step, limits) and result.runs.size == 0
   claim result.corrections.pushed.size == 0
@@ -63,11 +69,21 @@ pub fn Sampler.new(
   walk = Walk.new(points)
   values = values_of(List.filled(points.axes, middle), scales, points.depth)
   (missing, corrections) = (points.size, Corrections.new(points))
-  Sampler { points, scales, step, limits, values, runs: proof_only([]), missing, corrections, walk }
+  Recorder {
+    points,
+    scales,
+    step,
+    limits,
+    values,
+    runs: proof_only([]),
+    missing,
+    corrections,
+    walk,
+  }
 }
 
 // Carries on from the first point of a layer, given the corrections of the layers before it.
-internal fn Sampler.at_layer(
+internal fn Recorder.at_layer(
   take points: Grid,
   take scales: List<Scale>,
   step: F64,
@@ -75,7 +91,7 @@ internal fn Sampler.at_layer(
   layer: Level,
   take corrections: Corrections,
   runs: ProofOnly<List<ModelRun>>,
-) -> Sampler {
+) -> Recorder {
   spec pushed = (old corrections).pushed
   proved require scales.size == points.axes and 1 <= layer <= points.depth
   proved require corrections.axes == points.axes and corrections.depth == points.depth
@@ -97,11 +113,11 @@ internal fn Sampler.at_layer(
 
   walk = Walk.at_layer(points, layer, corrections)
   values = values_of(first, scales, points.depth)
-  Sampler { points, scales, step, limits, values, runs, missing, corrections, walk }
+  Recorder { points, scales, step, limits, values, runs, missing, corrections, walk }
 }
 
 // Takes the model's result for `values`, and moves on to the next point.
-pub inline fn Sampler.record(edit self, outcome: F64) fails SampleError {
+pub inline fn Recorder.record(edit self, outcome: F64) fails SampleError {
   require @missing > 0
 
   // The caller refuses such a result, since `sample` has no limits and mustn't gain that failure.
@@ -149,7 +165,7 @@ pub inline fn Sampler.record(edit self, outcome: F64) fails SampleError {
 }
 
 // Hands over what a forecast keeps, without copying it.
-pub fn Sampler.finish(take self) -> (Grid, List<Scale>, Corrections) {
+pub fn Recorder.finish(take self) -> (Grid, List<Scale>, Corrections) {
   spec last = old self
   claim identical(result.0, last.points) and identical(result.1, last.scales)
   claim result.2.axes == last.points.axes and result.2.depth == last.points.depth

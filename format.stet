@@ -4,7 +4,7 @@
 // positions, and how a strip is packed. Whether the contents make a forecast is for `Forecast.load`
 // to say.
 
-part proofs/saved
+part proofs/format
 
 import crc
 import cursor { Cursor }

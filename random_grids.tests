@@ -5,14 +5,14 @@ import ./grid { Grid, Mark }
 import ./packed { Number }
 
 // Corrections with no pattern, so that reading a wrong one can't go unnoticed.
-pub data Sample { grid: Grid, by_position: List<Number>, corrections: Corrections }
+pub data RandomGrid { grid: Grid, by_position: List<Number>, corrections: Corrections }
 
-pub fn sample(axes: Int, depth: Int, seed: Int, largest: Int = 1000) -> Sample {
+pub fn random_grid(axes: Int, depth: Int, seed: Int, largest: Int = 1000) -> RandomGrid {
   grid = Grid.new(axes, depth)
   var rng = random.new(seed), corrections = Corrections.new(grid)
   by_position = List.filled_by(grid.size, _ => Number(rng.below(2 * largest) - largest))
   for correction in by_position { corrections.push(correction) }
-  Sample { grid, by_position, corrections }
+  RandomGrid { grid, by_position, corrections }
 }
 
 // Where a mark is, as a share of its axis.
@@ -30,7 +30,7 @@ fn plain_hat(mark: Mark, share: F64) -> F64 {
 }
 
 // The plain version visits every point of the grid.
-pub fn Sample.plain_estimate(self, places: [F64]) -> F64 {
+pub fn RandomGrid.plain_estimate(self, places: [F64]) -> F64 {
   var sum = 0.0
   for position, correction in @by_position {
     var weight = 1.0

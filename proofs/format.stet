@@ -1,7 +1,7 @@
 // The bytes of each part of the format. Each writer appends its part's, and each reader gives the
 // same value back if those come next.
 
-part of saved
+part of format
 
 pub spec fn is_encoding(bytes: [u8], contents: Contents) -> Bool {
   is_sealed(bytes)

@@ -1,6 +1,6 @@
 // The terms and lemmas that show the packed array to keep each of the model's results.
 
-part of sampler
+part of recorder
 
 // Whether the model was run at this position's point, with that point's values.
 pub spec fn ModelRun.is_at(self, position: Int, points: Grid, scales: [Scale]) -> Bool {
