@@ -88,6 +88,11 @@ donors couldn't lower that answer, and more would raise it less. An estimate tha
 floating-point rounding of a limit, on either side, counts as on it, and so can have a driver. One
 that's half a step or more away never counts.
 
+**No driver doesn't mean that no slider matters.** Rounding to the step can leave an estimate just
+past a cap, with no driver, although a small drag would move the answer. With x from 0 to 8, take
+2x capped at 15.6, at depth 1 with a step of 1 and that ceiling. Then 8 answers 15.6 with no driver,
+from an estimate of 16, but 7.75 answers 15.5.
+
 **A cap, like a jump, can put estimates far off,** and an answer that was held to a limit looks like
 any other. Take eight assumptions from 0 to 1, and 120,000 × a × b + 10,000 × the sum of the other
 six, capped at 50,000, at depth 5 with a floor of 0 and a ceiling of 50,000. With a and b at 0.9 and
@@ -152,8 +157,10 @@ A drag's time is for each of its questions, with many of the other sliders at a 
 Without AVX-512, questions take up to twice as long. bench/main.stet times other grids.
 
 The array's size depends on how smooth the model is, and on the step. While it runs, sampling needs
-about a byte a point more than that. A grid of 4.2 billion points took seven minutes and 2 GB
-(slow/point_limit.stet). Deepening needs the same, besides the old forecast.
+more than that: about a byte a point for a smooth model, and more for a rough one, above all with
+just one assumption. One at depth 25, with a step of 0.01, took 2.6 bytes a point more for results
+drawn from 0 to 1,000,000, and 4.1 for results up to 10^12. A grid of 4.2 billion points took seven
+minutes and 2 GB (slow/point_limit.stet). Deepening needs the same, besides the old forecast.
 
 **The last miss** is how far off the forecast one depth shallower was, at the new point where it was
 furthest off. It's in your model's units, and is positive if the model was higher. Watch it as you

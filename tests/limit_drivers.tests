@@ -85,6 +85,16 @@ test "an estimate that only the error in the question's values parts from a limi
   expect forecast.ask(values).driver == Driver { assumption: 0, slope: 10.0, side: :below }
 }
 
+// These are the README's figures.
+test "rounding to the step can leave an estimate past a cap, with no driver" {
+  forecast = Forecast.sample_within([between(0.0, 8.0)], 1, 1.0, Limits { ceiling: 15.6 }, x => {
+    min(2.0 * x[0], 15.6)
+  })
+
+  expect forecast.ask([8.0]) == held_at(15.6) and forecast.estimate([8.0]) == 16.0
+  expect forecast.ask([7.75]).value == 15.5
+}
+
 // The results are only a few values, which include both limits, so many estimates are on a limit,
 // and many slopes tie. Each is a multiple of 64 steps, so no correction has to be rounded.
 const extreme = 128.0
