@@ -44,6 +44,7 @@ fn run_model<E>(
   }
 
   for done in 0..recorder.missing {
+    // The settings never change, and each pass adds one correction and one run.
     invariant recorder.is_for(start.points, start.scales, start.step, start.limits)
     invariant start.corrections.pushed.is_prefix_of(recorder.corrections.pushed)
       and recorder.missing == start.missing - done
