@@ -22,8 +22,9 @@ fn sample_afresh<E>(
 
 // Runs the model at each point that the recorder lacks, and makes the forecast. If there are
 // limits, the model has to pass its results through `Limits.admit`. That isn't done here, since
-// `sample` would then gain its failure.
-fn run_model<E>(
+// `sample` would then gain its failure. It's inline because that makes a user's first build
+// quicker.
+inline fn run_model<E>(
   take recorder: Recorder,
   assumptions: [Assumption],
   model: fn([F64]) -> F64 fails E,
